@@ -1,0 +1,15 @@
+# Notes
+
+## Open questions about the spec
+- **Which spreading rules are there?** The spec gives one example. We offer two kinds, for any level: "in at least n domains" and "at most n in each domain".
+- **What gives way when a rule can't be met?** We never exceed an "at most", even if that means placing fewer copies. An "at least" that can't be met costs no copies.
+- **Is an extra copy a fault?** We take "three copies" to mean exactly three, so an audit reports a fourth and a repair removes it.
+- **How is load shared in an uneven tree?** The spec doesn't say. We share it by device, and not by branch, and let a device have a weight.
+
+## What must always hold
+1. My placement satisfies my rule, or tells me exactly which parts are unmet. So does an audit.
+2. If the working devices can satisfy my rule, my placement does.
+3. My copies are on different devices, and none of those is down.
+4. The same key and tree give me the same devices, in whatever order the tree was declared, on every machine and in every release.
+5. Marking a device as down never disturbs a key that had no copy there.
+6. Following a repair list never loses my data: it adds before it removes, and never takes me below the copies that I asked for.
