@@ -4,10 +4,16 @@
 pub module
 
 import ./layout as layouts { Layout, root }
+import ./rules
 
 pub type Device = layouts.Device
 pub type Weight = layouts.Weight
 pub type TreeError = layouts.TreeError
+pub type Count = rules.Count
+pub type Rule = rules.Rule
+pub type Spread = rules.Spread
+pub type RuleError = rules.RuleError
+pub type Unmet = rules.Unmet
 
 pub data UnknownDevice { name: Text }
 
@@ -45,4 +51,25 @@ fn Tree.mark(edit self, name: Str, is_up: Bool) fails UnknownDevice {
     branch = @layout.branches[at]
     @alive[at] = @alive[branch.first_child..branch.end_child].has(true)
   }
+}
+
+// Returns each part of the rule that copies on the named devices don't meet. A device that's down
+// or isn't in the tree doesn't count, and one that's named twice counts once.
+pub fn Tree.audit(self, holders: [Text], rule: Rule) -> List<Unmet> fails RuleError {
+  @unmet(@working(holders), rule)
+}
+
+fn Tree.unmet(self, devices: [Size], rule: Rule) -> List<Unmet> fails RuleError {
+  rule.unmet_by(devices.map(device => @layout.devices[device]), @layout.levels)
+}
+
+// Returns the named devices that are up, once each.
+fn Tree.working(self, names: [Text]) -> List<Size> {
+  var devices = List<Size>()
+  for name in names {
+    device = @layout.positions.get(name) else continue
+    if @alive[@layout.leaf(device)] { devices.push_unique(device) }
+  }
+
+  devices
 }
