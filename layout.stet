@@ -28,7 +28,7 @@ pub const root = 0
 // The whole tree, a failure domain or a single device. Each range leaves out its end.
 pub data Branch {
   id: u64,  // A hash of the names on the way here, so it doesn't change when other branches do.
-  weight: Int,  // The total of its devices' weights.
+  pace: u64,  // The reciprocal of its devices' total weight, with 64 bits after the point.
   depth: Size,  // The root's is 0.
   parent: Size,  // The root is its own parent.
   first_child: Size = 0,
@@ -72,7 +72,7 @@ fn branches_of(devices: [Device], level_count: Size) -> List<Branch> {
   var branches: List<Branch> = [
     Branch {
       id: 0,
-      weight: total_weight(devices),
+      pace: 0,  // The root has no siblings to be weighed against.
       depth: 0,
       parent: root,
       first_device: 0,
@@ -99,7 +99,7 @@ fn add_children(edit branches: List<Branch>, parent: Size, devices: [Device]) {
     end_device = first_device + group.size
     branches.push(Branch {
       id: xxh.xxh64(group[0].name_below(above.depth), above.id),
-      weight: total_weight(group),
+      pace: u64.max_value() / u64(group.sum(device => Int(device.weight))),
       depth: above.depth + 1,
       parent,
       first_device,
@@ -116,5 +116,3 @@ fn add_children(edit branches: List<Branch>, parent: Size, devices: [Device]) {
 fn Device.name_below(self, depth: Size) -> Str {
   if depth < @path.size { @path[depth] } else { @name }
 }
-
-fn total_weight(devices: [Device]) -> Int { devices.sum(device => Int(device.weight)) }

@@ -10,7 +10,7 @@ test "devices are grouped by path, and racks of one name in two regions are diff
   layout = Layout.new(["region", "rack"], three_devices())
   expect layout.devices.map(device => device.name) == ["a", "b", "c"]
   expect layout.branches.map(branch => branch.parent) == [0, 0, 0, 1, 2, 3, 3, 4]
-  expect layout.branches.map(branch => branch.weight) == [7, 3, 4, 3, 4, 1, 2, 4]
+  expect layout.branches[1..].map(branch => u64.max_value() / branch.pace) == [3, 4, 3, 4, 1, 2, 4]
   expect Set.of(layout.branches.map(branch => branch.id)).size == 8
   expect layout.leaf(2) == 7
 }
