@@ -3,7 +3,10 @@
 
 pub module
 
+import ./descent
 import ./layout as layouts { Layout, root }
+import ./plan
+import ./race
 import ./rules
 
 pub type Device = layouts.Device
@@ -19,6 +22,18 @@ pub data UnknownDevice { name: Text }
 
 UnknownDevice is Shown {
   fn text(self) -> Text { "the tree has no device named {@name}" }
+}
+
+// The names of the devices that hold a key's copies. They're all different, and all up.
+pub type Placement =
+  | complete(devices: List<Text>)
+  | partial(devices: List<Text>, unmet: List<Unmet>)
+
+// Returns the devices whether or not they meet the rule, which is all that a reader needs.
+pub fn Placement.devices(self) -> [Text] {
+  match self {
+    :complete(devices) | :partial(devices, _) => devices
+  }
 }
 
 // The failure domains, their devices, and which of those are down.
@@ -53,10 +68,32 @@ fn Tree.mark(edit self, name: Str, is_up: Bool) fails UnknownDevice {
   }
 }
 
+// Chooses the devices for a key's copies. The first is the key's favorite, and those that give the
+// rule its spread come before the rest. The result is only partial if no working devices could meet
+// the rule.
+pub fn Tree.place(self, key: [u8], rule: Rule) -> Placement fails RuleError {
+  hash = race.hash_key(key)
+  var chosen = List<Size>()
+  for limits in plan.passes(rule, @layout.levels) {
+    descent.fill(edit chosen, @layout, @alive, hash, limits)
+  }
+
+  @placement(chosen, rule)
+}
+
 // Returns each part of the rule that copies on the named devices don't meet. A device that's down
 // or isn't in the tree doesn't count, and one that's named twice counts once.
 pub fn Tree.audit(self, holders: [Text], rule: Rule) -> List<Unmet> fails RuleError {
   @unmet(@working(holders), rule)
+}
+
+fn Tree.placement(self, devices: [Size], rule: Rule) -> Placement fails RuleError {
+  unmet = @unmet(devices, rule)
+  if unmet.is_empty() { :complete(@names(devices)) } else { :partial(@names(devices), unmet) }
+}
+
+fn Tree.names(self, devices: [Size]) -> List<Text> {
+  devices.map(device => @layout.devices[device].name)
 }
 
 fn Tree.unmet(self, devices: [Size], rule: Rule) -> List<Unmet> fails RuleError {

@@ -42,9 +42,14 @@ pub Unmet is Shown {
   }
 }
 
-// Returns how many names of a path it takes to identify a domain of this level.
-pub fn depth_of(level: Text, levels: [Text]) -> Size fails RuleError {
+// Checks a part of the rule, and returns how many names it takes to identify one of its domains.
+pub fn Rule.depth_of(self, part: Spread, levels: [Text]) -> Size fails RuleError {
+  level = match part {
+    :at_least(_, name) | :at_most_per(_, name) => name
+  }
+
   position = levels.find(level) else fail :unknown_level(level)
+  if part is :at_least(domains, _) and domains > @copies { fail :more_domains_than_copies(level) }
   position + 1
 }
 
@@ -53,14 +58,13 @@ pub fn Rule.unmet_by(self, holders: [Device], levels: [Text]) -> List<Unmet> fai
   var unmet = List<Unmet>()
   if holders.size != @copies { unmet.push(:copies(@copies, holders.size)) }
   for part in @spread {
+    held = copies_by_domain(holders, @depth_of(part, levels))
     match part {
       :at_least(wanted, level) => {
-        found = copies_by_domain(holders, depth_of(level, levels)).size
-        if wanted > @copies { fail :more_domains_than_copies(level) }
-        if found < wanted { unmet.push(:too_few_domains(level, wanted, found)) }
+        if held.size < wanted { unmet.push(:too_few_domains(level, wanted, held.size)) }
       }
       :at_most_per(allowed, level) => {
-        for domain, found in copies_by_domain(holders, depth_of(level, levels)) {
+        for domain, found in held {
           if found > allowed { unmet.push(:crowded(level, domain, allowed, found)) }
         }
       }
