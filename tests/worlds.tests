@@ -1,0 +1,92 @@
+// Small random trees and rules, and a plain judge of them that calls nothing in the package.
+import random
+import replicas { Device, Rule, Spread, Tree }
+
+pub data World {
+  levels: List<Text>,
+  devices: List<Device>,
+  down: List<Text>,
+  rule: Rule,
+  key: Text,
+}
+
+// The trees are lopsided, and about half of the rules can be met.
+pub fn random_world(edit rng: random.Rng) -> World {
+  all_levels: List<Text> = ["region", "zone", "rack"]
+  levels = all_levels[..max(rng.below(4), rng.below(4))]
+  var devices = List<Device>(), down = List<Text>()
+  for n in 0..max(rng.below(10), rng.below(10)) {
+    path = levels.map(_ => "{min(rng.below(3), rng.below(4))}")
+    devices.push(Device { name: "d{n}", path, weight: u32(1 + rng.below(4)) })
+    if rng.below(6) == 0 { down.push("d{n}") }
+  }
+
+  copies = 1 + rng.below(5)
+  var spread = List<Spread>()
+  for level in levels {
+    if rng.below(2) == 0 { spread.push(:at_least(1 + rng.below(copies), level)) }
+    if rng.below(3) == 0 { spread.push(:at_most_per(1 + rng.below(3), level)) }
+  }
+
+  rng.shuffle(edit spread)
+  World { levels, devices, down, rule: Rule { copies, spread }, key: "key {rng.next()}" }
+}
+
+// Runs a check on a batch of worlds, since few of them have any one awkward shape.
+pub fn for_worlds<E>(seed: u64, check: fn(World) fails E) fails E {
+  var rng = random.new(seed)
+  for _ in 0..20 { check(random_world(edit rng)) }
+}
+
+pub fn World.tree(self) -> Tree {
+  var tree = Tree.new(@levels, @devices)
+  for name in @down { tree.mark_down(name) }
+  tree
+}
+
+pub fn World.up(self) -> List<Text> {
+  @devices.map(device => device.name).filter(name => not @down.has(name))
+}
+
+// Returns every set of working devices that has no more than the rule's count of copies.
+pub fn World.candidates(self) -> List<List<Text>> {
+  var sets: List<List<Text>> = [[]]
+  for name in @up() {
+    sets.append(sets.filter(set => set.size < @rule.copies).map(set => set + [name]))
+  }
+
+  sets
+}
+
+pub fn World.is_met_by(self, names: [Text]) -> Bool {
+  names.size == @rule.copies and @rule.spread.all(part => @meets(names, part))
+}
+
+pub fn World.keeps_limits(self, names: [Text]) -> Bool {
+  @rule.spread.all(part => part is :at_least(_, _) or @meets(names, part))
+}
+
+pub fn World.meets(self, names: [Text], part: Spread) -> Bool {
+  match part {
+    :at_least(wanted, level) => Set.of(@domains(names, level)).size >= wanted
+    :at_most_per(allowed, level) => {
+      domains = @domains(names, level)
+      domains.all(domain => domains.count(other => other == domain) <= allowed)
+    }
+  }
+}
+
+// Returns the domain of each named device.
+pub fn World.domains(self, names: [Text], level: Text) -> List<Text> {
+  last = @levels.find(level) else panic("no such level")
+  @devices.filter(device => names.has(device.name)).map(device => device.path[..last + 1].join("/"))
+}
+
+// With such a rule, making up for one lost copy can force another one to move.
+pub fn World.limits_a_wider_level_than_it_spreads(self) -> Bool {
+  @rule.spread.any(limit => @rule.spread.any(spread => {
+    limit is :at_most_per(_, wide)
+      and spread is :at_least(_, narrow)
+      and (@levels.find(wide) else 0) < (@levels.find(narrow) else 0)
+  }))
+}
