@@ -41,9 +41,9 @@ pub fn has_room(layout: Layout, start: Size, chosen: [Size], limits: [Int]) -> B
 }
 
 fn push_children(edit frontier: Heap<Arrival>, layout: Layout, key: u64, parent: Arrival) {
-  branch = layout.branches[parent.branch]
-  for at, delay in race.delays(layout.branches[branch.first_child..branch.end_child], key) {
-    child = Arrival { time: parent.time + delay, branch: branch.first_child + at }
+  first_child = layout.branches[parent.branch].first_child
+  for at, delay in race.delays(layout.children(parent.branch), key) {
+    child = Arrival { time: parent.time + delay, branch: first_child + at }
     frontier.push(child, is_earlier)
   }
 }

@@ -53,6 +53,10 @@ pub fn Layout.new(levels: [Text], devices: [Device]) -> Layout fails TreeError {
 // Returns the branch that stands for a device.
 pub fn Layout.leaf(self, device: Size) -> Size { @branches.size - @devices.size + device }
 
+pub fn Layout.children(self, parent: Size) -> [Branch] {
+  @branches[@branches[parent].first_child..@branches[parent].end_child]
+}
+
 fn from_sorted(levels: [Text], take devices: List<Device>) -> Layout fails TreeError {
   for at, level in levels {
     if levels[..at].has(level) { fail :repeated_level(level) }

@@ -11,9 +11,7 @@ import ./rules { Rule, RuleError }
 pub type Limits = List<Int>
 
 pub fn passes(rule: Rule, levels: [Text]) -> List<Limits> fails RuleError {
-  var limits: Limits = List.filled(levels.size + 1, Int(rule.copies))
-  limits.push(1)
-
+  var limits = loosest(rule, levels)
   var domains_wanted = List.filled(levels.size + 1, 0)
   for part in rule.spread {
     depth = rule.depth_of(part, levels)
@@ -25,13 +23,25 @@ pub fn passes(rule: Rule, levels: [Text]) -> List<Limits> fails RuleError {
 
   var all = List<Limits>()
   for depth, domains in domains_wanted {
-    if domains == 0 { continue }
-    var one_each = copy limits
-    one_each[0] = domains
-    one_each[depth] = 1
-    all.push(one_each)
+    if domains > 0 { all.push(one_each(limits, depth, domains)) }
   }
 
   all.push(limits)
   all
+}
+
+// Returns passes that ignore the rule's limits, and spread its copies as widely as they can.
+pub fn fallback_passes(rule: Rule, levels: [Text]) -> List<Limits> {
+  limits = loosest(rule, levels)
+  List.filled_by(levels.size, level => one_each(limits, level + 1, rule.copies)) + [limits]
+}
+
+fn loosest(rule: Rule, levels: [Text]) -> Limits {
+  List.filled(levels.size + 1, Int(rule.copies)) + [1]
+}
+
+fn one_each(take limits: Limits, depth: Size, total: Int) -> Limits {
+  limits[0] = total
+  limits[depth] = 1
+  limits
 }

@@ -12,7 +12,7 @@
 
 import splitmix
 import xxh
-import ./layout { Branch }
+import ./layout { Branch, Layout, root }
 
 // Logarithms are in fixed point, with 32 bits after the point.
 const one = 1 << 32
@@ -21,6 +21,18 @@ const one = 1 << 32
 const logarithms: List<Int> = List.filled_by(257, step => exact_log2(one + (step << 24)))
 
 pub fn hash_key(key: [u8]) -> u64 { xxh.xxh64(key, 0) }
+
+// Returns when the race reaches a branch.
+pub fn arrival(layout: Layout, branch: Size, key: u64) -> i128 {
+  var time: i128 = 0, at = branch
+  while at != root {
+    parent = layout.branches[at].parent
+    time += delays(layout.children(parent), key)[at - layout.branches[parent].first_child]
+    at = parent
+  }
+
+  time
+}
 
 // Returns how much later than their parent each of these siblings is reached.
 pub fn delays(siblings: [Branch], key: u64) -> List<i128> {

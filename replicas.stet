@@ -5,6 +5,7 @@ pub module
 
 import ./descent
 import ./layout as layouts { Layout, root }
+import ./mending
 import ./plan
 import ./race
 import ./rules
@@ -34,6 +35,21 @@ pub fn Placement.devices(self) -> [Text] {
   match self {
     :complete(devices) | :partial(devices, _) => devices
   }
+}
+
+pub type Step = add(Text) | remove(Text)
+
+pub data Repair {
+  sources: List<Text>,  // The working copies, which new ones can be made from.
+  steps: List<Step>,  // Every addition comes before any removal. Stop if an addition fails.
+  after: Placement,  // The copies that stay, in the order that they were given, and then new ones.
+}
+
+// None of a key's devices is up, so there's nothing to copy from.
+pub data NoWorkingCopy {}
+
+NoWorkingCopy is Shown {
+  fn text(self) -> Text { "none of the key's copies is on a working device" }
 }
 
 // The failure domains, their devices, and which of those are down.
@@ -85,6 +101,25 @@ pub fn Tree.place(self, key: [u8], rule: Rule) -> Placement fails RuleError {
 // or isn't in the tree doesn't count, and one that's named twice counts once.
 pub fn Tree.audit(self, holders: [Text], rule: Rule) -> List<Unmet> fails RuleError {
   @unmet(@working(holders), rule)
+}
+
+// Returns the steps that bring a key's copies as close to the rule as they can get. There are none
+// if the copies already meet it. No step touches a device that's down or isn't in the tree.
+pub fn Tree.repair(self, key: [u8], holders: [Text], rule: Rule) -> Repair
+    fails RuleError | NoWorkingCopy {
+  working = @working(holders)
+  chosen = mending.choose(working, @layout, @alive, race.hash_key(key), rule)
+  if working.is_empty() { fail NoWorkingCopy {} }
+
+  kept = working.filter(device => chosen.has(device))
+  added = chosen.filter(device => not working.has(device))
+  removed = working.filter(device => not chosen.has(device))
+  Repair {
+    sources: @names(working),
+    steps: @names(added).map(name => Step.add(name))
+      + @names(removed).map(name => Step.remove(name)),
+    after: @placement(kept + added, rule),
+  }
 }
 
 fn Tree.placement(self, devices: [Size], rule: Rule) -> Placement fails RuleError {

@@ -1,0 +1,112 @@
+import random
+import replicas { NoWorkingCopy, Repair, Rule }
+import ./trees { grid, two_regions }
+import ./worlds { World, for_worlds }
+
+test "copies that meet the rule stay, even where the key wouldn't have put them" (key: List<u8>) {
+  holders: List<Text> = ["b22", "a11", "a12"]
+  repair = grid(3, 2, 2).repair(key, holders, two_regions)
+  expect repair == Repair { sources: holders, steps: [], after: :complete(holders) }
+}
+
+test "with all three copies in one region, one moves" (key: List<u8>) {
+  holders: List<Text> = ["a11", "a12", "a21"]
+  repair = grid(2, 2, 2).repair(key, holders, two_regions)
+  expect repair.steps is [:add(to), :remove(from)] and to.starts_with("b") and holders.has(from)
+}
+
+test "a down, unknown or repeated device is replaced, and never touched" {
+  var tree = grid(2, 1, 2)
+  tree.mark_down("b11")
+  expect tree.repair("k", [each("b11", "gone", "a12"), "a12", "a11"], two_regions) == Repair {
+    sources: ["a12", "a11"],
+    steps: [:add("b12")],
+    after: :complete(["a12", "a11", "b12"]),
+  }
+}
+
+test "a crowded copy stays if it has nowhere to go" {
+  rule = Rule { copies: 3, spread: [:at_most_per(2, "region")] }
+  holders: List<Text> = ["a11", "a12", "a21"]
+  repair = grid(1, 2, 2).repair("k", holders, rule)
+  expect repair.steps == []
+  expect repair.after == :partial(holders, [:crowded("region", ["a"], allowed: 2, found: 3)])
+}
+
+test "of the crowded copies, those that stay are in different racks" (key: List<u8>) {
+  rule = Rule { copies: 2, spread: [:at_most_per(1, "region")] }
+  expect grid(1, 2, 2).repair(key, ["a11", "a12", "a21"], rule).after.devices().has("a21")
+}
+
+test "with nothing to copy from, a repair is refused" {
+  var tree = grid(2, 2, 2)
+  tree.mark_down("a11")
+  expect tree.repair("k", ["a11", "gone"], two_regions) fails NoWorkingCopy {}
+  expect tree.repair("k", [], two_regions) fails NoWorkingCopy {}
+}
+
+// Returns the world's working devices among some random ones, and a repair of those.
+fn random_repair(world: World, edit rng: random.Rng) -> (List<Text>, Repair)? {
+  holders = List.filled_by(rng.below(8), _ => "d{rng.below(world.devices.size + 1)}")
+  working = world.up().filter(name => holders.has(name))
+  if working.is_empty() { return none }
+  (working, world.tree().repair(world.key, holders, world.rule))
+}
+
+test "following the steps never loses data, and leaves nothing more to do" (seed: u64) {
+  var rng = random.new(seed)
+  for_worlds(seed, world => {
+    (working, repair) = random_repair(world, edit rng) else return
+    expect repair.sources.sorted() == working.sorted()
+
+    var held = Set.of(working)
+    for step in repair.steps {
+      match step {
+        :add(name) => {
+          expect world.up().has(name) and not held.has(name)
+          held.add(name)
+        }
+        :remove(name) => expect held.swap_remove(name) and held.size >= world.rule.copies
+      }
+    }
+
+    after = repair.after.devices()
+    expect held.keys().sorted() == after.sorted()
+    expect world.tree().repair(world.key, after, world.rule).steps == []
+  })
+}
+
+test "a repair meets the rule if any devices could, and makes the fewest new copies" (seed: u64) {
+  var rng = random.new(seed)
+  for_worlds(seed, world => {
+    (working, repair) = random_repair(world, edit rng) else return
+    solutions = world.candidates().filter(set => world.is_met_by(set))
+    expect (repair.after is :complete(_)) == world.is_met_by(repair.after.devices())
+    expect (repair.after is :complete(_)) == not solutions.is_empty()
+
+    fewest = solutions.map(set => set.count(name => not working.has(name))).min() else return
+    if fewest == 0 or not world.limits_a_wider_level_than_it_spreads() {
+      expect repair.steps.count(step => step is :add(_)) == fewest
+    }
+  })
+}
+
+test "repairs follow the key's placement as a device goes down and comes back" (seed: u64) {
+  for_worlds(seed, world => {
+    var tree = world.tree()
+    original = tree.place(world.key, world.rule).devices()
+    if original.size < 2 or world.limits_a_wider_level_than_it_spreads() { return }
+    for name in original {
+      tree.mark_down(name)
+      mended = tree.repair(world.key, original, world.rule).after.devices()
+      expect mended.sorted() == tree.place(world.key, world.rule).devices().sorted()
+
+      tree.mark_up(name)
+      restored = tree.repair(world.key, mended + [name], world.rule).after.devices()
+
+      // If the rule's limits left the key short of copies, the stand-in is too useful to remove.
+      expected = if original.size == world.rule.copies { original } else { mended + [name] }
+      expect restored.sorted() == expected.sorted()
+    }
+  })
+}
