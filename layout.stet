@@ -44,9 +44,15 @@ pub type Layout {
   pub readonly devices: List<Device>,
   pub readonly branches: List<Branch>,
   pub readonly positions: Map<Text, Size>,  // Finds a device by its name.
-}
+} where is_tree(branches, devices.size, levels.size)
+  claim every name, at in @positions { at < @devices.size and @devices[at].name == name }
+  claim every at, device in @devices { @positions.get(device.name) == at }
 
 pub fn Layout.new(levels: [Text], devices: [Device]) -> Layout fails TreeError {
+  claim if succeeds {
+    result.levels == levels and is_permutation(result.devices, devices)
+  }
+
   from_sorted(levels, devices.sorted())
 }
 
@@ -57,6 +63,29 @@ pub fn Layout.children(self, parent: Size) -> [Branch] {
   @branches[@branches[parent].first_child..@branches[parent].end_child]
 }
 
+// Says whether parents and children agree, and the last branches are the devices.
+fn is_tree(branches: [Branch], device_count: Size, level_count: Size) -> Bool {
+  first_leaf = branches.size - device_count
+  first_leaf > root
+    and (every at in 1..branches.size {
+      parent = branches[at].parent
+      parent < min(at, first_leaf)
+        and branches[parent].first_child <= at < branches[parent].end_child
+    })
+    and (every at in 0..first_leaf {
+      root < branches[at].first_child <= branches[at].end_child <= branches.size
+        and every child in branches[at].first_child..branches[at].end_child {
+          branches[child].parent == at
+        }
+    })
+    and every at in first_leaf..branches.size {
+      leaf = branches[at]
+      leaf.depth == level_count + 1
+        and leaf.first_device == at - first_leaf
+        and leaf.end_device == leaf.first_device + 1
+    }
+}
+
 fn from_sorted(levels: [Text], take devices: List<Device>) -> Layout fails TreeError {
   for at, level in levels {
     if levels[..at].has(level) { fail :repeated_level(level) }
@@ -64,6 +93,9 @@ fn from_sorted(levels: [Text], take devices: List<Device>) -> Layout fails TreeE
 
   var positions = Map<Text, Size>()
   for at, device in devices {
+    invariant every name, done in positions { done < at and devices[done].name == name }
+    invariant every done in 0..at { positions.get(devices[done].name) == done }
+
     if device.path.size != levels.size { fail :wrong_path_size(device.name) }
     if positions.has(device.name) { fail :repeated_device(device.name) }
     positions[device.name] = at
@@ -119,4 +151,11 @@ fn add_children(edit branches: List<Branch>, parent: Size, devices: [Device]) {
 // Returns the name of the child that leads to this device, from a branch at the given depth.
 fn Device.name_below(self, depth: Size) -> Str {
   if depth < @path.size { @path[depth] } else { @name }
+}
+
+// Says whether there's a flag for each branch, and no living branch is hidden below a dead one.
+pub spec fn Layout.is_consistent(self, alive: [Bool]) -> Bool {
+  alive.size == @branches.size and every at in 1..alive.size {
+    if alive[at] { alive[@branches[at].parent] }
+  }
 }

@@ -57,6 +57,7 @@ pub type Tree {
   layout: Layout,
   alive: List<Bool>,  // Says for each branch whether it has a device that's up.
 }
+  claim @layout.is_consistent(@alive)
 
 // The levels go from widest to narrowest, as in ["region", "rack"]. Every device starts out up.
 pub fn Tree.new(levels: [Text], devices: [Device]) -> Tree fails TreeError {
@@ -69,15 +70,40 @@ pub fn Tree.is_up(self, name: Str) -> Bool {
   @layout.positions.get(name) is some(device) and @alive[@layout.leaf(device)]
 }
 
-pub fn Tree.mark_down(edit self, name: Str) fails UnknownDevice { @mark(name, false) }
+pub fn Tree.mark_down(edit self, name: Str) fails UnknownDevice {
+  claim fails == not (old self).has(name)
+  claim not @is_up(name) and @differs_only_at(name, old self)
 
-pub fn Tree.mark_up(edit self, name: Str) fails UnknownDevice { @mark(name, true) }
+  @mark(name, false)
+}
+
+pub fn Tree.mark_up(edit self, name: Str) fails UnknownDevice {
+  claim fails == not (old self).has(name)
+  claim @is_up(name) == succeeds and @differs_only_at(name, old self)
+
+  @mark(name, true)
+}
 
 fn Tree.mark(edit self, name: Str, is_up: Bool) fails UnknownDevice {
+  claim fails == not (old self).has(name)
+  claim @is_up(name) == (succeeds and is_up) and @differs_only_at(name, old self)
+
   device = @layout.positions.get(name) else fail UnknownDevice { name }
   var at = @layout.leaf(device)
   @alive[at] = is_up
   while at != root {
+    invariant at < @alive.size and @alive.size == @layout.branches.size
+    invariant every child in 1..@alive.size {
+      parent = @layout.branches[child].parent
+      if @alive[child] and child != at { @alive[parent] }
+    }
+
+    invariant every leaf in @layout.leaf(0)..@alive.size {
+      @alive[leaf] == if leaf == @layout.leaf(device) { is_up } else { (old @alive)[leaf] }
+    }
+
+    decreases at
+
     at = @layout.branches[at].parent
     branch = @layout.branches[at]
     @alive[at] = @alive[branch.first_child..branch.end_child].has(true)
@@ -144,4 +170,16 @@ fn Tree.working(self, names: [Text]) -> List<Size> {
   }
 
   devices
+}
+
+// The claims are written in terms of these definitions.
+
+pub spec fn Tree.has(self, name: Str) -> Bool {
+  any device in @layout.devices { device.name == name }
+}
+
+pub spec fn Tree.differs_only_at(self, name: Str, other: Tree) -> Bool {
+  identical(@layout, other.layout) and every at, device in @layout.devices {
+    device.name == name or @alive[@layout.leaf(at)] == other.alive[@layout.leaf(at)]
+  }
 }

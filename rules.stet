@@ -55,18 +55,51 @@ pub fn Rule.depth_of(self, part: Spread, levels: [Text]) -> Size fails RuleError
 
 // Returns each part of the rule that copies on these devices don't meet, in the rule's order.
 pub fn Rule.unmet_by(self, holders: [Device], levels: [Text]) -> List<Unmet> fails RuleError {
+  claim succeeds == @makes_sense(levels)
+  claim if succeeds { result.is_empty() == @is_met(holders, levels) }
+  claim if succeeds {
+    every fault: Unmet { result.has(fault) == @has_fault(fault, holders, levels) }
+  }
+
   var unmet = List<Unmet>()
   if holders.size != @copies { unmet.push(:copies(@copies, holders.size)) }
-  for part in @spread {
-    held = copies_by_domain(holders, @depth_of(part, levels))
-    match part {
-      :at_least(wanted, level) => {
-        if held.size < wanted { unmet.push(:too_few_domains(level, wanted, held.size)) }
-      }
-      :at_most_per(allowed, level) => {
-        for domain, found in held {
-          if found > allowed { unmet.push(:crowded(level, domain, allowed, found)) }
+  for at, part in @spread {
+    invariant every done in @spread[..at] { done.makes_sense(@copies, levels) }
+    invariant unmet.is_empty()
+      == (holders.size == @copies
+        and every done in @spread[..at] { done.is_met(holders, done.depth(levels)) })
+    invariant every fault: Unmet {
+      unmet.has(fault)
+        == (@has_wrong_count(fault, holders)
+          or any done in @spread[..at] { done.has_fault(fault, holders, done.depth(levels)) })
+    }
+
+    unmet.append(part.unmet_by(holders, @depth_of(part, levels)))
+  }
+
+  unmet
+}
+
+fn Spread.unmet_by(self, holders: [Device], depth: Size) -> List<Unmet> {
+  claim result.is_empty() == @is_met(holders, depth)
+  claim every fault: Unmet { result.has(fault) == @has_fault(fault, holders, depth) }
+
+  held = copies_by_domain(holders, depth)
+  var unmet = List<Unmet>()
+  match self {
+    :at_least(wanted, level) => {
+      if held.size < wanted { unmet.push(:too_few_domains(level, wanted, held.size)) }
+    }
+    :at_most_per(allowed, level) => {
+      for domain, found in held {
+        invariant every fault in unmet { @has_fault(fault, holders, depth) }
+        invariant every done, count in held {
+          if count > allowed and not _rest.has(done) {
+            unmet.has(:crowded(level, done, allowed, count))
+          }
         }
+
+        if found > allowed { unmet.push(:crowded(level, domain, allowed, found)) }
       }
     }
   }
@@ -75,7 +108,99 @@ pub fn Rule.unmet_by(self, holders: [Device], levels: [Text]) -> List<Unmet> fai
 }
 
 fn copies_by_domain(holders: [Device], depth: Size) -> Map<List<Text>, Int> {
+  claim result.size == domain_count(holders, depth)
+  claim every domain: List<Text> {
+    (result.get(domain) else 0) == copies_in(holders, depth, domain)
+  }
+
+  claim every _, found in result { found > 0 }
+
   var copies = Map<List<Text>, Int>()
-  for holder in holders { copies.increment(holder.path[..depth]) }
+  for at, holder in holders {
+    invariant copies.size == domain_count(holders[..at], depth)
+    invariant every domain: List<Text> {
+      (copies.get(domain) else 0) == copies_in(holders[..at], depth, domain)
+    }
+
+    invariant every _, found in copies { found > 0 }
+
+    copies.increment(holder.path[..depth])
+  }
+
   copies
+}
+
+// The claims are written in terms of these definitions.
+
+pub spec fn Rule.makes_sense(self, levels: [Text]) -> Bool {
+  every part in @spread { part.makes_sense(@copies, levels) }
+}
+
+spec fn Spread.makes_sense(self, copies: Int, levels: [Text]) -> Bool {
+  match self {
+    :at_least(domains, level) => levels.has(level) and domains <= copies
+    :at_most_per(_, level) => levels.has(level)
+  }
+}
+
+pub spec fn Rule.is_met(self, holders: [Device], levels: [Text]) -> Bool {
+  holders.size == @copies and every part in @spread { part.is_met(holders, part.depth(levels)) }
+}
+
+spec fn Spread.is_met(self, holders: [Device], depth: Int) -> Bool {
+  match self {
+    :at_least(wanted, _) => domain_count(holders, depth) >= wanted
+    :at_most_per(allowed, _) => every domain: List<Text> {
+      copies_in(holders, depth, domain) <= allowed
+    }
+  }
+}
+
+// Says whether a report is true of these copies, in all of its names and numbers.
+pub spec fn Rule.has_fault(self, fault: Unmet, holders: [Device], levels: [Text]) -> Bool {
+  @has_wrong_count(fault, holders)
+    or any part in @spread { part.has_fault(fault, holders, part.depth(levels)) }
+}
+
+spec fn Rule.has_wrong_count(self, fault: Unmet, holders: [Device]) -> Bool {
+  fault is :copies(wanted, found)
+    and wanted == @copies
+    and found == holders.size
+    and found != wanted
+}
+
+spec fn Spread.has_fault(self, fault: Unmet, holders: [Device], depth: Int) -> Bool {
+  match self {
+    :at_least(domains, name) => fault is :too_few_domains(level, wanted, found)
+      and level == name
+      and wanted == domains
+      and found == domain_count(holders, depth)
+      and found < wanted
+    :at_most_per(copies, name) => fault is :crowded(level, domain, allowed, found)
+      and level == name
+      and allowed == copies
+      and found == copies_in(holders, depth, domain)
+      and found > allowed
+  }
+}
+
+spec fn Spread.depth(self, levels: [Text]) -> Int {
+  match self {
+    :at_least(_, level) | :at_most_per(_, level) => (levels.find(level) else 0) + 1
+  }
+}
+
+spec fn domain_of(device: Device, depth: Int) -> [Text] {
+  device.path[..depth.clamp(0, device.path.size)]
+}
+
+spec fn copies_in(holders: [Device], depth: Int, domain: [Text]) -> Int {
+  holders.count(holder => domain_of(holder, depth) == domain)
+}
+
+// Counts the copies that are the first in their domain.
+spec fn domain_count(holders: [Device], depth: Int) -> Int {
+  last = holders.last() else return 0
+  earlier = holders[..holders.size - 1]
+  domain_count(earlier, depth) + Int(copies_in(earlier, depth, domain_of(last, depth)) == 0)
 }
