@@ -1,36 +1,76 @@
 // Descends from the root to the devices that a key prefers.
 
+part proofs/descent
+
+import ./favorites { Pass, fits }
 import ./layout { Layout, root }
 import ./race
 
 // When the race reaches a branch.
 data Arrival { time: i128, branch: Size }
 
+// Returns the devices that these passes choose for a key, in order.
+pub fn choose(layout: Layout, alive: [Bool], key: u64, passes: [List<Int>]) -> List<Size> {
+  proved require layout.is_consistent(alive)
+  proved require every limits in passes { favorites.allows_one_per_device(layout.levels, limits) }
+  claim result == favorites.chosen_by(layout, alive, key, passes)
+
+  var chosen = List<Size>()
+  for at, limits in passes {
+    invariant chosen == favorites.chosen_by(layout, alive, key, passes[..at])
+
+    fill(edit chosen, layout, alive, key, limits)
+  }
+
+  chosen
+}
+
 // Adds the key's favorite devices that are up and fit the limits, until there are no more.
 //
 // The order of arrival doesn't depend on what's down, and a device that isn't chosen has no effect
 // on the others. That's why marking it as down changes nothing.
 pub fn fill(edit chosen: List<Size>, layout: Layout, alive: [Bool], key: u64, limits: [Int]) {
+  spec pass = Pass { layout, alive, key, limits }
+  proved require layout.is_consistent(alive), favorites.allows_one_per_device(layout.levels, limits)
+  claim chosen == pass.filled(old chosen)
+
   var frontier = Heap<Arrival>()
   frontier.push(Arrival { time: 0, branch: root }, is_earlier)
+  proof root_covers_all(pass, chosen, frontier.items())
   while chosen.size < limits[0] {
+    invariant is_heap(frontier.items(), is_earlier) and is_timed(layout, key, frontier.items())
+    invariant covers(pass, chosen, frontier.items())
+    invariant pass.filled(chosen) == pass.filled(old chosen)
+
+    spec before = frontier.items()
     next = frontier.pop(is_earlier) else break
+    spec rest = frontier.items()
+    prove before.has(next) and is_popped(next, rest, before)
 
     // Skipping a whole branch keeps a search fast when a region is full or down.
-    if not alive[next.branch] or not has_room(layout, next.branch, chosen, limits) { continue }
-
-    if next.branch >= layout.leaf(0) {
-      chosen.push(next.branch - layout.leaf(0))
+    if not alive[next.branch] or not has_room(layout, next.branch, chosen, limits) {
+      proof skipping_keeps_cover(pass, chosen, before, next, rest)
+    } else if next.branch >= layout.leaf(0) {
+      device = next.branch - layout.leaf(0)
+      proof earliest_leaf_is_favorite(pass, chosen, before, next, device)
+      proof choosing_keeps_cover(pass, chosen, before, next, rest, device)
+      chosen.push(device)
     } else {
       push_children(edit frontier, layout, key, next)
+      proof expanding_keeps_cover(pass, chosen, before, next, rest, frontier.items())
     }
   }
 }
 
 // Says whether a branch, and each one above it, could take another copy.
 pub fn has_room(layout: Layout, start: Size, chosen: [Size], limits: [Int]) -> Bool {
+  claim result == fits(layout, limits, chosen, start)
+
   var at = start
   while at != root {
+    invariant fits(layout, limits, chosen, at) == fits(layout, limits, chosen, start)
+    decreases at
+
     branch = layout.branches[at]
     held = chosen.count(device => branch.first_device <= device < branch.end_device)
     if held >= limits[branch.depth] { return false }
@@ -41,9 +81,23 @@ pub fn has_room(layout: Layout, start: Size, chosen: [Size], limits: [Int]) -> B
 }
 
 fn push_children(edit frontier: Heap<Arrival>, layout: Layout, key: u64, parent: Arrival) {
+  proved require parent.branch < layout.leaf(0), is_timed(layout, key, [parent])
+  proved require is_heap(frontier.items(), is_earlier), is_timed(layout, key, frontier.items())
+  claim is_heap(frontier.items(), is_earlier) and is_timed(layout, key, frontier.items())
+  claim every entry in (old frontier).items() { frontier.items().has(entry) }
+  claim has_children(layout, parent.branch, frontier.items())
+
   first_child = layout.branches[parent.branch].first_child
   for at, delay in race.delays(layout.children(parent.branch), key) {
+    invariant is_heap(frontier.items(), is_earlier) and is_timed(layout, key, frontier.items())
+    invariant every entry in (old frontier).items() { frontier.items().has(entry) }
+    invariant every done in first_child..first_child + at {
+      any entry in frontier.items() { entry.branch == done }
+    }
+
     child = Arrival { time: parent.time + delay, branch: first_child + at }
+    prove layout.branches[child.branch].parent == parent.branch
+    prove delay == favorites.delay(layout, key, child.branch)
     frontier.push(child, is_earlier)
   }
 }

@@ -9,6 +9,8 @@ import ./rules { Rule, RuleError }
 // Makes the same passes as a new placement does, but tries the working copies first in each.
 pub fn choose(working: [Size], layout: Layout, alive: [Bool], key: u64, rule: Rule) -> List<Size>
     fails RuleError {
+  proved require layout.is_consistent(alive)
+
   // In the key's own order, a stand-in is the copy to go once the original is back.
   ranked = working.sorted_by(device => (race.arrival(layout, layout.leaf(device), key), device))
 

@@ -4,6 +4,7 @@
 // adds the remaining copies. The widest level goes first, since copies in different regions are in
 // different racks too. So no pass spoils a later one, and there's never a need to backtrack.
 
+import ./favorites { allows_one_per_device }
 import ./rules { Rule, RuleError }
 
 // The most copies that a branch may hold, by its depth. The first is for the whole tree, and the
@@ -11,6 +12,11 @@ import ./rules { Rule, RuleError }
 pub type Limits = List<Int>
 
 pub fn passes(rule: Rule, levels: [Text]) -> List<Limits> fails RuleError {
+  claim succeeds == rule.makes_sense(levels)
+  claim if succeeds {
+    every limits in result { allows_one_per_device(levels, limits) }
+  }
+
   var limits = loosest(rule, levels)
   var domains_wanted = List.filled(levels.size + 1, 0)
   for part in rule.spread {

@@ -17,8 +17,10 @@ import ./layout { Branch, Layout, root }
 // Logarithms are in fixed point, with 32 bits after the point.
 const one = 1 << 32
 
+type Logarithm = Int where 0 <= it <= one
+
 // Holds log2(1 + step / 256) for each step from 0 to 256.
-const logarithms: List<Int> = List.filled_by(257, step => exact_log2(one + (step << 24)))
+const logarithms: List<Logarithm> = List.filled_by(257, step => exact_log2(one + (step << 24)))
 
 pub fn hash_key(key: [u8]) -> u64 { xxh.xxh64(key, 0) }
 
@@ -36,6 +38,9 @@ pub fn arrival(layout: Layout, branch: Size, key: u64) -> i128 {
 
 // Returns how much later than their parent each of these siblings is reached.
 pub fn delays(siblings: [Branch], key: u64) -> List<i128> {
+  claim never panics
+  claim result.size == siblings.size and every delay in result { delay >= 0 }
+
   var times = siblings.map(branch => draw(branch, key))
   lowest = times.min() else return times
   for edit time in times { time -= lowest }

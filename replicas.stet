@@ -114,13 +114,8 @@ fn Tree.mark(edit self, name: Str, is_up: Bool) fails UnknownDevice {
 // rule its spread come before the rest. The result is only partial if no working devices could meet
 // the rule.
 pub fn Tree.place(self, key: [u8], rule: Rule) -> Placement fails RuleError {
-  hash = race.hash_key(key)
-  var chosen = List<Size>()
-  for limits in plan.passes(rule, @layout.levels) {
-    descent.fill(edit chosen, @layout, @alive, hash, limits)
-  }
-
-  @placement(chosen, rule)
+  passes = plan.passes(rule, @layout.levels)
+  @placement(descent.choose(@layout, @alive, race.hash_key(key), passes), rule)
 }
 
 // Returns each part of the rule that copies on the named devices don't meet. A device that's down
