@@ -17,6 +17,7 @@ pub spec data Pass { layout: Layout, alive: List<Bool>, key: u64, limits: List<I
 // Adds the key's favorite eligible device, for as long as there is one.
 pub spec fn Pass.filled(self, chosen: [Size]) -> [Size] {
   decreases max(limit(@limits, 0) - chosen.size, 0)
+  claim every device in chosen { result.has(device) }
 
   if chosen.size >= limit(@limits, 0) { return chosen }
   next = @favorite(chosen, @layout.devices.size) else return chosen
@@ -87,4 +88,59 @@ pub spec fn delay(layout: Layout, key: u64, at: Int) -> Int {
 
 pub spec fn allows_one_per_device(levels: [Text], limits: [Int]) -> Bool {
   limit(limits, levels.size + 1) == 1
+}
+
+// Says whether the later flags have one device down, and all the others as they were.
+pub spec fn loses_only(layout: Layout, alive: [Bool], later: [Bool], lost: Int) -> Bool {
+  first_leaf = layout.branches.size - layout.devices.size
+  alive.size == layout.branches.size
+    and later.size == alive.size
+    and every leaf in first_leaf..alive.size {
+      later[leaf] == (alive[leaf] and leaf != first_leaf + lost)
+    }
+}
+
+pub proof fn unchosen_device_is_ignored(
+  layout: Layout,
+  alive: [Bool],
+  later: [Bool],
+  key: u64,
+  passes: [List<Int>],
+  lost: Size,
+) {
+  require loses_only(layout, alive, later, lost)
+  require not chosen_by(layout, alive, key, passes).has(lost)
+  decreases passes.size
+  claim chosen_by(layout, later, key, passes) == chosen_by(layout, alive, key, passes)
+
+  limits = passes.last() else return
+  earlier = passes[..passes.size - 1]
+  unchosen_device_is_ignored(layout, alive, later, key, earlier, lost)
+  pass_ignores(
+    Pass { layout, alive, key, limits },
+    Pass { layout, alive: later, key, limits },
+    chosen_by(layout, alive, key, earlier),
+    lost,
+  )
+}
+
+proof fn pass_ignores(before: Pass, after: Pass, chosen: [Size], lost: Size) {
+  require identical(after, Pass { ..before, alive: after.alive })
+  require loses_only(before.layout, before.alive, after.alive, lost),
+    not before.filled(chosen).has(lost)
+  decreases max(limit(before.limits, 0) - chosen.size, 0)
+  claim after.filled(chosen) == before.filled(chosen)
+
+  if chosen.size >= limit(before.limits, 0) { return }
+  count = before.layout.devices.size
+  prove every device in 0..count {
+    after.is_eligible(chosen, after.leaf(device))
+      == (device != lost and before.is_eligible(chosen, before.leaf(device)))
+  }
+
+  prove before.favorite(chosen, count) != lost
+  prove after.favorite(chosen, count) == before.favorite(chosen, count)
+  if before.favorite(chosen, count) is some(next) {
+    pass_ignores(before, after, chosen + [next], lost)
+  }
 }

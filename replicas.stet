@@ -3,7 +3,10 @@
 
 pub module
 
+part proofs/promises
+
 import ./descent
+import ./favorites
 import ./layout as layouts { Layout, root }
 import ./mending
 import ./plan
