@@ -14,10 +14,12 @@ pub fn choose(layout: Layout, alive: [Bool], key: u64, passes: [List<Int>]) -> L
   proved require layout.is_consistent(alive)
   proved require every limits in passes { favorites.allows_one_per_device(layout.levels, limits) }
   claim result == favorites.chosen_by(layout, alive, key, passes)
+  claim layout.are_working(alive, result)
 
   var chosen = List<Size>()
   for at, limits in passes {
     invariant chosen == favorites.chosen_by(layout, alive, key, passes[..at])
+    invariant layout.are_working(alive, chosen)
 
     fill(edit chosen, layout, alive, key, limits)
   }
@@ -32,7 +34,9 @@ pub fn choose(layout: Layout, alive: [Bool], key: u64, passes: [List<Int>]) -> L
 pub fn fill(edit chosen: List<Size>, layout: Layout, alive: [Bool], key: u64, limits: [Int]) {
   spec pass = Pass { layout, alive, key, limits }
   proved require layout.is_consistent(alive), favorites.allows_one_per_device(layout.levels, limits)
+  proved require layout.are_working(alive, chosen)
   claim chosen == pass.filled(old chosen)
+  claim layout.are_working(alive, chosen)
 
   var frontier = Heap<Arrival>()
   frontier.push(Arrival { time: 0, branch: root }, is_earlier)
@@ -41,6 +45,7 @@ pub fn fill(edit chosen: List<Size>, layout: Layout, alive: [Bool], key: u64, li
     invariant is_heap(frontier.items(), is_earlier) and is_timed(layout, key, frontier.items())
     invariant covers(pass, chosen, frontier.items())
     invariant pass.filled(chosen) == pass.filled(old chosen)
+    invariant layout.are_working(alive, chosen)
 
     spec before = frontier.items()
     next = frontier.pop(is_earlier) else break
@@ -54,6 +59,7 @@ pub fn fill(edit chosen: List<Size>, layout: Layout, alive: [Bool], key: u64, li
       device = next.branch - layout.leaf(0)
       proof earliest_leaf_is_favorite(pass, chosen, before, next, device)
       proof choosing_keeps_cover(pass, chosen, before, next, rest, device)
+      prove not chosen.has(device)
       chosen.push(device)
     } else {
       push_children(edit frontier, layout, key, next)

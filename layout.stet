@@ -159,3 +159,16 @@ pub spec fn Layout.is_consistent(self, alive: [Bool]) -> Bool {
     if alive[at] { alive[@branches[at].parent] }
   }
 }
+
+// Says whether these devices are all different, and all up.
+pub spec fn Layout.are_working(self, alive: [Bool], devices: [Size]) -> Bool {
+  (every device in devices {
+    device < @devices.size and (alive.get(@branches.size - @devices.size + device) else false)
+  }) and is_distinct(devices)
+}
+
+pub spec fn is_distinct<T: Exact>(items: [T]) -> Bool {
+  every i in 0..items.size {
+    every j in 0..i { not identical(items[i], items[j]) }
+  }
+}

@@ -1,7 +1,8 @@
 // Chooses devices for a key that already has copies, keeping those wherever the rule allows.
 
 import ./descent
-import ./layout { Layout }
+import ./favorites
+import ./layout { Layout, is_distinct }
 import ./plan
 import ./race
 import ./rules { Rule, RuleError }
@@ -9,19 +10,25 @@ import ./rules { Rule, RuleError }
 // Makes the same passes as a new placement does, but tries the working copies first in each.
 pub fn choose(working: [Size], layout: Layout, alive: [Bool], key: u64, rule: Rule) -> List<Size>
     fails RuleError {
-  proved require layout.is_consistent(alive)
+  proved require layout.is_consistent(alive), layout.are_working(alive, working)
+  claim succeeds == rule.makes_sense(layout.levels)
+  claim if succeeds { layout.are_working(alive, result) }
 
   // In the key's own order, a stand-in is the copy to go once the original is back.
   ranked = working.sorted_by(device => (race.arrival(layout, layout.leaf(device), key), device))
 
   var chosen = List<Size>()
   for limits in plan.passes(rule, layout.levels) {
+    invariant layout.are_working(alive, chosen)
+
     keep(edit chosen, ranked, layout, limits)
     descent.fill(edit chosen, layout, alive, key, limits)
   }
 
   // A crowded copy that has nowhere to go is better than no copy, so it stays.
   for limits in plan.fallback_passes(rule, layout.levels) {
+    invariant layout.are_working(alive, chosen)
+
     keep(edit chosen, ranked, layout, limits)
   }
 
@@ -29,7 +36,15 @@ pub fn choose(working: [Size], layout: Layout, alive: [Bool], key: u64, rule: Ru
 }
 
 fn keep(edit chosen: List<Size>, devices: [Size], layout: Layout, limits: [Int]) {
+  proved require favorites.allows_one_per_device(layout.levels, limits)
+  proved require every device in devices { device < layout.devices.size }
+  claim if is_distinct(old chosen) { is_distinct(chosen) }
+  claim every device in chosen { (old chosen).has(device) or devices.has(device) }
+
   for device in devices {
+    invariant if is_distinct(old chosen) { is_distinct(chosen) }
+    invariant every held in chosen { (old chosen).has(held) or devices.has(held) }
+
     if descent.has_room(layout, layout.leaf(device), chosen, limits) { chosen.push(device) }
   }
 }

@@ -38,8 +38,10 @@ pub fn passes(rule: Rule, levels: [Text]) -> List<Limits> fails RuleError {
 
 // Returns passes that ignore the rule's limits, and spread its copies as widely as they can.
 pub fn fallback_passes(rule: Rule, levels: [Text]) -> List<Limits> {
-  limits = loosest(rule, levels)
-  List.filled_by(levels.size, level => one_each(limits, level + 1, rule.copies)) + [limits]
+  claim every limits in result { allows_one_per_device(levels, limits) }
+
+  last = loosest(rule, levels)
+  List.filled_by(levels.size, level => one_each(last, level + 1, rule.copies)) + [last]
 }
 
 fn loosest(rule: Rule, levels: [Text]) -> Limits {

@@ -64,6 +64,14 @@ pub type Tree {
 
 // The levels go from widest to narrowest, as in ["region", "rack"]. Every device starts out up.
 pub fn Tree.new(levels: [Text], devices: [Device]) -> Tree fails TreeError {
+  claim if succeeds {
+    result.layout.levels == levels and is_permutation(result.layout.devices, devices)
+  }
+
+  claim if succeeds {
+    every device in devices { result.is_up(device.name) }
+  }
+
   layout = Layout.new(levels, devices)
   Tree { alive: List.filled(layout.branches.size, true), layout }
 }
@@ -117,6 +125,9 @@ fn Tree.mark(edit self, name: Str, is_up: Bool) fails UnknownDevice {
 // rule its spread come before the rest. The result is only partial if no working devices could meet
 // the rule.
 pub fn Tree.place(self, key: [u8], rule: Rule) -> Placement fails RuleError {
+  claim succeeds == rule.makes_sense(@layout.levels)
+  claim if succeeds { @are_working(result.devices()) and @is_honest(result, rule) }
+
   passes = plan.passes(rule, @layout.levels)
   @placement(descent.choose(@layout, @alive, race.hash_key(key), passes), rule)
 }
@@ -124,7 +135,16 @@ pub fn Tree.place(self, key: [u8], rule: Rule) -> Placement fails RuleError {
 // Returns each part of the rule that copies on the named devices don't meet. A device that's down
 // or isn't in the tree doesn't count, and one that's named twice counts once.
 pub fn Tree.audit(self, holders: [Text], rule: Rule) -> List<Unmet> fails RuleError {
-  @unmet(@working(holders), rule)
+  spec copies = @working(holders).map(device => @layout.devices[device])
+  claim succeeds == rule.makes_sense(@layout.levels)
+  claim if succeeds { result.is_empty() == rule.is_met(copies, @layout.levels) }
+  claim if succeeds {
+    every fault: Unmet {
+      result.has(fault) == rule.has_fault(fault, copies, @layout.levels)
+    }
+  }
+
+  rule.unmet_by(@working(holders).map(device => @layout.devices[device]), @layout.levels)
 }
 
 // Returns the steps that bring a key's copies as close to the rule as they can get. There are none
@@ -147,22 +167,31 @@ pub fn Tree.repair(self, key: [u8], holders: [Text], rule: Rule) -> Repair
 }
 
 fn Tree.placement(self, devices: [Size], rule: Rule) -> Placement fails RuleError {
-  unmet = @unmet(devices, rule)
-  if unmet.is_empty() { :complete(@names(devices)) } else { :partial(@names(devices), unmet) }
+  names = @names(devices)
+  unmet = @audit(names, rule)
+  if unmet.is_empty() { :complete(names) } else { :partial(names, unmet) }
 }
 
 fn Tree.names(self, devices: [Size]) -> List<Text> {
   devices.map(device => @layout.devices[device].name)
 }
 
-fn Tree.unmet(self, devices: [Size], rule: Rule) -> List<Unmet> fails RuleError {
-  rule.unmet_by(devices.map(device => @layout.devices[device]), @layout.levels)
-}
-
 // Returns the named devices that are up, once each.
 fn Tree.working(self, names: [Text]) -> List<Size> {
+  claim @layout.are_working(@alive, result)
+  claim if @are_working(names) { @are_named(result, names) }
+  claim every at, device in @layout.devices {
+    result.has(at) == (names.has(device.name) and @is_up(device.name))
+  }
+
   var devices = List<Size>()
-  for name in names {
+  for done, name in names {
+    invariant @layout.are_working(@alive, devices)
+    invariant if @are_working(names) { @are_named(devices, names[..done]) }
+    invariant every at, each in @layout.devices {
+      devices.has(at) == (names[..done].has(each.name) and @is_up(each.name))
+    }
+
     device = @layout.positions.get(name) else continue
     if @alive[@layout.leaf(device)] { devices.push_unique(device) }
   }
@@ -180,4 +209,22 @@ pub spec fn Tree.differs_only_at(self, name: Str, other: Tree) -> Bool {
   identical(@layout, other.layout) and every at, device in @layout.devices {
     device.name == name or @alive[@layout.leaf(at)] == other.alive[@layout.leaf(at)]
   }
+}
+
+pub spec fn Tree.are_working(self, names: [Text]) -> Bool {
+  layouts.is_distinct(names) and every name in names { @is_up(name) }
+}
+
+// Says whether a placement reports just what an audit of its devices would.
+pub spec fn Tree.is_honest(self, placement: Placement, rule: Rule) -> Bool {
+  match placement {
+    :complete(devices) => @audit(devices, rule) returns []
+    :partial(devices, unmet) =>
+      not unmet.is_empty() and @audit(devices, rule) returns found and found == unmet
+  }
+}
+
+spec fn Tree.are_named(self, devices: [Size], names: [Text]) -> Bool {
+  devices.size == names.size
+    and every at, name in names { @layout.positions.get(name) == devices[at] }
 }

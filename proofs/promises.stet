@@ -20,6 +20,9 @@ fn place_before_and_after(tree: Tree, name: Text, key: [u8], rule: Rule) -> (Pla
       passes,
       lost,
     )
+
+    prove after.devices() == before.devices()
+    prove later.working(after.devices()) == tree.working(before.devices())
   }
 
   (before, after)
