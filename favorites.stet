@@ -90,6 +90,11 @@ pub spec fn allows_one_per_device(levels: [Text], limits: [Int]) -> Bool {
   limit(limits, levels.size + 1) == 1
 }
 
+pub spec fn limits_only_the_total(levels: [Text], limits: [Int], total: Int) -> Bool {
+  allows_one_per_device(levels, limits)
+    and every depth in 0..=levels.size { limit(limits, depth) == total }
+}
+
 // Says whether the later flags have one device down, and all the others as they were.
 pub spec fn loses_only(layout: Layout, alive: [Bool], later: [Bool], lost: Int) -> Bool {
   first_leaf = layout.branches.size - layout.devices.size

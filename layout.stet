@@ -73,7 +73,8 @@ fn is_tree(branches: [Branch], device_count: Size, level_count: Size) -> Bool {
         and branches[parent].first_child <= at < branches[parent].end_child
     })
     and (every at in 0..first_leaf {
-      root < branches[at].first_child <= branches[at].end_child <= branches.size
+      branches[at].depth <= level_count
+        and root < branches[at].first_child <= branches[at].end_child <= branches.size
         and every child in branches[at].first_child..branches[at].end_child {
           branches[child].parent == at
         }

@@ -13,6 +13,9 @@ pub fn choose(working: [Size], layout: Layout, alive: [Bool], key: u64, rule: Ru
   proved require layout.is_consistent(alive), layout.are_working(alive, working)
   claim succeeds == rule.makes_sense(layout.levels)
   claim if succeeds { layout.are_working(alive, result) }
+  claim if succeeds {
+    result.size >= rule.copies or every device in working { result.has(device) }
+  }
 
   // In the key's own order, a stand-in is the copy to go once the original is back.
   ranked = working.sorted_by(device => (race.arrival(layout, layout.leaf(device), key), device))
@@ -26,8 +29,12 @@ pub fn choose(working: [Size], layout: Layout, alive: [Bool], key: u64, rule: Ru
   }
 
   // A crowded copy that has nowhere to go is better than no copy, so it stays.
-  for limits in plan.fallback_passes(rule, layout.levels) {
+  fallbacks = plan.fallback_passes(rule, layout.levels)
+  for at, limits in fallbacks {
     invariant layout.are_working(alive, chosen)
+    invariant if at == fallbacks.size {
+      chosen.size >= rule.copies or every device in ranked { chosen.has(device) }
+    }
 
     keep(edit chosen, ranked, layout, limits)
   }
@@ -40,11 +47,46 @@ fn keep(edit chosen: List<Size>, devices: [Size], layout: Layout, limits: [Int])
   proved require every device in devices { device < layout.devices.size }
   claim if is_distinct(old chosen) { is_distinct(chosen) }
   claim every device in chosen { (old chosen).has(device) or devices.has(device) }
+  spec total = favorites.limit(limits, 0)
+  spec is_loose = favorites.limits_only_the_total(layout.levels, limits, total)
+  claim if is_loose {
+    chosen.size >= total or every device in devices { chosen.has(device) }
+  }
 
-  for device in devices {
+  for at, device in devices {
+    invariant if is_loose {
+      chosen.size >= total or every done in devices[..at] { chosen.has(done) }
+    }
+
     invariant if is_distinct(old chosen) { is_distinct(chosen) }
     invariant every held in chosen { (old chosen).has(held) or devices.has(held) }
 
+    proof loose_limits_leave_room(layout, limits, chosen, device, layout.leaf(device))
     if descent.has_room(layout, layout.leaf(device), chosen, limits) { chosen.push(device) }
+  }
+}
+
+// `at` is the device's own branch, or one that isn't a device.
+proof fn loose_limits_leave_room(
+  layout: Layout,
+  limits: [Int],
+  chosen: [Size],
+  device: Size,
+  at: Int,
+) {
+  spec first_leaf = layout.branches.size - layout.devices.size
+  spec total = favorites.limit(limits, 0)
+
+  require device < layout.devices.size, 0 <= at < first_leaf or at == first_leaf + device
+  decreases at
+
+  claim if favorites.limits_only_the_total(layout.levels, limits, total)
+      and chosen.size < total
+      and not chosen.has(device) {
+    favorites.fits(layout, limits, chosen, at)
+  }
+
+  if at > 0 {
+    loose_limits_leave_room(layout, limits, chosen, device, layout.branches[at].parent)
   }
 }

@@ -39,6 +39,8 @@ pub fn passes(rule: Rule, levels: [Text]) -> List<Limits> fails RuleError {
 // Returns passes that ignore the rule's limits, and spread its copies as widely as they can.
 pub fn fallback_passes(rule: Rule, levels: [Text]) -> List<Limits> {
   claim every limits in result { allows_one_per_device(levels, limits) }
+  claim result.last() is some(limits)
+    and favorites.limits_only_the_total(levels, limits, rule.copies)
 
   last = loosest(rule, levels)
   List.filled_by(levels.size, level => one_each(last, level + 1, rule.copies)) + [last]

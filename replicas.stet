@@ -151,19 +151,36 @@ pub fn Tree.audit(self, holders: [Text], rule: Rule) -> List<Unmet> fails RuleEr
 // if the copies already meet it. No step touches a device that's down or isn't in the tree.
 pub fn Tree.repair(self, key: [u8], holders: [Text], rule: Rule) -> Repair
     fails RuleError | NoWorkingCopy {
+  claim succeeds == (rule.makes_sense(@layout.levels) and any name in holders { @is_up(name) })
+  claim if succeeds {
+    @are_working(result.after.devices()) and @is_honest(result.after, rule)
+  }
+
+  claim if succeeds {
+    every name: Text {
+      result.sources.has(name) == (holders.has(name) and @is_up(name))
+    }
+  }
+
+  claim if succeeds { result.is_safe(rule) }
+
   working = @working(holders)
   chosen = mending.choose(working, @layout, @alive, race.hash_key(key), rule)
   if working.is_empty() { fail NoWorkingCopy {} }
 
   kept = working.filter(device => chosen.has(device))
   added = chosen.filter(device => not working.has(device))
-  removed = working.filter(device => not chosen.has(device))
-  Repair {
-    sources: @names(working),
-    steps: @names(added).map(name => Step.add(name))
-      + @names(removed).map(name => Step.remove(name)),
-    after: @placement(kept + added, rule),
-  }
+  proof regrouping_keeps_all(working, chosen, kept + added)
+  sources = @names(working)
+  after = @placement(kept + added, rule)
+  Repair { sources, steps: steps_between(sources, after.devices()), after }
+}
+
+fn steps_between(before: [Text], after: [Text]) -> List<Step> {
+  claim leads_safely(result, before, after)
+
+  after.filter(name => not before.has(name)).map(name => Step.add(name))
+    + before.filter(name => not after.has(name)).map(name => Step.remove(name))
 }
 
 fn Tree.placement(self, devices: [Size], rule: Rule) -> Placement fails RuleError {
@@ -227,4 +244,22 @@ pub spec fn Tree.is_honest(self, placement: Placement, rule: Rule) -> Bool {
 spec fn Tree.are_named(self, devices: [Size], names: [Text]) -> Bool {
   devices.size == names.size
     and every at, name in names { @layout.positions.get(name) == devices[at] }
+}
+
+// A repair only removes a copy if it leaves as many as the rule asks for.
+pub spec fn Repair.is_safe(self, rule: Rule) -> Bool {
+  leads_safely(@steps, @sources, @after.devices())
+    and (@after.devices().size >= rule.copies
+      or every name in @sources { @after.devices().has(name) })
+}
+
+// Says whether the steps add just what's new, and only then remove just what's no longer wanted.
+spec fn leads_safely(steps: [Step], before: [Text], after: [Text]) -> Bool {
+  (every name: Text {
+    steps.has(:add(name)) == (after.has(name) and not before.has(name))
+  })
+    and (every name: Text {
+      steps.has(:remove(name)) == (before.has(name) and not after.has(name))
+    })
+    and every at in 1..steps.size { steps[at - 1] is :add(_) or steps[at] is :remove(_) }
 }

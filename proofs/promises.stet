@@ -42,3 +42,15 @@ pub proof fn order_is_ignored(levels: [Text], devices: [Device], shuffled: [Devi
 
   permutation_sorted(first, second, (a, b) => a < b)
 }
+
+proof fn regrouping_keeps_all(working: [Size], chosen: [Size], regrouped: [Size]) {
+  require layouts.is_distinct(working), layouts.is_distinct(chosen)
+  require regrouped
+    == working.filter(device => chosen.has(device))
+      + chosen.filter(device => not working.has(device))
+  claim layouts.is_distinct(regrouped)
+  claim every device: Size { regrouped.has(device) == chosen.has(device) }
+  claim regrouped.size >= chosen.size
+
+  pigeonhole(chosen, device => device, regrouped)
+}
