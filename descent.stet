@@ -45,7 +45,6 @@ pub fn fill(edit chosen: List<Size>, layout: Layout, alive: [Bool], key: u64, li
     invariant is_heap(frontier.items(), is_earlier) and is_timed(layout, key, frontier.items())
     invariant covers(pass, chosen, frontier.items())
     invariant pass.filled(chosen) == pass.filled(old chosen)
-    invariant layout.are_working(alive, chosen)
 
     spec before = frontier.items()
     next = frontier.pop(is_earlier) else break
@@ -74,7 +73,6 @@ pub fn has_room(layout: Layout, start: Size, chosen: [Size], limits: [Int]) -> B
 
   var at = start
   while at != root {
-    invariant fits(layout, limits, chosen, at) == fits(layout, limits, chosen, start)
     decreases at
 
     branch = layout.branches[at]
@@ -95,15 +93,11 @@ fn push_children(edit frontier: Heap<Arrival>, layout: Layout, key: u64, parent:
 
   first_child = layout.branches[parent.branch].first_child
   for at, delay in race.delays(layout.children(parent.branch), key) {
-    invariant is_heap(frontier.items(), is_earlier) and is_timed(layout, key, frontier.items())
-    invariant every entry in (old frontier).items() { frontier.items().has(entry) }
     invariant every done in first_child..first_child + at {
       any entry in frontier.items() { entry.branch == done }
     }
 
     child = Arrival { time: parent.time + delay, branch: first_child + at }
-    prove layout.branches[child.branch].parent == parent.branch
-    prove delay == favorites.delay(layout, key, child.branch)
     frontier.push(child, is_earlier)
   }
 }

@@ -144,7 +144,6 @@ proof fn pass_ignores(before: Pass, after: Pass, chosen: [Size], lost: Size) {
   }
 
   prove before.favorite(chosen, count) != lost
-  prove after.favorite(chosen, count) == before.favorite(chosen, count)
   if before.favorite(chosen, count) is some(next) {
     pass_ignores(before, after, chosen + [next], lost)
   }

@@ -22,8 +22,6 @@ pub fn choose(working: [Size], layout: Layout, alive: [Bool], key: u64, rule: Ru
 
   var chosen = List<Size>()
   for limits in plan.passes(rule, layout.levels) {
-    invariant layout.are_working(alive, chosen)
-
     keep(edit chosen, ranked, layout, limits)
     descent.fill(edit chosen, layout, alive, key, limits)
   }
@@ -31,7 +29,6 @@ pub fn choose(working: [Size], layout: Layout, alive: [Bool], key: u64, rule: Ru
   // A crowded copy that has nowhere to go is better than no copy, so it stays.
   fallbacks = plan.fallback_passes(rule, layout.levels)
   for at, limits in fallbacks {
-    invariant layout.are_working(alive, chosen)
     invariant if at == fallbacks.size {
       chosen.size >= rule.copies or every device in ranked { chosen.has(device) }
     }
@@ -53,14 +50,7 @@ fn keep(edit chosen: List<Size>, devices: [Size], layout: Layout, limits: [Int])
     chosen.size >= total or every device in devices { chosen.has(device) }
   }
 
-  for at, device in devices {
-    invariant if is_loose {
-      chosen.size >= total or every done in devices[..at] { chosen.has(done) }
-    }
-
-    invariant if is_distinct(old chosen) { is_distinct(chosen) }
-    invariant every held in chosen { (old chosen).has(held) or devices.has(held) }
-
+  for device in devices {
     proof loose_limits_leave_room(layout, limits, chosen, device, layout.leaf(device))
     if descent.has_room(layout, layout.leaf(device), chosen, limits) { chosen.push(device) }
   }

@@ -103,7 +103,6 @@ fn Tree.mark(edit self, name: Str, is_up: Bool) fails UnknownDevice {
   var at = @layout.leaf(device)
   @alive[at] = is_up
   while at != root {
-    invariant at < @alive.size and @alive.size == @layout.branches.size
     invariant every child in 1..@alive.size {
       parent = @layout.branches[child].parent
       if @alive[child] and child != at { @alive[parent] }

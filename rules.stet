@@ -64,7 +64,6 @@ pub fn Rule.unmet_by(self, holders: [Device], levels: [Text]) -> List<Unmet> fai
   var unmet = List<Unmet>()
   if holders.size != @copies { unmet.push(:copies(@copies, holders.size)) }
   for at, part in @spread {
-    invariant every done in @spread[..at] { done.makes_sense(@copies, levels) }
     invariant unmet.is_empty()
       == (holders.size == @copies
         and every done in @spread[..at] { done.is_met(holders, done.depth(levels)) })

@@ -48,11 +48,7 @@ proof fn below_a_child(layout: Layout, low: Int, high: Int) {
   }
 
   parent = layout.branches[low].parent
-  if parent != high {
-    below_a_child(layout, parent, high)
-  } else {
-    prove is_below(layout, low, low)
-  }
+  if parent != high { below_a_child(layout, parent, high) }
 }
 
 proof fn room_only_shrinks(layout: Layout, limits: [Int], chosen: [Size], added: Size, at: Int) {
@@ -64,21 +60,11 @@ proof fn room_only_shrinks(layout: Layout, limits: [Int], chosen: [Size], added:
   }
 }
 
-proof fn below_root(layout: Layout, at: Int) {
-  require 0 <= at < layout.branches.size
-  decreases at
-  claim is_below(layout, at, root)
-
-  if at != root { below_root(layout, layout.branches[at].parent) }
-}
-
 proof fn root_covers_all(pass: Pass, chosen: [Size], frontier: [Arrival]) {
   require any entry in frontier { entry.branch == root }
   claim covers(pass, chosen, frontier)
 
-  prove every at in 0..pass.layout.branches.size { is_below(pass.layout, at, root) } by {
-    below_root(pass.layout, at)
-  }
+  prove every at in 0..pass.layout.branches.size { is_below(pass.layout, at, root) }
 }
 
 // Says that `next` was the earliest on a frontier, and that `rest` has all the others.
@@ -150,12 +136,10 @@ proof fn choosing_keeps_cover(
   require favorites.allows_one_per_device(pass.layout.levels, pass.limits)
   claim covers(pass, chosen + [device], rest)
 
-  prove not pass.is_eligible(chosen + [device], next.branch)
   prove every leaf in pass.leaf(0)..pass.layout.branches.size {
     if pass.is_eligible(chosen + [device], leaf) { is_covered(pass.layout, leaf, rest) }
   } by {
     room_only_shrinks(pass.layout, pass.limits, chosen, device, leaf)
-    prove pass.is_eligible(chosen, leaf)
     if is_below(pass.layout, leaf, next.branch) { below_a_child(pass.layout, leaf, next.branch) }
   }
 }
@@ -177,7 +161,6 @@ proof fn earliest_leaf_is_favorite(
 
   if pass.favorite(chosen, pass.layout.devices.size) is some(best) {
     leaf = pass.leaf(best)
-    prove is_covered(pass.layout, leaf, frontier)
     if frontier.first_where(entry => is_below(pass.layout, leaf, entry.branch)) is some(above) {
       above_is_earlier_and_eligible(pass, chosen, leaf, above.branch)
     }
