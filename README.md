@@ -1,3 +1,71 @@
 # replicas
 
-A Stet package that places each key's copies across a tree of failure domains, such as regions and racks. SPEC.md describes it.
+A Stet package that places each key's copies across a tree of failure domains, such as regions and racks, by rendezvous hashing. It follows a spreading rule, and audits and repairs placements that already exist. It does no input or output, so every process that has the same tree gets the same answers.
+
+Add it with `stet add PATH/TO/replicas local/replicas`, and then:
+
+```stet
+import local/replicas { Device, Rule, Tree }
+
+fn main() {
+  var tree = Tree.new(["region", "rack"], [
+    Device { name: "eu-1", path: ["europe", "rack-a"] },
+    Device { name: "eu-2", path: ["europe", "rack-b"], weight: 2 },
+    Device { name: "us-1", path: ["america", "rack-a"] },
+    Device { name: "us-2", path: ["america", "rack-b"] },
+  ])
+
+  rule = Rule { copies: 3, spread: [:at_least(2, "region"), :at_most_per(1, "rack")] }
+  placement = tree.place("photos/42.jpg", rule)
+  match placement {
+    :complete(devices) => Console.print("write to {devices.join(", ")}")
+    :partial(_, unmet) => for part in unmet { Console.print("unmet: {part}") }
+  }
+
+  holders = placement.devices()
+  tree.mark_down(holders[0])
+  repair = tree.repair("photos/42.jpg", holders, rule)
+  for step in repair.steps {
+    match step {
+      :add(device) => Console.print("copy from {repair.sources[0]} to {device}")
+      :remove(device) => Console.print("remove from {device}")
+    }
+  }
+}
+```
+
+demo/main.stet goes on to lose a whole region.
+
+| Call | What it does |
+|-|-|
+| `Tree.new(levels, devices)` | Builds a tree, with its levels from widest to narrowest. A device has a unique name, a path with a name for each level, and a weight that defaults to 1. Two regions can each have a "rack-a". |
+| `mark_down(name)`, `mark_up(name)`, `is_up(name)` | Change or read a device's state. Marking an unknown device fails. |
+| `place(key, rule)` | Returns `:complete(devices)` or `:partial(devices, unmet)`. The key's favorite device is first, and asking for more copies only adds to the end. |
+| `audit(holders, rule)` | Lists the parts of the rule that copies on those devices don't meet. Down, unknown and repeated devices don't count as copies. |
+| `repair(key, holders, rule)` | Returns the working copies (`sources`), the `steps` to take in order, and the placement `after` them. Stop if an addition fails. It fails with `NoWorkingCopy` if there's nothing to copy from. |
+
+A call fails with a `RuleError` if its rule names an unknown level, or asks for more domains than copies.
+
+## What to expect
+- **Rules.** `:at_least(n, level)` asks for n different domains, and `:at_most_per(n, level)` limits the copies in each. Copies are spread only as far as the rule says, so two may share a rack unless it forbids that.
+- **When a rule can't be met,** `place` keeps the "at most" limits, even if that means fewer copies. `repair` aims for the same, but won't remove a copy from a key that would then be short of them. So it can leave a domain crowded, even by adding a copy there for spread, and `after` says so.
+- **When a device goes down,** its copy is replaced and the key's others stay, though their order may change. A repair makes as few new copies as it can. The exception to both is a rule with an "at most" on a wider level than one of its "at least"s, where more copies may move.
+- **A repair never touches a device that's down.** When that's back, repair again with it among the holders, and the extra copy is removed.
+- **Load.** Keys' first copies are shared among the working devices by weight. Later copies are too, as far as the rule lets them be.
+- **Adding, removing or reweighting a device** takes a new tree, in which every device starts out up. It changes the weights of the domains above it, so it also moves some keys between other devices. For an outage, use `mark_down`, which doesn't.
+- **Speed.** A call scores only the children of the branches that it enters. In bench/main.stet, placing three copies takes about 4 µs among 1,024 devices (4 × 16 × 16), and 130 µs among a million (10 × 1,000 × 100). The time also grows with the square of the number of copies.
+
+## What's proved
+These hold for every call that returns.
+- An audit lists exactly the unmet parts of the rule, with the right names and numbers, and is empty exactly when the rule is met.
+- A placement, new or repaired, is on different devices that are all up. It's complete exactly when an audit of it is empty, and otherwise carries that audit's list.
+- Marking a device as down leaves the placement of a key that had no copy there exactly as it was.
+- The same devices make an identical tree, and so the same placements, in whatever order they're declared.
+- The descent picks the same devices as a scan of all the devices' scores would (favorites.stet).
+- A repair's steps lead from its sources to its `after`, with every addition before any removal. It only removes a copy if at least the rule's count remains.
+
+The proofs rely on the tree's branches being linked properly, which is checked as each tree is built.
+
+## What's only tested
+- Against a search of every alternative, in small random trees: that a placement or a repair meets the rule whenever any working devices could, that `place` keeps the limits, and how few copies move.
+- The scores: that load follows weight, and that a few keys get the devices that a separate program worked out for them.

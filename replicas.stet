@@ -146,8 +146,8 @@ pub fn Tree.audit(self, holders: [Text], rule: Rule) -> List<Unmet> fails RuleEr
   rule.unmet_by(@working(holders).map(device => @layout.devices[device]), @layout.levels)
 }
 
-// Returns the steps that bring a key's copies as close to the rule as they can get. There are none
-// if the copies already meet it. No step touches a device that's down or isn't in the tree.
+// Returns the steps that make a key's copies meet the rule, or as much of it as they safely can.
+// There are none if they already do. No step touches a device that's down or isn't in the tree.
 pub fn Tree.repair(self, key: [u8], holders: [Text], rule: Rule) -> Repair
     fails RuleError | NoWorkingCopy {
   claim succeeds == (rule.makes_sense(@layout.levels) and any name in holders { @is_up(name) })

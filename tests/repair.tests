@@ -33,6 +33,13 @@ test "a crowded copy stays if it has nowhere to go" {
   expect repair.after == :partial(holders, [:crowded("region", ["a"], allowed: 2, found: 3)])
 }
 
+test "a copy that a new one crowds out stays too, while the key is short of copies" {
+  rule = Rule { copies: 3, spread: [:at_most_per(2, "region"), :at_least(2, "rack")] }
+  repair = grid(1, 2, 2).repair("k", ["a11", "a12"], rule)
+  expect repair.steps is [:add(name)] and name.starts_with("a2")
+  expect repair.after is :partial(_, unmet) and unmet == [:crowded("region", ["a"], 2, 3)]
+}
+
 test "of the crowded copies, those that stay are in different racks" (key: List<u8>) {
   rule = Rule { copies: 2, spread: [:at_most_per(1, "region")] }
   expect grid(1, 2, 2).repair(key, ["a11", "a12", "a21"], rule).after.devices().has("a21")
