@@ -40,6 +40,11 @@ pub proof fn order_is_ignored(levels: [Text], devices: [Device], shuffled: [Devi
     every b in second { a < b or b < a or identical(a, b) }
   }
 
+  prove every i in 1..first.size { not first[i] < first[i - 1] }
+  prove every i in 0..first.size {
+    every j in 0..i { not first[i] < first[j] }
+  }
+
   permutation_sorted(first, second, (a, b) => a < b)
 }
 
