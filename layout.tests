@@ -33,3 +33,19 @@ test "an ambiguous tree is refused" {
   expect Layout.new(["region"], three_devices()) fails :wrong_path_size("a")
   expect Layout.new(["region", "rack", "host"], three_devices()) fails :wrong_path_size("a")
 }
+
+test "a tree with several mistakes reports the same one in any order" {
+  var devices = three_devices() + [
+    Device { name: "c", path: ["eu", "r2"] },
+    Device { name: "b", path: ["eu", "r3"] },
+    Device { name: "short", path: ["us"] },
+  ]
+
+  devices.swap(each(0..6), each(0..6))
+  expect Layout.new(["region", "rack"], devices) fails :repeated_device("b")
+}
+
+test "names are compared byte for byte" {
+  devices = [Device { name: "a", path: ["rack"] }, Device { name: "A", path: ["Rack"] }]
+  expect Layout.new(["level"], devices).children(root).size == 2
+}

@@ -28,10 +28,13 @@ fn place_before_and_after(tree: Tree, name: Text, key: [u8], rule: Rule) -> (Pla
   (before, after)
 }
 
-// The same devices make the same tree, in whatever order they're declared.
+// The same devices make the same tree, or the same error, in whatever order they're declared.
 pub proof fn order_is_ignored(levels: [Text], devices: [Device], shuffled: [Device]) {
   require is_permutation(devices, shuffled)
   claim if Tree.new(levels, devices) returns tree { identical(Tree.new(levels, shuffled), tree) }
+  claim if Tree.new(levels, devices) fails error {
+    Tree.new(levels, shuffled) fails other and other == error
+  }
 
   (first, second) = (devices.sorted(), shuffled.sorted())
   prove is_permutation(first, second)

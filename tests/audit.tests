@@ -19,6 +19,27 @@ test "every unmet part is listed, in the rule's order" {
   ]
 }
 
+test "each of a level's parts is reported if it's unmet, and not just the strictest" {
+  rule = Rule {
+    copies: 3,
+    spread: [
+      :at_least(3, "region"),
+      :at_least(1, "region"),
+      :at_least(2, "region"),
+      :at_most_per(2, "region"),
+      :at_most_per(3, "region"),
+      :at_most_per(1, "region"),
+    ],
+  }
+
+  expect grid(2, 2, 2).audit(["a11", "a12", "a21"], rule) == [
+    :too_few_domains("region", wanted: 3, found: 1),
+    :too_few_domains("region", wanted: 2, found: 1),
+    :crowded("region", ["a"], allowed: 2, found: 3),
+    :crowded("region", ["a"], allowed: 1, found: 3),
+  ]
+}
+
 test "a down, unknown or repeated device isn't a copy" {
   var tree = grid(2, 2, 2)
   tree.mark_down("b11")

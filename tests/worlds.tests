@@ -24,8 +24,9 @@ pub fn random_world(edit rng: random.Rng) -> World {
   copies = 1 + rng.below(5)
   var spread = List<Spread>()
   for level in levels {
-    if rng.below(2) == 0 { spread.push(:at_least(1 + rng.below(copies), level)) }
-    if rng.below(3) == 0 { spread.push(:at_most_per(1 + rng.below(3), level)) }
+    // A level may get several parts of one kind.
+    while rng.below(2) == 0 { spread.push(:at_least(1 + rng.below(copies), level)) }
+    while rng.below(3) == 0 { spread.push(:at_most_per(1 + rng.below(3), level)) }
   }
 
   rng.shuffle(edit spread)
