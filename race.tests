@@ -11,6 +11,14 @@ test "the logarithm is close to the exact one" (number: u64) {
 
 expect is_close(0) and is_close(u64.max_value()) and minus_log2(u64.max_value()) >= 0
 
+const pinned: [u8] = embed "tests/pinned.txt"
+
+test "the logarithms are the pinned ones, to the last bit" {
+  var all = ""
+  for n in 0..20_000 { all.add("{minus_log2(splitmix.mix(u64(n)) >> (n % 64))}\n") }
+  expect pinned.contains("\nlogarithms 20000 => {xxh.xxh64(all).hex(16)}\n")
+}
+
 test "siblings come first in proportion to their weights" {
   layout = Layout.new(
     [],

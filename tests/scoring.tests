@@ -9,8 +9,8 @@ fn pinned(key: Str) -> Text {
   Tree.new(levels, devices).place(key, two_regions).devices().join(" ")
 }
 
-// If these change, so does the place of every user's data. They were worked out by a separate
-// program, which scored every device in floating point.
+// If these change, so does the place of every user's data. They're the first answers that were
+// pinned, and pinned.txt has many more.
 test pinned {
   ""              => "b33 a13 b21"
   "a"             => "b13 c31 b22"
