@@ -2,7 +2,7 @@
 
 ## Open questions about the spec
 - **Which spreading rules are there?** The spec gives one example. We offer two kinds, for any level: "in at least n domains" and "at most n in each domain".
-- **What gives way when a rule can't be met?** A new placement never exceeds an "at most", even if that means fewer copies, and an "at least" that can't be met costs no copies. A repair would rather leave a domain crowded than remove a copy that the key needs.
+- **What gives way when a rule can't be met?** A new placement never exceeds an "at most", even if that means fewer copies, and an "at least" that can't be met costs no copies. A repair would rather leave a domain crowded than remove a copy that the key needs, either for its count or to keep the spread that it already has towards an "at least".
 - **Is an extra copy a fault?** We take "three copies" to mean exactly three, so an audit reports a fourth and a repair removes it.
 - **How is load shared in an uneven tree?** The spec doesn't say. We share it by device, and not by branch, and let a device have a weight.
 
@@ -13,6 +13,7 @@
 4. The same key and tree give me the same devices, in whatever order the tree was declared, on every machine and in every release.
 5. Marking a device as down never disturbs a key that had no copy there.
 6. Following a repair list never loses my data: it adds before it removes, and never removes a copy if that would leave fewer than I asked for.
+7. A repair never takes my key further from an "at least" than it was.
 
 ## Other rules
 - A tree with several mistakes reports the same one in whatever order its devices were declared.

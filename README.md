@@ -48,7 +48,7 @@ A call fails with a `RuleError` if its rule names an unknown level, or asks for 
 
 ## What to expect
 - **Rules.** `:at_least(n, level)` asks for n different domains, and `:at_most_per(n, level)` limits the copies in each. Copies are spread only as far as the rule says, so two may share a rack unless it forbids that.
-- **When a rule can't be met,** `place` keeps the "at most" limits, even if that means fewer copies. `repair` aims for the same, but won't remove a copy from a key that would then be short of them. So it can leave a domain crowded, even by adding a copy there for spread, and `after` says so.
+- **When a rule can't be met,** `place` keeps the "at most" limits, even if that means fewer copies. `repair` aims for the same, but won't remove a copy from a key that would then be short of them, or further from an "at least" than it was. So it can leave a domain crowded, even by adding a copy there for spread, and `after` says so.
 - **When a device goes down,** its copy is replaced and the key's others stay, though their order may change. A repair makes as few new copies as it can. The exception to both is a rule with an "at most" on a wider level than one of its "at least"s, where more copies may move.
 - **A repair never touches a device that's down.** When that's back, repair again with it among the holders, and the extra copy is removed.
 - **Load.** Keys' first copies are shared among the working devices by weight. Later copies are too, as far as the rule lets them be.

@@ -4,24 +4,24 @@ part proofs/descent
 
 import ./favorites { Pass, fits }
 import ./layout { Layout, root }
+import ./plan { Plan }
 import ./race
 
 // When the race reaches a branch.
 data Arrival { time: i128, branch: Size }
 
-// Returns the devices that these passes choose for a key, in order.
-pub fn choose(layout: Layout, alive: [Bool], key: u64, passes: [List<Int>]) -> List<Size> {
-  proved require layout.is_consistent(alive)
-  proved require every limits in passes { favorites.allows_one_per_device(layout.levels, limits) }
-  claim result == favorites.chosen_by(layout, alive, key, passes)
+// Returns the devices that a plan's passes choose for a key, in order.
+pub fn choose(layout: Layout, alive: [Bool], key: u64, plan: Plan) -> List<Size> {
+  proved require layout.is_consistent(alive), plan.limits.size == layout.levels.size + 2
+  claim result == favorites.chosen_by(layout, alive, key, plan, layout.levels.size + 1)
   claim layout.are_working(alive, result)
 
   var chosen = List<Size>()
-  for at, limits in passes {
-    invariant chosen == favorites.chosen_by(layout, alive, key, passes[..at])
+  for depth in 1..plan.wanted.size {
+    invariant chosen == favorites.chosen_by(layout, alive, key, plan, depth - 1)
     invariant layout.are_working(alive, chosen)
 
-    fill(edit chosen, layout, alive, key, limits)
+    if chosen.size < plan.wanted[depth] { fill(edit chosen, layout, alive, key, plan.pass(depth)) }
   }
 
   chosen

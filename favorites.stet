@@ -2,13 +2,16 @@
 // for proofs: descent.stet is proved to agree with it.
 
 import ./layout { Layout, root }
+import ./plan { Plan }
 import ./race
 
-// Returns the devices that some passes choose, in order.
-pub spec fn chosen_by(layout: Layout, alive: [Bool], key: u64, passes: [List<Int>]) -> [Size] {
-  limits = passes.last() else return []
-  Pass { layout, alive, key, limits }.filled(
-    chosen_by(layout, alive, key, passes[..passes.size - 1])
+// Returns the devices that the passes down to a depth choose, in order.
+pub spec fn chosen_by(layout: Layout, alive: [Bool], key: u64, plan: Plan, depth: Int) -> [Size] {
+  decreases max(depth, 0)
+
+  if depth <= 0 { return [] }
+  Pass { layout, alive, key, limits: plan.pass_limits(depth) }.filled(
+    chosen_by(layout, alive, key, plan, depth - 1)
   )
 }
 
@@ -110,21 +113,22 @@ pub proof fn unchosen_device_is_ignored(
   alive: [Bool],
   later: [Bool],
   key: u64,
-  passes: [List<Int>],
+  plan: Plan,
+  depth: Int,
   lost: Size,
 ) {
   require loses_only(layout, alive, later, lost)
-  require not chosen_by(layout, alive, key, passes).has(lost)
-  decreases passes.size
-  claim chosen_by(layout, later, key, passes) == chosen_by(layout, alive, key, passes)
+  require not chosen_by(layout, alive, key, plan, depth).has(lost)
+  decreases max(depth, 0)
+  claim chosen_by(layout, later, key, plan, depth) == chosen_by(layout, alive, key, plan, depth)
 
-  limits = passes.last() else return
-  earlier = passes[..passes.size - 1]
-  unchosen_device_is_ignored(layout, alive, later, key, earlier, lost)
+  if depth <= 0 { return }
+  limits = plan.pass_limits(depth)
+  unchosen_device_is_ignored(layout, alive, later, key, plan, depth - 1, lost)
   pass_ignores(
     Pass { layout, alive, key, limits },
     Pass { layout, alive: later, key, limits },
-    chosen_by(layout, alive, key, earlier),
+    chosen_by(layout, alive, key, plan, depth - 1),
     lost,
   )
 }

@@ -3,40 +3,69 @@
 import ./descent
 import ./favorites
 import ./layout { Layout, is_distinct }
-import ./plan
+import ./plan as plans { Plan }
 import ./race
-import ./rules { Rule, RuleError }
 
 // Makes the same passes as a new placement does, but tries the working copies first in each.
-pub fn choose(working: [Size], layout: Layout, alive: [Bool], key: u64, rule: Rule) -> List<Size>
-    fails RuleError {
+pub fn choose(working: [Size], layout: Layout, alive: [Bool], key: u64, plan: Plan) -> List<Size> {
   proved require layout.is_consistent(alive), layout.are_working(alive, working)
-  claim succeeds == rule.makes_sense(layout.levels)
-  claim if succeeds { layout.are_working(alive, result) }
-  claim if succeeds {
-    result.size >= rule.copies or every device in working { result.has(device) }
-  }
+  proved require plan.limits.size == layout.levels.size + 2
+  claim layout.are_working(alive, result)
+  claim result.size >= plan.limits[0] or every device in working { result.has(device) }
 
   // In the key's own order, a stand-in is the copy to go once the original is back.
   ranked = working.sorted_by(device => (race.arrival(layout, layout.leaf(device), key), device))
 
   var chosen = List<Size>()
-  for limits in plan.passes(rule, layout.levels) {
-    keep(edit chosen, ranked, layout, limits)
-    descent.fill(edit chosen, layout, alive, key, limits)
-  }
-
-  // A crowded copy that has nowhere to go is better than no copy, so it stays.
-  fallbacks = plan.fallback_passes(rule, layout.levels)
-  for at, limits in fallbacks {
-    invariant if at == fallbacks.size {
-      chosen.size >= rule.copies or every device in ranked { chosen.has(device) }
+  for depth in 1..plan.wanted.size {
+    invariant layout.are_working(alive, chosen)
+    invariant if depth == plan.wanted.size {
+      chosen.size >= plan.limits[0] or every device in ranked { chosen.has(device) }
     }
 
+    wanted = plan.wanted[depth]
+    if chosen.size >= wanted { continue }
+    limits = plan.pass(depth)
     keep(edit chosen, ranked, layout, limits)
+    descent.fill(edit chosen, layout, alive, key, limits)
+    if chosen.size < wanted { keep_crowded(edit chosen, ranked, layout, depth, wanted) }
   }
 
   chosen
+}
+
+// Makes up for a pass that fell short. A crowded copy that has nowhere to go stays, if the key
+// would otherwise have too few copies, or lose some of the spread that it has and the rule wants.
+fn keep_crowded(
+  edit chosen: List<Size>,
+  devices: [Size],
+  layout: Layout,
+  depth: Size,
+  wanted: Int,
+) {
+  proved require 0 < depth <= layout.levels.size + 1
+  proved require every device in devices { device < layout.devices.size }
+  claim if is_distinct(old chosen) { is_distinct(chosen) }
+  claim every device in chosen { (old chosen).has(device) or devices.has(device) }
+  claim if depth > layout.levels.size {
+    chosen.size >= wanted or every device in devices { chosen.has(device) }
+  }
+
+  var total = wanted
+  if depth <= layout.levels.size {
+    var spread = List<Size>()
+    keep(edit spread, devices, layout, plans.loose_pass(layout.levels.size, depth, wanted))
+    total = spread.size
+  }
+
+  // Those that stay are spread as widely as they can be.
+  for level in 1..depth + 1 {
+    invariant if level > layout.levels.size + 1 {
+      chosen.size >= total or every device in devices { chosen.has(device) }
+    }
+
+    keep(edit chosen, devices, layout, plans.loose_pass(layout.levels.size, level, total))
+  }
 }
 
 fn keep(edit chosen: List<Size>, devices: [Size], layout: Layout, limits: [Int]) {

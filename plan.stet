@@ -1,57 +1,76 @@
 // Turns a rule into passes, each of which takes a key's favorite devices that fit some limits.
 //
 // Each "at least" gets a pass that allows one copy in each domain of its level, and a last pass
-// adds the remaining copies. The widest level goes first, since copies in different regions are in
-// different racks too. So no pass spoils a later one, and there's never a need to backtrack.
+// does the same for devices, which adds the remaining copies. The widest level goes first, since
+// copies in different regions are in different racks too. So no pass spoils a later one, and
+// there's never a need to backtrack.
 
-import ./favorites { allows_one_per_device }
 import ./rules { Rule, RuleError }
 
 // The most copies that a branch may hold, by its depth. The first is for the whole tree, and the
 // last is for a device.
 pub type Limits = List<Int>
 
-pub fn passes(rule: Rule, levels: [Text]) -> List<Limits> fails RuleError {
+pub type Plan {
+  pub readonly limits: Limits,
+  pub readonly wanted: List<Int>,  // How many branches at each depth should hold a copy.
+}
+  claim @wanted.size == @limits.size >= 2
+  claim @limits[@limits.size - 1] == 1 and @wanted[@wanted.size - 1] == @limits[0]
+  claim every most in @limits { most >= 1 }
+  claim every count in @wanted { 0 <= count <= @limits[0] }
+
+pub fn Plan.new(rule: Rule, levels: [Text]) -> Plan fails RuleError {
   claim succeeds == rule.makes_sense(levels)
   claim if succeeds {
-    every limits in result { allows_one_per_device(levels, limits) }
+    result.limits.size == levels.size + 2 and result.limits[0] == rule.copies
   }
 
-  var limits = loosest(rule, levels)
-  var domains_wanted = List.filled(levels.size + 1, 0)
+  var limits = List.filled(levels.size + 1, Int(rule.copies)) + [1]
+  var wanted = List.filled(levels.size + 1, 0) + [Int(rule.copies)]
   for part in rule.spread {
     depth = rule.depth_of(part, levels)
     match part {
-      :at_least(domains, _) => domains_wanted[depth] = max(domains_wanted[depth], domains)
+      :at_least(domains, _) => wanted[depth] = max(wanted[depth], domains)
       :at_most_per(copies, _) => limits[depth] = min(limits[depth], copies)
     }
   }
 
-  var all = List<Limits>()
-  for depth, domains in domains_wanted {
-    if domains > 0 { all.push(one_each(limits, depth, domains)) }
-  }
-
-  all.push(limits)
-  all
+  Plan { limits, wanted }
 }
 
-// Returns passes that ignore the rule's limits, and spread its copies as widely as they can.
-pub fn fallback_passes(rule: Rule, levels: [Text]) -> List<Limits> {
-  claim every limits in result { allows_one_per_device(levels, limits) }
-  claim result.last() is some(limits)
-    and favorites.limits_only_the_total(levels, limits, rule.copies)
+// Returns the limits for the pass that spreads copies over the branches at a depth.
+pub fn Plan.pass(self, depth: Size) -> Limits {
+  proved require 0 < depth < @limits.size
+  claim result == @pass_limits(depth)
 
-  last = loosest(rule, levels)
-  List.filled_by(levels.size, level => one_each(last, level + 1, rule.copies)) + [last]
-}
-
-fn loosest(rule: Rule, levels: [Text]) -> Limits {
-  List.filled(levels.size + 1, Int(rule.copies)) + [1]
-}
-
-fn one_each(take limits: Limits, depth: Size, total: Int) -> Limits {
-  limits[0] = total
+  var limits = copy @limits
+  limits[0] = @wanted[depth]
   limits[depth] = 1
   limits
+}
+
+// Returns limits that ignore the rule's, and allow one copy in each branch at a depth.
+pub fn loose_pass(level_count: Size, depth: Size, total: Int) -> Limits {
+  claim result == loose_limits(level_count, depth, total)
+
+  List.filled_by(level_count + 2, at => if at < depth { total } else { 1 })
+}
+
+// The claims are written in terms of these definitions.
+
+pub spec fn Plan.pass_limits(self, depth: Int) -> [Int] {
+  claim result.size == @limits.size
+
+  if not 0 < depth < @limits.size { return @limits }
+  @limits.with_item_at(0, @wanted[depth]).with_item_at(depth, 1)
+}
+
+pub spec fn loose_limits(level_count: Size, depth: Int, total: Int) -> [Int] {
+  claim result.size == level_count + 2
+  claim every at, most in result {
+    most == if at < depth { total } else { 1 }
+  }
+
+  range_list(0, level_count + 2).map(at => if at < depth { total } else { 1 })
 }

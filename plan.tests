@@ -10,5 +10,6 @@ test "the widest level goes first, and the strictest part for a level decides" {
     ],
   }
 
-  expect passes(rule, ["region", "rack"]) == [[2, 1, 6, 1], [4, 3, 1, 1], [6, 3, 6, 1]]
+  plan = Plan.new(rule, ["region", "rack"])
+  expect [1, 2, 3].map(depth => plan.pass(depth)) == [[2, 1, 6, 1], [4, 3, 1, 1], [6, 3, 6, 1]]
 }

@@ -9,7 +9,7 @@ import ./descent
 import ./favorites
 import ./layout as layouts { Layout, root }
 import ./mending
-import ./plan
+import ./plan { Plan }
 import ./race
 import ./rules
 
@@ -127,8 +127,8 @@ pub fn Tree.place(self, key: [u8], rule: Rule) -> Placement fails RuleError {
   claim succeeds == rule.makes_sense(@layout.levels)
   claim if succeeds { @are_working(result.devices()) and @is_honest(result, rule) }
 
-  passes = plan.passes(rule, @layout.levels)
-  @placement(descent.choose(@layout, @alive, race.hash_key(key), passes), rule)
+  chosen = descent.choose(@layout, @alive, race.hash_key(key), Plan.new(rule, @layout.levels))
+  @placement(chosen, rule)
 }
 
 // Returns each part of the rule that copies on the named devices don't meet. A device that's down
@@ -164,7 +164,8 @@ pub fn Tree.repair(self, key: [u8], holders: [Text], rule: Rule) -> Repair
   claim if succeeds { result.is_safe(rule) }
 
   working = @working(holders)
-  chosen = mending.choose(working, @layout, @alive, race.hash_key(key), rule)
+  chosen =
+    mending.choose(working, @layout, @alive, race.hash_key(key), Plan.new(rule, @layout.levels))
   if working.is_empty() { fail NoWorkingCopy {} }
 
   kept = working.filter(device => chosen.has(device))

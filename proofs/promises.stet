@@ -11,13 +11,14 @@ fn place_before_and_after(tree: Tree, name: Text, key: [u8], rule: Rule) -> (Pla
   later.mark_down(name)
   after = later.place(key, rule)
   if tree.layout.positions.get(name) is some(lost) and not before.devices().has(name) {
-    passes = plan.passes(rule, tree.layout.levels)
+    passes = Plan.new(rule, tree.layout.levels)
     proof favorites.unchosen_device_is_ignored(
       tree.layout,
       tree.alive,
       later.alive,
       race.hash_key(key),
       passes,
+      tree.layout.levels.size + 1,
       lost,
     )
 

@@ -1,7 +1,7 @@
 import random
-import replicas { NoWorkingCopy, Repair, Rule }
-import ./trees { grid, two_regions }
-import ./worlds { World, for_worlds }
+import replicas { NoWorkingCopy, Repair, Rule, Tree }
+import ./trees { grid, grid_devices, levels, two_regions }
+import ./worlds { World, for_worlds, for_worlds_of_any_size }
 
 test "copies that meet the rule stay, even where the key wouldn't have put them" (key: List<u8>) {
   holders: List<Text> = ["b22", "a11", "a12"]
@@ -45,6 +45,14 @@ test "of the crowded copies, those that stay are in different racks" (key: List<
   expect grid(1, 2, 2).repair(key, ["a11", "a12", "a21"], rule).after.devices().has("a21")
 }
 
+test "a crowded copy stays if the key's spread needs it" (key: List<u8>) {
+  // Two copies in each region would be in three racks, and the key has the four that it wants.
+  tree = Tree.new(levels, grid_devices(1, 4, 1) + grid_devices(2, 1, 2)[2..])
+  rule = Rule { copies: 4, spread: [:at_most_per(2, "region"), :at_least(4, "rack")] }
+  repair = tree.repair(key, ["a11", "a21", "a31", "a41"], rule)
+  expect repair.after is :partial(_, unmet) and unmet == [:crowded("region", ["a"], 2, 3)]
+}
+
 test "with nothing to copy from, a repair is refused" {
   var tree = grid(2, 2, 2)
   tree.mark_down("a11")
@@ -62,7 +70,7 @@ fn random_repair(world: World, edit rng: random.Rng) -> (List<Text>, Repair)? {
 
 test "following the steps never loses data, and leaves nothing more to do" (seed: u64) {
   var rng = random.new(seed)
-  for_worlds(seed, world => {
+  for_worlds_of_any_size(seed, world => {
     (working, repair) = random_repair(world, edit rng) else return
     expect repair.sources.sorted() == working.sorted()
 
@@ -95,6 +103,31 @@ test "a repair meets the rule if any devices could, and makes the fewest new cop
     if fewest == 0 or not world.limits_a_wider_level_than_it_spreads() {
       expect repair.steps.count(step => step is :add(_)) == fewest
     }
+  })
+}
+
+test "a repair makes all the copies it can, and as many domains as the limits allow" (seed: u64) {
+  var rng = random.new(seed)
+  for_worlds(seed, world => {
+    (working, repair) = random_repair(world, edit rng) else return
+    after = repair.after.devices()
+    expect min(working.size, world.rule.copies) <= after.size <= world.rule.copies
+    for rival in world.candidates().filter(set => world.keeps_limits(set)) {
+      expect rival.size <= after.size and world.is_as_spread(after, rival)
+    }
+
+    // A key that's left short has no device that it could add without crowding a domain.
+    if after.size < world.rule.copies {
+      expect world.up().all(name => after.has(name) or world.is_crowded_by(name, after + [name]))
+    }
+  })
+}
+
+test "a repair keeps the spread that the key had, as far as the rule asks for it" (seed: u64) {
+  var rng = random.new(seed)
+  for_worlds_of_any_size(seed, world => {
+    (working, repair) = random_repair(world, edit rng) else return
+    expect world.is_as_spread(repair.after.devices(), working)
   })
 }
 

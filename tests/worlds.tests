@@ -1,4 +1,4 @@
-// Small random trees and rules, and a plain judge of them that calls nothing in the package.
+// Random trees and rules, and a plain judge of them that calls nothing in the package.
 import random
 import replicas { Device, Rule, Spread, Tree }
 
@@ -33,10 +33,67 @@ pub fn random_world(edit rng: random.Rng) -> World {
   World { levels, devices, down, rule: Rule { copies, spread }, key: "key {rng.next()}" }
 }
 
+// Region 0 has many racks and the others have few, so a limit on copies works against the spread.
+fn tight_world(edit rng: random.Rng) -> World {
+  levels: List<Text> = ["region", "zone", "rack"]
+  devices = List.filled_by(7 + rng.below(3), n => {
+    path = if n < 5 {
+      [0, rng.below(4), rng.below(4)]
+    } else {
+      [1 + rng.below(5) / 4, 0, rng.below(5) / 4]
+    }
+
+    Device { name: "d{n}", path: path.map(name => "{name}") }
+  })
+
+  copies = 4 + rng.below(3)
+  var spread: List<Spread> = [:at_most_per(1 + rng.below(3), "region")]
+  if rng.below(3) == 0 {
+    spread.push(:at_most_per(1 + rng.below(2), levels[1 + rng.below(2)]))
+  }
+
+  for level in levels {
+    if rng.below(3) > 0 { spread.push(:at_least(copies - rng.below(3), level)) }
+  }
+
+  World { levels, devices, down: [], rule: Rule { copies, spread }, key: "key {rng.next()}" }
+}
+
+// These have too many devices for a search of every alternative.
+fn large_world(edit rng: random.Rng) -> World {
+  levels: List<Text> = ["region", "zone", "rack"]
+  fan_outs = List.filled_by(32, _ => 1 + rng.below(3) * rng.below(3))
+  regions = 1 + rng.below(4)
+  var devices = List<Device>(), down = List<Text>()
+  for n in 0..10 + rng.below(30) {
+    region = rng.below(regions)
+    zone = rng.below(fan_outs[region])
+    rack = rng.below(fan_outs[4 + region * 5 + zone])
+    devices.push(Device { name: "d{n}", path: ["{region}", "{zone}", "{rack}"] })
+    if rng.below(6) == 0 { down.push("d{n}") }
+  }
+
+  copies = 3 + rng.below(7)
+  var spread = List<Spread>()
+  for level in levels {
+    if rng.below(2) == 0 { spread.push(:at_most_per(1 + rng.below(3), level)) }
+    if rng.below(3) > 0 { spread.push(:at_least(max(1, copies - rng.below(5)), level)) }
+  }
+
+  World { levels, devices, down, rule: Rule { copies, spread }, key: "key {rng.next()}" }
+}
+
 // Runs a check on a batch of worlds, since few of them have any one awkward shape.
 pub fn for_worlds<E>(seed: u64, check: fn(World) fails E) fails E {
   var rng = random.new(seed)
   for _ in 0..20 { check(random_world(edit rng)) }
+  for _ in 0..5 { check(tight_world(edit rng)) }
+}
+
+pub fn for_worlds_of_any_size<E>(seed: u64, check: fn(World) fails E) fails E {
+  for_worlds(seed, check)
+  var rng = random.new(seed)
+  for _ in 0..10 { check(large_world(edit rng)) }
 }
 
 pub fn World.tree(self) -> Tree {
@@ -65,6 +122,22 @@ pub fn World.is_met_by(self, names: [Text]) -> Bool {
 
 pub fn World.keeps_limits(self, names: [Text]) -> Bool {
   @rule.spread.all(part => part is :at_least(_, _) or @meets(names, part))
+}
+
+// Says whether some devices come as close as a rival's to each of the rule's "at least"s.
+pub fn World.is_as_spread(self, names: [Text], rival: [Text]) -> Bool {
+  @rule.spread.all(part => {
+    :at_least(wanted, level) = part else return true
+    Set.of(@domains(names, level)).size >= min(Set.of(@domains(rival, level)).size, wanted)
+  })
+}
+
+// Says whether one of some devices is in a domain that has too many of them.
+pub fn World.is_crowded_by(self, name: Text, names: [Text]) -> Bool {
+  @rule.spread.any(part => {
+    :at_most_per(allowed, level) = part else return false
+    @domains(names, level).count(domain => domain == @domains([name], level)[0]) > allowed
+  })
 }
 
 pub fn World.meets(self, names: [Text], part: Spread) -> Bool {
