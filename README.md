@@ -64,8 +64,6 @@ These hold for every call that returns.
 - The descent picks the same devices as a scan of all the devices' scores would (favorites.stet).
 - A repair's steps lead from its sources to its `after`, with every addition before any removal. It only removes a copy if at least the rule's count remains.
 
-The proofs rely on the tree's branches being linked properly, which is checked as each tree is built.
-
 ## What's only tested
 - Against a search of every alternative, in small random trees: that a placement or a repair meets the rule whenever any working devices could, that `place` keeps the limits, and how few copies move.
 - The scores: that load follows weight, and that a few keys get the devices that a separate program worked out for them.

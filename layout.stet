@@ -1,6 +1,8 @@
 // The shape of a tree of failure domains. It doesn't depend on the order in which the devices were
 // declared, or on which of them are down.
 
+part proofs/layout
+
 import xxh
 
 // A device's share of the keys, in any unit, such as gigabytes.
@@ -44,7 +46,9 @@ pub type Layout {
   pub readonly devices: List<Device>,
   pub readonly branches: List<Branch>,
   pub readonly positions: Map<Text, Size>,  // Finds a device by its name.
-} where is_tree(branches, devices.size, levels.size)
+}
+  claim is_tree(@branches, @devices, @levels.size)
+  claim every device in @devices { device.path.size == @levels.size }
   claim every name, at in @positions { at < @devices.size and @devices[at].name == name }
   claim every at, device in @devices { @positions.get(device.name) == at }
 
@@ -63,39 +67,21 @@ pub fn Layout.children(self, parent: Size) -> [Branch] {
   @branches[@branches[parent].first_child..@branches[parent].end_child]
 }
 
-// Says whether parents and children agree, and the last branches are the devices.
-fn is_tree(branches: [Branch], device_count: Size, level_count: Size) -> Bool {
-  first_leaf = branches.size - device_count
-  first_leaf > root
-    and (every at in 1..branches.size {
-      parent = branches[at].parent
-      parent < min(at, first_leaf)
-        and branches[parent].first_child <= at < branches[parent].end_child
-    })
-    and (every at in 0..first_leaf {
-      branches[at].depth <= level_count
-        and root < branches[at].first_child <= branches[at].end_child <= branches.size
-        and every child in branches[at].first_child..branches[at].end_child {
-          branches[child].parent == at
-        }
-    })
-    and every at in first_leaf..branches.size {
-      leaf = branches[at]
-      leaf.depth == level_count + 1
-        and leaf.first_device == at - first_leaf
-        and leaf.end_device == leaf.first_device + 1
-    }
-}
-
 fn from_sorted(levels: [Text], take devices: List<Device>) -> Layout fails TreeError {
+  proved require every at, device in devices {
+    every earlier in 0..at { not device < devices[earlier] }
+  }
+
   for at, level in levels {
     if levels[..at].has(level) { fail :repeated_level(level) }
   }
 
   var positions = Map<Text, Size>()
   for at, device in devices {
+    invariant positions.size == at
     invariant every name, done in positions { done < at and devices[done].name == name }
     invariant every done in 0..at { positions.get(devices[done].name) == done }
+    invariant every done in 0..at { devices[done].path.size == levels.size }
 
     if device.path.size != levels.size { fail :wrong_path_size(device.name) }
     if positions.has(device.name) { fail :repeated_device(device.name) }
@@ -106,6 +92,9 @@ fn from_sorted(levels: [Text], take devices: List<Device>) -> Layout fails TreeE
 }
 
 fn branches_of(devices: [Device], level_count: Size) -> List<Branch> {
+  proved require is_orderly(devices, level_count)
+  claim is_tree(result, devices, level_count)
+
   var branches: List<Branch> = [
     Branch {
       id: 0,
@@ -118,25 +107,80 @@ fn branches_of(devices: [Device], level_count: Size) -> List<Branch> {
   ]
 
   var level_start = 0
-  for _ in 0..=level_count {
+  for depth in 0..level_count + 1 {
+    invariant (level_start > root) == (depth > 0)
+    invariant is_linked(branches, devices, level_count, level_start)
+    invariant is_row(branches, level_start, branches.size, depth, 0, devices.size)
+
     level_end = branches.size
-    for parent in level_start..level_end { add_children(edit branches, parent, devices) }
+    spec var reached = 0
+    for parent in level_start..level_end {
+      invariant is_linked(branches, devices, level_count, parent)
+      invariant is_row(branches, parent, level_end, depth, reached, devices.size)
+      invariant is_row(branches, level_end, branches.size, depth + 1, 0, reached)
+
+      spec reached = branches[parent].end_device
+      add_children(edit branches, parent, devices, level_count)
+    }
+
     level_start = level_end
   }
 
+  proof last_row_is_the_devices(branches, devices, level_count, level_start)
   branches
 }
 
-fn add_children(edit branches: List<Branch>, parent: Size, devices: [Device]) {
-  above = branches[parent]
-  branches[parent].first_child = branches.size
+fn add_children(edit branches: List<Branch>, parent: Size, devices: [Device], level_count: Size) {
+  proved require is_orderly(devices, level_count), parent < branches.size
+  proved require is_linked(branches, devices, level_count, parent)
+  proved require branches[parent].depth <= level_count
+  spec before = old branches
+  claim is_linked(branches, devices, level_count, parent + 1)
+  claim is_row(
+    branches,
+    before.size,
+    branches.size,
+    before[parent].depth + 1,
+    before[parent].first_device,
+    before[parent].end_device,
+  )
+  claim every at in parent + 1..before.size { branches[at] == before[at] }
 
-  var first_device = above.first_device
-  for group in devices[first_device..above.end_device].chunks_by(d => d.name_below(above.depth)) {
-    end_device = first_device + group.size
-    branches.push(Branch {
-      id: xxh.xxh64(group[0].name_below(above.depth), above.id),
-      pace: u64.max_value() / u64(group.sum(device => Int(device.weight))),
+  children = children_of(branches[parent], parent, devices, level_count)
+  branches[parent].first_child = branches.size
+  branches.append(children)
+  branches[parent].end_child = branches.size
+}
+
+fn children_of(above: Branch, parent: Size, devices: [Device], level_count: Size) -> List<Branch> {
+  proved require is_orderly(devices, level_count), above.depth <= level_count
+  proved require is_domain(devices, above.first_device, above.end_device, above.depth)
+  proved require above.first_device <= above.end_device <= devices.size
+  claim is_row(result, 0, result.size, above.depth + 1, above.first_device, above.end_device)
+  claim every child in result {
+    child.parent == parent and is_inside(child, above) and is_filled(child, devices)
+  }
+
+  var children = List<Branch>(), first_device = above.first_device
+  while first_device < above.end_device {
+    invariant above.first_device <= first_device <= above.end_device
+    invariant is_row(children, 0, children.size, above.depth + 1, above.first_device, first_device)
+    invariant every child in children {
+      child.parent == parent and is_inside(child, above) and is_filled(child, devices)
+    }
+
+    invariant if above.first_device < first_device < above.end_device {
+      name_at(devices, first_device - 1, above.depth) != name_at(devices, first_device, above.depth)
+    }
+
+    decreases above.end_device - first_device
+
+    name = devices[first_device].name_below(above.depth)
+    end_device = end_of_run(devices[..above.end_device], first_device, above.depth)
+    proof run_is_domain(devices, level_count, above, first_device, end_device)
+    children.push(Branch {
+      id: xxh.xxh64(name, above.id),
+      pace: pace_of(devices[first_device..end_device]),
       depth: above.depth + 1,
       parent,
       first_device,
@@ -146,12 +190,104 @@ fn add_children(edit branches: List<Branch>, parent: Size, devices: [Device]) {
     first_device = end_device
   }
 
-  branches[parent].end_child = branches.size
+  children
+}
+
+// Returns where the devices stop sharing the first one's name below a depth.
+fn end_of_run(devices: [Device], first: Size, depth: Size) -> Size {
+  proved require first < devices.size
+  claim first < result <= devices.size
+  claim every at in first..result {
+    name_at(devices, at, depth) == name_at(devices, first, depth)
+  }
+
+  claim result == devices.size or name_at(devices, result, depth) != name_at(devices, first, depth)
+
+  name = devices[first].name_below(depth)
+  for at in first + 1..devices.size {
+    invariant every done in first..at { name_at(devices, done, depth) == name }
+
+    if devices[at].name_below(depth) != name { return at }
+  }
+
+  devices.size
+}
+
+fn pace_of(devices: [Device]) -> u64 {
+  proved require 0 < devices.size < 1 << 32
+
+  u64.max_value() / devices.sum(device => u64(device.weight))
 }
 
 // Returns the name of the child that leads to this device, from a branch at the given depth.
 fn Device.name_below(self, depth: Size) -> Str {
   if depth < @path.size { @path[depth] } else { @name }
+}
+
+// The claims are written in terms of these definitions.
+
+// Says whether every branch has its children, and the last branches are the devices.
+pub spec fn is_tree(branches: [Branch], devices: [Device], level_count: Size) -> Bool {
+  first_leaf = branches.size - devices.size
+  first_leaf > root
+    and is_linked(branches, devices, level_count, first_leaf)
+    and every at in first_leaf..branches.size {
+      leaf = branches[at]
+      leaf.depth == level_count + 1
+        and leaf.first_device == at - first_leaf
+        and leaf.end_device == leaf.first_device + 1
+    }
+}
+
+// Says whether parents and children agree, where only the first few branches are parents.
+spec fn is_linked(branches: [Branch], devices: [Device], level_count: Size, parents: Int) -> Bool {
+  0 <= parents <= branches.size
+    and root < branches.size
+    and branches[root].depth == 0
+    and branches[root].first_device == 0
+    and branches[root].end_device == devices.size
+    and (every at in 1..branches.size {
+      parent = branches[at].parent
+      parent < min(at, parents)
+        and branches[parent].first_child <= at < branches[parent].end_child
+        and is_inside(branches[at], branches[parent])
+        and is_filled(branches[at], devices)
+    })
+    and every at in 0..parents {
+      branches[at].depth <= level_count
+        and root < branches[at].first_child <= branches[at].end_child <= branches.size
+        and every child in branches[at].first_child..branches[at].end_child {
+          branches[child].parent == at
+        }
+    }
+}
+
+spec fn is_inside(child: Branch, parent: Branch) -> Bool {
+  child.depth == parent.depth + 1
+    and parent.first_device <= child.first_device
+    and child.end_device <= parent.end_device
+}
+
+spec fn is_filled(branch: Branch, devices: [Device]) -> Bool {
+  branch.first_device < branch.end_device <= devices.size
+    and is_domain(devices, branch.first_device, branch.end_device, branch.depth)
+}
+
+// Says whether a range has just the devices that are in the same domain as its first.
+spec fn is_domain(devices: [Device], first: Int, end: Int, depth: Int) -> Bool {
+  opaque
+
+  every at in 0..devices.size {
+    (first <= at < end) == (domain(devices, at, depth) == domain(devices, first, depth))
+  }
+}
+
+// Returns the names that lead to a device's domain at a depth. The narrowest is the device itself.
+pub spec fn domain(devices: [Device], at: Int, depth: Int) -> [Text] {
+  opaque
+
+  device = devices.get(at) else return []
+  (device.path + [device.name])[..depth.clamp(0, device.path.size + 1)]
 }
 
 // Says whether there's a flag for each branch, and no living branch is hidden below a dead one.
