@@ -2,7 +2,7 @@
 
 part proofs/descent
 
-import ./favorites { Pass, fits }
+import ./favorites { Pass, Search, fits }
 import ./layout { Layout, root }
 import ./plan { Plan }
 import ./race
@@ -12,13 +12,14 @@ data Arrival { time: i128, branch: Size }
 
 // Returns the devices that a plan's passes choose for a key, in order.
 pub fn choose(layout: Layout, alive: [Bool], key: u64, plan: Plan) -> List<Size> {
+  spec search = Search { layout, alive, key, plan, holders: [] }
   proved require layout.is_consistent(alive), plan.limits.size == layout.levels.size + 2
-  claim result == favorites.chosen_by(layout, alive, key, plan, layout.levels.size + 1)
+  claim result == search.chosen(layout.levels.size + 1)
   claim layout.are_working(alive, result)
 
   var chosen = List<Size>()
   for depth in 1..plan.wanted.size {
-    invariant chosen == favorites.chosen_by(layout, alive, key, plan, depth - 1)
+    invariant chosen == search.chosen(depth - 1)
     invariant layout.are_working(alive, chosen)
 
     if chosen.size < plan.wanted[depth] { fill(edit chosen, layout, alive, key, plan.pass(depth)) }

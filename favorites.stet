@@ -1,18 +1,70 @@
 // The plain definition of a placement, which looks at every device and never descends. It's only
-// for proofs: descent.stet is proved to agree with it.
+// for proofs: descent.stet and mending.stet are proved to agree with it.
 
 import ./layout { Layout, root }
-import ./plan { Plan }
+import ./plan as plans { Plan }
 import ./race
 
+// A repair starts from the devices that hold a key, in the key's order. A new placement has none.
+pub spec data Search {
+  layout: Layout,
+  alive: List<Bool>,
+  key: u64,
+  plan: Plan,
+  holders: List<Size>,
+}
+
 // Returns the devices that the passes down to a depth choose, in order.
-pub spec fn chosen_by(layout: Layout, alive: [Bool], key: u64, plan: Plan, depth: Int) -> [Size] {
+pub spec fn Search.chosen(self, depth: Int) -> [Size] {
   decreases max(depth, 0)
 
   if depth <= 0 { return [] }
-  Pass { layout, alive, key, limits: plan.pass_limits(depth) }.filled(
-    chosen_by(layout, alive, key, plan, depth - 1)
-  )
+  before = @chosen(depth - 1)
+  wanted = limit(@plan.wanted, depth)
+  if before.size >= wanted { return before }
+  pass = @pass(depth)
+  within_limits = pass.filled(kept(@layout, pass.limits, before, @holders))
+  if within_limits.size >= wanted { return within_limits }
+  kept_widely(@layout, within_limits, @holders, depth, needed(@layout, @holders, depth, wanted))
+}
+
+pub spec fn Search.pass(self, depth: Int) -> Pass {
+  Pass { layout: @layout, alive: @alive, key: @key, limits: @plan.pass_limits(depth) }
+}
+
+// Adds each of the holders in turn, if it fits.
+pub spec fn kept(layout: Layout, limits: [Int], chosen: [Size], holders: [Size]) -> [Size] {
+  claim result.size >= chosen.size and every device in chosen { result.has(device) }
+  claim every device in result { chosen.has(device) or holders.has(device) }
+
+  last = holders.last() else return chosen
+  before = kept(layout, limits, chosen, holders[..holders.size - 1])
+  leaf = layout.branches.size - layout.devices.size + last
+  if fits(layout, limits, before, leaf) { before + [last] } else { before }
+}
+
+// Adds holders that are in new domains, for each level down to a depth, until there are `total`.
+pub spec fn kept_widely(
+  layout: Layout,
+  chosen: [Size],
+  holders: [Size],
+  depth: Int,
+  total: Int,
+) -> [Size] {
+  decreases max(depth, 0)
+  claim result.size >= chosen.size and every device in chosen { result.has(device) }
+  claim every device in result { chosen.has(device) or holders.has(device) }
+  claim if holders.is_empty() { result == chosen }
+
+  if depth <= 0 { return chosen }
+  before = kept_widely(layout, chosen, holders, depth - 1, total)
+  kept(layout, plans.loose_limits(layout.levels.size, depth, total), before, holders)
+}
+
+// Returns how many copies a pass has to end with, even if that takes crowded ones.
+pub spec fn needed(layout: Layout, holders: [Size], depth: Int, wanted: Int) -> Int {
+  if depth > layout.levels.size { return wanted }
+  kept(layout, plans.loose_limits(layout.levels.size, depth, wanted), [], holders).size
 }
 
 pub spec data Pass { layout: Layout, alive: List<Bool>, key: u64, limits: List<Int> }
@@ -108,29 +160,19 @@ pub spec fn loses_only(layout: Layout, alive: [Bool], later: [Bool], lost: Int) 
     }
 }
 
-pub proof fn unchosen_device_is_ignored(
-  layout: Layout,
-  alive: [Bool],
-  later: [Bool],
-  key: u64,
-  plan: Plan,
-  depth: Int,
-  lost: Size,
-) {
-  require loses_only(layout, alive, later, lost)
-  require not chosen_by(layout, alive, key, plan, depth).has(lost)
+pub proof fn unchosen_device_is_ignored(before: Search, after: Search, depth: Int, lost: Size) {
+  require identical(after, Search { ..before, alive: after.alive })
+  require loses_only(before.layout, before.alive, after.alive, lost),
+    not before.chosen(depth).has(lost)
   decreases max(depth, 0)
-  claim chosen_by(layout, later, key, plan, depth) == chosen_by(layout, alive, key, plan, depth)
+  claim after.chosen(depth) == before.chosen(depth)
 
   if depth <= 0 { return }
-  limits = plan.pass_limits(depth)
-  unchosen_device_is_ignored(layout, alive, later, key, plan, depth - 1, lost)
-  pass_ignores(
-    Pass { layout, alive, key, limits },
-    Pass { layout, alive: later, key, limits },
-    chosen_by(layout, alive, key, plan, depth - 1),
-    lost,
-  )
+  unchosen_device_is_ignored(before, after, depth - 1, lost)
+  earlier = before.chosen(depth - 1)
+  if earlier.size >= limit(before.plan.wanted, depth) { return }
+  start = kept(before.layout, before.pass(depth).limits, earlier, before.holders)
+  pass_ignores(before.pass(depth), after.pass(depth), start, lost)
 }
 
 proof fn pass_ignores(before: Pass, after: Pass, chosen: [Size], lost: Size) {

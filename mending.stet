@@ -1,23 +1,31 @@
 // Chooses devices for a key that already has copies, keeping those wherever the rule allows.
 
 import ./descent
-import ./favorites
+import ./favorites { Search }
 import ./layout { Layout, is_distinct }
 import ./plan as plans { Plan }
 import ./race
 
-// Makes the same passes as a new placement does, but tries the working copies first in each.
-pub fn choose(working: [Size], layout: Layout, alive: [Bool], key: u64, plan: Plan) -> List<Size> {
-  proved require layout.is_consistent(alive), layout.are_working(alive, working)
-  proved require plan.limits.size == layout.levels.size + 2
-  claim layout.are_working(alive, result)
-  claim result.size >= plan.limits[0] or every device in working { result.has(device) }
+// Puts devices in the key's own order, so that a stand-in is the copy to go once the original is
+// back.
+pub fn rank(devices: [Size], layout: Layout, key: u64) -> List<Size> {
+  claim is_permutation(result, devices)
 
-  // In the key's own order, a stand-in is the copy to go once the original is back.
-  ranked = working.sorted_by(device => (race.arrival(layout, layout.leaf(device), key), device))
+  devices.sorted_by(device => (race.arrival(layout, layout.leaf(device), key), device))
+}
+
+// Makes the same passes as a new placement does, but tries the working copies first in each.
+pub fn choose(ranked: [Size], layout: Layout, alive: [Bool], key: u64, plan: Plan) -> List<Size> {
+  spec search = Search { layout, alive, key, plan, holders: ranked }
+  proved require layout.is_consistent(alive), layout.are_working(alive, ranked)
+  proved require plan.limits.size == layout.levels.size + 2
+  claim result == search.chosen(layout.levels.size + 1)
+  claim layout.are_working(alive, result)
+  claim result.size >= plan.limits[0] or every device in ranked { result.has(device) }
 
   var chosen = List<Size>()
   for depth in 1..plan.wanted.size {
+    invariant chosen == search.chosen(depth - 1)
     invariant layout.are_working(alive, chosen)
     invariant if depth == plan.wanted.size {
       chosen.size >= plan.limits[0] or every device in ranked { chosen.has(device) }
@@ -46,7 +54,8 @@ fn keep_crowded(
   proved require 0 < depth <= layout.levels.size + 1
   proved require every device in devices { device < layout.devices.size }
   claim if is_distinct(old chosen) { is_distinct(chosen) }
-  claim every device in chosen { (old chosen).has(device) or devices.has(device) }
+  spec needed = favorites.needed(layout, devices, depth, wanted)
+  claim chosen == favorites.kept_widely(layout, old chosen, devices, depth, needed)
   claim if depth > layout.levels.size {
     chosen.size >= wanted or every device in devices { chosen.has(device) }
   }
@@ -60,6 +69,7 @@ fn keep_crowded(
 
   // Those that stay are spread as widely as they can be.
   for level in 1..depth + 1 {
+    invariant chosen == favorites.kept_widely(layout, old chosen, devices, level - 1, total)
     invariant if level > layout.levels.size + 1 {
       chosen.size >= total or every device in devices { chosen.has(device) }
     }
@@ -72,14 +82,16 @@ fn keep(edit chosen: List<Size>, devices: [Size], layout: Layout, limits: [Int])
   proved require favorites.allows_one_per_device(layout.levels, limits)
   proved require every device in devices { device < layout.devices.size }
   claim if is_distinct(old chosen) { is_distinct(chosen) }
-  claim every device in chosen { (old chosen).has(device) or devices.has(device) }
+  claim chosen == favorites.kept(layout, limits, old chosen, devices)
   spec total = favorites.limit(limits, 0)
   spec is_loose = favorites.limits_only_the_total(layout.levels, limits, total)
   claim if is_loose {
     chosen.size >= total or every device in devices { chosen.has(device) }
   }
 
-  for device in devices {
+  for at, device in devices {
+    invariant chosen == favorites.kept(layout, limits, old chosen, devices[..at])
+
     proof loose_limits_leave_room(layout, limits, chosen, device, layout.leaf(device))
     if descent.has_room(layout, layout.leaf(device), chosen, limits) { chosen.push(device) }
   }

@@ -6,10 +6,10 @@ pub module
 part proofs/promises
 
 import ./descent
-import ./favorites
+import ./favorites { Search }
 import ./layout as layouts { Layout, root }
 import ./mending
-import ./plan { Plan }
+import ./plan as plans { Plan }
 import ./race
 import ./rules
 
@@ -163,10 +163,41 @@ pub fn Tree.repair(self, key: [u8], holders: [Text], rule: Rule) -> Repair
 
   claim if succeeds { result.is_safe(rule) }
 
+  plan = Plan.new(rule, @layout.levels)
   working = @working(holders)
-  chosen =
-    mending.choose(working, @layout, @alive, race.hash_key(key), Plan.new(rule, @layout.levels))
   if working.is_empty() { fail NoWorkingCopy {} }
+
+  hash = race.hash_key(key)
+  chosen = mending.choose(mending.rank(working, @layout, hash), @layout, @alive, hash, plan)
+  @repair_between(working, chosen, rule)
+}
+
+fn Tree.repair_between(self, working: [Size], chosen: [Size], rule: Rule) -> Repair
+    fails RuleError {
+  proved require @layout.are_working(@alive, working), @layout.are_working(@alive, chosen)
+  claim succeeds == rule.makes_sense(@layout.levels)
+  claim if succeeds {
+    @are_working(result.sources) and @up_among(result.sources) == working
+  }
+
+  claim if succeeds {
+    @are_working(result.after.devices()) and @is_honest(result.after, rule)
+  }
+
+  claim if succeeds { is_permutation(@up_among(result.after.devices()), chosen) }
+  claim if succeeds {
+    leads_safely(result.steps, result.sources, result.after.devices())
+  }
+
+  claim if succeeds {
+    every name: Text { result.sources.has(name) == @is_among(name, working) }
+  }
+
+  claim if succeeds {
+    every name: Text { result.after.devices().has(name) == @is_among(name, chosen) }
+  }
+
+  claim if succeeds { result.after.devices().size == chosen.size }
 
   kept = working.filter(device => chosen.has(device))
   added = chosen.filter(device => not working.has(device))
@@ -184,27 +215,34 @@ fn steps_between(before: [Text], after: [Text]) -> List<Step> {
 }
 
 fn Tree.placement(self, devices: [Size], rule: Rule) -> Placement fails RuleError {
+  proved require @layout.are_working(@alive, devices)
+
   names = @names(devices)
   unmet = @audit(names, rule)
   if unmet.is_empty() { :complete(names) } else { :partial(names, unmet) }
 }
 
 fn Tree.names(self, devices: [Size]) -> List<Text> {
+  proved require @layout.are_working(@alive, devices)
+  claim @are_working(result) and @are_named(devices, result) and @up_among(result) == devices by {
+    names_lead_back(self, devices, result)
+  }
+
   devices.map(device => @layout.devices[device].name)
 }
 
 // Returns the named devices that are up, once each.
 fn Tree.working(self, names: [Text]) -> List<Size> {
+  claim result == @up_among(names)
   claim @layout.are_working(@alive, result)
-  claim if @are_working(names) { @are_named(result, names) }
-  claim every at, device in @layout.devices {
-    result.has(at) == (names.has(device.name) and @is_up(device.name))
+  claim every name: Text {
+    @is_among(name, result) == (names.has(name) and @is_up(name))
   }
 
   var devices = List<Size>()
   for done, name in names {
+    invariant devices == @up_among(names[..done])
     invariant @layout.are_working(@alive, devices)
-    invariant if @are_working(names) { @are_named(devices, names[..done]) }
     invariant every at, each in @layout.devices {
       devices.has(at) == (names[..done].has(each.name) and @is_up(each.name))
     }
@@ -239,6 +277,18 @@ pub spec fn Tree.is_honest(self, placement: Placement, rule: Rule) -> Bool {
     :partial(devices, unmet) =>
       not unmet.is_empty() and @audit(devices, rule) returns found and found == unmet
   }
+}
+
+// Returns the positions of the named devices that are up, once each.
+spec fn Tree.up_among(self, names: [Text]) -> [Size] {
+  name = names.last() else return []
+  earlier = @up_among(names[..names.size - 1])
+  device = @layout.positions.get(name) else return earlier
+  if @is_up(name) and not earlier.has(device) { earlier + [device] } else { earlier }
+}
+
+spec fn Tree.is_among(self, name: Str, devices: [Size]) -> Bool {
+  @layout.positions.get(name) is some(device) and devices.has(device)
 }
 
 spec fn Tree.are_named(self, devices: [Size], names: [Text]) -> Bool {

@@ -11,22 +11,81 @@ fn place_before_and_after(tree: Tree, name: Text, key: [u8], rule: Rule) -> (Pla
   later.mark_down(name)
   after = later.place(key, rule)
   if tree.layout.positions.get(name) is some(lost) and not before.devices().has(name) {
-    passes = Plan.new(rule, tree.layout.levels)
+    plan = Plan.new(rule, tree.layout.levels)
     proof favorites.unchosen_device_is_ignored(
-      tree.layout,
-      tree.alive,
-      later.alive,
-      race.hash_key(key),
-      passes,
+      tree.search(race.hash_key(key), plan, []),
+      later.search(race.hash_key(key), plan, []),
       tree.layout.levels.size + 1,
       lost,
     )
 
     prove after.devices() == before.devices()
-    prove later.working(after.devices()) == tree.working(before.devices())
+    proof unnamed_device_is_ignored(tree, later, name, before.devices())
   }
 
   (before, after)
+}
+
+// Nor does it change the key's repair, unless that would have put a new copy there.
+fn repair_before_and_after(
+  tree: Tree,
+  name: Text,
+  key: [u8],
+  holders: [Text],
+  rule: Rule,
+) -> (Repair, Repair) {
+  proved require not holders.has(name)
+  claim succeeds == (tree.has(name) and tree.repair(key, holders, rule) returns _)
+  claim if succeeds and not result.0.steps.has(:add(name)) { result.1 == result.0 }
+
+  before = tree.repair(key, holders, rule)
+  var later = copy tree
+  later.mark_down(name)
+  after = later.repair(key, holders, rule)
+  if tree.layout.positions.get(name) is some(lost) and not before.steps.has(:add(name)) {
+    plan = Plan.new(rule, tree.layout.levels)
+    hash = race.hash_key(key)
+    working = tree.working(holders)
+    proof unnamed_device_is_ignored(tree, later, name, holders)
+    ranked = mending.rank(working, tree.layout, hash)
+    chosen = mending.choose(ranked, tree.layout, tree.alive, hash, plan)
+    prove not before.after.devices().has(name)
+    prove not tree.is_among(name, chosen)
+    proof favorites.unchosen_device_is_ignored(
+      tree.search(hash, plan, ranked),
+      later.search(hash, plan, ranked),
+      tree.layout.levels.size + 1,
+      lost,
+    )
+
+    prove mending.choose(ranked, later.layout, later.alive, hash, plan) == chosen
+    prove after.sources == before.sources
+    prove after.after.devices() == before.after.devices()
+    proof unnamed_device_is_ignored(tree, later, name, before.after.devices())
+  }
+
+  (before, after)
+}
+
+proof fn unnamed_device_is_ignored(tree: Tree, later: Tree, name: Text, names: [Text]) {
+  require later.differs_only_at(name, tree), not names.has(name)
+  claim later.up_among(names) == tree.up_among(names)
+
+  if not names.is_empty() {
+    unnamed_device_is_ignored(tree, later, name, names[..names.size - 1])
+  }
+}
+
+proof fn names_lead_back(tree: Tree, devices: [Size], names: [Text]) {
+  require tree.layout.are_working(tree.alive, devices), tree.are_named(devices, names)
+  claim tree.up_among(names) == devices
+
+  last = names.size - 1
+  if last >= 0 { names_lead_back(tree, devices[..last], names[..last]) }
+}
+
+spec fn Tree.search(self, key: u64, plan: Plan, holders: [Size]) -> Search {
+  Search { layout: @layout, alive: @alive, key, plan, holders }
 }
 
 // The same devices make the same tree, or the same error, in whatever order they're declared.
@@ -59,7 +118,7 @@ proof fn regrouping_keeps_all(working: [Size], chosen: [Size], regrouped: [Size]
       + chosen.filter(device => not working.has(device))
   claim layouts.is_distinct(regrouped)
   claim every device: Size { regrouped.has(device) == chosen.has(device) }
-  claim regrouped.size >= chosen.size
+  claim is_permutation(regrouped, chosen)
 
-  pigeonhole(chosen, device => device, regrouped)
+  prove every device: Size { regrouped.count_of(device) == chosen.count_of(device) }
 }

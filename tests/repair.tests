@@ -131,6 +131,24 @@ test "a repair keeps the spread that the key had, as far as the rule asks for it
   })
 }
 
+test "a repair doesn't depend on a device that it doesn't use, or on the holders' order" (
+  seed: u64,
+) {
+  var rng = random.new(seed)
+  for_worlds_of_any_size(seed, world => {
+    (working, repair) = random_repair(world, edit rng) else return
+    var tree = world.tree()
+    before = tree.repair(world.key, working, world.rule)
+    expect before.after.devices().sorted() == repair.after.devices().sorted()
+
+    for name in world.up() {
+      if working.has(name) or before.steps.has(:add(name)) { continue }
+      tree.mark_down(name)
+      expect tree.repair(world.key, working, world.rule) == before
+    }
+  })
+}
+
 test "repairs follow the key's placement as a device goes down and comes back" (seed: u64) {
   for_worlds(seed, world => {
     var tree = world.tree()
