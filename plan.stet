@@ -5,7 +5,7 @@
 // copies in different regions are in different racks too. So no pass spoils a later one, and
 // there's never a need to backtrack.
 
-import ./rules { Rule, RuleError }
+import ./rules { Rule, RuleError, Spread }
 
 // The most copies that a branch may hold, by its depth. The first is for the whole tree, and the
 // last is for a device.
@@ -22,13 +22,19 @@ pub type Plan {
 
 pub fn Plan.new(rule: Rule, levels: [Text]) -> Plan fails RuleError {
   claim succeeds == rule.makes_sense(levels)
-  claim if succeeds {
-    result.limits.size == levels.size + 2 and result.limits[0] == rule.copies
-  }
+  claim if succeeds { result.is_for(rule, levels) }
 
   var limits = List.filled(levels.size + 1, Int(rule.copies)) + [1]
   var wanted = List.filled(levels.size + 1, 0) + [Int(rule.copies)]
-  for part in rule.spread {
+  for at, part in rule.spread {
+    invariant limits.size == levels.size + 2 and wanted.size == limits.size
+    invariant limits[0] == rule.copies
+      and limits[levels.size + 1] == 1
+      and wanted[levels.size + 1] == rule.copies
+    invariant every most in limits { most >= 1 }
+    invariant every count in wanted { 0 <= count <= rule.copies }
+    invariant are_strictest(limits, wanted, rule.spread[..at], levels)
+
     depth = rule.depth_of(part, levels)
     match part {
       :at_least(domains, _) => wanted[depth] = max(wanted[depth], domains)
@@ -58,6 +64,35 @@ pub fn loose_pass(level_count: Size, depth: Size, total: Int) -> Limits {
 }
 
 // The claims are written in terms of these definitions.
+
+pub spec fn Plan.is_for(self, rule: Rule, levels: [Text]) -> Bool {
+  @limits.size == levels.size + 2
+    and @limits[0] == rule.copies
+    and rule.makes_sense(levels)
+    and are_strictest(@limits, @wanted, rule.spread, levels)
+}
+
+// Says whether each level's numbers satisfy all of these parts, and ask for no more than one does.
+spec fn are_strictest(limits: [Int], wanted: [Int], parts: [Spread], levels: [Text]) -> Bool {
+  limits.size == levels.size + 2
+    and wanted.size == limits.size
+    and (every part in parts {
+      match part {
+        :at_least(domains, _) => wanted[part.depth(levels)] >= domains
+        :at_most_per(copies, _) => limits[part.depth(levels)] <= copies
+      }
+    })
+    and (every depth in 1..levels.size + 1 {
+      wanted[depth] == 0 or any part in parts {
+        part is :at_least(domains, _) and domains == wanted[depth] and part.depth(levels) == depth
+      }
+    })
+    and every depth in 1..levels.size + 1 {
+      limits[depth] == limits[0] or any part in parts {
+        part is :at_most_per(copies, _) and copies == limits[depth] and part.depth(levels) == depth
+      }
+    }
+}
 
 pub spec fn Plan.pass_limits(self, depth: Int) -> [Int] {
   claim result.size == @limits.size

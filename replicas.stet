@@ -10,6 +10,8 @@ import ./favorites { Search }
 import ./layout as layouts { Layout, root }
 import ./mending
 import ./plan as plans { Plan }
+import ./proofs/counting
+import ./proofs/passes
 import ./race
 import ./rules
 
@@ -126,15 +128,20 @@ fn Tree.mark(edit self, name: Str, is_up: Bool) fails UnknownDevice {
 pub fn Tree.place(self, key: [u8], rule: Rule) -> Placement fails RuleError {
   claim succeeds == rule.makes_sense(@layout.levels)
   claim if succeeds { @are_working(result.devices()) and @is_honest(result, rule) }
+  claim if succeeds {
+    rule.keeps_limits(@copies_on(result.devices()), @layout.levels)
+  }
 
-  chosen = descent.choose(@layout, @alive, race.hash_key(key), Plan.new(rule, @layout.levels))
+  (hash, plan) = (race.hash_key(key), Plan.new(rule, @layout.levels))
+  chosen = descent.choose(@layout, @alive, hash, plan)
+  proof passes.placement_keeps_limits(@search(hash, plan, []), rule)
   @placement(chosen, rule)
 }
 
 // Returns each part of the rule that copies on the named devices don't meet. A device that's down
 // or isn't in the tree doesn't count, and one that's named twice counts once.
 pub fn Tree.audit(self, holders: [Text], rule: Rule) -> List<Unmet> fails RuleError {
-  spec copies = @working(holders).map(device => @layout.devices[device])
+  spec copies = @copies_on(holders)
   claim succeeds == rule.makes_sense(@layout.levels)
   claim if succeeds { result.is_empty() == rule.is_met(copies, @layout.levels) }
   claim if succeeds {
@@ -143,7 +150,9 @@ pub fn Tree.audit(self, holders: [Text], rule: Rule) -> List<Unmet> fails RuleEr
     }
   }
 
-  rule.unmet_by(@working(holders).map(device => @layout.devices[device]), @layout.levels)
+  devices = @working(holders).map(device => @layout.devices[device])
+  prove devices == copies
+  rule.unmet_by(devices, @layout.levels)
 }
 
 // Returns the steps that make a key's copies meet the rule, or as much of it as they safely can.
@@ -216,6 +225,15 @@ fn steps_between(before: [Text], after: [Text]) -> List<Step> {
 
 fn Tree.placement(self, devices: [Size], rule: Rule) -> Placement fails RuleError {
   proved require @layout.are_working(@alive, devices)
+  claim succeeds == rule.makes_sense(@layout.levels)
+  claim if succeeds { @are_working(result.devices()) and @is_honest(result, rule) }
+  claim if succeeds {
+    @are_named(devices, result.devices()) and @up_among(result.devices()) == devices
+  }
+
+  claim if succeeds {
+    (result is :complete(_)) == rule.is_met(counting.declared(@layout, devices), @layout.levels)
+  }
 
   names = @names(devices)
   unmet = @audit(names, rule)
@@ -277,6 +295,11 @@ pub spec fn Tree.is_honest(self, placement: Placement, rule: Rule) -> Bool {
     :partial(devices, unmet) =>
       not unmet.is_empty() and @audit(devices, rule) returns found and found == unmet
   }
+}
+
+// Returns the named devices that count as copies.
+pub spec fn Tree.copies_on(self, names: [Text]) -> [Device] {
+  counting.declared(@layout, @up_among(names))
 }
 
 // Returns the positions of the named devices that are up, once each.

@@ -146,12 +146,19 @@ pub spec fn Rule.is_met(self, holders: [Device], levels: [Text]) -> Bool {
   holders.size == @copies and every part in @spread { part.is_met(holders, part.depth(levels)) }
 }
 
-spec fn Spread.is_met(self, holders: [Device], depth: Int) -> Bool {
+pub spec fn Spread.is_met(self, holders: [Device], depth: Int) -> Bool {
   match self {
     :at_least(wanted, _) => domain_count(holders, depth) >= wanted
     :at_most_per(allowed, _) => every domain: List<Text> {
       copies_in(holders, depth, domain) <= allowed
     }
+  }
+}
+
+// Says whether there are no more copies than the rule allows, in all and in each domain.
+pub spec fn Rule.keeps_limits(self, holders: [Device], levels: [Text]) -> Bool {
+  holders.size <= @copies and every part in @spread {
+    part is :at_least(_, _) or part.is_met(holders, part.depth(levels))
   }
 }
 
@@ -183,22 +190,22 @@ spec fn Spread.has_fault(self, fault: Unmet, holders: [Device], depth: Int) -> B
   }
 }
 
-spec fn Spread.depth(self, levels: [Text]) -> Int {
+pub spec fn Spread.depth(self, levels: [Text]) -> Int {
   match self {
     :at_least(_, level) | :at_most_per(_, level) => (levels.find(level) else 0) + 1
   }
 }
 
-spec fn domain_of(device: Device, depth: Int) -> [Text] {
+pub spec fn domain_of(device: Device, depth: Int) -> [Text] {
   device.path[..depth.clamp(0, device.path.size)]
 }
 
-spec fn copies_in(holders: [Device], depth: Int, domain: [Text]) -> Int {
+pub spec fn copies_in(holders: [Device], depth: Int, domain: [Text]) -> Int {
   holders.count(holder => domain_of(holder, depth) == domain)
 }
 
 // Counts the copies that are the first in their domain.
-spec fn domain_count(holders: [Device], depth: Int) -> Int {
+pub spec fn domain_count(holders: [Device], depth: Int) -> Int {
   last = holders.last() else return 0
   earlier = holders[..holders.size - 1]
   domain_count(earlier, depth) + Int(copies_in(earlier, depth, domain_of(last, depth)) == 0)
