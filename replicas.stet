@@ -132,9 +132,13 @@ pub fn Tree.place(self, key: [u8], rule: Rule) -> Placement fails RuleError {
     rule.keeps_limits(@copies_on(result.devices()), @layout.levels)
   }
 
+  claim if succeeds and @can_meet(rule) { result is :complete(_) }
+  claim if succeeds { @is_unbeaten(result.devices(), rule) }
+
   (hash, plan) = (race.hash_key(key), Plan.new(rule, @layout.levels))
   chosen = descent.choose(@layout, @alive, hash, plan)
-  proof passes.placement_keeps_limits(@search(hash, plan, []), rule)
+  proof passes.answer_keeps_limits(@search(hash, plan, []), rule, chosen, [])
+  proof answer_is_best(self, hash, plan, [], rule, chosen)
   @placement(chosen, rule)
 }
 
@@ -302,8 +306,32 @@ pub spec fn Tree.copies_on(self, names: [Text]) -> [Device] {
   counting.declared(@layout, @up_among(names))
 }
 
+// Says whether copies on any of the tree's working devices would meet a rule.
+pub spec fn Tree.can_meet(self, rule: Rule) -> Bool {
+  opaque
+
+  any names: List<Text> { rule.is_met(@copies_on(names), @layout.levels) }
+}
+
+// Says whether no devices that keep the rule's limits come any closer to the rest of it.
+pub spec fn Tree.is_unbeaten(self, names: [Text], rule: Rule) -> Bool {
+  @has_no_better_rival(@copies_on(names), rule)
+}
+
+spec fn Tree.has_no_better_rival(self, copies: [Device], rule: Rule) -> Bool {
+  opaque
+
+  every rival: List<Text> {
+    if rule.keeps_limits(@copies_on(rival), @layout.levels) {
+      rule.is_as_close(copies, @copies_on(rival), @layout.levels)
+    }
+  }
+}
+
 // Returns the positions of the named devices that are up, once each.
 spec fn Tree.up_among(self, names: [Text]) -> [Size] {
+  claim @layout.are_working(@alive, result)
+
   name = names.last() else return []
   earlier = @up_among(names[..names.size - 1])
   device = @layout.positions.get(name) else return earlier

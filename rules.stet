@@ -162,6 +162,16 @@ pub spec fn Rule.keeps_limits(self, holders: [Device], levels: [Text]) -> Bool {
   }
 }
 
+// Says whether some copies come as close as a rival's to the rule's count, and to each "at least".
+pub spec fn Rule.is_as_close(self, holders: [Device], rival: [Device], levels: [Text]) -> Bool {
+  holders.size >= min(@copies, rival.size) and every part in @spread {
+    depth = part.depth(levels)
+    if part is :at_least(wanted, _) {
+      domain_count(holders, depth) >= min(wanted, domain_count(rival, depth))
+    }
+  }
+}
+
 // Says whether a report is true of these copies, in all of its names and numbers.
 pub spec fn Rule.has_fault(self, fault: Unmet, holders: [Device], levels: [Text]) -> Bool {
   @has_wrong_count(fault, holders)

@@ -70,6 +70,184 @@ proof fn what_fits_above(layout: Layout, limits: [Int], chosen: [Size], device: 
   )
 }
 
+proof fn wider_is_shared(layout: Layout, a: Size, b: Size, wide: Size, narrow: Int) {
+  require a < layout.devices.size, b < layout.devices.size, wide <= narrow <= layout.levels.size + 1
+  require domain(layout, a, narrow) == domain(layout, b, narrow)
+  claim domain(layout, a, wide) == domain(layout, b, wide)
+
+  prove domain(layout, a, wide) == domain(layout, a, narrow)[..wide]
+  prove domain(layout, b, wide) == domain(layout, b, narrow)[..wide]
+}
+
+pub proof fn narrower_holds_no_more(
+  layout: Layout,
+  devices: [Size],
+  wide: Size,
+  narrow: Int,
+  most: Int,
+) {
+  require exist(layout, devices), wide <= narrow <= layout.levels.size + 1
+  require at_most(layout, devices, wide, most)
+  claim at_most(layout, devices, narrow, most)
+
+  prove every device in 0..layout.devices.size {
+    beside(layout, devices, narrow, device) <= beside(layout, devices, wide, device)
+  } by {
+    prove every other in devices {
+      if domain(layout, other, narrow) == domain(layout, device, narrow) {
+        domain(layout, other, wide) == domain(layout, device, wide)
+      }
+    } by {
+      wider_is_shared(layout, other, device, wide, narrow)
+    }
+  }
+}
+
+// Says whether a rival's device is in a domain, at a depth or below it, where the rival has no more
+// copies than the chosen devices do.
+pub spec fn is_matched(
+  layout: Layout,
+  rival: [Size],
+  chosen: [Size],
+  from: Int,
+  device: Int,
+) -> Bool {
+  any depth in from..layout.levels.size + 2 {
+    beside(layout, rival, depth, device) <= beside(layout, chosen, depth, device)
+  }
+}
+
+// This is why a search never has to backtrack. Two domains are either nested or apart, so the
+// widest domains where a rival is matched can be set aside one at a time, until nothing of it is
+// left.
+pub proof fn matched_rival_is_no_larger(
+  layout: Layout,
+  rival: [Size],
+  chosen: [Size],
+  depth: Size,
+) {
+  require exist(layout, rival), exist(layout, chosen)
+  require every device in rival { is_matched(layout, rival, chosen, depth, device) }
+  decreases (max(layout.levels.size + 2 - depth, 0), rival.size)
+  claim rival.size <= chosen.size
+
+  if rival.is_empty() { return }
+  prove is_matched(layout, rival, chosen, depth, rival[0])
+  found = rival.first_where(
+    device => beside(layout, rival, depth, device) <= beside(layout, chosen, depth, device)
+  )
+  if found is some(matched) {
+    place = domain(layout, matched, depth)
+    (rival_left, chosen_left) =
+      (outside(layout, rival, depth, place), outside(layout, chosen, depth, place))
+    prove every device in rival_left {
+      is_matched(layout, rival_left, chosen_left, depth, device)
+    } by {
+      setting_aside_spares_others(layout, rival, depth, place, device)
+      setting_aside_spares_others(layout, chosen, depth, place, device)
+      prove is_matched(layout, rival, chosen, depth, device)
+    }
+
+    matched_rival_is_no_larger(layout, rival_left, chosen_left, depth)
+  } else {
+    matched_rival_is_no_larger(layout, rival, chosen, depth + 1)
+  }
+}
+
+spec fn outside(layout: Layout, devices: [Size], depth: Int, place: [Text]) -> [Size] {
+  claim result.size == devices.size - held(layout, devices, depth, place)
+
+  devices.filter(device => domain(layout, device, depth) != place)
+}
+
+proof fn setting_aside_spares_others(
+  layout: Layout,
+  devices: [Size],
+  wide: Size,
+  place: [Text],
+  device: Size,
+) {
+  require exist(layout, devices),
+    device < layout.devices.size,
+    domain(layout, device, wide) != place
+  claim every depth in wide..layout.levels.size + 2 {
+    beside(layout, outside(layout, devices, wide, place), depth, device)
+      == beside(layout, devices, depth, device)
+  } by {
+    prove every other in devices {
+      if domain(layout, other, depth) == domain(layout, device, depth) {
+        domain(layout, other, wide) != place
+      }
+    } by {
+      wider_is_shared(layout, other, device, wide, depth)
+    }
+  }
+}
+
+// Returns the devices that are the first in their domain.
+pub spec fn firsts(layout: Layout, devices: [Size], depth: Int) -> [Size] {
+  claim every device in result { devices.has(device) }
+
+  last = devices.last() else return []
+  earlier = devices[..devices.size - 1]
+  before = firsts(layout, earlier, depth)
+  if beside(layout, earlier, depth, last) == 0 { before + [last] } else { before }
+}
+
+// Returns how many domains have one of these devices.
+pub spec fn spread(layout: Layout, devices: [Size], depth: Int) -> Int {
+  firsts(layout, devices, depth).size
+}
+
+pub proof fn firsts_are_one_each(
+  layout: Layout,
+  devices: [Size],
+  depth: Int,
+  level: Int,
+  place: [Text],
+) {
+  spec count = held(layout, firsts(layout, devices, depth), level, place)
+  claim count <= held(layout, devices, level, place)
+  claim if level == depth { count == min(held(layout, devices, depth, place), 1) }
+
+  if not devices.is_empty() {
+    firsts_are_one_each(layout, devices[..devices.size - 1], depth, level, place)
+  }
+}
+
+pub proof fn one_each_shows_spread(layout: Layout, some_of: [Size], devices: [Size], depth: Size) {
+  require exist(layout, devices), every device in some_of { devices.has(device) }
+  require depth <= layout.levels.size + 1, at_most(layout, some_of, depth, 1)
+  claim some_of.size <= spread(layout, devices, depth)
+
+  one_each = firsts(layout, devices, depth)
+  prove every device in some_of { is_matched(layout, some_of, one_each, depth, device) } by {
+    firsts_are_one_each(layout, devices, depth, depth, domain(layout, device, depth))
+    prove beside(layout, some_of, depth, device) <= beside(layout, one_each, depth, device)
+  }
+
+  matched_rival_is_no_larger(layout, some_of, one_each, depth)
+}
+
+pub proof fn different_devices_are_all_first(layout: Layout, devices: [Size]) {
+  spec depth = layout.levels.size + 1
+
+  require exist(layout, devices), layouts.is_distinct(devices)
+
+  claim firsts(layout, devices, depth) == devices
+
+  last = devices.last() else return
+  earlier = devices[..devices.size - 1]
+  different_devices_are_all_first(layout, earlier)
+  prove every device in earlier {
+    domain(layout, device, depth) != domain(layout, last, depth)
+  } by {
+    if domain(layout, device, depth) == domain(layout, last, depth) {
+      layouts.narrowest_domain_is_a_device(layout.devices, layout.levels.size, device, last)
+    }
+  }
+}
+
 // Returns devices as the rules see them.
 pub spec fn declared(layout: Layout, devices: [Size]) -> [layouts.Device] {
   devices.map(at => layout.devices.get(at) else layouts.Device { path: [], name: "" })
@@ -113,4 +291,16 @@ pub proof fn limits_mean_the_same(layout: Layout, devices: [Size], depth: Int, m
       rules_count_alike(layout, devices, depth, domain(layout, device, depth))
     }
   }
+}
+
+pub proof fn spread_means_the_same(layout: Layout, devices: [Size], depth: Int) {
+  require exist(layout, devices), 0 < depth <= layout.levels.size
+  claim rules.domain_count(declared(layout, devices), depth) == spread(layout, devices, depth)
+
+  last = devices.last() else return
+  earlier = devices[..devices.size - 1]
+  spread_means_the_same(layout, earlier, depth)
+  rules_count_alike(layout, earlier, depth, domain(layout, last, depth))
+  prove declared(layout, devices)[..devices.size - 1] == declared(layout, earlier)
+  prove rules.domain_of(layout.devices[last], depth) == domain(layout, last, depth)
 }

@@ -1,10 +1,10 @@
 // What the passes of a search achieve, for a new placement and for a repair.
 
-import ../favorites { Pass, Search, fits, kept, limit }
+import ../favorites { Pass, Search, fits, kept, kept_widely, limit }
 import ../layout { Layout }
-import ../plan { Plan }
+import ../plan { Plan, loose_limits }
 import ../rules { Rule }
-import ./counting { at_most, beside, declared, exist, is_within, leaf }
+import ./counting { at_most, beside, declared, exist, firsts, is_within, leaf, spread }
 
 pub spec fn is_valid(search: Search) -> Bool {
   search.plan.limits.size == search.layout.levels.size + 2
@@ -42,16 +42,227 @@ proof fn filling_respects_limits(pass: Pass, chosen: [Size]) {
   filling_respects_limits(pass, chosen + [next])
 }
 
-proof fn placement_is_within(search: Search, depth: Int) {
-  require is_valid(search), search.holders.is_empty(), 0 <= depth <= search.layout.levels.size + 1
+proof fn keeping_respects_limits(layout: Layout, limits: [Int], chosen: [Size], holders: [Size]) {
+  require exist(layout, chosen), exist(layout, holders)
+  claim grows_within(layout, limits, chosen, kept(layout, limits, chosen, holders))
+
+  last = holders.last() else return
+  earlier = holders[..holders.size - 1]
+  keeping_respects_limits(layout, limits, chosen, earlier)
+  before = kept(layout, limits, chosen, earlier)
+  if fits(layout, limits, before, leaf(layout, last)) {
+    adding_respects_limits(layout, limits, before, last)
+  }
+}
+
+// Returns what a pass has chosen before it turns to any crowded copies.
+spec fn after_pass(search: Search, depth: Int) -> [Size] {
+  pass = search.pass(depth)
+  pass.filled(kept(search.layout, pass.limits, search.chosen(depth - 1), search.holders))
+}
+
+proof fn pass_respects_limits(search: Search, depth: Int) {
+  spec before = search.chosen(depth - 1)
+  spec limits = search.pass(depth).limits
+
+  require is_valid(search), exist(search.layout, before)
+
+  claim grows_within(search.layout, limits, before, after_pass(search, depth))
+
+  keeping_respects_limits(search.layout, limits, before, search.holders)
+  filling_respects_limits(search.pass(depth), kept(search.layout, limits, before, search.holders))
+}
+
+proof fn crowded_copies_are_one_each(
+  layout: Layout,
+  chosen: [Size],
+  holders: [Size],
+  level: Int,
+  depth: Int,
+  total: Int,
+) {
+  spec after = kept_widely(layout, chosen, holders, level, total)
+
+  require exist(layout, chosen), exist(layout, holders), at_most(layout, chosen, depth, 1)
+  require 0 <= level <= depth, 0 < depth <= layout.levels.size + 1
+  decreases level
+
+  claim at_most(layout, after, depth, 1) and after.size <= max(chosen.size, total)
+
+  if level == 0 { return }
+  crowded_copies_are_one_each(layout, chosen, holders, level - 1, depth, total)
+  before = kept_widely(layout, chosen, holders, level - 1, total)
+  keeping_respects_limits(layout, loose_limits(layout.levels.size, level, total), before, holders)
+}
+
+// After the pass for a depth, each copy is in a domain of its own there. So its size is a spread.
+proof fn chosen_are_one_each(search: Search, depth: Int) {
+  spec layout = search.layout
+
+  require is_valid(search), 0 <= depth <= layout.levels.size + 1
   decreases depth
-  claim exist(search.layout, search.chosen(depth))
-  claim search.chosen(depth).size <= search.plan.limits[0]
+
+  claim exist(layout, search.chosen(depth)) and search.chosen(depth).size <= search.plan.limits[0]
+  claim at_most(layout, search.chosen(depth), depth, 1)
+
+  if depth == 0 { return }
+  chosen_are_one_each(search, depth - 1)
+  counting.narrower_holds_no_more(layout, search.chosen(depth - 1), depth - 1, depth, 1)
+  pass_respects_limits(search, depth)
+  wanted = search.plan.wanted[depth]
+  keeping_respects_limits(
+    layout,
+    loose_limits(layout.levels.size, depth, wanted),
+    [],
+    search.holders,
+  )
+  total = favorites.needed(layout, search.holders, depth, wanted)
+  prove at_most(layout, after_pass(search, depth), depth, 1)
+  crowded_copies_are_one_each(
+    layout,
+    after_pass(search, depth),
+    search.holders,
+    depth,
+    depth,
+    total,
+  )
+}
+
+proof fn chosen_stay_chosen(search: Search, depth: Int, later: Int) {
+  require 0 <= depth <= later
+  decreases later
+  claim every device in search.chosen(depth) { search.chosen(later).has(device) }
+
+  if later > depth { chosen_stay_chosen(search, depth, later - 1) }
+}
+
+spec fn none_fit(layout: Layout, limits: [Int], chosen: [Size], devices: [Size]) -> Bool {
+  every device in devices { not fits(layout, limits, chosen, leaf(layout, device)) }
+}
+
+proof fn filling_leaves_no_room(pass: Pass, chosen: [Size], rival: [Size]) {
+  require pass.layout.are_working(pass.alive, rival)
+  decreases max(limit(pass.limits, 0) - chosen.size, 0)
+  claim none_fit(pass.layout, pass.limits, pass.filled(chosen), rival)
+
+  if chosen.size >= limit(pass.limits, 0) { return }
+  if pass.favorite(chosen, pass.layout.devices.size) is some(next) {
+    filling_leaves_no_room(pass, chosen + [next], rival)
+  } else {
+    prove every device in rival { not pass.is_eligible(chosen, pass.leaf(device)) }
+  }
+}
+
+// If none of a rival's devices fits, a pass is done, or has as many domains as the rival does.
+proof fn no_room_means_no_better(
+  layout: Layout,
+  limits: [Int],
+  chosen: [Size],
+  rival: [Size],
+  depth: Size,
+) {
+  require exist(layout, chosen), exist(layout, rival), none_fit(layout, limits, chosen, rival)
+  require 0 < depth <= layout.levels.size + 1
+  require every level in 1..layout.levels.size + 2 {
+    most = limit(limits, level)
+    most >= limit(limits, 0)
+      or (level >= depth and most >= 1)
+      or at_most(layout, rival, level, most)
+  }
+
+  claim chosen.size >= min(limit(limits, 0), spread(layout, rival, depth))
+
+  if chosen.size >= limit(limits, 0) { return }
+  one_each = firsts(layout, rival, depth)
+  prove every device in 0..layout.devices.size { beside(layout, one_each, depth, device) <= 1 } by {
+    counting.firsts_are_one_each(
+      layout,
+      rival,
+      depth,
+      depth,
+      counting.domain(layout, device, depth),
+    )
+  }
+
+  prove every device in one_each { counting.is_matched(layout, one_each, chosen, 1, device) } by {
+    counting.what_fits(layout, limits, chosen, device)
+    prove every level in 1..layout.levels.size + 2 {
+      if beside(layout, chosen, level, device) >= limit(limits, level) {
+        beside(layout, one_each, level, device) <= beside(layout, chosen, level, device)
+      }
+    } by {
+      counting.firsts_are_one_each(
+        layout,
+        rival,
+        depth,
+        level,
+        counting.domain(layout, device, level),
+      )
+      if level >= depth {
+        counting.narrower_holds_no_more(layout, one_each, depth, level, 1)
+      }
+    }
+  }
+
+  counting.matched_rival_is_no_larger(layout, one_each, chosen, 1)
+}
+
+// Says whether these devices are a choice that the plan's limits allow.
+spec fn is_rival(search: Search, devices: [Size]) -> Bool {
+  search.layout.are_working(search.alive, devices)
+    and is_within(search.layout, search.plan.limits, devices)
+}
+
+// Returns how close some devices come to the spread that the plan wants at a depth.
+spec fn reach(search: Search, devices: [Size], depth: Int) -> Int {
+  min(limit(search.plan.wanted, depth), spread(search.layout, devices, depth))
+}
+
+proof fn pass_matches_rival(search: Search, rival: [Size], depth: Int) {
+  require is_valid(search), is_rival(search, rival), 0 < depth <= search.layout.levels.size + 1
+  claim after_pass(search, depth).size >= reach(search, rival, depth)
+  claim search.chosen(depth).size >= reach(search, rival, depth)
+
+  pass = search.pass(depth)
+  chosen_are_one_each(search, depth - 1)
+  pass_respects_limits(search, depth)
+  filling_leaves_no_room(
+    pass,
+    kept(search.layout, pass.limits, search.chosen(depth - 1), search.holders),
+    rival,
+  )
+  no_room_means_no_better(search.layout, pass.limits, after_pass(search, depth), rival, depth)
+}
+
+spec fn meets_plan(search: Search, devices: [Size]) -> Bool {
+  is_rival(search, devices) and every depth in 1..search.layout.levels.size + 2 {
+    spread(search.layout, devices, depth) >= limit(search.plan.wanted, depth)
+  }
+}
+
+// Only a repair keeps crowded copies, and only if no devices meet the plan.
+proof fn chosen_are_within(search: Search, rival: [Size], depth: Int) {
+  require is_valid(search), 0 <= depth <= search.layout.levels.size + 1
+  require search.holders.is_empty() or meets_plan(search, rival)
+  decreases depth
   claim is_within(search.layout, search.plan.limits, search.chosen(depth))
 
   if depth == 0 { return }
-  placement_is_within(search, depth - 1)
-  filling_respects_limits(search.pass(depth), search.chosen(depth - 1))
+  chosen_are_within(search, rival, depth - 1)
+  chosen_are_one_each(search, depth - 1)
+  pass_respects_limits(search, depth)
+  if meets_plan(search, rival) { pass_matches_rival(search, rival, depth) }
+  prove search.chosen(depth) == search.chosen(depth - 1)
+    or search.chosen(depth) == after_pass(search, depth)
+  prove is_within(search.layout, search.plan.limits, after_pass(search, depth))
+}
+
+// The rest puts all this in the rule's terms, for a search's devices in any order.
+
+pub spec fn is_answer(search: Search, rule: Rule, devices: [Size]) -> Bool {
+  is_valid(search)
+    and search.plan.is_for(rule, search.layout.levels)
+    and is_permutation(devices, search.chosen(search.layout.levels.size + 1))
 }
 
 proof fn within_keeps_limits(layout: Layout, plan: Plan, rule: Rule, devices: [Size]) {
@@ -68,14 +279,118 @@ proof fn within_keeps_limits(layout: Layout, plan: Plan, rule: Rule, devices: [S
   }
 }
 
-pub proof fn placement_keeps_limits(search: Search, rule: Rule) {
+proof fn keeping_limits_makes_a_rival(search: Search, rule: Rule, devices: [Size]) {
   spec layout = search.layout
-  spec chosen = search.chosen(layout.levels.size + 1)
 
-  require is_valid(search), search.holders.is_empty(), search.plan.is_for(rule, layout.levels)
+  require search.plan.is_for(rule, layout.levels), layout.are_working(search.alive, devices)
+  require rule.keeps_limits(declared(layout, devices), layout.levels)
 
-  claim rule.keeps_limits(declared(layout, chosen), layout.levels)
+  claim is_rival(search, devices)
 
-  placement_is_within(search, layout.levels.size + 1)
-  within_keeps_limits(layout, search.plan, rule, chosen)
+  prove every depth in 1..layout.levels.size + 1 {
+    at_most(layout, devices, depth, search.plan.limits[depth])
+  } by {
+    counting.limits_mean_the_same(layout, devices, depth, search.plan.limits[depth])
+  }
+
+  last = layout.levels.size + 1
+  counting.different_devices_are_all_first(layout, devices)
+  prove every device in 0..layout.devices.size { beside(layout, devices, last, device) <= 1 } by {
+    counting.firsts_are_one_each(layout, devices, last, last, counting.domain(layout, device, last))
+  }
+}
+
+proof fn meeting_rule_meets_plan(search: Search, rule: Rule, devices: [Size]) {
+  spec layout = search.layout
+
+  require search.plan.is_for(rule, layout.levels), layout.are_working(search.alive, devices)
+  require rule.is_met(declared(layout, devices), layout.levels)
+
+  claim meets_plan(search, devices)
+
+  keeping_limits_makes_a_rival(search, rule, devices)
+  counting.different_devices_are_all_first(layout, devices)
+  prove every depth in 1..layout.levels.size + 1 {
+    spread(layout, devices, depth) >= search.plan.wanted[depth]
+  } by {
+    counting.spread_means_the_same(layout, devices, depth)
+  }
+}
+
+proof fn reach_makes_as_close(search: Search, rule: Rule, devices: [Size], rival: [Size]) {
+  spec layout = search.layout
+
+  require is_answer(search, rule, devices), layout.are_working(search.alive, rival)
+  require every depth in 1..layout.levels.size + 2 {
+    search.chosen(depth).size >= reach(search, rival, depth)
+  }
+
+  claim rule.is_as_close(declared(layout, devices), declared(layout, rival), layout.levels)
+
+  last = layout.levels.size + 1
+  chosen_are_one_each(search, last)
+  counting.different_devices_are_all_first(layout, rival)
+  prove search.chosen(last).size >= reach(search, rival, last)
+  prove devices.size >= min(rule.copies, rival.size)
+  prove every depth in 1..last {
+    rules.domain_count(declared(layout, devices), depth)
+      >= min(search.plan.wanted[depth], rules.domain_count(declared(layout, rival), depth))
+  } by {
+    chosen_are_one_each(search, depth)
+    chosen_stay_chosen(search, depth, last)
+    counting.one_each_shows_spread(layout, search.chosen(depth), devices, depth)
+    counting.spread_means_the_same(layout, devices, depth)
+    counting.spread_means_the_same(layout, rival, depth)
+  }
+}
+
+pub proof fn answer_keeps_limits(search: Search, rule: Rule, devices: [Size], rival: [Size]) {
+  spec layout = search.layout
+
+  require is_answer(search, rule, devices), layout.are_working(search.alive, rival)
+  require search.holders.is_empty() or rule.is_met(declared(layout, rival), layout.levels)
+
+  claim rule.keeps_limits(declared(layout, devices), layout.levels)
+
+  last = layout.levels.size + 1
+  if not search.holders.is_empty() { meeting_rule_meets_plan(search, rule, rival) }
+  chosen_are_one_each(search, last)
+  chosen_are_within(search, rival, last)
+  prove every depth in 1..last + 1 {
+    every device in 0..layout.devices.size {
+      beside(layout, devices, depth, device) == beside(layout, search.chosen(last), depth, device)
+    }
+  }
+
+  within_keeps_limits(layout, search.plan, rule, devices)
+}
+
+pub proof fn answer_matches_rival(search: Search, rule: Rule, devices: [Size], rival: [Size]) {
+  spec layout = search.layout
+
+  require is_answer(search, rule, devices), layout.are_working(search.alive, rival)
+  require rule.keeps_limits(declared(layout, rival), layout.levels)
+
+  claim rule.is_as_close(declared(layout, devices), declared(layout, rival), layout.levels)
+
+  keeping_limits_makes_a_rival(search, rule, rival)
+  prove every depth in 1..layout.levels.size + 2 {
+    search.chosen(depth).size >= reach(search, rival, depth)
+  } by {
+    pass_matches_rival(search, rival, depth)
+  }
+
+  reach_makes_as_close(search, rule, devices, rival)
+}
+
+pub proof fn answer_meets_rule(search: Search, rule: Rule, devices: [Size], rival: [Size]) {
+  spec layout = search.layout
+
+  require is_answer(search, rule, devices), layout.are_working(search.alive, rival)
+  require rule.is_met(declared(layout, rival), layout.levels)
+
+  claim rule.is_met(declared(layout, devices), layout.levels)
+
+  answer_keeps_limits(search, rule, devices, rival)
+  answer_matches_rival(search, rule, devices, rival)
 }

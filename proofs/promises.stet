@@ -67,6 +67,38 @@ fn repair_before_and_after(
   (before, after)
 }
 
+proof fn answer_is_best(
+  tree: Tree,
+  key: u64,
+  plan: Plan,
+  holders: [Size],
+  rule: Rule,
+  devices: [Size],
+) {
+  spec search = tree.search(key, plan, holders)
+  spec copies = counting.declared(tree.layout, devices)
+  spec levels = tree.layout.levels
+
+  require passes.is_answer(search, rule, devices)
+
+  claim tree.has_no_better_rival(copies, rule)
+  claim if tree.can_meet(rule) { rule.is_met(copies, levels) }
+
+  prove every rival: List<Text> {
+    if rule.keeps_limits(tree.copies_on(rival), levels) {
+      rule.is_as_close(copies, tree.copies_on(rival), levels)
+    }
+  } by {
+    passes.answer_matches_rival(search, rule, devices, tree.up_among(rival))
+  }
+
+  prove every rival: List<Text> {
+    if rule.is_met(tree.copies_on(rival), levels) { rule.is_met(copies, levels) }
+  } by {
+    passes.answer_meets_rule(search, rule, devices, tree.up_among(rival))
+  }
+}
+
 proof fn unnamed_device_is_ignored(tree: Tree, later: Tree, name: Text, names: [Text]) {
   require later.differs_only_at(name, tree), not names.has(name)
   claim later.up_among(names) == tree.up_among(names)
