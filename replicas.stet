@@ -175,14 +175,31 @@ pub fn Tree.repair(self, key: [u8], holders: [Text], rule: Rule) -> Repair
   }
 
   claim if succeeds { result.is_safe(rule) }
+  claim if succeeds and @can_meet(rule) { result.after is :complete(_) }
+  claim if succeeds { @is_unbeaten(result.after.devices(), rule) }
+  claim if succeeds {
+    rule.is_as_close(@copies_on(result.after.devices()), @copies_on(holders), @layout.levels)
+  }
+
+  claim if succeeds and rule.is_met(@copies_on(holders), @layout.levels) { result.steps.is_empty() }
 
   plan = Plan.new(rule, @layout.levels)
   working = @working(holders)
   if working.is_empty() { fail NoWorkingCopy {} }
 
   hash = race.hash_key(key)
-  chosen = mending.choose(mending.rank(working, @layout, hash), @layout, @alive, hash, plan)
-  @repair_between(working, chosen, rule)
+  ranked = mending.rank(working, @layout, hash)
+  chosen = mending.choose(ranked, @layout, @alive, hash, plan)
+  repair = @repair_between(working, chosen, rule)
+  spec search = @search(hash, plan, ranked)
+  spec after = @up_among(repair.after.devices())
+  proof answer_is_best(self, hash, plan, ranked, rule, after)
+  proof passes.answer_matches_holders(search, rule, after, working)
+  prove if rule.is_met(@copies_on(holders), @layout.levels) { repair.steps.is_empty() } by {
+    passes.good_holders_are_the_answer(search, rule, chosen, working)
+  }
+
+  repair
 }
 
 fn Tree.repair_between(self, working: [Size], chosen: [Size], rule: Rule) -> Repair
@@ -211,6 +228,14 @@ fn Tree.repair_between(self, working: [Size], chosen: [Size], rule: Rule) -> Rep
   }
 
   claim if succeeds { result.after.devices().size == chosen.size }
+  claim if succeeds {
+    (result.after is :complete(_))
+      == rule.is_met(@copies_on(result.after.devices()), @layout.levels)
+  }
+
+  claim if succeeds and every device: Size { working.has(device) == chosen.has(device) } {
+    result.steps.is_empty()
+  }
 
   kept = working.filter(device => chosen.has(device))
   added = chosen.filter(device => not working.has(device))
@@ -222,6 +247,7 @@ fn Tree.repair_between(self, working: [Size], chosen: [Size], rule: Rule) -> Rep
 
 fn steps_between(before: [Text], after: [Text]) -> List<Step> {
   claim leads_safely(result, before, after)
+  claim if every name: Text { before.has(name) == after.has(name) } { result.is_empty() }
 
   after.filter(name => not before.has(name)).map(name => Step.add(name))
     + before.filter(name => not after.has(name)).map(name => Step.remove(name))

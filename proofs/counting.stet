@@ -229,6 +229,24 @@ pub proof fn one_each_shows_spread(layout: Layout, some_of: [Size], devices: [Si
   matched_rival_is_no_larger(layout, some_of, one_each, depth)
 }
 
+pub proof fn spread_only_grows(layout: Layout, some_of: [Size], devices: [Size], depth: Size) {
+  require exist(layout, devices), every device in some_of { devices.has(device) }
+  require depth <= layout.levels.size + 1
+  claim spread(layout, some_of, depth) <= spread(layout, devices, depth)
+
+  firsts_are_apart(layout, some_of, depth)
+  one_each_shows_spread(layout, firsts(layout, some_of, depth), devices, depth)
+}
+
+pub proof fn firsts_are_apart(layout: Layout, devices: [Size], depth: Int) {
+  spec one_each = firsts(layout, devices, depth)
+  claim at_most(layout, one_each, depth, 1)
+
+  prove every device in 0..layout.devices.size { beside(layout, one_each, depth, device) <= 1 } by {
+    firsts_are_one_each(layout, devices, depth, depth, domain(layout, device, depth))
+  }
+}
+
 pub proof fn different_devices_are_all_first(layout: Layout, devices: [Size]) {
   spec depth = layout.levels.size + 1
 

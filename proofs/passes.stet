@@ -153,6 +153,25 @@ proof fn filling_leaves_no_room(pass: Pass, chosen: [Size], rival: [Size]) {
   }
 }
 
+proof fn keeping_leaves_no_room(layout: Layout, limits: [Int], chosen: [Size], holders: [Size]) {
+  require exist(layout, chosen),
+    exist(layout, holders),
+    favorites.allows_one_per_device(layout.levels, limits)
+  claim none_fit(layout, limits, kept(layout, limits, chosen, holders), holders)
+
+  last = holders.last() else return
+  earlier = holders[..holders.size - 1]
+  keeping_leaves_no_room(layout, limits, chosen, earlier)
+  before = kept(layout, limits, chosen, earlier)
+  prove every device in holders {
+    not fits(layout, limits, before + [last], leaf(layout, device))
+  } by {
+    counting.what_fits(layout, limits, before, device)
+    counting.what_fits(layout, limits, before + [last], device)
+    prove beside(layout, before + [last], layout.levels.size + 1, last) >= 1
+  }
+}
+
 // If none of a rival's devices fits, a pass is done, or has as many domains as the rival does.
 proof fn no_room_means_no_better(
   layout: Layout,
@@ -174,16 +193,7 @@ proof fn no_room_means_no_better(
 
   if chosen.size >= limit(limits, 0) { return }
   one_each = firsts(layout, rival, depth)
-  prove every device in 0..layout.devices.size { beside(layout, one_each, depth, device) <= 1 } by {
-    counting.firsts_are_one_each(
-      layout,
-      rival,
-      depth,
-      depth,
-      counting.domain(layout, device, depth),
-    )
-  }
-
+  counting.firsts_are_apart(layout, rival, depth)
   prove every device in one_each { counting.is_matched(layout, one_each, chosen, 1, device) } by {
     counting.what_fits(layout, limits, chosen, device)
     prove every level in 1..layout.levels.size + 2 {
@@ -234,6 +244,37 @@ proof fn pass_matches_rival(search: Search, rival: [Size], depth: Int) {
   no_room_means_no_better(search.layout, pass.limits, after_pass(search, depth), rival, depth)
 }
 
+proof fn loose_pass_matches_holders(
+  layout: Layout,
+  chosen: [Size],
+  holders: [Size],
+  depth: Size,
+  total: Int,
+) {
+  spec limits = loose_limits(layout.levels.size, depth, total)
+
+  require exist(layout, chosen), exist(layout, holders), 0 < depth <= layout.levels.size + 1
+
+  claim kept(layout, limits, chosen, holders).size >= min(total, spread(layout, holders, depth))
+
+  keeping_leaves_no_room(layout, limits, chosen, holders)
+  no_room_means_no_better(layout, limits, kept(layout, limits, chosen, holders), holders, depth)
+}
+
+// A repair matches the key's own copies too, even if they're crowded.
+proof fn pass_matches_holders(search: Search, depth: Size) {
+  require is_valid(search), 0 < depth <= search.layout.levels.size + 1
+  claim search.chosen(depth).size >= reach(search, search.holders, depth)
+
+  (layout, holders, wanted) = (search.layout, search.holders, search.plan.wanted[depth])
+  chosen_are_one_each(search, depth - 1)
+  pass_respects_limits(search, depth)
+  loose_pass_matches_holders(layout, [], holders, depth, wanted)
+  total = favorites.needed(layout, holders, depth, wanted)
+  before = kept_widely(layout, after_pass(search, depth), holders, depth - 1, total)
+  loose_pass_matches_holders(layout, before, holders, depth, total)
+}
+
 spec fn meets_plan(search: Search, devices: [Size]) -> Bool {
   is_rival(search, devices) and every depth in 1..search.layout.levels.size + 2 {
     spread(search.layout, devices, depth) >= limit(search.plan.wanted, depth)
@@ -257,12 +298,45 @@ proof fn chosen_are_within(search: Search, rival: [Size], depth: Int) {
   prove is_within(search.layout, search.plan.limits, after_pass(search, depth))
 }
 
+// If the key's copies meet the plan, they're enough for every pass.
+proof fn good_holders_are_enough(search: Search, depth: Int) {
+  require is_valid(search),
+    meets_plan(search, search.holders),
+    0 <= depth <= search.layout.levels.size + 1
+  decreases depth
+  claim every device in search.chosen(depth) { search.holders.has(device) }
+
+  if depth == 0 { return }
+  good_holders_are_enough(search, depth - 1)
+  (layout, limits, before) = (search.layout, search.pass(depth).limits, search.chosen(depth - 1))
+  keeping_leaves_no_room(layout, limits, before, search.holders)
+  no_room_means_no_better(
+    layout,
+    limits,
+    kept(layout, limits, before, search.holders),
+    search.holders,
+    depth,
+  )
+  prove after_pass(search, depth) == kept(layout, limits, before, search.holders)
+}
+
 // The rest puts all this in the rule's terms, for a search's devices in any order.
 
 pub spec fn is_answer(search: Search, rule: Rule, devices: [Size]) -> Bool {
   is_valid(search)
     and search.plan.is_for(rule, search.layout.levels)
     and is_permutation(devices, search.chosen(search.layout.levels.size + 1))
+}
+
+proof fn order_keeps_within(layout: Layout, limits: [Int], devices: [Size], shuffled: [Size]) {
+  require is_permutation(shuffled, devices), is_within(layout, limits, devices)
+  claim is_within(layout, limits, shuffled)
+
+  prove every depth in 1..layout.levels.size + 2 {
+    every device in 0..layout.devices.size {
+      beside(layout, shuffled, depth, device) == beside(layout, devices, depth, device)
+    }
+  }
 }
 
 proof fn within_keeps_limits(layout: Layout, plan: Plan, rule: Rule, devices: [Size]) {
@@ -295,9 +369,7 @@ proof fn keeping_limits_makes_a_rival(search: Search, rule: Rule, devices: [Size
 
   last = layout.levels.size + 1
   counting.different_devices_are_all_first(layout, devices)
-  prove every device in 0..layout.devices.size { beside(layout, devices, last, device) <= 1 } by {
-    counting.firsts_are_one_each(layout, devices, last, last, counting.domain(layout, device, last))
-  }
+  counting.firsts_are_apart(layout, devices, last)
 }
 
 proof fn meeting_rule_meets_plan(search: Search, rule: Rule, devices: [Size]) {
@@ -356,12 +428,7 @@ pub proof fn answer_keeps_limits(search: Search, rule: Rule, devices: [Size], ri
   if not search.holders.is_empty() { meeting_rule_meets_plan(search, rule, rival) }
   chosen_are_one_each(search, last)
   chosen_are_within(search, rival, last)
-  prove every depth in 1..last + 1 {
-    every device in 0..layout.devices.size {
-      beside(layout, devices, depth, device) == beside(layout, search.chosen(last), depth, device)
-    }
-  }
-
+  order_keeps_within(layout, search.plan.limits, search.chosen(last), devices)
   within_keeps_limits(layout, search.plan, rule, devices)
 }
 
@@ -393,4 +460,49 @@ pub proof fn answer_meets_rule(search: Search, rule: Rule, devices: [Size], riva
 
   answer_keeps_limits(search, rule, devices, rival)
   answer_matches_rival(search, rule, devices, rival)
+}
+
+pub proof fn answer_matches_holders(search: Search, rule: Rule, devices: [Size], holders: [Size]) {
+  spec layout = search.layout
+
+  require is_answer(search, rule, devices), is_permutation(search.holders, holders)
+  require layout.are_working(search.alive, holders)
+
+  claim rule.is_as_close(declared(layout, devices), declared(layout, holders), layout.levels)
+
+  prove every depth in 1..layout.levels.size + 2 {
+    search.chosen(depth).size >= reach(search, holders, depth)
+  } by {
+    pass_matches_holders(search, depth)
+    counting.spread_only_grows(layout, holders, search.holders, depth)
+  }
+
+  reach_makes_as_close(search, rule, devices, holders)
+}
+
+pub proof fn good_holders_are_the_answer(
+  search: Search,
+  rule: Rule,
+  devices: [Size],
+  holders: [Size],
+) {
+  spec layout = search.layout
+
+  require is_answer(search, rule, devices), is_permutation(search.holders, holders)
+  require layout.are_working(search.alive, holders), layout.are_working(search.alive, devices)
+  require rule.is_met(declared(layout, holders), layout.levels)
+
+  claim every device: Size { devices.has(device) == holders.has(device) }
+
+  meeting_rule_meets_plan(search, rule, holders)
+  order_keeps_within(layout, search.plan.limits, holders, search.holders)
+  prove every depth in 1..layout.levels.size + 2 {
+    spread(layout, search.holders, depth) >= spread(layout, holders, depth)
+  } by {
+    counting.spread_only_grows(layout, holders, search.holders, depth)
+  }
+
+  good_holders_are_enough(search, layout.levels.size + 1)
+  answer_matches_holders(search, rule, devices, holders)
+  pigeonhole(devices, device => device, holders)
 }
