@@ -46,11 +46,13 @@ pub fn fill(edit chosen: List<Size>, layout: Layout, alive: [Bool], key: u64, li
     invariant is_heap(frontier.items(), is_earlier) and is_timed(layout, key, frontier.items())
     invariant covers(pass, chosen, frontier.items())
     invariant pass.filled(chosen) == pass.filled(old chosen)
+    decreases work_left(layout, frontier.items())
 
     spec before = frontier.items()
     next = frontier.pop(is_earlier) else break
     spec rest = frontier.items()
     prove before.has(next) and is_popped(next, rest, before)
+    prove work_left(layout, rest) == work_left(layout, before) - work(layout, next.branch)
 
     // Skipping a whole branch keeps a search fast when a region is full or down.
     if not alive[next.branch] or not has_room(layout, next.branch, chosen, limits) {
@@ -70,10 +72,12 @@ pub fn fill(edit chosen: List<Size>, layout: Layout, alive: [Bool], key: u64, li
 
 // Says whether a branch, and each one above it, could take another copy.
 pub fn has_room(layout: Layout, start: Size, chosen: [Size], limits: [Int]) -> Bool {
+  proved require start < layout.branches.size, limits.size == layout.levels.size + 2
   claim result == fits(layout, limits, chosen, start)
 
   var at = start
   while at != root {
+    invariant at < layout.branches.size
     decreases at
 
     branch = layout.branches[at]
@@ -91,13 +95,20 @@ fn push_children(edit frontier: Heap<Arrival>, layout: Layout, key: u64, parent:
   claim is_heap(frontier.items(), is_earlier) and is_timed(layout, key, frontier.items())
   claim every entry in (old frontier).items() { frontier.items().has(entry) }
   claim has_children(layout, parent.branch, frontier.items())
+  claim work_left(layout, frontier.items())
+    < work_left(layout, (old frontier).items()) + work(layout, parent.branch)
 
   first_child = layout.branches[parent.branch].first_child
+  proof later_is_less_work(layout, parent.branch, first_child)
   for at, delay in race.delays(layout.children(parent.branch), key) {
     invariant every done in first_child..first_child + at {
       any entry in frontier.items() { entry.branch == done }
     }
 
+    invariant work_left(layout, frontier.items()) + 2 * work(layout, first_child + at)
+      == work_left(layout, (old frontier).items()) + 2 * work(layout, first_child)
+
+    proof favorites.time_has_a_limit(layout, key, first_child + at)
     child = Arrival { time: parent.time + delay, branch: first_child + at }
     frontier.push(child, is_earlier)
   }

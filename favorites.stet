@@ -128,6 +128,7 @@ pub spec fn limit(limits: [Int], depth: Int) -> Int { limits.get(depth) else 0 }
 // Returns when the race reaches a branch.
 pub spec fn time(layout: Layout, key: u64, at: Int) -> Int {
   decreases max(at, 0)
+  claim result >= 0
 
   if not root < at < layout.branches.size { return 0 }
   time(layout, key, layout.branches[at].parent) + delay(layout, key, at)
@@ -141,8 +142,24 @@ pub spec fn delay(layout: Layout, key: u64, at: Int) -> Int {
   race.delays(layout.children(parent), key)[at - layout.branches[parent].first_child]
 }
 
+// A time fits in an i128 however deep the tree is. A branch is only delayed if it has fewer devices
+// than its parent, and only the last few steps down to a single device can have long delays.
+pub proof fn time_has_a_limit(layout: Layout, key: u64, at: Size) {
+  require at < layout.branches.size
+
+  spec count = layout.branches[at].count()
+
+  decreases at
+
+  claim time(layout, key, at)
+    <= ((layout.devices.size - count) << 87) + (max((1 << 16) - count, 0) << 103)
+  claim time(layout, key, at) < 1 << 120
+
+  if at != root { time_has_a_limit(layout, key, layout.branches[at].parent) }
+}
+
 pub spec fn allows_one_per_device(levels: [Text], limits: [Int]) -> Bool {
-  limit(limits, levels.size + 1) == 1
+  limits.size == levels.size + 2 and limit(limits, levels.size + 1) == 1
 }
 
 pub spec fn limits_only_the_total(levels: [Text], limits: [Int], total: Int) -> Bool {

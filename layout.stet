@@ -48,6 +48,7 @@ pub type Layout {
   pub readonly positions: Map<Text, Size>,  // Finds a device by its name.
 }
   claim is_tree(@branches, @devices, @levels.size)
+  claim @devices.size < 1 << 32  // A Map has no room for more.
   claim every device in @devices { device.path.size == @levels.size }
   claim every name, at in @positions { at < @devices.size and @devices[at].name == name }
   claim every at, device in @devices { @positions.get(device.name) == at }
@@ -61,9 +62,18 @@ pub fn Layout.new(levels: [Text], devices: [Device]) -> Layout fails TreeError {
 }
 
 // Returns the branch that stands for a device.
-pub fn Layout.leaf(self, device: Size) -> Size { @branches.size - @devices.size + device }
+pub fn Layout.leaf(self, device: Size) -> Size {
+  proved require device <= @devices.size
+  claim if device < @devices.size {
+    @branches[result].first_device == device and @branches[result].count() == 1
+  }
+
+  @branches.size - @devices.size + device
+}
 
 pub fn Layout.children(self, parent: Size) -> [Branch] {
+  proved require parent < @branches.size - @devices.size
+
   @branches[@branches[parent].first_child..@branches[parent].end_child]
 }
 
@@ -147,6 +157,18 @@ fn add_children(edit branches: List<Branch>, parent: Size, devices: [Device], le
   claim every at in parent + 1..before.size { branches[at] == before[at] }
 
   children = children_of(branches[parent], parent, devices, level_count)
+  prove every at, child in children {
+    child.count() < branches[parent].count() or children.size == 1
+  } by {
+    prove if at > 0 {
+      children[at - 1].count() > 0
+    } else if children.size > 1 {
+      children[1].count() > 0
+    } else {
+      true
+    }
+  }
+
   branches[parent].first_child = branches.size
   branches.append(children)
   branches[parent].end_child = branches.size
@@ -215,6 +237,7 @@ fn end_of_run(devices: [Device], first: Size, depth: Size) -> Size {
 
 fn pace_of(devices: [Device]) -> u64 {
   proved require 0 < devices.size < 1 << 32
+  claim devices.size < 1 << 16 or result <= 1 << 48
 
   u64.max_value() / devices.sum(device => u64(device.weight))
 }
@@ -251,16 +274,20 @@ spec fn is_linked(branches: [Branch], devices: [Device], level_count: Size, pare
       parent < min(at, parents)
         and branches[parent].first_child <= at < branches[parent].end_child
         and is_inside(branches[at], branches[parent])
+        and (branches[at].count() < branches[parent].count()
+          or branches[parent].end_child == branches[parent].first_child + 1)
         and is_filled(branches[at], devices)
     })
     and every at in 0..parents {
       branches[at].depth <= level_count
-        and root < branches[at].first_child <= branches[at].end_child <= branches.size
+        and at < branches[at].first_child <= branches[at].end_child <= branches.size
         and every child in branches[at].first_child..branches[at].end_child {
           branches[child].parent == at
         }
     }
 }
+
+pub spec fn Branch.count(self) -> Int { @end_device - @first_device }
 
 spec fn is_inside(child: Branch, parent: Branch) -> Bool {
   child.depth == parent.depth + 1
@@ -270,6 +297,7 @@ spec fn is_inside(child: Branch, parent: Branch) -> Bool {
 
 spec fn is_filled(branch: Branch, devices: [Device]) -> Bool {
   branch.first_device < branch.end_device <= devices.size
+    and (branch.count() < 1 << 16 or branch.pace <= 1 << 48)
     and is_domain(devices, branch.first_device, branch.end_device, branch.depth)
 }
 

@@ -9,7 +9,12 @@ import ./race
 // Puts devices in the key's own order, so that a stand-in is the copy to go once the original is
 // back.
 pub fn rank(devices: [Size], layout: Layout, key: u64) -> List<Size> {
+  proved require every device in devices { device < layout.devices.size }
   claim is_permutation(result, devices)
+  claim every at in 1..result.size {
+    favorites.time(layout, key, layout.leaf(result[at - 1]))
+      <= favorites.time(layout, key, layout.leaf(result[at]))
+  }
 
   devices.sorted_by(device => (race.arrival(layout, layout.leaf(device), key), device))
 }

@@ -12,6 +12,7 @@
 
 import splitmix
 import xxh
+import ./favorites
 import ./layout { Branch, Layout, root }
 
 // Logarithms are in fixed point, with 32 bits after the point.
@@ -26,8 +27,16 @@ pub fn hash_key(key: [u8]) -> u64 { xxh.xxh64(key, 0) }
 
 // Returns when the race reaches a branch.
 pub fn arrival(layout: Layout, branch: Size, key: u64) -> i128 {
+  proved require branch < layout.branches.size
+  claim result == favorites.time(layout, key, branch)
+
+  proof favorites.time_has_a_limit(layout, key, branch)
   var time: i128 = 0, at = branch
   while at != root {
+    invariant at < layout.branches.size
+    invariant time + favorites.time(layout, key, at) == favorites.time(layout, key, branch)
+    decreases at
+
     parent = layout.branches[at].parent
     time += delays(layout.children(parent), key)[at - layout.branches[parent].first_child]
     at = parent
@@ -40,6 +49,8 @@ pub fn arrival(layout: Layout, branch: Size, key: u64) -> i128 {
 pub fn delays(siblings: [Branch], key: u64) -> List<i128> {
   claim never panics
   claim result.size == siblings.size and every delay in result { delay >= 0 }
+  claim every at, delay in result { delay <= siblings[at].pace << 39 }
+  claim if siblings.size == 1 { result[0] == 0 }
 
   var times = siblings.map(branch => draw(branch, key))
   lowest = times.min() else return times
@@ -48,11 +59,15 @@ pub fn delays(siblings: [Branch], key: u64) -> List<i128> {
 }
 
 fn draw(branch: Branch, key: u64) -> i128 {
+  claim 0 <= result <= branch.pace << 39
+
   i128(minus_log2(splitmix.mix(key ^ branch.id))) * i128(branch.pace)
 }
 
 // Takes the hash as a fraction between 0 and 1, and interpolates in the table.
 fn minus_log2(hash: u64) -> Int {
+  claim 0 <= result <= 1 << 39
+
   odd = hash | 1  // Zero has no logarithm.
   zeros = odd.leading_zeros()
   fraction = Int(((odd <<% zeros) >> 31) & 0xffff_ffff)
@@ -63,10 +78,14 @@ fn minus_log2(hash: u64) -> Int {
 
 // Finds the logarithm of a number from 1 to 2 a bit at a time, as squaring doubles it.
 fn exact_log2(number: Int) -> Int {
+  require one <= number <= 2 * one
+
   if number == 2 * one { return one }
 
   var rest = i128(number), bits = 0
-  for _ in 0..32 {
+  for done in 0..32 {
+    invariant 0 <= rest < 2 * one and 0 <= bits < 1 << done
+
     rest = rest * rest / one
     bits *= 2
     if rest >= 2 * one {

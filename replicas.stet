@@ -3,6 +3,9 @@
 
 pub module
 
+must not panic
+must terminate
+
 part proofs/promises
 
 import ./descent

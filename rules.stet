@@ -55,6 +55,7 @@ pub fn Rule.depth_of(self, part: Spread, levels: [Text]) -> Size fails RuleError
 
 // Returns each part of the rule that copies on these devices don't meet, in the rule's order.
 pub fn Rule.unmet_by(self, holders: [Device], levels: [Text]) -> List<Unmet> fails RuleError {
+  proved require every holder in holders { holder.path.size == levels.size }
   claim succeeds == @makes_sense(levels)
   claim if succeeds { result.is_empty() == @is_met(holders, levels) }
   claim if succeeds {
@@ -80,6 +81,7 @@ pub fn Rule.unmet_by(self, holders: [Device], levels: [Text]) -> List<Unmet> fai
 }
 
 fn Spread.unmet_by(self, holders: [Device], depth: Size) -> List<Unmet> {
+  proved require every holder in holders { depth <= holder.path.size }
   claim result.is_empty() == @is_met(holders, depth)
   claim every fault: Unmet { result.has(fault) == @has_fault(fault, holders, depth) }
 
@@ -107,6 +109,7 @@ fn Spread.unmet_by(self, holders: [Device], depth: Size) -> List<Unmet> {
 }
 
 fn copies_by_domain(holders: [Device], depth: Size) -> Map<List<Text>, Int> {
+  proved require every holder in holders { depth <= holder.path.size }
   claim result.size == domain_count(holders, depth)
   claim every domain: List<Text> {
     (result.get(domain) else 0) == copies_in(holders, depth, domain)

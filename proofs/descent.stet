@@ -166,3 +166,26 @@ proof fn earliest_leaf_is_favorite(
     }
   }
 }
+
+// Why the descent ends: a branch counts for more than all of the branches after it do together,
+// and those include its children.
+spec fn work(layout: Layout, branch: Int) -> Int {
+  decreases max(layout.branches.size - branch, 0)
+  claim result >= 1
+
+  if branch < layout.branches.size { 2 * work(layout, branch + 1) } else { 1 }
+}
+
+spec fn work_left(layout: Layout, frontier: [Arrival]) -> Int {
+  claim result >= 0
+
+  frontier.sum(entry => work(layout, entry.branch))
+}
+
+proof fn later_is_less_work(layout: Layout, branch: Size, later: Size) {
+  require branch < later <= layout.branches.size
+  decreases later
+  claim 2 * work(layout, later) <= work(layout, branch)
+
+  if later > branch + 1 { later_is_less_work(layout, branch, later - 1) }
+}

@@ -10,15 +10,11 @@ fn place_before_and_after(tree: Tree, name: Text, key: [u8], rule: Rule) -> (Pla
   var later = copy tree
   later.mark_down(name)
   after = later.place(key, rule)
-  if tree.layout.positions.get(name) is some(lost) and not before.devices().has(name) {
-    plan = Plan.new(rule, tree.layout.levels)
-    proof favorites.unchosen_device_is_ignored(
-      tree.search(race.hash_key(key), plan, []),
-      later.search(race.hash_key(key), plan, []),
-      tree.layout.levels.size + 1,
-      lost,
-    )
-
+  if not before.devices().has(name) {
+    (hash, plan) = (race.hash_key(key), Plan.new(rule, tree.layout.levels))
+    chosen = descent.choose(tree.layout, tree.alive, hash, plan)
+    proof unchosen_device_is_ignored(tree, later, name, hash, plan, [])
+    prove descent.choose(later.layout, later.alive, hash, plan) == chosen
     prove after.devices() == before.devices()
     proof unnamed_device_is_ignored(tree, later, name, before.devices())
   }
@@ -42,22 +38,14 @@ fn repair_before_and_after(
   var later = copy tree
   later.mark_down(name)
   after = later.repair(key, holders, rule)
-  if tree.layout.positions.get(name) is some(lost) and not before.steps.has(:add(name)) {
-    plan = Plan.new(rule, tree.layout.levels)
-    hash = race.hash_key(key)
-    working = tree.working(holders)
+  if not before.steps.has(:add(name)) {
+    (hash, plan) = (race.hash_key(key), Plan.new(rule, tree.layout.levels))
     proof unnamed_device_is_ignored(tree, later, name, holders)
-    ranked = mending.rank(working, tree.layout, hash)
+    ranked = mending.rank(tree.working(holders), tree.layout, hash)
     chosen = mending.choose(ranked, tree.layout, tree.alive, hash, plan)
     prove not before.after.devices().has(name)
     prove not tree.is_among(name, chosen)
-    proof favorites.unchosen_device_is_ignored(
-      tree.search(hash, plan, ranked),
-      later.search(hash, plan, ranked),
-      tree.layout.levels.size + 1,
-      lost,
-    )
-
+    proof unchosen_device_is_ignored(tree, later, name, hash, plan, ranked)
     prove mending.choose(ranked, later.layout, later.alive, hash, plan) == chosen
     prove after.sources == before.sources
     prove after.after.devices() == before.after.devices()
@@ -97,6 +85,42 @@ proof fn answer_is_best(
   } by {
     passes.answer_meets_rule(search, rule, devices, tree.up_among(rival))
   }
+}
+
+proof fn unchosen_device_is_ignored(
+  tree: Tree,
+  later: Tree,
+  name: Text,
+  key: u64,
+  plan: Plan,
+  holders: [Size],
+) {
+  spec layout = tree.layout
+  spec last = layout.levels.size + 1
+  spec chosen = tree.search(key, plan, holders).chosen(last)
+
+  require later.differs_only_at(name, tree), tree.has(name), not later.is_up(name)
+  require not tree.is_among(name, chosen)
+
+  claim later.search(key, plan, holders).chosen(last) == chosen
+
+  lost = layout.positions.get(name) else return
+  first_leaf = layout.leaf(0)
+
+  // This step names each leaf's device, which the prover is slow to do by itself.
+  prove every leaf in first_leaf..tree.alive.size {
+    later.alive[leaf] == (tree.alive[leaf] and leaf != first_leaf + lost)
+  } by {
+    prove (layout.devices[leaf - first_leaf].name == name) == (leaf == first_leaf + lost)
+    prove layout.leaf(leaf - first_leaf) == leaf
+  }
+
+  favorites.unchosen_device_is_ignored(
+    tree.search(key, plan, holders),
+    later.search(key, plan, holders),
+    last,
+    lost,
+  )
 }
 
 proof fn unnamed_device_is_ignored(tree: Tree, later: Tree, name: Text, names: [Text]) {
