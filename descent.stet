@@ -42,12 +42,15 @@ pub fn fill(edit chosen: List<Size>, layout: Layout, alive: [Bool], key: u64, li
   var frontier = Heap<Arrival>()
   frontier.push(Arrival { time: 0, branch: root }, is_earlier)
   proof root_covers_all(pass, chosen, frontier.items())
-  while chosen.size < limits[0] {
+
+  // No branch is reached twice, so one of the breaks comes before these steps run out.
+  for step in 0..layout.branches.size {
     invariant is_heap(frontier.items(), is_earlier) and is_timed(layout, key, frontier.items())
     invariant covers(pass, chosen, frontier.items())
     invariant pass.filled(chosen) == pass.filled(old chosen)
-    decreases work_left(layout, frontier.items())
+    invariant step + work_left(layout, frontier.items()) <= layout.branches.size
 
+    if chosen.size >= limits[0] { break }
     spec before = frontier.items()
     next = frontier.pop(is_earlier) else break
     spec rest = frontier.items()
@@ -68,6 +71,8 @@ pub fn fill(edit chosen: List<Size>, layout: Layout, alive: [Bool], key: u64, li
       proof expanding_keeps_cover(pass, chosen, before, next, rest, frontier.items())
     }
   }
+
+  proof work_counts_the_frontier(layout, key, frontier.items())
 }
 
 // Says whether a branch, and each one above it, could take another copy.
@@ -76,9 +81,10 @@ pub fn has_room(layout: Layout, start: Size, chosen: [Size], limits: [Int]) -> B
   claim result == fits(layout, limits, chosen, start)
 
   var at = start
-  while at != root {
+  for done in 0..layout.branches[start].depth {
     invariant at < layout.branches.size
-    decreases at
+      and layout.branches[at].depth + done == layout.branches[start].depth
+    invariant fits(layout, limits, chosen, at) == fits(layout, limits, chosen, start)
 
     branch = layout.branches[at]
     held = chosen.count(device => branch.first_device <= device < branch.end_device)
@@ -99,15 +105,17 @@ fn push_children(edit frontier: Heap<Arrival>, layout: Layout, key: u64, parent:
     < work_left(layout, (old frontier).items()) + work(layout, parent.branch)
 
   first_child = layout.branches[parent.branch].first_child
-  proof later_is_less_work(layout, parent.branch, first_child)
+  proof children_are_less_work(layout, parent.branch, layout.branches.size)
   for at, delay in race.delays(layout.children(parent.branch), key) {
     invariant every done in first_child..first_child + at {
       any entry in frontier.items() { entry.branch == done }
     }
 
-    invariant work_left(layout, frontier.items()) + 2 * work(layout, first_child + at)
-      == work_left(layout, (old frontier).items()) + 2 * work(layout, first_child)
+    invariant work_left(layout, frontier.items())
+      == work_left(layout, (old frontier).items())
+        + count_under(layout, first_child, first_child + at, layout.branches.size)
 
+    proof siblings_add_up(layout, parent.branch, first_child + at, layout.branches.size)
     proof favorites.time_has_a_limit(layout, key, first_child + at)
     child = Arrival { time: parent.time + delay, branch: first_child + at }
     frontier.push(child, is_earlier)

@@ -13,7 +13,7 @@
 import splitmix
 import xxh
 import ./favorites
-import ./layout { Branch, Layout, root }
+import ./layout { Branch, Layout }
 
 // Logarithms are in fixed point, with 32 bits after the point.
 const one = 1 << 32
@@ -32,10 +32,10 @@ pub fn arrival(layout: Layout, branch: Size, key: u64) -> i128 {
 
   proof favorites.time_has_a_limit(layout, key, branch)
   var time: i128 = 0, at = branch
-  while at != root {
+  for done in 0..layout.branches[branch].depth {
     invariant at < layout.branches.size
+      and layout.branches[at].depth + done == layout.branches[branch].depth
     invariant time + favorites.time(layout, key, at) == favorites.time(layout, key, branch)
-    decreases at
 
     parent = layout.branches[at].parent
     time += delays(layout.children(parent), key)[at - layout.branches[parent].first_child]

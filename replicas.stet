@@ -10,7 +10,7 @@ part proofs/promises
 
 import ./descent
 import ./favorites { Search }
-import ./layout as layouts { Layout, root }
+import ./layout as layouts { Layout }
 import ./mending
 import ./plan as plans { Plan }
 import ./proofs/counting
@@ -107,7 +107,8 @@ fn Tree.mark(edit self, name: Str, is_up: Bool) fails UnknownDevice {
   device = @layout.positions.get(name) else fail UnknownDevice { name }
   var at = @layout.leaf(device)
   @alive[at] = is_up
-  while at != root {
+  for done in 0..@layout.levels.size + 1 {
+    invariant 0 <= at < @alive.size and @layout.branches[at].depth + done == @layout.levels.size + 1
     invariant every child in 1..@alive.size {
       parent = @layout.branches[child].parent
       if @alive[child] and child != at { @alive[parent] }
@@ -116,8 +117,6 @@ fn Tree.mark(edit self, name: Str, is_up: Bool) fails UnknownDevice {
     invariant every leaf in @layout.leaf(0)..@alive.size {
       @alive[leaf] == if leaf == @layout.leaf(device) { is_up } else { (old @alive)[leaf] }
     }
-
-    decreases at
 
     at = @layout.branches[at].parent
     branch = @layout.branches[at]

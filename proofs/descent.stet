@@ -167,25 +167,99 @@ proof fn earliest_leaf_is_favorite(
   }
 }
 
-// Why the descent ends: a branch counts for more than all of the branches after it do together,
-// and those include its children.
-spec fn work(layout: Layout, branch: Int) -> Int {
-  decreases max(layout.branches.size - branch, 0)
-  claim result >= 1
-
-  if branch < layout.branches.size { 2 * work(layout, branch + 1) } else { 1 }
-}
-
+// Why the descent needs only a step for each branch: each step leaves fewer branches at or below
+// the frontier.
 spec fn work_left(layout: Layout, frontier: [Arrival]) -> Int {
   claim result >= 0
 
   frontier.sum(entry => work(layout, entry.branch))
 }
 
-proof fn later_is_less_work(layout: Layout, branch: Size, later: Size) {
-  require branch < later <= layout.branches.size
-  decreases later
-  claim 2 * work(layout, later) <= work(layout, branch)
+spec fn work(layout: Layout, branch: Int) -> Int {
+  count_under(layout, branch, branch + 1, layout.branches.size)
+}
 
-  if later > branch + 1 { later_is_less_work(layout, branch, later - 1) }
+// Returns how many of the first `count` branches are in a range, or below one that is.
+spec fn count_under(layout: Layout, from: Int, to: Int, count: Int) -> Int {
+  decreases max(count, 0)
+  claim 0 <= result <= max(count, 0)
+  claim if from >= to { result == 0 }
+  claim if 0 <= from < min(to, count) { result > 0 }
+
+  if count <= 0 { return 0 }
+  count_under(layout, from, to, count - 1) + Int(is_under(layout, from, to, count - 1))
+}
+
+spec fn is_under(layout: Layout, from: Int, to: Int, at: Int) -> Bool {
+  decreases max(at, 0)
+  claim if result { from <= at and from < to }
+
+  from <= at < to
+    or (root < at < layout.branches.size and is_under(layout, from, to, layout.branches[at].parent))
+}
+
+proof fn siblings_add_up(layout: Layout, parent: Size, child: Size, count: Size) {
+  require parent < layout.leaf(0), count <= layout.branches.size
+
+  spec first = layout.branches[parent].first_child
+
+  require first <= child < layout.branches[parent].end_child
+  decreases count
+
+  claim count_under(layout, first, child + 1, count)
+    == count_under(layout, first, child, count) + count_under(layout, child, child + 1, count)
+
+  if count == 0 { return }
+  siblings_add_up(layout, parent, child, count - 1)
+  under_one_sibling(layout, parent, child, count - 1)
+}
+
+proof fn under_one_sibling(layout: Layout, parent: Size, child: Size, at: Size) {
+  require parent < layout.leaf(0), at < layout.branches.size
+
+  spec first = layout.branches[parent].first_child
+
+  require first <= child < layout.branches[parent].end_child
+  decreases at
+
+  claim Int(is_under(layout, first, child + 1, at))
+    == Int(is_under(layout, first, child, at)) + Int(is_under(layout, child, child + 1, at))
+
+  if at != root {
+    under_one_sibling(layout, parent, child, layout.branches[at].parent)
+  }
+}
+
+proof fn children_are_less_work(layout: Layout, parent: Size, count: Size) {
+  require parent < layout.leaf(0), count <= layout.branches.size
+
+  spec branch = layout.branches[parent]
+
+  decreases count
+
+  claim count_under(layout, branch.first_child, branch.end_child, count) + Int(parent < count)
+    <= count_under(layout, parent, parent + 1, count)
+
+  if count == 0 { return }
+  children_are_less_work(layout, parent, count - 1)
+  under_the_parent(layout, parent, count - 1)
+}
+
+proof fn under_the_parent(layout: Layout, parent: Size, at: Size) {
+  require parent < layout.leaf(0), at < layout.branches.size
+
+  spec branch = layout.branches[parent]
+
+  decreases at
+
+  claim if is_under(layout, branch.first_child, branch.end_child, at) {
+    is_under(layout, parent, parent + 1, at)
+  }
+
+  if at != root { under_the_parent(layout, parent, layout.branches[at].parent) }
+}
+
+proof fn work_counts_the_frontier(layout: Layout, key: u64, frontier: [Arrival]) {
+  require is_timed(layout, key, frontier)
+  claim frontier.size <= work_left(layout, frontier)
 }
