@@ -54,11 +54,14 @@ pub type Layout {
   claim every at, device in @devices { @positions.get(device.name) == at }
 
 pub fn Layout.new(levels: [Text], devices: [Device]) -> Layout fails TreeError {
+  claim succeeds == makes_sense(levels, devices)
   claim if succeeds {
     result.levels == levels and is_permutation(result.devices, devices)
   }
 
-  from_sorted(levels, devices.sorted())
+  sorted = devices.sorted()
+  proof order_keeps_sense(levels, sorted, devices)
+  from_sorted(levels, sorted)
 }
 
 // Returns the branch that stands for a device.
@@ -82,7 +85,14 @@ fn from_sorted(levels: [Text], take devices: List<Device>) -> Layout fails TreeE
     every earlier in 0..at { not device < devices[earlier] }
   }
 
+  claim succeeds == makes_sense(levels, old devices)
+  claim if succeeds {
+    result.levels == levels and identical(result.devices, old devices)
+  }
+
   for at, level in levels {
+    invariant is_distinct(levels[..at])
+
     if levels[..at].has(level) { fail :repeated_level(level) }
   }
 
@@ -248,6 +258,12 @@ fn Device.name_below(self, depth: Size) -> Str {
 }
 
 // The claims are written in terms of these definitions.
+
+pub spec fn makes_sense(levels: [Text], devices: [Device]) -> Bool {
+  is_distinct(levels)
+    and devices.all_distinct(device => device.name)
+    and every device in devices { device.path.size == levels.size }
+}
 
 // Says whether every branch has its children, and the last branches are the devices.
 pub spec fn is_tree(branches: [Branch], devices: [Device], level_count: Size) -> Bool {

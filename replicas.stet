@@ -69,6 +69,7 @@ pub type Tree {
 
 // The levels go from widest to narrowest, as in ["region", "rack"]. Every device starts out up.
 pub fn Tree.new(levels: [Text], devices: [Device]) -> Tree fails TreeError {
+  claim succeeds == layouts.makes_sense(levels, devices)
   claim if succeeds {
     result.layout.levels == levels and is_permutation(result.layout.devices, devices)
   }

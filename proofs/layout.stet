@@ -110,3 +110,10 @@ proof fn last_row_is_the_devices(
 
   prove every at in from..branches.size { branches[at].first_device == at - from }
 }
+
+proof fn order_keeps_sense(levels: [Text], devices: [Device], shuffled: [Device]) {
+  require is_permutation(devices, shuffled)
+  claim makes_sense(levels, devices) == makes_sense(levels, shuffled)
+
+  permutation_distinct(devices, shuffled, device => device.name)
+}
