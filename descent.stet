@@ -20,7 +20,6 @@ pub fn choose(layout: Layout, alive: [Bool], key: u64, plan: Plan) -> List<Size>
   var chosen = List<Size>()
   for depth in 1..plan.wanted.size {
     invariant chosen == search.chosen(depth - 1)
-    invariant layout.are_working(alive, chosen)
 
     if chosen.size < plan.wanted[depth] { fill(edit chosen, layout, alive, key, plan.pass(depth)) }
   }
@@ -55,7 +54,6 @@ pub fn fill(edit chosen: List<Size>, layout: Layout, alive: [Bool], key: u64, li
     next = frontier.pop(is_earlier) else break
     spec rest = frontier.items()
     prove before.has(next) and is_popped(next, rest, before)
-    prove work_left(layout, rest) == work_left(layout, before) - work(layout, next.branch)
 
     // Skipping a whole branch keeps a search fast when a region is full or down.
     if not alive[next.branch] or not has_room(layout, next.branch, chosen, limits) {
@@ -64,7 +62,6 @@ pub fn fill(edit chosen: List<Size>, layout: Layout, alive: [Bool], key: u64, li
       device = next.branch - layout.leaf(0)
       proof earliest_leaf_is_favorite(pass, chosen, before, next, device)
       proof choosing_keeps_cover(pass, chosen, before, next, rest, device)
-      prove not chosen.has(device)
       chosen.push(device)
     } else {
       push_children(edit frontier, layout, key, next)

@@ -60,6 +60,7 @@ pub fn Layout.new(levels: [Text], devices: [Device]) -> Layout fails TreeError {
   }
 
   sorted = devices.sorted()
+  proof sorting_orders_every_pair(devices)
   proof order_keeps_sense(levels, sorted, devices)
   from_sorted(levels, sorted)
 }
@@ -81,9 +82,7 @@ pub fn Layout.children(self, parent: Size) -> [Branch] {
 }
 
 fn from_sorted(levels: [Text], take devices: List<Device>) -> Layout fails TreeError {
-  proved require every at, device in devices {
-    every earlier in 0..at { not device < devices[earlier] }
-  }
+  proved require is_in_order(devices)
 
   claim succeeds == makes_sense(levels, old devices)
   claim if succeeds {
@@ -128,14 +127,13 @@ fn branches_of(devices: [Device], level_count: Size) -> List<Branch> {
 
   var level_start = 0
   for depth in 0..level_count + 1 {
-    invariant (level_start > root) == (depth > 0)
+    // The branches above this depth have their children, and those at it share out all the devices.
     invariant is_linked(branches, devices, level_count, level_start)
-    invariant is_row(branches, level_start, branches.size, depth, 0, devices.size)
+      and is_row(branches, level_start, branches.size, depth, 0, devices.size)
 
     level_end = branches.size
     spec var reached = 0
     for parent in level_start..level_end {
-      invariant is_linked(branches, devices, level_count, parent)
       invariant is_row(branches, parent, level_end, depth, reached, devices.size)
       invariant is_row(branches, level_end, branches.size, depth + 1, 0, reached)
 
@@ -167,17 +165,6 @@ fn add_children(edit branches: List<Branch>, parent: Size, devices: [Device], le
   claim every at in parent + 1..before.size { branches[at] == before[at] }
 
   children = children_of(branches[parent], parent, devices, level_count)
-  prove every at, child in children {
-    child.count() < branches[parent].count() or children.size == 1
-  } by {
-    prove if at > 0 {
-      children[at - 1].count() > 0
-    } else if children.size > 1 {
-      children[1].count() > 0
-    } else {
-      true
-    }
-  }
 
   branches[parent].first_child = branches.size
   branches.append(children)
@@ -197,13 +184,6 @@ fn children_of(above: Branch, parent: Size, devices: [Device], level_count: Size
   while first_device < above.end_device {
     invariant above.first_device <= first_device <= above.end_device
     invariant is_row(children, 0, children.size, above.depth + 1, above.first_device, first_device)
-    invariant every child in children {
-      child.parent == parent and is_inside(child, above) and is_filled(child, devices)
-    }
-
-    invariant if above.first_device < first_device < above.end_device {
-      name_at(devices, first_device - 1, above.depth) != name_at(devices, first_device, above.depth)
-    }
 
     decreases above.end_device - first_device
 
@@ -237,8 +217,6 @@ fn end_of_run(devices: [Device], first: Size, depth: Size) -> Size {
 
   name = devices[first].name_below(depth)
   for at in first + 1..devices.size {
-    invariant every done in first..at { name_at(devices, done, depth) == name }
-
     if devices[at].name_below(depth) != name { return at }
   }
 

@@ -75,9 +75,6 @@ fn keep_crowded(
   // Those that stay are spread as widely as they can be.
   for level in 1..depth + 1 {
     invariant chosen == favorites.kept_widely(layout, old chosen, devices, level - 1, total)
-    invariant if level > layout.levels.size + 1 {
-      chosen.size >= total or every device in devices { chosen.has(device) }
-    }
 
     keep(edit chosen, devices, layout, plans.loose_pass(layout.levels.size, level, total))
   }
@@ -94,9 +91,7 @@ fn keep(edit chosen: List<Size>, devices: [Size], layout: Layout, limits: [Int])
     chosen.size >= total or every device in devices { chosen.has(device) }
   }
 
-  for at, device in devices {
-    invariant chosen == favorites.kept(layout, limits, old chosen, devices[..at])
-
+  for device in devices {
     proof loose_limits_leave_room(layout, limits, chosen, device, layout.leaf(device))
     if descent.has_room(layout, layout.leaf(device), chosen, limits) { chosen.push(device) }
   }

@@ -26,15 +26,7 @@ pub fn Plan.new(rule: Rule, levels: [Text]) -> Plan fails RuleError {
 
   var limits = List.filled(levels.size + 1, Int(rule.copies)) + [1]
   var wanted = List.filled(levels.size + 1, 0) + [Int(rule.copies)]
-  for at, part in rule.spread {
-    invariant limits.size == levels.size + 2 and wanted.size == limits.size
-    invariant limits[0] == rule.copies
-      and limits[levels.size + 1] == 1
-      and wanted[levels.size + 1] == rule.copies
-    invariant every most in limits { most >= 1 }
-    invariant every count in wanted { 0 <= count <= rule.copies }
-    invariant are_strictest(limits, wanted, rule.spread[..at], levels)
-
+  for part in rule.spread {
     depth = rule.depth_of(part, levels)
     match part {
       :at_least(domains, _) => wanted[depth] = max(wanted[depth], domains)

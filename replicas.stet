@@ -193,6 +193,9 @@ pub fn Tree.repair(self, key: [u8], holders: [Text], rule: Rule) -> Repair
   hash = race.hash_key(key)
   ranked = mending.rank(working, @layout, hash)
   chosen = mending.choose(ranked, @layout, @alive, hash, plan)
+
+  // This is why the repair is safe.
+  prove chosen.size >= rule.copies or every device in working { chosen.has(device) }
   repair = @repair_between(working, chosen, rule)
   spec search = @search(hash, plan, ranked)
   spec after = @up_among(repair.after.devices())
@@ -223,6 +226,11 @@ fn Tree.repair_between(self, working: [Size], chosen: [Size], rule: Rule) -> Rep
   }
 
   claim if succeeds {
+    result.sources == @names(working)
+      and result.steps == steps_between(result.sources, result.after.devices())
+  }
+
+  claim if succeeds {
     every name: Text { result.sources.has(name) == @is_among(name, working) }
   }
 
@@ -230,7 +238,11 @@ fn Tree.repair_between(self, working: [Size], chosen: [Size], rule: Rule) -> Rep
     every name: Text { result.after.devices().has(name) == @is_among(name, chosen) }
   }
 
-  claim if succeeds { result.after.devices().size == chosen.size }
+  claim if succeeds
+      and (chosen.size >= rule.copies or every device in working { chosen.has(device) }) {
+    result.is_safe(rule)
+  }
+
   claim if succeeds {
     (result.after is :complete(_))
       == rule.is_met(@copies_on(result.after.devices()), @layout.levels)

@@ -63,20 +63,6 @@ proof fn what_fits_above(layout: Layout, limits: [Int], chosen: [Size], device: 
 
   if at == root { return }
   what_fits_above(layout, limits, chosen, device, branch.parent)
-  count_same(
-    chosen,
-    each => branch.first_device <= each < branch.end_device,
-    each => domain(layout, each, branch.depth) == domain(layout, device, branch.depth),
-  )
-}
-
-proof fn wider_is_shared(layout: Layout, a: Size, b: Size, wide: Size, narrow: Int) {
-  require a < layout.devices.size, b < layout.devices.size, wide <= narrow <= layout.levels.size + 1
-  require domain(layout, a, narrow) == domain(layout, b, narrow)
-  claim domain(layout, a, wide) == domain(layout, b, wide)
-
-  prove domain(layout, a, wide) == domain(layout, a, narrow)[..wide]
-  prove domain(layout, b, wide) == domain(layout, b, narrow)[..wide]
 }
 
 pub proof fn narrower_holds_no_more(
@@ -92,14 +78,6 @@ pub proof fn narrower_holds_no_more(
 
   prove every device in 0..layout.devices.size {
     beside(layout, devices, narrow, device) <= beside(layout, devices, wide, device)
-  } by {
-    prove every other in devices {
-      if domain(layout, other, narrow) == domain(layout, device, narrow) {
-        domain(layout, other, wide) == domain(layout, device, wide)
-      }
-    } by {
-      wider_is_shared(layout, other, device, wide, narrow)
-    }
   }
 }
 
@@ -132,7 +110,6 @@ pub proof fn matched_rival_is_no_larger(
   claim rival.size <= chosen.size
 
   if rival.is_empty() { return }
-  prove is_matched(layout, rival, chosen, depth, rival[0])
   found = rival.first_where(
     device => beside(layout, rival, depth, device) <= beside(layout, chosen, depth, device)
   )
@@ -178,8 +155,6 @@ proof fn setting_aside_spares_others(
       if domain(layout, other, depth) == domain(layout, device, depth) {
         domain(layout, other, wide) != place
       }
-    } by {
-      wider_is_shared(layout, other, device, wide, depth)
     }
   }
 }
@@ -223,7 +198,6 @@ pub proof fn one_each_shows_spread(layout: Layout, some_of: [Size], devices: [Si
   one_each = firsts(layout, devices, depth)
   prove every device in some_of { is_matched(layout, some_of, one_each, depth, device) } by {
     firsts_are_one_each(layout, devices, depth, depth, domain(layout, device, depth))
-    prove beside(layout, some_of, depth, device) <= beside(layout, one_each, depth, device)
   }
 
   matched_rival_is_no_larger(layout, some_of, one_each, depth)
@@ -257,13 +231,7 @@ pub proof fn different_devices_are_all_first(layout: Layout, devices: [Size]) {
   last = devices.last() else return
   earlier = devices[..devices.size - 1]
   different_devices_are_all_first(layout, earlier)
-  prove every device in earlier {
-    domain(layout, device, depth) != domain(layout, last, depth)
-  } by {
-    if domain(layout, device, depth) == domain(layout, last, depth) {
-      layouts.narrowest_domain_is_a_device(layout.devices, layout.levels.size, device, last)
-    }
-  }
+  prove every device in earlier { domain(layout, device, depth) != domain(layout, last, depth) }
 }
 
 // Returns devices as the rules see them.
@@ -291,23 +259,6 @@ pub proof fn limits_mean_the_same(layout: Layout, devices: [Size], depth: Int, m
 
   prove every place: List<Text> {
     rules.copies_in(declared(layout, devices), depth, place) == held(layout, devices, depth, place)
-  } by {
-    rules_count_alike(layout, devices, depth, place)
-  }
-
-  if at_most(layout, devices, depth, most) {
-    prove every place: List<Text> { held(layout, devices, depth, place) <= most } by {
-      if devices.first_where(device => domain(layout, device, depth) == place) is some(device) {
-        prove beside(layout, devices, depth, device) <= most
-      }
-    }
-  } else {
-    prove every device in 0..layout.devices.size {
-      beside(layout, devices, depth, device)
-        == rules.copies_in(declared(layout, devices), depth, layout.devices[device].path[..depth])
-    } by {
-      rules_count_alike(layout, devices, depth, domain(layout, device, depth))
-    }
   }
 }
 
@@ -320,5 +271,4 @@ pub proof fn spread_means_the_same(layout: Layout, devices: [Size], depth: Int) 
   spread_means_the_same(layout, earlier, depth)
   rules_count_alike(layout, earlier, depth, domain(layout, last, depth))
   prove declared(layout, devices)[..devices.size - 1] == declared(layout, earlier)
-  prove rules.domain_of(layout.devices[last], depth) == domain(layout, last, depth)
 }

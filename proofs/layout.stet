@@ -37,8 +37,6 @@ proof fn names_rise(devices: [Device], level_count: Size, a: Size, b: Size, dept
   require is_orderly(devices, level_count), a <= b < devices.size, depth <= level_count
   require domain(devices, a, depth) == domain(devices, b, depth)
   claim not name_at(devices, b, depth).less(name_at(devices, a, depth))
-
-  prove devices[a].path[..depth] == devices[b].path[..depth]
 }
 
 // The devices are sorted, so a run of one name is all of its parent's devices with that name.
@@ -69,6 +67,7 @@ proof fn run_is_domain(
       names_rise(devices, level_count, at, first - 1, depth)
       names_rise(devices, level_count, first - 1, first, depth)
     } else if end <= at < above.end_device {
+      // The names after the run are all later than its own.
       names_rise(devices, level_count, first, end, depth)
       names_rise(devices, level_count, end, at, depth)
     }
@@ -80,9 +79,6 @@ pub proof fn narrowest_domain_is_a_device(devices: [Device], level_count: Size, 
   require devices[a].path.size == level_count, devices[b].path.size == level_count
   require domain(devices, a, level_count + 1) == domain(devices, b, level_count + 1)
   claim devices[a].name == devices[b].name
-
-  prove domain(devices, a, level_count + 1)[level_count] == devices[a].name
-  prove domain(devices, b, level_count + 1)[level_count] == devices[b].name
 }
 
 proof fn last_row_is_the_devices(
@@ -114,6 +110,18 @@ proof fn last_row_is_the_devices(
 proof fn order_keeps_sense(levels: [Text], devices: [Device], shuffled: [Device]) {
   require is_permutation(devices, shuffled)
   claim makes_sense(levels, devices) == makes_sense(levels, shuffled)
+}
 
-  permutation_distinct(devices, shuffled, device => device.name)
+pub spec fn is_in_order(devices: [Device]) -> Bool {
+  every at in 0..devices.size {
+    every earlier in 0..at { not devices[at] < devices[earlier] }
+  }
+}
+
+pub proof fn sorting_orders_every_pair(devices: [Device]) {
+  spec sorted = devices.sorted()
+  claim is_in_order(sorted)
+
+  // Neighbors are in order, and the rest follows from that.
+  prove every at in 1..sorted.size { not sorted[at] < sorted[at - 1] }
 }

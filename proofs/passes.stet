@@ -117,7 +117,6 @@ proof fn chosen_are_one_each(search: Search, depth: Int) {
     search.holders,
   )
   total = favorites.needed(layout, search.holders, depth, wanted)
-  prove at_most(layout, after_pass(search, depth), depth, 1)
   crowded_copies_are_one_each(
     layout,
     after_pass(search, depth),
@@ -267,7 +266,6 @@ proof fn pass_matches_holders(search: Search, depth: Size) {
   claim search.chosen(depth).size >= reach(search, search.holders, depth)
 
   (layout, holders, wanted) = (search.layout, search.holders, search.plan.wanted[depth])
-  chosen_are_one_each(search, depth - 1)
   pass_respects_limits(search, depth)
   loose_pass_matches_holders(layout, [], holders, depth, wanted)
   total = favorites.needed(layout, holders, depth, wanted)
@@ -293,9 +291,6 @@ proof fn chosen_are_within(search: Search, rival: [Size], depth: Int) {
   chosen_are_one_each(search, depth - 1)
   pass_respects_limits(search, depth)
   if meets_plan(search, rival) { pass_matches_rival(search, rival, depth) }
-  prove search.chosen(depth) == search.chosen(depth - 1)
-    or search.chosen(depth) == after_pass(search, depth)
-  prove is_within(search.layout, search.plan.limits, after_pass(search, depth))
 }
 
 // If the key's copies meet the plan, they're enough for every pass.
@@ -317,7 +312,6 @@ proof fn good_holders_are_enough(search: Search, depth: Int) {
     search.holders,
     depth,
   )
-  prove after_pass(search, depth) == kept(layout, limits, before, search.holders)
 }
 
 // The rest puts all this in the rule's terms, for a search's devices in any order.
@@ -331,12 +325,6 @@ pub spec fn is_answer(search: Search, rule: Rule, devices: [Size]) -> Bool {
 proof fn order_keeps_within(layout: Layout, limits: [Int], devices: [Size], shuffled: [Size]) {
   require is_permutation(shuffled, devices), is_within(layout, limits, devices)
   claim is_within(layout, limits, shuffled)
-
-  prove every depth in 1..layout.levels.size + 2 {
-    every device in 0..layout.devices.size {
-      beside(layout, shuffled, depth, device) == beside(layout, devices, depth, device)
-    }
-  }
 }
 
 proof fn within_keeps_limits(layout: Layout, plan: Plan, rule: Rule, devices: [Size]) {
@@ -402,8 +390,6 @@ proof fn reach_makes_as_close(search: Search, rule: Rule, devices: [Size], rival
   last = layout.levels.size + 1
   chosen_are_one_each(search, last)
   counting.different_devices_are_all_first(layout, rival)
-  prove search.chosen(last).size >= reach(search, rival, last)
-  prove devices.size >= min(rule.copies, rival.size)
   prove every depth in 1..last {
     rules.domain_count(declared(layout, devices), depth)
       >= min(search.plan.wanted[depth], rules.domain_count(declared(layout, rival), depth))
@@ -412,7 +398,6 @@ proof fn reach_makes_as_close(search: Search, rule: Rule, devices: [Size], rival
     chosen_stay_chosen(search, depth, last)
     counting.one_each_shows_spread(layout, search.chosen(depth), devices, depth)
     counting.spread_means_the_same(layout, devices, depth)
-    counting.spread_means_the_same(layout, rival, depth)
   }
 }
 
@@ -428,7 +413,6 @@ pub proof fn answer_keeps_limits(search: Search, rule: Rule, devices: [Size], ri
   if not search.holders.is_empty() { meeting_rule_meets_plan(search, rule, rival) }
   chosen_are_one_each(search, last)
   chosen_are_within(search, rival, last)
-  order_keeps_within(layout, search.plan.limits, search.chosen(last), devices)
   within_keeps_limits(layout, search.plan, rule, devices)
 }
 

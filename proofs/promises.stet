@@ -15,8 +15,7 @@ fn place_before_and_after(tree: Tree, name: Text, key: [u8], rule: Rule) -> (Pla
     chosen = descent.choose(tree.layout, tree.alive, hash, plan)
     proof unchosen_device_is_ignored(tree, later, name, hash, plan, [])
     prove descent.choose(later.layout, later.alive, hash, plan) == chosen
-    prove after.devices() == before.devices()
-    proof unnamed_device_is_ignored(tree, later, name, before.devices())
+    proof unplaced_device_is_ignored(tree, later, name, chosen, rule)
   }
 
   (before, after)
@@ -47,9 +46,7 @@ fn repair_before_and_after(
     prove not tree.is_among(name, chosen)
     proof unchosen_device_is_ignored(tree, later, name, hash, plan, ranked)
     prove mending.choose(ranked, later.layout, later.alive, hash, plan) == chosen
-    prove after.sources == before.sources
-    prove after.after.devices() == before.after.devices()
-    proof unnamed_device_is_ignored(tree, later, name, before.after.devices())
+    proof unused_device_is_ignored(tree, later, name, tree.working(holders), chosen, rule)
   }
 
   (before, after)
@@ -111,7 +108,6 @@ proof fn unchosen_device_is_ignored(
   prove every leaf in first_leaf..tree.alive.size {
     later.alive[leaf] == (tree.alive[leaf] and leaf != first_leaf + lost)
   } by {
-    prove (layout.devices[leaf - first_leaf].name == name) == (leaf == first_leaf + lost)
     prove layout.leaf(leaf - first_leaf) == leaf
   }
 
@@ -121,6 +117,45 @@ proof fn unchosen_device_is_ignored(
     last,
     lost,
   )
+}
+
+proof fn unplaced_device_is_ignored(
+  tree: Tree,
+  later: Tree,
+  name: Text,
+  devices: [Size],
+  rule: Rule,
+) {
+  require later.differs_only_at(name, tree), not tree.is_among(name, devices)
+  require tree.layout.are_working(tree.alive, devices),
+    later.layout.are_working(later.alive, devices)
+  claim if tree.placement(devices, rule) returns before
+      and later.placement(devices, rule) returns after {
+    after == before
+  }
+}
+
+proof fn unused_device_is_ignored(
+  tree: Tree,
+  later: Tree,
+  name: Text,
+  working: [Size],
+  chosen: [Size],
+  rule: Rule,
+) {
+  require later.differs_only_at(name, tree), not tree.is_among(name, chosen)
+  require tree.layout.are_working(tree.alive, working),
+    later.layout.are_working(later.alive, working)
+  require tree.layout.are_working(tree.alive, chosen), later.layout.are_working(later.alive, chosen)
+  claim if tree.repair_between(working, chosen, rule) returns before
+      and later.repair_between(working, chosen, rule) returns after {
+    after == before
+  }
+
+  regrouped =
+    working.filter(device => chosen.has(device)) + chosen.filter(device => not working.has(device))
+  regrouping_keeps_all(working, chosen, regrouped)
+  unplaced_device_is_ignored(tree, later, name, regrouped, rule)
 }
 
 proof fn unnamed_device_is_ignored(tree: Tree, later: Tree, name: Text, names: [Text]) {
@@ -153,17 +188,14 @@ pub proof fn order_is_ignored(levels: [Text], devices: [Device], shuffled: [Devi
   }
 
   (first, second) = (devices.sorted(), shuffled.sorted())
-  prove is_permutation(first, second)
   prove every i in 1..second.size { not second[i] < second[i - 1] }
+
+  // No two devices tie, so they have only one sorted order.
   prove every a in second {
     every b in second { a < b or b < a or identical(a, b) }
   }
 
-  prove every i in 1..first.size { not first[i] < first[i - 1] }
-  prove every i in 0..first.size {
-    every j in 0..i { not first[i] < first[j] }
-  }
-
+  layouts.sorting_orders_every_pair(devices)
   permutation_sorted(first, second, (a, b) => a < b)
 }
 
