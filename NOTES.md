@@ -2,22 +2,23 @@
 
 ## Open questions about the spec
 - **Which spreading rules are there?** The spec gives one example. We offer two kinds, for any level: "in at least n domains" and "at most n in each domain".
-- **What gives way when a rule can't be met?** A new placement never exceeds an "at most", even if that means fewer copies, and an "at least" that can't be met costs no copies. A repair would rather leave a domain crowded than remove a copy that the key needs, either for its count or to keep the spread that it already has towards an "at least".
+- **What gives way when a rule can't be met?** A new placement never exceeds an "at most", even if that means fewer copies, and an "at least" that can't be met costs no copies. A repair would rather leave a domain crowded than remove a copy that the key needs, either for its count or to keep the spread that it already has towards an "at least". So if a key has the four racks that it wants, all in a region that allows two copies, and the only other region has one rack, it keeps four racks and stays crowded.
 - **Is an extra copy a fault?** We take "three copies" to mean exactly three, so an audit reports a fourth and a repair removes it.
 - **How is load shared in an uneven tree?** The spec doesn't say. We share it by device, and not by branch, and let a device have a weight.
 
 ## What must always hold
 1. My placement satisfies my rule, or tells me exactly which parts are unmet. So does an audit.
-2. If the working devices can satisfy my rule, my placement does.
+2. If the working devices can satisfy my rule, my placement does, whether it's new or repaired.
 3. My copies are on different devices, and none of those is down.
 4. The same key and tree give me the same devices, in whatever order the tree was declared, on every machine and in every release.
 5. Marking a device as down never disturbs a key that had no copy there.
 6. Following a repair list never loses my data: it adds before it removes, and never removes a copy if that would leave fewer than I asked for.
-7. A repair never takes my key further from an "at least" than it was.
+7. A repair never takes my key further from an "at least" than it was, and leaves copies that meet my rule alone.
+8. No call panics or runs forever.
 
 ## Other rules
 - A tree with several mistakes reports the same one in whatever order its devices were declared.
 - Names are compared byte for byte, so "Rack" isn't "rack".
 - If a rule has several parts for one level, all of them apply, and each one that's unmet is reported.
 - When a repair has more copies than it needs, it keeps those that the key prefers, wherever they come in the list that it was given.
-- A new placement that's partial has as many copies, and then as many domains at each level, as the rule's "at most" limits allow.
+- A new placement that's partial has as many copies, and then as many domains at each level, as the rule's "at most" limits allow. A repair ends with at least as many.

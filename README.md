@@ -56,14 +56,26 @@ A call fails with a `RuleError` if its rule names an unknown level, or asks for 
 - **Speed.** A call scores only the children of the branches that it enters. In bench/main.stet, placing three copies takes about 4 µs among 1,024 devices (4 × 16 × 16), and 130 µs among a million (10 × 1,000 × 100). The time also grows with the square of the number of copies.
 
 ## What's proved
-These hold for every call that returns.
+These hold for every tree, rule and key.
+- No call panics or loops forever, unless memory runs out. `stet add` proves that again, which takes up to a minute.
+- A tree is accepted exactly when its levels' names differ, its devices' names differ, and each path has a name for each level.
+- The same devices make an identical tree, and so the same placements, in whatever order they're declared. If they're refused, it's with the same error.
 - An audit lists exactly the unmet parts of the rule, with the right names and numbers, and is empty exactly when the rule is met.
 - A placement, new or repaired, is on different devices that are all up. It's complete exactly when an audit of it is empty, and otherwise carries that audit's list.
-- Marking a device as down leaves the placement of a key that had no copy there exactly as it was.
-- The same devices make an identical tree, and so the same placements, in whatever order they're declared.
+- **If any working devices meet the rule, a new or repaired placement does.** Otherwise it has as many copies, and comes as close to each "at least", as any working devices that keep the "at most" limits.
+- A new placement never exceeds an "at most", or the rule's count of copies.
+- Marking a device as down leaves the placement of a key that had no copy there exactly as it was. It leaves a repair exactly as it was too, unless the device is among the holders, or the repair would have added a copy there.
+- If a key's working copies meet the rule, its repair has no steps.
+- A repair's steps lead from its sources to its `after`, with every addition before any removal. It only removes a copy if at least the rule's count remains, and it ends no further from any "at least" than the key was.
 - The descent picks the same devices as a scan of all the devices' scores would (favorites.stet).
-- A repair's steps lead from its sources to its `after`, with every addition before any removal. It only removes a copy if at least the rule's count remains.
+
+The proofs are about one release. They say nothing of which scores the hashes give, or how fast a call is, and they take the claims of Stet's standard library and of `xxh` as given. proofs/counting.stet and proofs/passes.stet have the argument that a search never needs to backtrack.
 
 ## What's only tested
-- Against a search of every alternative, in small random trees: that a placement or a repair meets the rule whenever any working devices could, that `place` keeps the limits, and how few copies move.
-- The scores: that load follows weight, and that a few keys get the devices that a separate program worked out for them.
+- **That placements are the same in every release.** tests/pinned.txt pins the devices for over 5,000 cases, with long keys, "at most" limits, trees of 0 to 5 levels, devices that are down, and tied scores. test/reference.py works them out again without the package, and needs Python 3. No repair is pinned.
+- That load follows weight.
+- In random trees of up to nine devices, against a search of every alternative where that's needed: how few copies move, that asking for more copies only adds to the end, and that a key which a repair leaves short has no other device that it could use without crowding a domain.
+- In random trees of up to 39 devices: that a second repair has nothing to do, and that the order of the holders doesn't change which devices a repair ends with.
+- The order of an audit's list, and which error a bad tree or rule gets.
+
+Nothing checks that a repair which can't meet the rule leaves the least possible crowding.
