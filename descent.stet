@@ -11,7 +11,7 @@ import ./race
 data Arrival { time: i128, branch: Size }
 
 // Returns the devices that a plan's passes choose for a key, in order.
-pub fn choose(layout: Layout, alive: [Bool], key: u64, plan: Plan) -> List<Size> {
+internal fn choose(layout: Layout, alive: [Bool], key: u64, plan: Plan) -> List<Size> {
   spec search = Search { layout, alive, key, plan, holders: [] }
   proved require layout.is_consistent(alive), plan.limits.size == layout.levels.size + 2
   claim result == search.chosen(layout.levels.size + 1)
@@ -31,7 +31,7 @@ pub fn choose(layout: Layout, alive: [Bool], key: u64, plan: Plan) -> List<Size>
 //
 // The order of arrival doesn't depend on what's down, and a device that isn't chosen has no effect
 // on the others. That's why marking it as down changes nothing.
-pub fn fill(edit chosen: List<Size>, layout: Layout, alive: [Bool], key: u64, limits: [Int]) {
+internal fn fill(edit chosen: List<Size>, layout: Layout, alive: [Bool], key: u64, limits: [Int]) {
   spec pass = Pass { layout, alive, key, limits }
   proved require layout.is_consistent(alive), favorites.allows_one_per_device(layout.levels, limits)
   proved require layout.are_working(alive, chosen)
@@ -73,7 +73,7 @@ pub fn fill(edit chosen: List<Size>, layout: Layout, alive: [Bool], key: u64, li
 }
 
 // Says whether a branch, and each one above it, could take another copy.
-pub fn has_room(layout: Layout, start: Size, chosen: [Size], limits: [Int]) -> Bool {
+internal fn has_room(layout: Layout, start: Size, chosen: [Size], limits: [Int]) -> Bool {
   proved require start < layout.branches.size, limits.size == layout.levels.size + 2
   claim result == fits(layout, limits, chosen, start)
 

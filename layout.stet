@@ -66,7 +66,7 @@ pub fn Layout.new(levels: [Text], devices: [Device]) -> Layout fails TreeError {
 }
 
 // Returns the branch that stands for a device.
-pub fn Layout.leaf(self, device: Size) -> Size {
+internal fn Layout.leaf(self, device: Size) -> Size {
   proved require device <= @devices.size
   claim if device < @devices.size {
     @branches[result].first_device == device and @branches[result].count() == 1
@@ -75,7 +75,7 @@ pub fn Layout.leaf(self, device: Size) -> Size {
   @branches.size - @devices.size + device
 }
 
-pub fn Layout.children(self, parent: Size) -> [Branch] {
+internal fn Layout.children(self, parent: Size) -> [Branch] {
   proved require parent < @branches.size - @devices.size
 
   @branches[@branches[parent].first_child..@branches[parent].end_child]

@@ -8,7 +8,7 @@ import ./race
 
 // Puts devices in the key's own order, so that a stand-in is the copy to go once the original is
 // back.
-pub fn rank(devices: [Size], layout: Layout, key: u64) -> List<Size> {
+internal fn rank(devices: [Size], layout: Layout, key: u64) -> List<Size> {
   proved require every device in devices { device < layout.devices.size }
   claim is_permutation(result, devices)
   claim every at in 1..result.size {
@@ -20,7 +20,13 @@ pub fn rank(devices: [Size], layout: Layout, key: u64) -> List<Size> {
 }
 
 // Makes the same passes as a new placement does, but tries the working copies first in each.
-pub fn choose(ranked: [Size], layout: Layout, alive: [Bool], key: u64, plan: Plan) -> List<Size> {
+internal fn choose(
+  ranked: [Size],
+  layout: Layout,
+  alive: [Bool],
+  key: u64,
+  plan: Plan,
+) -> List<Size> {
   spec search = Search { layout, alive, key, plan, holders: ranked }
   proved require layout.is_consistent(alive), layout.are_working(alive, ranked)
   proved require plan.limits.size == layout.levels.size + 2

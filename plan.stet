@@ -38,7 +38,7 @@ pub fn Plan.new(rule: Rule, levels: [Text]) -> Plan fails RuleError {
 }
 
 // Returns the limits for the pass that spreads copies over the branches at a depth.
-pub fn Plan.pass(self, depth: Size) -> Limits {
+internal fn Plan.pass(self, depth: Size) -> Limits {
   proved require 0 < depth < @limits.size
   claim result == @pass_limits(depth)
 

@@ -26,7 +26,7 @@ const logarithms: List<Logarithm> = List.filled_by(257, step => exact_log2(one +
 pub fn hash_key(key: [u8]) -> u64 { xxh.xxh64(key, 0) }
 
 // Returns when the race reaches a branch.
-pub fn arrival(layout: Layout, branch: Size, key: u64) -> i128 {
+internal fn arrival(layout: Layout, branch: Size, key: u64) -> i128 {
   proved require branch < layout.branches.size
   claim result == favorites.time(layout, key, branch)
 

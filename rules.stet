@@ -43,7 +43,7 @@ pub Unmet is Shown {
 }
 
 // Checks a part of the rule, and returns how many names it takes to identify one of its domains.
-pub fn Rule.depth_of(self, part: Spread, levels: [Text]) -> Size fails RuleError {
+internal fn Rule.depth_of(self, part: Spread, levels: [Text]) -> Size fails RuleError {
   level = match part {
     :at_least(_, name) | :at_most_per(_, name) => name
   }
@@ -54,7 +54,7 @@ pub fn Rule.depth_of(self, part: Spread, levels: [Text]) -> Size fails RuleError
 }
 
 // Returns each part of the rule that copies on these devices don't meet, in the rule's order.
-pub fn Rule.unmet_by(self, holders: [Device], levels: [Text]) -> List<Unmet> fails RuleError {
+internal fn Rule.unmet_by(self, holders: [Device], levels: [Text]) -> List<Unmet> fails RuleError {
   proved require every holder in holders { holder.path.size == levels.size }
   claim succeeds == @makes_sense(levels)
   claim if succeeds { result.is_empty() == @is_met(holders, levels) }
