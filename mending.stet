@@ -11,10 +11,6 @@ import ./race
 internal fn rank(devices: [Size], layout: Layout, key: u64) -> List<Size> {
   proved require every device in devices { device < layout.devices.size }
   claim is_permutation(result, devices)
-  claim every at in 1..result.size {
-    favorites.time(layout, key, layout.leaf(result[at - 1]))
-      <= favorites.time(layout, key, layout.leaf(result[at]))
-  }
 
   devices.sorted_by(device => (race.arrival(layout, layout.leaf(device), key), device))
 }
@@ -126,4 +122,29 @@ proof fn loose_limits_leave_room(
   if at > 0 {
     loose_limits_leave_room(layout, limits, chosen, device, layout.branches[at].parent)
   }
+}
+
+internal proof fn order_keeps_working(
+  layout: Layout,
+  alive: [Bool],
+  devices: [Size],
+  shuffled: [Size],
+) {
+  require is_permutation(shuffled, devices), layout.are_working(alive, devices)
+  claim layout.are_working(alive, shuffled)
+  claim every device in devices { shuffled.has(device) }
+
+  // This keeps the proof quick.
+  permutation_distinct(shuffled, devices, device => device)
+}
+
+// If this claim were on `rank` itself, an importer's proofs couldn't use the one that's there.
+fn rank_follows_the_race(devices: [Size], layout: Layout, key: u64) -> List<Size> {
+  proved require every device in devices { device < layout.devices.size }
+  claim every at in 1..result.size {
+    favorites.time(layout, key, layout.leaf(result[at - 1]))
+      <= favorites.time(layout, key, layout.leaf(result[at]))
+  }
+
+  rank(devices, layout, key)
 }

@@ -192,6 +192,9 @@ pub fn Tree.repair(self, key: [u8], holders: [Text], rule: Rule) -> Repair
 
   hash = race.hash_key(key)
   ranked = mending.rank(working, @layout, hash)
+
+  // Without this step, an importer's proof takes a long search.
+  proof mending.order_keeps_working(@layout, @alive, working, ranked)
   chosen = mending.choose(ranked, @layout, @alive, hash, plan)
 
   // This is why the repair is safe.
@@ -333,12 +336,18 @@ pub spec fn Tree.are_working(self, names: [Text]) -> Bool {
   layouts.is_distinct(names) and every name in names { @is_up(name) }
 }
 
-// Says whether a placement reports just what an audit of its devices would.
+// Says whether a placement meets the rule, or else reports exactly the parts that it doesn't.
 pub spec fn Tree.is_honest(self, placement: Placement, rule: Rule) -> Bool {
+  opaque
+
+  copies = @copies_on(placement.devices())
   match placement {
-    :complete(devices) => @audit(devices, rule) returns []
-    :partial(devices, unmet) =>
-      not unmet.is_empty() and @audit(devices, rule) returns found and found == unmet
+    :complete(_) => rule.is_met(copies, @layout.levels)
+    :partial(_, unmet) => not rule.is_met(copies, @layout.levels)
+      and not unmet.is_empty()
+      and every fault: Unmet {
+        unmet.has(fault) == rule.has_fault(fault, copies, @layout.levels)
+      }
   }
 }
 

@@ -119,9 +119,36 @@ pub spec fn is_in_order(devices: [Device]) -> Bool {
 }
 
 pub proof fn sorting_orders_every_pair(devices: [Device]) {
+  require devices.size <= Size.max_items()
+
   spec sorted = devices.sorted()
   claim is_in_order(sorted)
 
   // Neighbors are in order, and the rest follows from that.
   prove every at in 1..sorted.size { not sorted[at] < sorted[at - 1] }
+
+  // The prover can take this step by itself, but too slowly for an importer to rely on.
+  prove every at in 0..sorted.size {
+    every earlier in 0..at { not sorted[at] < sorted[earlier] }
+  } by {
+    neighbors_order_the_rest(sorted, earlier, at)
+  }
+}
+
+proof fn neighbors_order_the_rest(devices: [Device], earlier: Size, at: Size) {
+  require earlier < at < devices.size
+  require every next in 1..devices.size { not devices[next] < devices[next - 1] }
+  decreases at
+  claim not devices[at] < devices[earlier]
+
+  // Each neighbor passes the order on.
+  if earlier < at - 1 {
+    neighbors_order_the_rest(devices, earlier, at - 1)
+    order_is_transitive(devices[earlier], devices[at - 1], devices[at])
+  }
+}
+
+proof fn order_is_transitive(a: Device, b: Device, c: Device) {
+  require not b < a, not c < b
+  claim not c < a
 }

@@ -52,6 +52,22 @@ fn repair_before_and_after(
   (before, after)
 }
 
+// A placement, new or repaired, reports the very list that an audit of its devices would.
+pub proof fn reports_match_audits(tree: Tree, key: [u8], holders: [Text], rule: Rule) {
+  claim if tree.place(key, rule) returns placement { tree.matches_audit(placement, rule) }
+  claim if tree.repair(key, holders, rule) returns repair { tree.matches_audit(repair.after, rule) }
+}
+
+// No claim on a public call may use this. It calls ordinary code, which stalls an importer's
+// proofs.
+spec fn Tree.matches_audit(self, placement: Placement, rule: Rule) -> Bool {
+  match placement {
+    :complete(devices) => @audit(devices, rule) returns []
+    :partial(devices, unmet) =>
+      not unmet.is_empty() and @audit(devices, rule) returns found and found == unmet
+  }
+}
+
 proof fn answer_is_best(
   tree: Tree,
   key: u64,

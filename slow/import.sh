@@ -1,7 +1,7 @@
 #!/bin/sh
-# Adds the package to a new project, and proves and runs the README's example there. An importer
-# has neither proofs/found nor our cache, so a proof that passes here can still fail for them. Run
-# this after changing a proof, or what's `pub`.
+# Adds the package to a new project, and proves the README's example there, and then a program whose
+# claims rest on ours. An importer has neither proofs/found nor our cache, so a proof that passes
+# here can still fail for them. Run this after changing a proof, or what's `pub`.
 set -eu
 package=$(cd "$(dirname "$0")/.." && pwd)
 work=$(mktemp -d)
@@ -17,4 +17,29 @@ rm -f src/main.tests
 sed -n '/^```stet$/,/^```$/p' "$package/README.md" | grep -v '^```' >src/main.stet
 stet prove
 stet run src/main.stet
+
+cat >src/main.stet <<'END'
+import local/replicas { Device, Placement, Repair, Rule, Tree }
+
+fn placed(tree: Tree, key: [u8], rule: Rule) -> Placement {
+  claim if succeeds { tree.are_working(result.devices()) and tree.is_honest(result, rule) }
+  claim if succeeds and tree.can_meet(rule) { result is :complete(_) }
+
+  tree.place(key, rule)
+}
+
+fn repaired(tree: Tree, key: [u8], holders: [Text], rule: Rule) -> Repair {
+  claim if succeeds { result.is_safe(rule) and tree.is_honest(result.after, rule) }
+  claim if succeeds and tree.can_meet(rule) { result.after is :complete(_) }
+
+  tree.repair(key, holders, rule)
+}
+
+fn main() {
+  tree = Tree.new(["rack"], [Device { name: "a", path: ["1"] }])
+  rule = Rule { copies: 1 }
+  _ = repaired(tree, "key", placed(tree, "key", rule).devices(), rule)
+}
+END
+stet prove
 stet prove deps
