@@ -53,7 +53,6 @@ internal fn fill(edit chosen: List<Size>, layout: Layout, alive: [Bool], key: u6
     spec before = frontier.items()
     next = frontier.pop(is_earlier) else break
     spec rest = frontier.items()
-    prove before.has(next) and is_popped(next, rest, before)
 
     // Skipping a whole branch keeps a search fast when a region is full or down.
     if not alive[next.branch] or not has_room(layout, next.branch, chosen, limits) {

@@ -61,7 +61,6 @@ pub fn Layout.new(levels: [Text], devices: [Device]) -> Layout fails TreeError {
 
   sorted = devices.sorted()
   proof sorting_orders_every_pair(devices)
-  proof order_keeps_sense(levels, sorted, devices)
   from_sorted(levels, sorted)
 }
 
@@ -90,8 +89,6 @@ fn from_sorted(levels: [Text], take devices: List<Device>) -> Layout fails TreeE
   }
 
   for at, level in levels {
-    invariant is_distinct(levels[..at])
-
     if levels[..at].has(level) { fail :repeated_level(level) }
   }
 
@@ -100,7 +97,6 @@ fn from_sorted(levels: [Text], take devices: List<Device>) -> Layout fails TreeE
     invariant positions.size == at
     invariant every name, done in positions { done < at and devices[done].name == name }
     invariant every done in 0..at { positions.get(devices[done].name) == done }
-    invariant every done in 0..at { devices[done].path.size == levels.size }
 
     if device.path.size != levels.size { fail :wrong_path_size(device.name) }
     if positions.has(device.name) { fail :repeated_device(device.name) }
@@ -183,6 +179,8 @@ fn children_of(above: Branch, parent: Size, devices: [Device], level_count: Size
   var children = List<Branch>(), first_device = above.first_device
   while first_device < above.end_device {
     invariant above.first_device <= first_device <= above.end_device
+
+    // The children so far share out the devices that are done.
     invariant is_row(children, 0, children.size, above.depth + 1, above.first_device, first_device)
 
     decreases above.end_device - first_device

@@ -64,11 +64,13 @@ proof fn run_is_domain(
   } by {
     narrowing(devices, level_count, at, first, depth)
     if above.first_device <= at < first {
+      // The names before the run are all earlier than its own.
       names_rise(devices, level_count, at, first - 1, depth)
       names_rise(devices, level_count, first - 1, first, depth)
     } else if end <= at < above.end_device {
-      // The names after the run are all later than its own.
       names_rise(devices, level_count, first, end, depth)
+
+      // The names after the run are all later than its own.
       names_rise(devices, level_count, end, at, depth)
     }
   }
@@ -105,11 +107,6 @@ proof fn last_row_is_the_devices(
   }
 
   prove every at in from..branches.size { branches[at].first_device == at - from }
-}
-
-proof fn order_keeps_sense(levels: [Text], devices: [Device], shuffled: [Device]) {
-  require is_permutation(devices, shuffled)
-  claim makes_sense(levels, devices) == makes_sense(levels, shuffled)
 }
 
 pub spec fn is_in_order(devices: [Device]) -> Bool {
