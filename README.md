@@ -57,7 +57,7 @@ A call fails with a `RuleError` if its rule names an unknown level, or asks for 
 
 ## What's proved
 These hold for every tree, rule and key.
-- No call panics or loops forever, unless memory runs out. `stet add` proves that again, which takes up to a minute.
+- No call panics or loops forever, unless memory runs out. `stet add` proves that again, which takes a minute or so.
 - A tree is accepted exactly when its levels' names differ, its devices' names differ, and each path has a name for each level.
 - The same devices make an identical tree, and so the same placements, in whatever order they're declared. If they're refused, it's with the same error.
 - An audit lists exactly the unmet parts of the rule, with the right names and numbers, and is empty exactly when the rule is met.
@@ -71,11 +71,14 @@ These hold for every tree, rule and key.
 
 The proofs are about one release. They say nothing of which scores the hashes give, or how fast a call is, and they take the claims of Stet's standard library and of `xxh` as given. proofs/counting.stet and proofs/passes.stet have the argument that a search never needs to backtrack.
 
+Your own claims can rest on those of `place` and `repair`, as the program in slow/import.sh shows. But a program that says `must not panic` is refused, since Stet can't prove the package's guards again from there. It can say `must only panic explicitly` instead.
+
 ## What's only tested
 - **That placements are the same in every release.** tests/pinned.txt pins the devices for over 5,000 cases, with long keys, "at most" limits, trees of 0 to 5 levels, devices that are down, and tied scores. test/reference.py works them out again without the package, and needs Python 3. No repair is pinned.
 - That load follows weight.
-- In random trees of up to nine devices, against a search of every alternative where that's needed: how few copies move, that asking for more copies only adds to the end, and that a key which a repair leaves short has no other device that it could use without crowding a domain.
-- In random trees of up to 39 devices: that a second repair has nothing to do, and that the order of the holders doesn't change which devices a repair ends with.
+- In random trees of up to nine devices, against a search of every alternative where that's needed: how few copies move, that asking for more copies only adds to the end, that a repair which can't meet the rule ends with no extra copy, and that a key which a repair leaves short has no other device that it could use without crowding a domain.
+- In random trees of up to 39 devices: that a repair repeats no step, that a second repair has nothing to do, and that the order of the holders doesn't change which devices a repair ends with.
 - The order of an audit's list, and which error a bad tree or rule gets.
+- That a program which imports the package can be proved. slow/import.sh tries two, and takes about three minutes, so the gate doesn't run it. Run it after changing a proof.
 
 Nothing checks that a repair which can't meet the rule leaves the least possible crowding.
