@@ -53,6 +53,25 @@ test "a crowded copy stays if the key's spread needs it" (key: List<u8>) {
   expect repair.after is :partial(_, unmet) and unmet == [:crowded("region", ["a"], 2, 3)]
 }
 
+// Region "a" has four racks of two devices, and "b" has only one.
+fn lopsided() -> Tree {
+  Tree.new(levels, grid_devices(1, 4, 2) + grid_devices(2, 1, 2)[2..])
+}
+
+test "the extra copy that's removed is the one that crowds the most" (key: List<u8>) {
+  rule = Rule { copies: 4, spread: [:at_most_per(2, "region"), :at_most_per(1, "rack")] }
+  repair = lopsided().repair(key, ["a11", "a12", "a21", "b11", "b12"], rule)
+  expect repair.steps is [:remove(name)] and name.starts_with("a1")
+  expect repair.after is :partial(_, unmet) and unmet == [:crowded("rack", ["b", "1"], 1, 2)]
+}
+
+test "moving a copy out of a crowded rack doesn't crowd its region for nothing" (key: List<u8>) {
+  rule = Rule { copies: 5, spread: [:at_most_per(3, "region"), :at_most_per(1, "rack")] }
+  repair = lopsided().repair(key, ["a11", "a12", "a21", "b11", "b12"], rule)
+  expect repair.steps is [:add(_), :remove(name)] and name.starts_with("a1")
+  expect repair.after is :partial(_, unmet) and unmet == [:crowded("rack", ["b", "1"], 1, 2)]
+}
+
 test "with nothing to copy from, a repair is refused" {
   var tree = grid(2, 2, 2)
   tree.mark_down("a11")
