@@ -150,6 +150,23 @@ test "a repair keeps the spread that the key had, as far as the rule asks for it
   })
 }
 
+test "removing other copies instead would never leave a key less crowded" (seed: u64) {
+  var rng = random.new(seed)
+  for_worlds(seed, world => {
+    holders = world.up().filter(_ => rng.below(4) > 0)
+    if holders.is_empty() { return }
+    after = world.tree().repair(world.key, holders, world.rule).after.devices()
+
+    // The rivals are made of the copies that there are once the additions are done.
+    no_copy = world.up().filter(name => not holders.has(name) and not after.has(name))
+    for rival in World { ..world, down: world.down + no_copy }.candidates() {
+      if rival.size == after.size and world.is_as_spread(rival, after) {
+        expect not world.is_less_crowded(rival, after)
+      }
+    }
+  })
+}
+
 test "a repair doesn't depend on a device that it doesn't use, or on the holders' order" (
   seed: u64,
 ) {

@@ -59,6 +59,23 @@ fn tight_world(edit rng: random.Rng) -> World {
   World { levels, devices, down: [], rule: Rule { copies, spread }, key: "key {rng.next()}" }
 }
 
+// There are few racks and most levels have a limit, so that a repair has to keep crowded copies.
+fn cramped_world(edit rng: random.Rng) -> World {
+  levels: List<Text> = ["region", "zone", "rack"]
+  devices = List.filled_by(7 + rng.below(3), n => {
+    Device { name: "d{n}", path: levels.map(_ => "{min(rng.below(3), rng.below(3))}") }
+  })
+
+  copies = 3 + rng.below(4)
+  var spread = List<Spread>()
+  for at, level in levels {
+    if rng.below(4) > 0 { spread.push(:at_most_per(1 + rng.below(3 - at), level)) }
+    if rng.below(3) == 0 { spread.push(:at_least(1 + rng.below(copies), level)) }
+  }
+
+  World { levels, devices, down: [], rule: Rule { copies, spread }, key: "key {rng.next()}" }
+}
+
 // These have too many devices for a search of every alternative.
 fn large_world(edit rng: random.Rng) -> World {
   levels: List<Text> = ["region", "zone", "rack"]
@@ -88,6 +105,7 @@ pub fn for_worlds<E>(seed: u64, check: fn(World) fails E) fails E {
   var rng = random.new(seed)
   for _ in 0..20 { check(random_world(edit rng)) }
   for _ in 0..5 { check(tight_world(edit rng)) }
+  for _ in 0..5 { check(cramped_world(edit rng)) }
 }
 
 pub fn for_worlds_of_any_size<E>(seed: u64, check: fn(World) fails E) fails E {
@@ -130,6 +148,25 @@ pub fn World.is_as_spread(self, names: [Text], rival: [Text]) -> Bool {
     :at_least(wanted, level) = part else return true
     Set.of(@domains(names, level)).size >= min(Set.of(@domains(rival, level)).size, wanted)
   })
+}
+
+// Says whether some devices go less far over one "at most" than a rival's, and no further over any.
+pub fn World.is_less_crowded(self, names: [Text], rival: [Text]) -> Bool {
+  gains = @rule.spread.map(part => @crowding(rival, part) - @crowding(names, part))
+  gains.all(gain => gain >= 0) and gains.any(gain => gain > 0)
+}
+
+// Adds up how far over the limit each copy takes its domain. So two extra copies are worse in one
+// domain than in two.
+fn World.crowding(self, names: [Text], part: Spread) -> Int {
+  :at_most_per(allowed, level) = part else return 0
+  domains = @domains(names, level)
+  var total = 0
+  for at, domain in domains {
+    total += max(0, domains[..at + 1].count(other => other == domain) - allowed)
+  }
+
+  total
 }
 
 // Says whether one of some devices is in a domain that has too many of them.
