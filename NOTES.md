@@ -20,5 +20,5 @@
 - A tree with several mistakes reports the same one in whatever order its devices were declared.
 - Names are compared byte for byte, so "Rack" isn't "rack".
 - If a rule has several parts for one level, all of them apply, and each one that's unmet is reported.
-- When a repair has more copies than it needs, it keeps those that the key prefers, wherever they come in the list that it was given.
+- When a repair has more copies than it needs, it keeps those that the key prefers, wherever they come in the list that it was given. If it has to keep crowded ones, it goes by how far they're over the limits, then by how widely they're spread, and only then by the key's preference.
 - A new placement that's partial has as many copies, and then as many domains at each level, as the rule's "at most" limits allow. A repair ends with at least as many.

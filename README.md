@@ -48,7 +48,7 @@ A call fails with a `RuleError` if its rule names an unknown level, or asks for 
 
 ## What to expect
 - **Rules.** `:at_least(n, level)` asks for n different domains, and `:at_most_per(n, level)` limits the copies in each. Copies are spread only as far as the rule says, so two may share a rack unless it forbids that.
-- **When a rule can't be met,** `place` keeps the "at most" limits, even if that means fewer copies. `repair` aims for the same, but won't remove a copy from a key that would then be short of them, or further from an "at least" than it was. So it can leave a domain crowded, even by adding a copy there for spread, and `after` says so.
+- **When a rule can't be met,** `place` keeps the "at most" limits, even if that means fewer copies. `repair` aims for the same, but won't remove a copy from a key that would then be short of them, or further from an "at least" than it was. So it can leave a domain crowded, even by adding a copy there for spread, and `after` says so. It removes the copies that crowd the most, looking at wider levels first. But it won't move a copy from one crowded place to a less crowded one.
 - **When a device goes down,** its copy is replaced and the key's others stay, though their order may change. A repair makes as few new copies as it can. The exception to both is a rule with an "at most" on a wider level than one of its "at least"s, where more copies may move.
 - **A repair never touches a device that's down.** When that's back, repair again with it among the holders, and the extra copy is removed.
 - **Load.** Keys' first copies are shared among the working devices by weight. Later copies are too, as far as the rule lets them be.
@@ -76,9 +76,7 @@ Your own claims can rest on those of `place` and `repair`, as the program in slo
 ## What's only tested
 - **That placements are the same in every release.** tests/pinned.txt pins the devices for over 5,000 cases, with long keys, "at most" limits, trees of 0 to 5 levels, devices that are down, and tied scores. test/reference.py works them out again without the package, and needs Python 3. No repair is pinned.
 - That load follows weight.
-- In random trees of up to nine devices, against a search of every alternative where that's needed: how few copies move, that asking for more copies only adds to the end, that a repair which can't meet the rule ends with no extra copy, and that a key which a repair leaves short has no other device that it could use without crowding a domain.
+- In random trees of up to nine devices, against a search of every alternative where that's needed: how few copies move, that asking for more copies only adds to the end, that a repair which can't meet the rule ends with no extra copy, that removing other copies instead would leave the key no less crowded, and that a key which a repair leaves short has no other device that it could use without crowding a domain.
 - In random trees of up to 39 devices: that a repair repeats no step, that a second repair has nothing to do, and that the order of the holders doesn't change which devices a repair ends with.
 - The order of an audit's list, and which error a bad tree or rule gets.
 - That a program which imports the package can be proved. slow/import.sh tries two, and takes about three minutes, so the gate doesn't run it. Run it after changing a proof.
-
-Nothing checks that a repair which can't meet the rule leaves the least possible crowding.

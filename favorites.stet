@@ -1,6 +1,7 @@
 // The plain definition of a placement, which looks at every device and never descends. It's only
 // for proofs: descent.stet and mending.stet are proved to agree with it.
 
+import ./crowding
 import ./layout { Layout, root }
 import ./plan as plans { Plan }
 import ./race
@@ -25,7 +26,7 @@ pub spec fn Search.chosen(self, depth: Int) -> [Size] {
   pass = @pass(depth)
   within_limits = pass.filled(kept(@layout, pass.limits, before, @holders))
   if within_limits.size >= wanted { return within_limits }
-  kept_widely(@layout, within_limits, @holders, depth, needed(@layout, @holders, depth, wanted))
+  kept_crowded(@layout, @plan, within_limits, @holders, depth)
 }
 
 pub spec fn Search.pass(self, depth: Int) -> Pass {
@@ -43,22 +44,40 @@ pub spec fn kept(layout: Layout, limits: [Int], chosen: [Size], holders: [Size])
   if fits(layout, limits, before, leaf) { before + [last] } else { before }
 }
 
-// Adds holders that are in new domains, for each level down to a depth, until there are `total`.
-pub spec fn kept_widely(
+// Adds holders that are in new domains at a depth, whatever the limits, until there are enough.
+pub spec fn kept_crowded(
   layout: Layout,
+  plan: Plan,
   chosen: [Size],
   holders: [Size],
   depth: Int,
-  total: Int,
 ) -> [Size] {
-  decreases max(depth, 0)
   claim result.size >= chosen.size and every device in chosen { result.has(device) }
   claim every device in result { chosen.has(device) or holders.has(device) }
   claim if holders.is_empty() { result == chosen }
 
-  if depth <= 0 { return chosen }
-  before = kept_widely(layout, chosen, holders, depth - 1, total)
-  kept(layout, plans.loose_limits(layout.levels.size, depth, total), before, holders)
+  total = needed(layout, holders, depth, limit(plan.wanted, depth))
+  order = in_turn(layout, plan, chosen, holders, depth)
+  kept(layout, plans.loose_limits(layout.levels.size, depth, total), chosen, order)
+}
+
+// Returns the holders in the order that they may stay. No proof depends on which order that is.
+pub spec fn in_turn(
+  layout: Layout,
+  plan: Plan,
+  chosen: [Size],
+  holders: [Size],
+  depth: Int,
+) -> [Size] {
+  claim is_permutation(result, holders)
+
+  // A proof's lists and numbers can be ones that code is never given.
+  if not (max(chosen.size, holders.size) <= 1 << 48 and 0 <= depth < plan.limits.size) {
+    return holders
+  }
+
+  if any device in holders { device >= layout.devices.size } { return holders }
+  crowding.least_first(holders, chosen, layout, plan, depth)
 }
 
 // Returns how many copies a pass has to end with, even if that takes crowded ones.

@@ -1,5 +1,6 @@
 // Chooses devices for a key that already has copies, keeping those wherever the rule allows.
 
+import ./crowding
 import ./descent
 import ./favorites { Search }
 import ./layout { Layout, is_distinct }
@@ -43,7 +44,7 @@ internal fn choose(
     limits = plan.pass(depth)
     keep(edit chosen, ranked, layout, limits)
     descent.fill(edit chosen, layout, alive, key, limits)
-    if chosen.size < wanted { keep_crowded(edit chosen, ranked, layout, depth, wanted) }
+    if chosen.size < wanted { keep_crowded(edit chosen, ranked, layout, plan, depth) }
   }
 
   chosen
@@ -51,35 +52,24 @@ internal fn choose(
 
 // Makes up for a pass that fell short. A crowded copy that has nowhere to go stays, if the key
 // would otherwise have too few copies, or lose some of the spread that it has and the rule wants.
-fn keep_crowded(
-  edit chosen: List<Size>,
-  devices: [Size],
-  layout: Layout,
-  depth: Size,
-  wanted: Int,
-) {
-  proved require 0 < depth <= layout.levels.size + 1
+fn keep_crowded(edit chosen: List<Size>, devices: [Size], layout: Layout, plan: Plan, depth: Size) {
+  proved require 0 < depth <= layout.levels.size + 1, plan.limits.size == layout.levels.size + 2
   proved require every device in devices { device < layout.devices.size }
   claim if is_distinct(old chosen) { is_distinct(chosen) }
-  spec needed = favorites.needed(layout, devices, depth, wanted)
-  claim chosen == favorites.kept_widely(layout, old chosen, devices, depth, needed)
+  claim chosen == favorites.kept_crowded(layout, plan, old chosen, devices, depth)
   claim if depth > layout.levels.size {
-    chosen.size >= wanted or every device in devices { chosen.has(device) }
+    chosen.size >= plan.wanted[depth] or every device in devices { chosen.has(device) }
   }
 
-  var total = wanted
+  var total = plan.wanted[depth]
   if depth <= layout.levels.size {
     var spread = List<Size>()
-    keep(edit spread, devices, layout, plans.loose_pass(layout.levels.size, depth, wanted))
+    keep(edit spread, devices, layout, plans.loose_pass(layout.levels.size, depth, total))
     total = spread.size
   }
 
-  // Those that stay are spread as widely as they can be.
-  for level in 1..depth + 1 {
-    invariant chosen == favorites.kept_widely(layout, old chosen, devices, level - 1, total)
-
-    keep(edit chosen, devices, layout, plans.loose_pass(layout.levels.size, level, total))
-  }
+  order = crowding.least_first(devices, chosen, layout, plan, depth)
+  keep(edit chosen, order, layout, plans.loose_pass(layout.levels.size, depth, total))
 }
 
 fn keep(edit chosen: List<Size>, devices: [Size], layout: Layout, limits: [Int]) {

@@ -1,6 +1,6 @@
 // What the passes of a search achieve, for a new placement and for a repair.
 
-import ../favorites { Pass, Search, fits, kept, kept_widely, limit }
+import ../favorites { Pass, Search, fits, in_turn, kept, limit }
 import ../layout { Layout }
 import ../plan { Plan, loose_limits }
 import ../rules { Rule }
@@ -73,28 +73,6 @@ proof fn pass_respects_limits(search: Search, depth: Int) {
   filling_respects_limits(search.pass(depth), kept(search.layout, limits, before, search.holders))
 }
 
-proof fn crowded_copies_are_one_each(
-  layout: Layout,
-  chosen: [Size],
-  holders: [Size],
-  level: Int,
-  depth: Int,
-  total: Int,
-) {
-  spec after = kept_widely(layout, chosen, holders, level, total)
-
-  require exist(layout, chosen), exist(layout, holders), at_most(layout, chosen, depth, 1)
-  require 0 <= level <= depth, 0 < depth <= layout.levels.size + 1
-  decreases level
-
-  claim at_most(layout, after, depth, 1) and after.size <= max(chosen.size, total)
-
-  if level == 0 { return }
-  crowded_copies_are_one_each(layout, chosen, holders, level - 1, depth, total)
-  before = kept_widely(layout, chosen, holders, level - 1, total)
-  keeping_respects_limits(layout, loose_limits(layout.levels.size, level, total), before, holders)
-}
-
 // After the pass for a depth, each copy is in a domain of its own there. So its size is a spread.
 proof fn chosen_are_one_each(search: Search, depth: Int) {
   spec layout = search.layout
@@ -117,14 +95,9 @@ proof fn chosen_are_one_each(search: Search, depth: Int) {
     search.holders,
   )
   total = favorites.needed(layout, search.holders, depth, wanted)
-  crowded_copies_are_one_each(
-    layout,
-    after_pass(search, depth),
-    search.holders,
-    depth,
-    depth,
-    total,
-  )
+  before = after_pass(search, depth)
+  order = in_turn(layout, search.plan, before, search.holders, depth)
+  keeping_respects_limits(layout, loose_limits(layout.levels.size, depth, total), before, order)
 }
 
 proof fn chosen_stay_chosen(search: Search, depth: Int, later: Int) {
@@ -269,8 +242,10 @@ proof fn pass_matches_holders(search: Search, depth: Size) {
   pass_respects_limits(search, depth)
   loose_pass_matches_holders(layout, [], holders, depth, wanted)
   total = favorites.needed(layout, holders, depth, wanted)
-  before = kept_widely(layout, after_pass(search, depth), holders, depth - 1, total)
-  loose_pass_matches_holders(layout, before, holders, depth, total)
+  before = after_pass(search, depth)
+  order = in_turn(layout, search.plan, before, holders, depth)
+  counting.spread_only_grows(layout, holders, order, depth)
+  loose_pass_matches_holders(layout, before, order, depth, total)
 }
 
 spec fn meets_plan(search: Search, devices: [Size]) -> Bool {
