@@ -66,7 +66,7 @@ These hold for every tree, rule and key.
 - A new placement never exceeds an "at most", or the rule's count of copies.
 - Marking a device as down leaves the placement of a key that had no copy there exactly as it was. It leaves a repair exactly as it was too, unless the device is among the holders, or the repair would have added a copy there.
 - If a key's working copies meet the rule, its repair has no steps.
-- A repair's steps lead from its sources to its `after`, with every addition before any removal. It only removes a copy if at least the rule's count remains, and it ends no further from any "at least" than the key was.
+- A repair's steps lead from its sources to its `after`, with every addition before any removal, and none of them twice. It only removes a copy if at least the rule's count remains. It ends with no extra copy, and no further from any "at least" than the key was.
 - The descent picks the same devices as a scan of all the devices' scores would (favorites.stet).
 
 The proofs are about one release. They say nothing of which scores the hashes give, or how fast a call is, and they take the claims of Stet's standard library and of `xxh` as given. proofs/counting.stet and proofs/passes.stet have the argument that a search never needs to backtrack.
@@ -76,7 +76,7 @@ Your own claims can rest on those of `place` and `repair`, as the program in slo
 ## What's only tested
 - **That placements are the same in every release.** tests/pinned.txt pins the devices for over 5,000 cases, with long keys, "at most" limits, trees of 0 to 5 levels, devices that are down, and tied scores. test/reference.py works them out again without the package, and needs Python 3. No repair is pinned.
 - That load follows weight.
-- In random trees of up to nine devices, against a search of every alternative where that's needed: how few copies move, that asking for more copies only adds to the end, that a repair which can't meet the rule ends with no extra copy, that removing other copies instead would leave the key no less crowded, and that a key which a repair leaves short has no other device that it could use without crowding a domain.
-- In random trees of up to 39 devices: that a repair repeats no step, that a second repair has nothing to do, and that the order of the holders doesn't change which devices a repair ends with.
+- In random trees of up to nine devices, against a search of every alternative where that's needed: how few copies move, that asking for more copies only adds to the end, that a key would be no less crowded if its repair removed other copies, and that a key which a repair leaves short has no other device that it could use without crowding a domain.
+- In random trees of up to 39 devices: that a second repair has nothing to do, and that the order of the holders doesn't change which devices a repair ends with.
 - The order of an audit's list, and which error a bad tree or rule gets.
 - That a program which imports the package can be proved. slow/import.sh tries two, and takes about three minutes, so the gate doesn't run it. Run it after changing a proof.

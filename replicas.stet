@@ -178,6 +178,11 @@ pub fn Tree.repair(self, key: [u8], holders: [Text], rule: Rule) -> Repair
   }
 
   claim if succeeds { result.is_safe(rule) }
+  claim if succeeds { result.after.devices().size <= rule.copies }
+  claim if succeeds {
+    layouts.is_distinct(result.steps) and layouts.is_distinct(result.sources)
+  }
+
   claim if succeeds and @can_meet(rule) { result.after is :complete(_) }
   claim if succeeds { @is_unbeaten(result.after.devices(), rule) }
   claim if succeeds {
@@ -204,6 +209,7 @@ pub fn Tree.repair(self, key: [u8], holders: [Text], rule: Rule) -> Repair
   spec after = @up_among(repair.after.devices())
   proof answer_is_best(self, hash, plan, ranked, rule, after)
   proof passes.answer_matches_holders(search, rule, after, working)
+  proof passes.answer_has_no_extra(search, rule, chosen)
   prove if rule.is_met(@copies_on(holders), @layout.levels) { repair.steps.is_empty() } by {
     passes.good_holders_are_the_answer(search, rule, chosen, working)
   }
@@ -228,6 +234,8 @@ fn Tree.repair_between(self, working: [Size], chosen: [Size], rule: Rule) -> Rep
     leads_safely(result.steps, result.sources, result.after.devices())
   }
 
+  claim if succeeds { result.after.devices().size == chosen.size }
+  claim if succeeds { layouts.is_distinct(result.steps) }
   claim if succeeds {
     result.sources == @names(working)
       and result.steps == steps_between(result.sources, result.after.devices())
@@ -265,6 +273,10 @@ fn Tree.repair_between(self, working: [Size], chosen: [Size], rule: Rule) -> Rep
 
 fn steps_between(before: [Text], after: [Text]) -> List<Step> {
   claim leads_safely(result, before, after)
+  claim if layouts.is_distinct(before) and layouts.is_distinct(after) {
+    layouts.is_distinct(result)
+  }
+
   claim if every name: Text { before.has(name) == after.has(name) } { result.is_empty() }
 
   after.filter(name => not before.has(name)).map(name => Step.add(name))

@@ -391,6 +391,13 @@ pub proof fn answer_keeps_limits(search: Search, rule: Rule, devices: [Size], ri
   within_keeps_limits(layout, search.plan, rule, devices)
 }
 
+pub proof fn answer_has_no_extra(search: Search, rule: Rule, devices: [Size]) {
+  require is_answer(search, rule, devices)
+  claim devices.size <= rule.copies
+
+  chosen_are_one_each(search, search.layout.levels.size + 1)
+}
+
 pub proof fn answer_matches_rival(search: Search, rule: Rule, devices: [Size], rival: [Size]) {
   spec layout = search.layout
 
