@@ -4,7 +4,7 @@
 - **Which spreading rules are there?** The spec gives one example. We offer two kinds, for any level: "in at least n domains" and "at most n in each domain".
 - **What gives way when a rule can't be met?** A new placement never exceeds an "at most", even if that means fewer copies, and an "at least" that can't be met costs no copies. A repair would rather leave a domain crowded than remove a copy that the key needs, either for its count or to keep the spread that it already has towards an "at least". So if a key has the four racks that it wants, all in a region that allows two copies, and the only other region has one rack, it keeps four racks and stays crowded.
 - **Is an extra copy a fault?** We take "three copies" to mean exactly three, so an audit reports a fourth and a repair removes it.
-- **How is load shared in an uneven tree?** The spec doesn't say. We share it by device, and not by branch, and let a device have a weight.
+- **How is load shared in an uneven tree?** The spec doesn't say. We share it by device, and not by branch, and let a device have a weight. Only first copies follow the weights exactly, so light devices and small domains fill up sooner (README.md has figures). Correcting the weights for later copies would move data that's already placed.
 
 ## What must always hold
 1. My placement satisfies my rule, or tells me exactly which parts are unmet. So does an audit.

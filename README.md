@@ -51,7 +51,7 @@ A call fails with a `RuleError` if its rule names an unknown level, or asks for 
 - **When a rule can't be met,** `place` keeps the "at most" limits, even if that means fewer copies. `repair` aims for the same, but won't remove a copy from a key that would then be short of them, or further from an "at least" than it was. So it can leave a domain crowded, even by adding a copy there for spread, and `after` says so. It removes the copies that crowd the most, looking at wider levels first. But it won't move a copy from one crowded place to a less crowded one.
 - **When a device goes down,** its copy is replaced and the key's others stay, though their order may change. A repair makes as few new copies as it can. The exception to both is a rule with an "at most" on a wider level than one of its "at least"s, where more copies may move.
 - **A repair never touches a device that's down.** When that's back, repair again with it among the holders, and the extra copy is removed.
-- **Load.** Keys' first copies are shared among the working devices by weight. Later copies are too, as far as the rule lets them be.
+- **Load.** Keys' first copies are shared among the working devices by weight. Later copies are shared evenly in an even tree. In any other, light devices and small domains get more than their share, even where the rule would allow better. With three copies and weights of 1, 1, 1, 1, 1, 1 and 3, each light device gets 12% too many. With three copies in two regions, of 4 and 8 devices, the small region gets 24% too many.
 - **Adding, removing or reweighting a device** takes a new tree, in which every device starts out up. It changes the weights of the domains above it, so it also moves some keys between other devices. For an outage, use `mark_down`, which doesn't.
 - **Speed.** A call scores only the children of the branches that it enters. In bench/main.stet, placing three copies takes about 4 µs among 1,024 devices (4 × 16 × 16), and 130 µs among a million (10 × 1,000 × 100). The time also grows with the square of the number of copies.
 
@@ -75,7 +75,7 @@ Your own claims can rest on those of `place` and `repair`, as the program in slo
 
 ## What's only tested
 - **That placements are the same in every release.** tests/pinned.txt pins the devices for over 5,000 cases, with long keys, "at most" limits, trees of 0 to 5 levels, devices that are down, and tied scores. test/reference.py works them out again without the package, and needs Python 3. No repair is pinned.
-- That load follows weight.
+- That first copies follow weight, and that an even tree shares all copies evenly.
 - In random trees of up to nine devices, against a search of every alternative where that's needed: how few copies move, that asking for more copies only adds to the end, that a key would be no less crowded if its repair removed other copies, and that a key which a repair leaves short has no other device that it could use without crowding a domain.
 - In random trees of up to 39 devices: that a second repair has nothing to do, and that the order of the holders doesn't change which devices a repair ends with.
 - The order of an audit's list, and which error a bad tree or rule gets.

@@ -50,6 +50,15 @@ test "in a lopsided tree, each working device gets keys in proportion to its wei
   }
 }
 
+test "in an even tree, later copies are shared evenly too" {
+  tree = grid(3, 2, 2)
+  rule = Rule { copies: 3, spread: [each(:at_least(2, "region"), :at_most_per(1, "rack"))] }
+  placements = List.filled_by(key_count, n => tree.place("key {n}", rule))
+  for device in grid_devices(3, 2, 2) {
+    expect is_about(placements.count(placed => placed.devices().has(device.name)), 3.0 / 12.0)
+  }
+}
+
 test "the heaviest weights are as fair as the lightest" {
   devices = grid_devices(2, 2, 2).map(device => Device { ..device, weight: u32.max_value() })
   chosen = favorites(Tree.new(levels, devices))
