@@ -66,10 +66,7 @@ proof fn run_is_domain(
     if above.first_device <= at < first {
       // The names before the run are all earlier than its own.
       names_rise(devices, level_count, at, first - 1, depth)
-      names_rise(devices, level_count, first - 1, first, depth)
     } else if end <= at < above.end_device {
-      names_rise(devices, level_count, first, end, depth)
-
       // The names after the run are all later than its own.
       names_rise(devices, level_count, end, at, depth)
     }

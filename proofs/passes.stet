@@ -245,6 +245,8 @@ proof fn pass_matches_holders(search: Search, depth: Size) {
   before = after_pass(search, depth)
   order = in_turn(layout, search.plan, before, holders, depth)
   counting.spread_only_grows(layout, holders, order, depth)
+
+  // In any order, the crowded copies make up the spread that the holders had.
   loose_pass_matches_holders(layout, before, order, depth, total)
 }
 
