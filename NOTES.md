@@ -4,7 +4,7 @@
 - **Which spreading rules are there?** The spec gives one example. We offer two kinds, for any level: "in at least n domains" and "at most n in each domain".
 - **What gives way when a rule can't be met?** A new placement never exceeds an "at most", even if that means fewer copies, and an "at least" that can't be met costs no copies. A repair would rather leave a domain crowded than remove a copy that the key needs, either for its count or to keep the spread that it already has towards an "at least". So if a key has the four racks that it wants, all in a region that allows two copies, and the only other region has one rack, it keeps four racks and stays crowded.
 - **May a repair break an "at most" that the key kept?** It can, if the rule can't be met and the key gains in another part of it. With three copies, at most two in a region and at least two racks, a key with two copies in one rack of the only region gets a third there. The alternative is to move a copy, and stay at two.
-- **Should a repair that can't meet the rule make copies just to be less crowded?** It doesn't move a copy from one crowded place to another. So with at most one in a region and one in a rack, two copies in one rack of the only region stay there, though another rack is free.
+- **Should a repair that can't meet the rule make copies just to be less crowded?** It doesn't look for a place that's over a limit by less. So with at most one in a region and one in a rack, two copies in one rack of the only region stay there, though another rack is free.
 - **Must a repair make the fewest new copies?** It may not if an "at most" is on a wider level than an "at least". With four copies, at most two in a region and at least three racks, in three regions of two racks of three devices, about 1 repair in 20 after a lost device also moves a healthy copy. If such a rule can't be met, a repair may even move a copy and get no closer. Preferring devices that displace no copy would avoid most of the first, but repairs would then agree with `place` less often.
 - **Should a repair move copies to where `place` would now put them?** It doesn't, so callers have to record where copies are, and a new device only fills with new keys and repairs.
 - **Must repairs be the same in every release?** We take "in every release" below to be about new placements, so that the answers above can change.

@@ -48,7 +48,7 @@ A call fails with a `RuleError` if its rule names an unknown level, or asks for 
 
 ## What to expect
 - **Rules.** `:at_least(n, level)` asks for n different domains, and `:at_most_per(n, level)` limits the copies in each. Copies are spread only as far as the rule says, so two may share a rack unless it forbids that.
-- **When a rule can't be met,** `place` keeps the "at most" limits, even if that means fewer copies. `repair` aims for the same, but won't remove a copy from a key that would then be short of them, or further from an "at least" than it was. So it can leave a domain crowded, even by adding a copy there for spread, and `after` says so. It removes the copies that crowd the most, looking at wider levels first. But it won't move a copy from one crowded place to a less crowded one.
+- **When a rule can't be met,** `place` keeps the "at most" limits, even if that means fewer copies. `repair` aims for the same, but won't remove a copy from a key that would then be short of them, or further from an "at least" than it was. So it can leave a domain crowded, even by adding a copy there for spread, and `after` says so. It removes the copies that crowd the most, looking at wider levels first. But new copies on other devices might still have left the key less crowded.
 - **When a device goes down,** its copy is replaced and the key's others stay, though their order may change. A repair makes as few new copies as it can. The exception to both is a rule with an "at most" on a wider level than one of its "at least"s, where more copies may move.
 - **A repair never touches a device that's down.** When that's back, repair again with it among the holders, and the extra copy is removed. That's usually the stand-in, so only list the device if its copy is up to date.
 - **Record where each key's copies are.** A repair leaves good copies where it finds them, so its `after` can differ from what `place` returns, and it never moves them to a new device to even out the load.
@@ -58,7 +58,7 @@ A call fails with a `RuleError` if its rule names an unknown level, or asks for 
 
 ## What's proved
 These hold for every tree, rule and key.
-- No call panics or loops forever, unless memory runs out. `stet add` proves that again, which takes a minute or so.
+- No call panics or loops forever, unless memory runs out. `stet add` proves that again, which takes about two minutes.
 - A tree is accepted exactly when its levels' names differ, its devices' names differ, and each path has a name for each level.
 - The same devices make an identical tree, and so the same placements, in whatever order they're declared. If they're refused, it's with the same error.
 - An audit lists exactly the unmet parts of the rule, with the right names and numbers, and is empty exactly when the rule is met.
@@ -80,4 +80,4 @@ Your own claims can rest on those of `place` and `repair`, as the program in slo
 - In random trees of up to nine devices, against a search of every alternative where that's needed: how few copies move, that asking for more copies only adds to the end, that a key would be no less crowded if its repair removed other copies, and that a key which a repair leaves short has no other device that it could use without crowding a domain.
 - In random trees of up to 39 devices: that a second repair has nothing to do, and that the order of the holders doesn't change which devices a repair ends with.
 - The order of an audit's list, and which error a bad tree or rule gets.
-- That a program which imports the package can be proved. slow/import.sh tries two, and takes about three minutes, so the gate doesn't run it. Run it after changing a proof.
+- That a program which imports the package can be proved. slow/import.sh tries two, and takes about six minutes, so the gate doesn't run it. Run it after changing a proof.
