@@ -82,6 +82,19 @@ pub fn Tree.new(levels: [Text], devices: [Device]) -> Tree fails TreeError {
   Tree { alive: List.filled(layout.branches.size, true), layout }
 }
 
+// Returns a tree with the same levels and these devices. Those that are in both keep their marks.
+pub fn Tree.with_devices(self, devices: [Device]) -> Tree fails TreeError {
+  var tree = Tree.new(@layout.levels, devices)
+
+  // Going backwards keeps this linear, since each mark finds a living sibling at its first look.
+  for device in reverse 0..tree.layout.devices.size {
+    name = tree.layout.devices[device].name
+    if @layout.positions.has(name) and not @is_up(name) { tree.mark(device, false) }
+  }
+
+  tree
+}
+
 // Returns false for a device that's down, and for one that isn't in the tree.
 pub fn Tree.is_up(self, name: Str) -> Bool {
   @layout.positions.get(name) is some(device) and @alive[@layout.leaf(device)]
@@ -91,21 +104,25 @@ pub fn Tree.mark_down(edit self, name: Str) fails UnknownDevice {
   claim fails == not (old self).has(name)
   claim not @is_up(name) and @differs_only_at(name, old self)
 
-  @mark(name, false)
+  @mark(@position(name), false)
 }
 
 pub fn Tree.mark_up(edit self, name: Str) fails UnknownDevice {
   claim fails == not (old self).has(name)
   claim @is_up(name) == succeeds and @differs_only_at(name, old self)
 
-  @mark(name, true)
+  @mark(@position(name), true)
 }
 
-fn Tree.mark(edit self, name: Str, is_up: Bool) fails UnknownDevice {
-  claim fails == not (old self).has(name)
-  claim @is_up(name) == (succeeds and is_up) and @differs_only_at(name, old self)
+fn Tree.position(self, name: Str) -> Size fails UnknownDevice {
+  @layout.positions.get(name) else fail UnknownDevice { name }
+}
 
-  device = @layout.positions.get(name) else fail UnknownDevice { name }
+fn Tree.mark(edit self, device: Size, is_up: Bool) {
+  proved require device < @layout.devices.size
+  spec name = (old @layout).devices[device].name
+  claim @is_up(name) == is_up and @differs_only_at(name, old self)
+
   var at = @layout.leaf(device)
   @alive[at] = is_up
   for done in 0..@layout.levels.size + 1 {

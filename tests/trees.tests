@@ -21,3 +21,19 @@ pub fn grid_devices(regions: Size, racks: Size, per_rack: Size) -> List<Device> 
 pub fn grid(regions: Size, racks: Size, per_rack: Size) -> Tree {
   Tree.new(levels, grid_devices(regions, racks, per_rack))
 }
+
+pub const apart = Rule { copies: 3, spread: [:at_least(2, "region"), :at_most_per(1, "rack")] }
+
+pub const four_devices: List<Device> = [
+  Device { name: "e1", path: ["eu", "a"] },
+  Device { name: "e2", path: ["eu", "b"] },
+  Device { name: "u1", path: ["us", "a"] },
+  Device { name: "u2", path: ["us", "b"] },
+]
+
+pub const asia: List<Device> = [
+  Device { name: "s1", path: ["asia", "a"] },
+  Device { name: "s2", path: ["asia", "b"] },
+]
+
+pub fn four() -> Tree { Tree.new(levels, four_devices) }

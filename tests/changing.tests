@@ -1,0 +1,62 @@
+import random
+import replicas { Device, Tree }
+import ./trees { apart, asia, four, four_devices, levels }
+import ./worlds { World, for_worlds_of_any_size }
+
+test "a larger tree places a key anew, and the old tree doesn't" {
+  tree = four()
+  larger = tree.with_devices(four_devices + asia)
+  expect larger.place("k7", apart) == :complete(["s1", "u1", "s2"])
+  expect larger.repair("k7", ["u1", "e1", "e2"], apart).steps == []
+  expect tree.place("k7", apart) == :complete(["u1", "e1", "e2"])
+}
+
+test "a device keeps its marks for as long as its name is in the tree" {
+  var tree = four()
+  tree.mark_down("e1")
+  tree.mark_down("u2")
+
+  devices: List<Device> = [
+    Device { name: "e1", path: ["eu", "a"], weight: 2 },
+    Device { name: "e2", path: ["eu", "b"] },
+    Device { name: "u1", path: ["us", "c"] },
+    Device { name: "s1", path: ["asia", "a"] },
+  ]
+
+  changed = tree.with_devices(devices)
+  expect ["e1", "e2", "u1", "u2", "s1"].filter(name => changed.is_up(name)) == ["e2", "u1", "s1"]
+  expect changed.with_devices(devices + [four_devices[3]]).is_up("u2")
+}
+
+test "a list is refused as it would be for a new tree" {
+  twice = four_devices + [four_devices[1]]
+  expect four().with_devices(twice) fails :repeated_device("e2")
+  expect Tree.new(levels, twice) fails :repeated_device("e2")
+  expect four().with_devices([Device { name: "e1", path: ["eu"] }]) fails :wrong_path_size("e1")
+  expect four().with_devices([]).place("k", apart).devices() == []
+}
+
+test "a changed tree answers like a new one with the same marks" (seed: u64) {
+  var rng = random.new(seed)
+  for_worlds_of_any_size(seed, world => {
+    var devices = List<Device>()
+    for device in world.devices {
+      moved = Device { ..device, path: world.levels.map(_ => "{rng.below(3)}"), weight: 3 }
+      match rng.below(5) {
+        0 => {}
+        1 => devices.push(moved)
+        2 => devices.append([device, Device { ..moved, name: "new {device.name}" }])
+        else => devices.push(device)
+      }
+    }
+
+    rng.shuffle(edit devices)
+    names = devices.map(device => device.name)
+    fresh = World { ..world, devices, down: world.down.filter(name => names.has(name)) }.tree()
+    changed = world.tree().with_devices(devices)
+    expect changed.place(world.key, world.rule) == fresh.place(world.key, world.rule)
+    for device in world.devices + devices {
+      expect changed.is_up(device.name) == fresh.is_up(device.name)
+    }
+  })
+}
