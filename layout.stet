@@ -317,6 +317,11 @@ pub spec fn Layout.is_consistent(self, alive: [Bool]) -> Bool {
   }
 }
 
+// Says whether these devices are all in the tree, and none is repeated.
+pub spec fn Layout.are_different(self, devices: [Size]) -> Bool {
+  (every device in devices { device < @devices.size }) and is_distinct(devices)
+}
+
 // Says whether these devices are all different, and all up.
 pub spec fn Layout.are_working(self, alive: [Bool], devices: [Size]) -> Bool {
   (every device in devices {

@@ -60,14 +60,23 @@ NoWorkingCopy is Shown {
   fn text(self) -> Text { "none of the key's copies is on a working device" }
 }
 
-// The failure domains, their devices, and which of those are down.
+data Marks { is_up: Bool = true, is_draining: Bool = false }
+
+fn Marks.takes_copies(self) -> Bool { @is_up and not @is_draining }
+
+// The failure domains, their devices, and which of those are down or draining.
 pub type Tree {
   layout: Layout,
-  alive: List<Bool>,  // Says for each branch whether it has a device that's up.
+  marks: List<Marks>,  // For each device.
+  alive: List<Bool>,   // Says for each branch whether it has a device that takes new copies.
 }
-  claim @layout.is_consistent(@alive)
+  claim @layout.is_consistent(@alive) and @marks.size == @layout.devices.size
+  claim every device, marks in @marks {
+    @alive[@alive.size - @marks.size + device] == marks.takes_copies()
+  }
 
-// The levels go from widest to narrowest, as in ["region", "rack"]. Every device starts out up.
+// The levels go from widest to narrowest, as in ["region", "rack"]. Every device starts out up,
+// and not draining.
 pub fn Tree.new(levels: [Text], devices: [Device]) -> Tree fails TreeError {
   claim succeeds == layouts.makes_sense(levels, devices)
   claim if succeeds {
@@ -75,11 +84,14 @@ pub fn Tree.new(levels: [Text], devices: [Device]) -> Tree fails TreeError {
   }
 
   claim if succeeds {
-    every device in devices { result.is_up(device.name) }
+    every device in devices {
+      result.is_up(device.name) and not result.is_draining(device.name)
+    }
   }
 
   layout = Layout.new(levels, devices)
-  Tree { alive: List.filled(layout.branches.size, true), layout }
+  marks = List.filled(devices.size, Marks {})
+  Tree { alive: List.filled(layout.branches.size, true), marks, layout }
 }
 
 // Returns a tree with the same levels and these devices. Those that are in both keep their marks.
@@ -88,8 +100,8 @@ pub fn Tree.with_devices(self, devices: [Device]) -> Tree fails TreeError {
 
   // Going backwards keeps this linear, since each mark finds a living sibling at its first look.
   for device in reverse 0..tree.layout.devices.size {
-    name = tree.layout.devices[device].name
-    if @layout.positions.has(name) and not @is_up(name) { tree.mark(device, false) }
+    before = @layout.positions.get(tree.layout.devices[device].name) else continue
+    tree.mark(device, @marks[before])
   }
 
   tree
@@ -97,34 +109,62 @@ pub fn Tree.with_devices(self, devices: [Device]) -> Tree fails TreeError {
 
 // Returns false for a device that's down, and for one that isn't in the tree.
 pub fn Tree.is_up(self, name: Str) -> Bool {
-  @layout.positions.get(name) is some(device) and @alive[@layout.leaf(device)]
+  @layout.positions.get(name) is some(device) and @marks[device].is_up
+}
+
+// Returns false for a device that isn't in the tree. One that's down can be draining too.
+pub fn Tree.is_draining(self, name: Str) -> Bool {
+  @layout.positions.get(name) is some(device) and @marks[device].is_draining
 }
 
 pub fn Tree.mark_down(edit self, name: Str) fails UnknownDevice {
   claim fails == not (old self).has(name)
   claim not @is_up(name) and @differs_only_at(name, old self)
+  claim @is_draining(name) == (old self).is_draining(name)
 
-  @mark(@position(name), false)
+  device = @position(name)
+  @mark(device, Marks { ..@marks[device], is_up: false })
 }
 
 pub fn Tree.mark_up(edit self, name: Str) fails UnknownDevice {
   claim fails == not (old self).has(name)
   claim @is_up(name) == succeeds and @differs_only_at(name, old self)
+  claim @is_draining(name) == (old self).is_draining(name)
 
-  @mark(@position(name), true)
+  device = @position(name)
+  @mark(device, Marks { ..@marks[device], is_up: true })
+}
+
+// A draining device gets no new copies, but those that it has still work until they're moved.
+pub fn Tree.mark_draining(edit self, name: Str) fails UnknownDevice {
+  claim fails == not (old self).has(name)
+  claim @is_draining(name) == succeeds and @differs_only_at(name, old self)
+  claim @is_up(name) == (old self).is_up(name)
+
+  device = @position(name)
+  @mark(device, Marks { ..@marks[device], is_draining: true })
+}
+
+pub fn Tree.clear_draining(edit self, name: Str) fails UnknownDevice {
+  claim fails == not (old self).has(name)
+  claim not @is_draining(name) and @differs_only_at(name, old self)
+  claim @is_up(name) == (old self).is_up(name)
+
+  device = @position(name)
+  @mark(device, Marks { ..@marks[device], is_draining: false })
 }
 
 fn Tree.position(self, name: Str) -> Size fails UnknownDevice {
   @layout.positions.get(name) else fail UnknownDevice { name }
 }
 
-fn Tree.mark(edit self, device: Size, is_up: Bool) {
+fn Tree.mark(edit self, device: Size, marks: Marks) {
   proved require device < @layout.devices.size
-  spec name = (old @layout).devices[device].name
-  claim @is_up(name) == is_up and @differs_only_at(name, old self)
+  claim identical(@layout, old @layout) and @marks == (old @marks).with_item_at(device, marks)
 
+  @marks[device] = marks
   var at = @layout.leaf(device)
-  @alive[at] = is_up
+  @alive[at] = marks.takes_copies()
   for done in 0..@layout.levels.size + 1 {
     invariant 0 <= at < @alive.size and @layout.branches[at].depth + done == @layout.levels.size + 1
     invariant every child in 1..@alive.size {
@@ -133,7 +173,8 @@ fn Tree.mark(edit self, device: Size, is_up: Bool) {
     }
 
     invariant every leaf in @layout.leaf(0)..@alive.size {
-      @alive[leaf] == if leaf == @layout.leaf(device) { is_up } else { (old @alive)[leaf] }
+      @alive[leaf]
+        == if leaf == @layout.leaf(device) { marks.takes_copies() } else { (old @alive)[leaf] }
     }
 
     at = @layout.branches[at].parent
@@ -143,8 +184,8 @@ fn Tree.mark(edit self, device: Size, is_up: Bool) {
 }
 
 // Chooses the devices for a key's copies. The first is the key's favorite, and those that give the
-// rule its spread come before the rest. The result is only partial if no working devices could meet
-// the rule.
+// rule its spread come before the rest. It treats a draining device as down, and is only partial if
+// the devices that are left couldn't meet the rule.
 pub fn Tree.place(self, key: [u8], rule: Rule) -> Placement fails RuleError {
   claim succeeds == rule.makes_sense(@layout.levels)
   claim if succeeds { @are_working(result.devices()) and @is_honest(result, rule) }
@@ -181,6 +222,7 @@ pub fn Tree.audit(self, holders: [Text], rule: Rule) -> List<Unmet> fails RuleEr
 
 // Returns the steps that make a key's copies meet the rule, or as much of it as they safely can.
 // There are none if they already do. No step touches a device that's down or isn't in the tree.
+// A draining device gets no new copy, but may keep the one that it has.
 pub fn Tree.repair(self, key: [u8], holders: [Text], rule: Rule) -> Repair
     fails RuleError | NoWorkingCopy {
   claim succeeds == (rule.makes_sense(@layout.levels) and any name in holders { @is_up(name) })
@@ -213,7 +255,7 @@ pub fn Tree.repair(self, key: [u8], holders: [Text], rule: Rule) -> Repair
   if working.is_empty() { fail NoWorkingCopy {} }
 
   hash = race.hash_key(key)
-  ranked = mending.rank(working, @layout, hash)
+  ranked = @rank(working, hash)
 
   // Without this step, an importer's proof takes a long search.
   proof mending.order_keeps_working(@layout, @alive, working, ranked)
@@ -234,9 +276,17 @@ pub fn Tree.repair(self, key: [u8], holders: [Text], rule: Rule) -> Repair
   repair
 }
 
+// Puts a key's copies in the order that it would rather keep them.
+fn Tree.rank(self, devices: [Size], key: u64) -> List<Size> {
+  proved require @are_up(devices)
+  claim is_permutation(result, devices)
+
+  mending.rank(devices, @layout, key).sorted_by(device => @marks[device].is_draining)
+}
+
 fn Tree.repair_between(self, working: [Size], chosen: [Size], rule: Rule) -> Repair
     fails RuleError {
-  proved require @layout.are_working(@alive, working), @layout.are_working(@alive, chosen)
+  proved require @are_up(working), @are_up(chosen)
   claim succeeds == rule.makes_sense(@layout.levels)
   claim if succeeds {
     @are_working(result.sources) and @up_among(result.sources) == working
@@ -301,7 +351,7 @@ fn steps_between(before: [Text], after: [Text]) -> List<Step> {
 }
 
 fn Tree.placement(self, devices: [Size], rule: Rule) -> Placement fails RuleError {
-  proved require @layout.are_working(@alive, devices)
+  proved require @are_up(devices)
   claim succeeds == rule.makes_sense(@layout.levels)
   claim if succeeds { @are_working(result.devices()) and @is_honest(result, rule) }
   claim if succeeds {
@@ -318,7 +368,7 @@ fn Tree.placement(self, devices: [Size], rule: Rule) -> Placement fails RuleErro
 }
 
 fn Tree.names(self, devices: [Size]) -> List<Text> {
-  proved require @layout.are_working(@alive, devices)
+  proved require @are_up(devices)
   claim @are_working(result) and @are_named(devices, result) and @up_among(result) == devices by {
     names_lead_back(self, devices, result)
   }
@@ -329,7 +379,7 @@ fn Tree.names(self, devices: [Size]) -> List<Text> {
 // Returns the named devices that are up, once each.
 fn Tree.working(self, names: [Text]) -> List<Size> {
   claim result == @up_among(names)
-  claim @layout.are_working(@alive, result)
+  claim @are_up(result)
   claim every name: Text {
     @is_among(name, result) == (names.has(name) and @is_up(name))
   }
@@ -337,13 +387,13 @@ fn Tree.working(self, names: [Text]) -> List<Size> {
   var devices = List<Size>()
   for done, name in names {
     invariant devices == @up_among(names[..done])
-    invariant @layout.are_working(@alive, devices)
+    invariant @are_up(devices)
     invariant every at, each in @layout.devices {
       devices.has(at) == (names[..done].has(each.name) and @is_up(each.name))
     }
 
     device = @layout.positions.get(name) else continue
-    if @alive[@layout.leaf(device)] { devices.push_unique(device) }
+    if @marks[device].is_up { devices.push_unique(device) }
   }
 
   devices
@@ -356,9 +406,8 @@ pub spec fn Tree.has(self, name: Str) -> Bool {
 }
 
 pub spec fn Tree.differs_only_at(self, name: Str, other: Tree) -> Bool {
-  identical(@layout, other.layout) and every at, device in @layout.devices {
-    device.name == name or @alive[@layout.leaf(at)] == other.alive[@layout.leaf(at)]
-  }
+  identical(@layout, other.layout)
+    and every at, device in @layout.devices { device.name == name or @marks[at] == other.marks[at] }
 }
 
 pub spec fn Tree.are_working(self, names: [Text]) -> Bool {
@@ -409,12 +458,17 @@ spec fn Tree.has_no_better_rival(self, copies: [Device], rule: Rule) -> Bool {
 
 // Returns the positions of the named devices that are up, once each.
 spec fn Tree.up_among(self, names: [Text]) -> [Size] {
-  claim @layout.are_working(@alive, result)
+  claim @are_up(result)
 
   name = names.last() else return []
   earlier = @up_among(names[..names.size - 1])
   device = @layout.positions.get(name) else return earlier
   if @is_up(name) and not earlier.has(device) { earlier + [device] } else { earlier }
+}
+
+// Says whether these devices are all different, and all up.
+spec fn Tree.are_up(self, devices: [Size]) -> Bool {
+  @layout.are_different(devices) and every device in devices { @marks[device].is_up }
 }
 
 spec fn Tree.is_among(self, name: Str, devices: [Size]) -> Bool {

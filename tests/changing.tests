@@ -1,5 +1,5 @@
 import random
-import replicas { Device, Tree }
+import replicas { Device, Tree, UnknownDevice }
 import ./trees { apart, asia, four, four_devices, levels }
 import ./worlds { World, for_worlds_of_any_size }
 
@@ -14,7 +14,9 @@ test "a larger tree places a key anew, and the old tree doesn't" {
 test "a device keeps its marks for as long as its name is in the tree" {
   var tree = four()
   tree.mark_down("e1")
-  tree.mark_down("u2")
+  tree.mark_draining("u1")
+  tree.mark_draining("u2")
+  if each(false, true) { tree.mark_down("u2") }
 
   devices: List<Device> = [
     Device { name: "e1", path: ["eu", "a"], weight: 2 },
@@ -23,9 +25,14 @@ test "a device keeps its marks for as long as its name is in the tree" {
     Device { name: "s1", path: ["asia", "a"] },
   ]
 
-  changed = tree.with_devices(devices)
-  expect ["e1", "e2", "u1", "u2", "s1"].filter(name => changed.is_up(name)) == ["e2", "u1", "s1"]
-  expect changed.with_devices(devices + [four_devices[3]]).is_up("u2")
+  var changed = tree.with_devices(devices)
+  names: List<Text> = ["e1", "e2", "u1", "u2", "s1"]
+  expect names.filter(name => changed.is_up(name)) == ["e2", "u1", "s1"]
+  expect names.filter(name => changed.is_draining(name)) == ["u1"]
+  expect changed.mark_draining("u2") fails UnknownDevice { name: "u2" }
+
+  restored = changed.with_devices(devices + [four_devices[3]])
+  expect restored.is_up("u2") and not restored.is_draining("u2")
 }
 
 test "a list is refused as it would be for a new tree" {
@@ -38,7 +45,8 @@ test "a list is refused as it would be for a new tree" {
 
 test "a changed tree answers like a new one with the same marks" (seed: u64) {
   var rng = random.new(seed)
-  for_worlds_of_any_size(seed, world => {
+  for_worlds_of_any_size(seed, undrained => {
+    world = undrained.with_draining(edit rng)
     var devices = List<Device>()
     for device in world.devices {
       moved = Device { ..device, path: world.levels.map(_ => "{rng.below(3)}"), weight: 3 }
@@ -52,11 +60,14 @@ test "a changed tree answers like a new one with the same marks" (seed: u64) {
 
     rng.shuffle(edit devices)
     names = devices.map(device => device.name)
-    fresh = World { ..world, devices, down: world.down.filter(name => names.has(name)) }.tree()
+    down = world.down.filter(name => names.has(name))
+    draining = world.draining.filter(name => names.has(name))
+    fresh = World { ..world, devices, down, draining }.tree()
     changed = world.tree().with_devices(devices)
     expect changed.place(world.key, world.rule) == fresh.place(world.key, world.rule)
     for device in world.devices + devices {
       expect changed.is_up(device.name) == fresh.is_up(device.name)
+      expect changed.is_draining(device.name) == fresh.is_draining(device.name)
     }
   })
 }

@@ -81,7 +81,7 @@ test "with nothing to copy from, a repair is refused" {
 
 // Returns the world's working devices among some random ones, and a repair of those.
 fn random_repair(world: World, edit rng: random.Rng) -> (List<Text>, Repair)? {
-  holders = List.filled_by(rng.below(8), _ => "d{rng.below(world.devices.size + 1)}")
+  holders = world.random_holders(edit rng)
   working = world.up().filter(name => holders.has(name))
   if working.is_empty() { return none }
   (working, world.tree().repair(world.key, holders, world.rule))

@@ -6,6 +6,7 @@ pub data World {
   levels: List<Text>,
   devices: List<Device>,
   down: List<Text>,
+  draining: List<Text> = [],
   rule: Rule,
   key: Text,
 }
@@ -114,9 +115,26 @@ pub fn for_worlds_of_any_size<E>(seed: u64, check: fn(World) fails E) fails E {
   for _ in 0..10 { check(large_world(edit rng)) }
 }
 
+// Returns the same world with some of its devices draining, whether they're up or down.
+pub fn World.with_draining(self, edit rng: random.Rng) -> World {
+  odds = 2 + rng.below(4)
+  World { ..self, draining: @devices.map(device => device.name).filter(_ => rng.below(odds) == 0) }
+}
+
+// Returns some names, which may be repeated, or of devices that are down or aren't in the tree.
+pub fn World.random_holders(self, edit rng: random.Rng) -> List<Text> {
+  List.filled_by(rng.below(8), _ => "d{rng.below(@devices.size + 1)}")
+}
+
+// Returns the holders that are up, once each and in order.
+pub fn World.working(self, holders: [Text]) -> List<Text> {
+  Set.of(holders).keys().filter(name => @up().has(name))
+}
+
 pub fn World.tree(self) -> Tree {
   var tree = Tree.new(@levels, @devices)
   for name in @down { tree.mark_down(name) }
+  for name in @draining { tree.mark_draining(name) }
   tree
 }
 
