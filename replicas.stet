@@ -1,5 +1,5 @@
 // Places each key's copies across a tree of failure domains, such as regions and racks, by
-// rendezvous hashing. It also audits and repairs placements that already exist.
+// rendezvous hashing. It also audits, repairs and rebalances placements that already exist.
 
 pub module
 
@@ -49,8 +49,11 @@ pub type Step = add(Text) | remove(Text)
 
 pub data Repair {
   sources: List<Text>,  // The working copies, which new ones can be made from.
-  steps: List<Step>,  // Every addition comes before any removal. Stop if an addition fails.
-  after: Placement,  // The copies that stay, in the order that they were given, and then new ones.
+  steps: List<Step>,    // Every addition comes before any removal. Stop if an addition fails.
+
+  // The copies that stay, in the order that they were given, and then new ones. If a rebalance ends
+  // on a new placement, it's in that placement's order.
+  after: Placement,
 }
 
 // None of a key's devices is up, so there's nothing to copy from.
@@ -274,6 +277,18 @@ pub fn Tree.repair(self, key: [u8], holders: [Text], rule: Rule) -> Repair
   }
 
   repair
+}
+
+// Returns the steps that move a key's copies to where `place` would now put them, even if they
+// already meet the rule. If that placement would be partial, it returns the key's repair instead.
+pub fn Tree.rebalance(self, key: [u8], holders: [Text], rule: Rule) -> Repair
+    fails RuleError | NoWorkingCopy {
+  after = @place(key, rule)
+  if after is :partial(_, _) { return @repair(key, holders, rule) }
+
+  sources = @names(@working(holders))
+  if sources.is_empty() { fail NoWorkingCopy {} }
+  Repair { sources, steps: steps_between(sources, after.devices()), after }
 }
 
 // Puts a key's copies in the order that it would rather keep them.
