@@ -228,6 +228,17 @@ fn pace_of(devices: [Device]) -> u64 {
   u64.max_value() / devices.sum(device => u64(device.weight))
 }
 
+// Counts the names that two devices' paths begin with in common.
+internal fn Device.shared_depth(self, other: Device) -> Size {
+  proved require other.path.size == @path.size
+
+  for depth, name in @path {
+    if name != other.path[depth] { return depth }
+  }
+
+  @path.size
+}
+
 // Returns the name of the child that leads to this device, from a branch at the given depth.
 fn Device.name_below(self, depth: Size) -> Str {
   if depth < @path.size { @path[depth] } else { @name }

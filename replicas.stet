@@ -48,7 +48,7 @@ pub fn Placement.devices(self) -> [Text] {
 pub type Step = add(Text) | remove(Text)
 
 pub data Repair {
-  sources: List<Text>,  // The working copies, which new ones can be made from.
+  sources: List<Text>,  // The working copies. `source_for` says which to make a new one from.
   steps: List<Step>,    // Every addition comes before any removal. Stop if an addition fails.
 
   // The copies that stay, in the order that they were given, and then new ones. If a rebalance ends
@@ -61,6 +61,13 @@ pub data NoWorkingCopy {}
 
 NoWorkingCopy is Shown {
   fn text(self) -> Text { "none of the key's copies is on a working device" }
+}
+
+// The repair doesn't add a copy on this device, or has nothing to make it from.
+pub data NoSource { name: Text }
+
+NoSource is Shown {
+  fn text(self) -> Text { "the repair makes no copy on {@name}" }
 }
 
 data Marks { is_up: Bool = true, is_draining: Bool = false }
@@ -289,6 +296,31 @@ pub fn Tree.rebalance(self, key: [u8], holders: [Text], rule: Rule) -> Repair
   sources = @names(@working(holders))
   if sources.is_empty() { fail NoWorkingCopy {} }
   Repair { sources, steps: steps_between(sources, after.devices()), after }
+}
+
+// Names the device to copy from, for an addition in one of this tree's repairs or rebalances. It's
+// the nearest that has a copy by then, so the steps have to be taken in order.
+pub fn Tree.source_for(self, repair: Repair, name: Str) -> Text fails NoSource | UnknownDevice {
+  at = repair.steps.find(:add(name)) else fail NoSource { name }
+  candidates = repair.sources + repair.steps[..at].filter_map(step => step.added())
+  nearest = @nearest(name, candidates) else fail NoSource { name }
+  candidates[nearest]
+}
+
+fn Step.added(self) -> Text? {
+  if self is :add(name) { name } else { none }
+}
+
+// Returns the position of the first candidate that shares the most of a device's path.
+fn Tree.nearest(self, name: Str, candidates: [Text]) -> Size? fails UnknownDevice {
+  device = @layout.devices[@position(name)]
+  var nearest: Size? = none, most = -1
+  for at, candidate in candidates {
+    shared = device.shared_depth(@layout.devices[@position(candidate)])
+    if shared > most { (nearest, most) = (at, shared) }
+  }
+
+  nearest
 }
 
 // Puts a key's copies in the order that it would rather keep them.

@@ -33,7 +33,7 @@ fn main() {
   repair = tree.repair(key, holders, rule)
   for step in repair.steps {
     match step {
-      :add(device) => Console.print("  copy from {repair.sources[0]} to {device}")
+      :add(device) => Console.print("  copy from {tree.source_for(repair, device)} to {device}")
       :remove(device) => Console.print("  remove from {device}")
     }
   }

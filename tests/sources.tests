@@ -1,0 +1,84 @@
+import random
+import replicas { NoSource, Repair, Rule, Tree, UnknownDevice }
+import ./trees { apart, asia, four, four_devices, grid }
+import ./worlds { World, for_worlds_of_any_size }
+
+fn describe(tree: Tree, repair: Repair) -> Text {
+  var lines = List<Text>()
+  for step in repair.steps {
+    if step is :add(name) { lines.push("{name} from {tree.source_for(repair, name)}") }
+  }
+
+  lines.join(", ")
+}
+
+test "a copy crosses to a new region once, and the next is made from that one" {
+  tree = four().with_devices(four_devices + asia)
+  expect describe(tree, tree.rebalance("k7", ["u1", "e1", "e2"], apart)) == "s1 from u1, s2 from s1"
+  expect describe(tree, tree.rebalance("k7", ["u1", "e1", "e2", "s1"], apart)) == "s2 from s1"
+}
+
+test "a copy is made in its own region if it can be, and a draining device is a source" {
+  var tree = four()
+  tree.mark_draining("e1")
+  expect describe(tree, tree.rebalance("k1", ["e1", "u2", "e2"], apart)) == "u1 from u2"
+  expect describe(tree, tree.rebalance("k1", ["e1"], Rule { copies: 1 })) == "u2 from e1"
+}
+
+test "a repair names its sources too" {
+  var tree = four()
+  for name in ["u1", "u2"] { tree.mark_draining(name) }
+  expect describe(tree, tree.repair("k1", ["u2", "e2"], apart)) == "e1 from e2"
+  expect describe(tree, tree.rebalance("k1", ["u2", "e2"], apart)) == "e1 from e2"
+}
+
+fn source_of_a11(take sources: List<Text>) -> Text {
+  grid(2, 2, 3).source_for(Repair { sources, steps: [:add("a11")], after: :complete([]) }, "a11")
+}
+
+test "the longest start of a path wins, and then the first" {
+  expect source_of_a11(["b11", "a21", "a13", "a12"]) == "a13"
+  expect source_of_a11(["b11", "a22", "a21"]) == "a22"
+
+  // A rack of the same name in another region is no nearer.
+  expect source_of_a11(["b21", "b11"]) == "b21"
+}
+
+test "there's no source for what isn't an addition, or for another tree's devices" {
+  larger = four().with_devices(four_devices + asia)
+  rebalance = larger.rebalance("k7", ["u1", "e1", "e2"], apart)
+  name = each("u1", "e1", "u2", "gone")
+  expect larger.source_for(rebalance, name) fails NoSource { name }
+  expect four().source_for(rebalance, "s1") fails UnknownDevice { name: "s1" }
+  expect source_of_a11([]) fails NoSource { name: "a11" }
+}
+
+// Narrows the candidates down a level at a time, for as long as any are left.
+fn nearest(world: World, name: Text, candidates: [Text]) -> Text {
+  var near = copy candidates
+  for level in world.levels {
+    nearer = near.filter(other => world.domains([other], level) == world.domains([name], level))
+    if not nearer.is_empty() { near = nearer }
+  }
+
+  near[0]
+}
+
+test "each addition is made from the nearest copy that there is by then" (seed: u64) {
+  var rng = random.new(seed)
+  for_worlds_of_any_size(seed, undrained => {
+    world = undrained.with_draining(edit rng)
+    (tree, holders) = (world.tree(), world.random_holders(edit rng))
+    if world.working(holders).is_empty() { return }
+
+    repair = tree.repair(world.key, holders, world.rule)
+    for answer in [repair, tree.rebalance(world.key, holders, world.rule)] {
+      var held = world.working(holders)
+      for step in answer.steps {
+        :add(name) = step else continue
+        expect tree.source_for(answer, name) == nearest(world, name, held)
+        held.push(name)
+      }
+    }
+  })
+}
