@@ -15,11 +15,11 @@ internal fn choose(layout: Layout, alive: [Bool], key: u64, plan: Plan) -> List<
   spec search = Search { layout, alive, key, plan, holders: [] }
   proved require layout.is_consistent(alive), plan.limits.size == layout.levels.size + 2
   claim result == search.chosen(layout.levels.size + 1)
-  claim layout.are_working(alive, result)
+  claim layout.allows(alive, [], result)
 
   var chosen = List<Size>()
   for depth in 1..plan.wanted.size {
-    invariant chosen == search.chosen(depth - 1)
+    invariant chosen == search.chosen(depth - 1) and layout.allows(alive, [], chosen)
 
     if chosen.size < plan.wanted[depth] { fill(edit chosen, layout, alive, key, plan.pass(depth)) }
   }
@@ -27,16 +27,16 @@ internal fn choose(layout: Layout, alive: [Bool], key: u64, plan: Plan) -> List<
   chosen
 }
 
-// Adds the key's favorite devices that are up and fit the limits, until there are no more.
+// Adds the key's favorite devices that are alive and fit the limits, until there are no more.
 //
 // The order of arrival doesn't depend on what's down, and a device that isn't chosen has no effect
 // on the others. That's why marking it as down changes nothing.
 internal fn fill(edit chosen: List<Size>, layout: Layout, alive: [Bool], key: u64, limits: [Int]) {
   spec pass = Pass { layout, alive, key, limits }
   proved require layout.is_consistent(alive), favorites.allows_one_per_device(layout.levels, limits)
-  proved require layout.are_working(alive, chosen)
+  proved require layout.are_different(chosen)
   claim chosen == pass.filled(old chosen)
-  claim layout.are_working(alive, chosen)
+  claim layout.allows(alive, old chosen, chosen)
 
   var frontier = Heap<Arrival>()
   frontier.push(Arrival { time: 0, branch: root }, is_earlier)

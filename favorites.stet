@@ -142,6 +142,21 @@ pub spec fn fits(layout: Layout, limits: [Int], chosen: [Size], at: Int) -> Bool
   held < limit(limits, branch.depth) and fits(layout, limits, chosen, branch.parent)
 }
 
+pub proof fn room_only_shrinks(
+  layout: Layout,
+  limits: [Int],
+  chosen: [Size],
+  added: Size,
+  at: Int,
+) {
+  decreases max(at, 0)
+  claim if fits(layout, limits, chosen + [added], at) { fits(layout, limits, chosen, at) }
+
+  if root < at < layout.branches.size {
+    room_only_shrinks(layout, limits, chosen, added, layout.branches[at].parent)
+  }
+}
+
 pub spec fn limit(limits: [Int], depth: Int) -> Int { limits.get(depth) else 0 }
 
 // Returns when the race reaches a branch.

@@ -333,11 +333,11 @@ pub spec fn Layout.are_different(self, devices: [Size]) -> Bool {
   (every device in devices { device < @devices.size }) and is_distinct(devices)
 }
 
-// Says whether these devices are all different, and all up.
-pub spec fn Layout.are_working(self, alive: [Bool], devices: [Size]) -> Bool {
-  (every device in devices {
-    device < @devices.size and (alive.get(@branches.size - @devices.size + device) else false)
-  }) and is_distinct(devices)
+// Says whether these devices are all different, and each has a copy already or takes new ones.
+pub spec fn Layout.allows(self, alive: [Bool], holders: [Size], devices: [Size]) -> Bool {
+  @are_different(devices) and every device in devices {
+    holders.has(device) or (alive.get(@branches.size - @devices.size + device) else false)
+  }
 }
 
 pub spec fn is_distinct<T: Exact>(items: [T]) -> Bool {

@@ -8,12 +8,15 @@ import ./plan as plans { Plan }
 import ./race
 
 // Puts devices in the key's own order, so that a stand-in is the copy to go once the original is
-// back.
-internal fn rank(devices: [Size], layout: Layout, key: u64) -> List<Size> {
+// back. Those that are draining come last.
+internal fn rank(devices: [Size], draining: [Bool], layout: Layout, key: u64) -> List<Size> {
+  proved require draining.size == layout.devices.size
   proved require every device in devices { device < layout.devices.size }
   claim is_permutation(result, devices)
 
-  devices.sorted_by(device => (race.arrival(layout, layout.leaf(device), key), device))
+  devices.sorted_by(device => {
+    (draining[device], race.arrival(layout, layout.leaf(device), key), device)
+  })
 }
 
 // Makes the same passes as a new placement does, but tries the working copies first in each.
@@ -25,16 +28,16 @@ internal fn choose(
   plan: Plan,
 ) -> List<Size> {
   spec search = Search { layout, alive, key, plan, holders: ranked }
-  proved require layout.is_consistent(alive), layout.are_working(alive, ranked)
+  proved require layout.is_consistent(alive), layout.are_different(ranked)
   proved require plan.limits.size == layout.levels.size + 2
   claim result == search.chosen(layout.levels.size + 1)
-  claim layout.are_working(alive, result)
+  claim layout.allows(alive, ranked, result)
   claim result.size >= plan.limits[0] or every device in ranked { result.has(device) }
 
   var chosen = List<Size>()
   for depth in 1..plan.wanted.size {
     invariant chosen == search.chosen(depth - 1)
-    invariant layout.are_working(alive, chosen)
+    invariant layout.allows(alive, ranked, chosen)
     invariant if depth == plan.wanted.size {
       chosen.size >= plan.limits[0] or every device in ranked { chosen.has(device) }
     }
@@ -114,27 +117,33 @@ proof fn loose_limits_leave_room(
   }
 }
 
-internal proof fn order_keeps_working(
-  layout: Layout,
-  alive: [Bool],
-  devices: [Size],
-  shuffled: [Size],
-) {
-  require is_permutation(shuffled, devices), layout.are_working(alive, devices)
-  claim layout.are_working(alive, shuffled)
-  claim every device in devices { shuffled.has(device) }
+internal proof fn order_keeps_different(layout: Layout, devices: [Size], shuffled: [Size]) {
+  require is_permutation(shuffled, devices), layout.are_different(devices)
+  claim layout.are_different(shuffled)
+  claim every device: Size { shuffled.has(device) == devices.has(device) }
 
   // This keeps the proof quick.
   permutation_distinct(shuffled, devices, device => device)
 }
 
 // If this claim were on `rank` itself, an importer's proofs couldn't use the one that's there.
-fn rank_follows_the_race(devices: [Size], layout: Layout, key: u64) -> List<Size> {
+fn rank_follows_the_race(
+  devices: [Size],
+  draining: [Bool],
+  layout: Layout,
+  key: u64,
+) -> List<Size> {
+  proved require draining.size == layout.devices.size
   proved require every device in devices { device < layout.devices.size }
   claim every at in 1..result.size {
-    favorites.time(layout, key, layout.leaf(result[at - 1]))
-      <= favorites.time(layout, key, layout.leaf(result[at]))
+    (earlier, later) = (result[at - 1], result[at])
+    if draining[earlier] == draining[later] {
+      favorites.time(layout, key, layout.leaf(earlier))
+        <= favorites.time(layout, key, layout.leaf(later))
+    } else {
+      draining[later]
+    }
   }
 
-  rank(devices, layout, key)
+  rank(devices, draining, layout, key)
 }

@@ -70,19 +70,17 @@ NoSource is Shown {
   fn text(self) -> Text { "the repair makes no copy on {@name}" }
 }
 
-data Marks { is_up: Bool = true, is_draining: Bool = false }
-
-fn Marks.takes_copies(self) -> Bool { @is_up and not @is_draining }
-
 // The failure domains, their devices, and which of those are down or draining.
 pub type Tree {
   layout: Layout,
-  marks: List<Marks>,  // For each device.
-  alive: List<Bool>,   // Says for each branch whether it has a device that takes new copies.
+  up: List<Bool>,  // This and `draining` have a mark for each device.
+  draining: List<Bool>,
+  alive: List<Bool>,  // Says for each branch whether it has a device that takes new copies.
 }
-  claim @layout.is_consistent(@alive) and @marks.size == @layout.devices.size
-  claim every device, marks in @marks {
-    @alive[@alive.size - @marks.size + device] == marks.takes_copies()
+  claim @layout.is_consistent(@alive)
+  claim @up.size == @layout.devices.size and @draining.size == @up.size
+  claim every device in 0..@up.size {
+    @alive[@alive.size - @up.size + device] == (@up[device] and not @draining[device])
   }
 
 // The levels go from widest to narrowest, as in ["region", "rack"]. Every device starts out up,
@@ -100,8 +98,12 @@ pub fn Tree.new(levels: [Text], devices: [Device]) -> Tree fails TreeError {
   }
 
   layout = Layout.new(levels, devices)
-  marks = List.filled(devices.size, Marks {})
-  Tree { alive: List.filled(layout.branches.size, true), marks, layout }
+  Tree {
+    up: List.filled(devices.size, true),
+    draining: List.filled(devices.size, false),
+    alive: List.filled(layout.branches.size, true),
+    layout,
+  }
 }
 
 // Returns a tree with the same levels and these devices. Those that are in both keep their marks.
@@ -111,7 +113,7 @@ pub fn Tree.with_devices(self, devices: [Device]) -> Tree fails TreeError {
   // Going backwards keeps this linear, since each mark finds a living sibling at its first look.
   for device in reverse 0..tree.layout.devices.size {
     before = @layout.positions.get(tree.layout.devices[device].name) else continue
-    tree.mark(device, @marks[before])
+    tree.mark(device, @up[before], @draining[before])
   }
 
   tree
@@ -119,62 +121,66 @@ pub fn Tree.with_devices(self, devices: [Device]) -> Tree fails TreeError {
 
 // Returns false for a device that's down, and for one that isn't in the tree.
 pub fn Tree.is_up(self, name: Str) -> Bool {
-  @layout.positions.get(name) is some(device) and @marks[device].is_up
+  @layout.positions.get(name) is some(device) and @up[device]
 }
 
 // Returns false for a device that isn't in the tree. One that's down can be draining too.
 pub fn Tree.is_draining(self, name: Str) -> Bool {
-  @layout.positions.get(name) is some(device) and @marks[device].is_draining
+  @layout.positions.get(name) is some(device) and @draining[device]
 }
 
 pub fn Tree.mark_down(edit self, name: Str) fails UnknownDevice {
   claim fails == not (old self).has(name)
   claim not @is_up(name) and @differs_only_at(name, old self)
-  claim @is_draining(name) == (old self).is_draining(name)
+  claim @draining == old @draining
 
   device = @position(name)
-  @mark(device, Marks { ..@marks[device], is_up: false })
+  @mark(device, is_up: false, is_draining: @draining[device])
 }
 
 pub fn Tree.mark_up(edit self, name: Str) fails UnknownDevice {
   claim fails == not (old self).has(name)
   claim @is_up(name) == succeeds and @differs_only_at(name, old self)
-  claim @is_draining(name) == (old self).is_draining(name)
+  claim @draining == old @draining
 
   device = @position(name)
-  @mark(device, Marks { ..@marks[device], is_up: true })
+  @mark(device, is_up: true, is_draining: @draining[device])
 }
 
 // A draining device gets no new copies, but those that it has still work until they're moved.
 pub fn Tree.mark_draining(edit self, name: Str) fails UnknownDevice {
   claim fails == not (old self).has(name)
   claim @is_draining(name) == succeeds and @differs_only_at(name, old self)
-  claim @is_up(name) == (old self).is_up(name)
+  claim @up == old @up
 
   device = @position(name)
-  @mark(device, Marks { ..@marks[device], is_draining: true })
+  @mark(device, is_up: @up[device], is_draining: true)
 }
 
 pub fn Tree.clear_draining(edit self, name: Str) fails UnknownDevice {
   claim fails == not (old self).has(name)
   claim not @is_draining(name) and @differs_only_at(name, old self)
-  claim @is_up(name) == (old self).is_up(name)
+  claim @up == old @up
 
   device = @position(name)
-  @mark(device, Marks { ..@marks[device], is_draining: false })
+  @mark(device, is_up: @up[device], is_draining: false)
 }
 
 fn Tree.position(self, name: Str) -> Size fails UnknownDevice {
   @layout.positions.get(name) else fail UnknownDevice { name }
 }
 
-fn Tree.mark(edit self, device: Size, marks: Marks) {
+fn Tree.mark(edit self, device: Size, is_up: Bool, is_draining: Bool) {
   proved require device < @layout.devices.size
-  claim identical(@layout, old @layout) and @marks == (old @marks).with_item_at(device, marks)
+  claim identical(@layout, old @layout)
+  claim @up == (old @up).with_item_at(device, is_up)
+  claim @draining == (old @draining).with_item_at(device, is_draining)
 
-  @marks[device] = marks
+  @up[device] = is_up
+  @draining[device] = is_draining
+  takes_copies = is_up and not is_draining
   var at = @layout.leaf(device)
-  @alive[at] = marks.takes_copies()
+  @alive[at] = takes_copies
   for done in 0..@layout.levels.size + 1 {
     invariant 0 <= at < @alive.size and @layout.branches[at].depth + done == @layout.levels.size + 1
     invariant every child in 1..@alive.size {
@@ -183,8 +189,7 @@ fn Tree.mark(edit self, device: Size, marks: Marks) {
     }
 
     invariant every leaf in @layout.leaf(0)..@alive.size {
-      @alive[leaf]
-        == if leaf == @layout.leaf(device) { marks.takes_copies() } else { (old @alive)[leaf] }
+      @alive[leaf] == if leaf == @layout.leaf(device) { takes_copies } else { (old @alive)[leaf] }
     }
 
     at = @layout.branches[at].parent
@@ -199,6 +204,7 @@ fn Tree.mark(edit self, device: Size, marks: Marks) {
 pub fn Tree.place(self, key: [u8], rule: Rule) -> Placement fails RuleError {
   claim succeeds == rule.makes_sense(@layout.levels)
   claim if succeeds { @are_working(result.devices()) and @is_honest(result, rule) }
+  claim if succeeds { @spares_draining(result.devices(), []) }
   claim if succeeds {
     rule.keeps_limits(@copies_on(result.devices()), @layout.levels)
   }
@@ -209,7 +215,7 @@ pub fn Tree.place(self, key: [u8], rule: Rule) -> Placement fails RuleError {
   (hash, plan) = (race.hash_key(key), Plan.new(rule, @layout.levels))
   chosen = descent.choose(@layout, @alive, hash, plan)
   proof passes.answer_keeps_limits(@search(hash, plan, []), rule, chosen, [])
-  proof answer_is_best(self, hash, plan, [], rule, chosen)
+  proof answer_is_best(self, hash, plan, [], [], rule, chosen)
   @placement(chosen, rule)
 }
 
@@ -252,8 +258,11 @@ pub fn Tree.repair(self, key: [u8], holders: [Text], rule: Rule) -> Repair
     layouts.is_distinct(result.steps) and layouts.is_distinct(result.sources)
   }
 
+  claim if succeeds { @spares_draining(result.after.devices(), holders) }
   claim if succeeds and @can_meet(rule) { result.after is :complete(_) }
+  claim if succeeds and @can_meet_with(holders, rule) { result.after is :complete(_) }
   claim if succeeds { @is_unbeaten(result.after.devices(), rule) }
+  claim if succeeds { @is_unbeaten_with(holders, result.after.devices(), rule) }
   claim if succeeds {
     rule.is_as_close(@copies_on(result.after.devices()), @copies_on(holders), @layout.levels)
   }
@@ -265,10 +274,10 @@ pub fn Tree.repair(self, key: [u8], holders: [Text], rule: Rule) -> Repair
   if working.is_empty() { fail NoWorkingCopy {} }
 
   hash = race.hash_key(key)
-  ranked = @rank(working, hash)
+  ranked = mending.rank(working, @draining, @layout, hash)
 
   // Without this step, an importer's proof takes a long search.
-  proof mending.order_keeps_working(@layout, @alive, working, ranked)
+  proof mending.order_keeps_different(@layout, working, ranked)
   chosen = mending.choose(ranked, @layout, @alive, hash, plan)
 
   // This is why the repair is safe.
@@ -276,7 +285,8 @@ pub fn Tree.repair(self, key: [u8], holders: [Text], rule: Rule) -> Repair
   repair = @repair_between(working, chosen, rule)
   spec search = @search(hash, plan, ranked)
   spec after = @up_among(repair.after.devices())
-  proof answer_is_best(self, hash, plan, ranked, rule, after)
+  proof answer_is_best(self, hash, plan, ranked, [], rule, after)
+  proof answer_is_best(self, hash, plan, ranked, holders, rule, after)
   proof passes.answer_matches_holders(search, rule, after, working)
   proof passes.answer_has_no_extra(search, rule, chosen)
   prove if rule.is_met(@copies_on(holders), @layout.levels) { repair.steps.is_empty() } by {
@@ -321,14 +331,6 @@ fn Tree.nearest(self, name: Str, candidates: [Text]) -> Size? fails UnknownDevic
   }
 
   nearest
-}
-
-// Puts a key's copies in the order that it would rather keep them.
-fn Tree.rank(self, devices: [Size], key: u64) -> List<Size> {
-  proved require @are_up(devices)
-  claim is_permutation(result, devices)
-
-  mending.rank(devices, @layout, key).sorted_by(device => @marks[device].is_draining)
 }
 
 fn Tree.repair_between(self, working: [Size], chosen: [Size], rule: Rule) -> Repair
@@ -440,7 +442,7 @@ fn Tree.working(self, names: [Text]) -> List<Size> {
     }
 
     device = @layout.positions.get(name) else continue
-    if @marks[device].is_up { devices.push_unique(device) }
+    if @up[device] { devices.push_unique(device) }
   }
 
   devices
@@ -453,8 +455,9 @@ pub spec fn Tree.has(self, name: Str) -> Bool {
 }
 
 pub spec fn Tree.differs_only_at(self, name: Str, other: Tree) -> Bool {
-  identical(@layout, other.layout)
-    and every at, device in @layout.devices { device.name == name or @marks[at] == other.marks[at] }
+  identical(@layout, other.layout) and every at, device in @layout.devices {
+    device.name == name or (@up[at] == other.up[at] and @draining[at] == other.draining[at])
+  }
 }
 
 pub spec fn Tree.are_working(self, names: [Text]) -> Bool {
@@ -481,23 +484,39 @@ pub spec fn Tree.copies_on(self, names: [Text]) -> [Device] {
   counting.declared(@layout, @up_among(names))
 }
 
-// Says whether copies on any of the tree's working devices would meet a rule.
-pub spec fn Tree.can_meet(self, rule: Rule) -> Bool {
+// Says whether copies on the named devices would need no new one on a draining device.
+pub spec fn Tree.spares_draining(self, names: [Text], holders: [Text]) -> Bool {
+  every name in names { holders.has(name) or not @is_draining(name) }
+}
+
+// Says whether copies on any of the working devices that aren't draining would meet a rule.
+pub spec fn Tree.can_meet(self, rule: Rule) -> Bool { @can_meet_with([], rule) }
+
+// The same, but any of a key's working copies may be used too.
+pub spec fn Tree.can_meet_with(self, holders: [Text], rule: Rule) -> Bool {
   opaque
 
-  any names: List<Text> { rule.is_met(@copies_on(names), @layout.levels) }
+  any names: List<Text> {
+    @spares_draining(names, holders) and rule.is_met(@copies_on(names), @layout.levels)
+  }
 }
 
-// Says whether no devices that keep the rule's limits come any closer to the rest of it.
+// Says whether no devices that keep the rule's limits, and aren't draining, come any closer to the
+// rest of it.
 pub spec fn Tree.is_unbeaten(self, names: [Text], rule: Rule) -> Bool {
-  @has_no_better_rival(@copies_on(names), rule)
+  @is_unbeaten_with([], names, rule)
 }
 
-spec fn Tree.has_no_better_rival(self, copies: [Device], rule: Rule) -> Bool {
+// The same, but a rival may use any of a key's working copies too.
+pub spec fn Tree.is_unbeaten_with(self, holders: [Text], names: [Text], rule: Rule) -> Bool {
+  @has_no_better_rival(holders, @copies_on(names), rule)
+}
+
+spec fn Tree.has_no_better_rival(self, holders: [Text], copies: [Device], rule: Rule) -> Bool {
   opaque
 
   every rival: List<Text> {
-    if rule.keeps_limits(@copies_on(rival), @layout.levels) {
+    if @spares_draining(rival, holders) and rule.keeps_limits(@copies_on(rival), @layout.levels) {
       rule.is_as_close(copies, @copies_on(rival), @layout.levels)
     }
   }
@@ -506,6 +525,7 @@ spec fn Tree.has_no_better_rival(self, copies: [Device], rule: Rule) -> Bool {
 // Returns the positions of the named devices that are up, once each.
 spec fn Tree.up_among(self, names: [Text]) -> [Size] {
   claim @are_up(result)
+  claim every device in result { names.has(@layout.devices[device].name) }
 
   name = names.last() else return []
   earlier = @up_among(names[..names.size - 1])
@@ -515,7 +535,7 @@ spec fn Tree.up_among(self, names: [Text]) -> [Size] {
 
 // Says whether these devices are all different, and all up.
 spec fn Tree.are_up(self, devices: [Size]) -> Bool {
-  @layout.are_different(devices) and every device in devices { @marks[device].is_up }
+  @layout.are_different(devices) and every device in devices { @up[device] }
 }
 
 spec fn Tree.is_among(self, name: Str, devices: [Size]) -> Bool {

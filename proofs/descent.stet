@@ -51,15 +51,6 @@ proof fn below_a_child(layout: Layout, low: Int, high: Int) {
   if parent != high { below_a_child(layout, parent, high) }
 }
 
-proof fn room_only_shrinks(layout: Layout, limits: [Int], chosen: [Size], added: Size, at: Int) {
-  decreases max(at, 0)
-  claim if fits(layout, limits, chosen + [added], at) { fits(layout, limits, chosen, at) }
-
-  if root < at < layout.branches.size {
-    room_only_shrinks(layout, limits, chosen, added, layout.branches[at].parent)
-  }
-}
-
 proof fn root_covers_all(pass: Pass, chosen: [Size], frontier: [Arrival]) {
   require any entry in frontier { entry.branch == root }
   claim covers(pass, chosen, frontier)
@@ -139,7 +130,7 @@ proof fn choosing_keeps_cover(
   prove every leaf in pass.leaf(0)..pass.layout.branches.size {
     if pass.is_eligible(chosen + [device], leaf) { is_covered(pass.layout, leaf, rest) }
   } by {
-    room_only_shrinks(pass.layout, pass.limits, chosen, device, leaf)
+    favorites.room_only_shrinks(pass.layout, pass.limits, chosen, device, leaf)
     if is_below(pass.layout, leaf, next.branch) { below_a_child(pass.layout, leaf, next.branch) }
   }
 }

@@ -8,7 +8,11 @@ import ./counting { at_most, beside, declared, exist, firsts, is_within, leaf, s
 
 pub spec fn is_valid(search: Search) -> Bool {
   search.plan.limits.size == search.layout.levels.size + 2
-    and search.layout.are_working(search.alive, search.holders)
+    and search.layout.are_different(search.holders)
+}
+
+pub spec fn may_choose(search: Search, devices: [Size]) -> Bool {
+  search.layout.allows(search.alive, search.holders, devices)
 }
 
 // Says whether a list adds to an earlier one without taking any count over its limit.
@@ -113,12 +117,25 @@ spec fn none_fit(layout: Layout, limits: [Int], chosen: [Size], devices: [Size])
 }
 
 proof fn filling_leaves_no_room(pass: Pass, chosen: [Size], rival: [Size]) {
-  require pass.layout.are_working(pass.alive, rival)
+  require exist(pass.layout, rival),
+    every device in rival {
+      (pass.alive.get(pass.leaf(device)) else false)
+        or not fits(pass.layout, pass.limits, chosen, pass.leaf(device))
+    }
+
   decreases max(limit(pass.limits, 0) - chosen.size, 0)
   claim none_fit(pass.layout, pass.limits, pass.filled(chosen), rival)
 
   if chosen.size >= limit(pass.limits, 0) { return }
   if pass.favorite(chosen, pass.layout.devices.size) is some(next) {
+    prove every device in rival {
+      if fits(pass.layout, pass.limits, chosen + [next], pass.leaf(device)) {
+        fits(pass.layout, pass.limits, chosen, pass.leaf(device))
+      }
+    } by {
+      favorites.room_only_shrinks(pass.layout, pass.limits, chosen, next, pass.leaf(device))
+    }
+
     filling_leaves_no_room(pass, chosen + [next], rival)
   } else {
     prove every device in rival { not pass.is_eligible(chosen, pass.leaf(device)) }
@@ -191,8 +208,7 @@ proof fn no_room_means_no_better(
 
 // Says whether these devices are a choice that the plan's limits allow.
 spec fn is_rival(search: Search, devices: [Size]) -> Bool {
-  search.layout.are_working(search.alive, devices)
-    and is_within(search.layout, search.plan.limits, devices)
+  may_choose(search, devices) and is_within(search.layout, search.plan.limits, devices)
 }
 
 // Returns how close some devices come to the spread that the plan wants at a depth.
@@ -208,6 +224,9 @@ proof fn pass_matches_rival(search: Search, rival: [Size], depth: Int) {
   pass = search.pass(depth)
   chosen_are_one_each(search, depth - 1)
   pass_respects_limits(search, depth)
+
+  // A rival's draining devices are among the holders, which have had their turn by now.
+  keeping_leaves_no_room(search.layout, pass.limits, search.chosen(depth - 1), search.holders)
   filling_leaves_no_room(
     pass,
     kept(search.layout, pass.limits, search.chosen(depth - 1), search.holders),
@@ -321,7 +340,7 @@ proof fn within_keeps_limits(layout: Layout, plan: Plan, rule: Rule, devices: [S
 proof fn keeping_limits_makes_a_rival(search: Search, rule: Rule, devices: [Size]) {
   spec layout = search.layout
 
-  require search.plan.is_for(rule, layout.levels), layout.are_working(search.alive, devices)
+  require search.plan.is_for(rule, layout.levels), may_choose(search, devices)
   require rule.keeps_limits(declared(layout, devices), layout.levels)
 
   claim is_rival(search, devices)
@@ -340,7 +359,7 @@ proof fn keeping_limits_makes_a_rival(search: Search, rule: Rule, devices: [Size
 proof fn meeting_rule_meets_plan(search: Search, rule: Rule, devices: [Size]) {
   spec layout = search.layout
 
-  require search.plan.is_for(rule, layout.levels), layout.are_working(search.alive, devices)
+  require search.plan.is_for(rule, layout.levels), may_choose(search, devices)
   require rule.is_met(declared(layout, devices), layout.levels)
 
   claim meets_plan(search, devices)
@@ -357,7 +376,7 @@ proof fn meeting_rule_meets_plan(search: Search, rule: Rule, devices: [Size]) {
 proof fn reach_makes_as_close(search: Search, rule: Rule, devices: [Size], rival: [Size]) {
   spec layout = search.layout
 
-  require is_answer(search, rule, devices), layout.are_working(search.alive, rival)
+  require is_answer(search, rule, devices), layout.are_different(rival)
   require every depth in 1..layout.levels.size + 2 {
     search.chosen(depth).size >= reach(search, rival, depth)
   }
@@ -381,7 +400,7 @@ proof fn reach_makes_as_close(search: Search, rule: Rule, devices: [Size], rival
 pub proof fn answer_keeps_limits(search: Search, rule: Rule, devices: [Size], rival: [Size]) {
   spec layout = search.layout
 
-  require is_answer(search, rule, devices), layout.are_working(search.alive, rival)
+  require is_answer(search, rule, devices), may_choose(search, rival)
   require search.holders.is_empty() or rule.is_met(declared(layout, rival), layout.levels)
 
   claim rule.keeps_limits(declared(layout, devices), layout.levels)
@@ -403,7 +422,7 @@ pub proof fn answer_has_no_extra(search: Search, rule: Rule, devices: [Size]) {
 pub proof fn answer_matches_rival(search: Search, rule: Rule, devices: [Size], rival: [Size]) {
   spec layout = search.layout
 
-  require is_answer(search, rule, devices), layout.are_working(search.alive, rival)
+  require is_answer(search, rule, devices), may_choose(search, rival)
   require rule.keeps_limits(declared(layout, rival), layout.levels)
 
   claim rule.is_as_close(declared(layout, devices), declared(layout, rival), layout.levels)
@@ -421,7 +440,7 @@ pub proof fn answer_matches_rival(search: Search, rule: Rule, devices: [Size], r
 pub proof fn answer_meets_rule(search: Search, rule: Rule, devices: [Size], rival: [Size]) {
   spec layout = search.layout
 
-  require is_answer(search, rule, devices), layout.are_working(search.alive, rival)
+  require is_answer(search, rule, devices), may_choose(search, rival)
   require rule.is_met(declared(layout, rival), layout.levels)
 
   claim rule.is_met(declared(layout, devices), layout.levels)
@@ -434,7 +453,7 @@ pub proof fn answer_matches_holders(search: Search, rule: Rule, devices: [Size],
   spec layout = search.layout
 
   require is_answer(search, rule, devices), is_permutation(search.holders, holders)
-  require layout.are_working(search.alive, holders)
+  require layout.are_different(holders)
 
   claim rule.is_as_close(declared(layout, devices), declared(layout, holders), layout.levels)
 
@@ -457,7 +476,7 @@ pub proof fn good_holders_are_the_answer(
   spec layout = search.layout
 
   require is_answer(search, rule, devices), is_permutation(search.holders, holders)
-  require layout.are_working(search.alive, holders), layout.are_working(search.alive, devices)
+  require layout.are_different(holders), layout.are_different(devices)
   require rule.is_met(declared(layout, holders), layout.levels)
 
   claim every device: Size { devices.has(device) == holders.has(device) }

@@ -40,12 +40,14 @@ fn repair_before_and_after(
   if not before.steps.has(:add(name)) {
     (hash, plan) = (race.hash_key(key), Plan.new(rule, tree.layout.levels))
     proof unnamed_device_is_ignored(tree, later, name, holders)
-    ranked = mending.rank(tree.working(holders), tree.layout, hash)
+    ranked = mending.rank(tree.working(holders), tree.draining, tree.layout, hash)
     chosen = mending.choose(ranked, tree.layout, tree.alive, hash, plan)
+    proof repair_is_of_the_chosen(tree, key, holders, rule, plan, chosen)
     prove not before.after.devices().has(name)
     prove not tree.is_among(name, chosen)
     proof unchosen_device_is_ignored(tree, later, name, hash, plan, ranked)
     prove mending.choose(ranked, later.layout, later.alive, hash, plan) == chosen
+    proof repair_is_of_the_chosen(later, key, holders, rule, plan, chosen)
     proof unused_device_is_ignored(tree, later, name, tree.working(holders), chosen, rule)
   }
 
@@ -72,21 +74,29 @@ proof fn answer_is_best(
   tree: Tree,
   key: u64,
   plan: Plan,
-  holders: [Size],
+  ranked: [Size],
+  holders: [Text],
   rule: Rule,
   devices: [Size],
 ) {
-  spec search = tree.search(key, plan, holders)
+  spec search = tree.search(key, plan, ranked)
   spec copies = counting.declared(tree.layout, devices)
   spec levels = tree.layout.levels
 
   require passes.is_answer(search, rule, devices)
+  require every name in holders {
+    if tree.is_up(name) { tree.is_among(name, ranked) }
+  }
 
-  claim tree.has_no_better_rival(copies, rule)
-  claim if tree.can_meet(rule) { rule.is_met(copies, levels) }
+  claim tree.has_no_better_rival(holders, copies, rule)
+  claim if tree.can_meet_with(holders, rule) { rule.is_met(copies, levels) }
 
   prove every rival: List<Text> {
-    if rule.keeps_limits(tree.copies_on(rival), levels) {
+    if tree.spares_draining(rival, holders) { passes.may_choose(search, tree.up_among(rival)) }
+  }
+
+  prove every rival: List<Text> {
+    if tree.spares_draining(rival, holders) and rule.keeps_limits(tree.copies_on(rival), levels) {
       rule.is_as_close(copies, tree.copies_on(rival), levels)
     }
   } by {
@@ -94,9 +104,33 @@ proof fn answer_is_best(
   }
 
   prove every rival: List<Text> {
-    if rule.is_met(tree.copies_on(rival), levels) { rule.is_met(copies, levels) }
+    if tree.spares_draining(rival, holders) and rule.is_met(tree.copies_on(rival), levels) {
+      rule.is_met(copies, levels)
+    }
   } by {
     passes.answer_meets_rule(search, rule, devices, tree.up_among(rival))
+  }
+}
+
+// This looks inside a repair once, which the prover can't afford to do in a longer proof.
+proof fn repair_is_of_the_chosen(
+  tree: Tree,
+  key: [u8],
+  holders: [Text],
+  rule: Rule,
+  plan: Plan,
+  chosen: [Size],
+) {
+  spec hash = race.hash_key(key)
+  spec working = tree.working(holders)
+  spec ranked = mending.rank(working, tree.draining, tree.layout, hash)
+
+  require max(key.size, holders.size) <= 1 << 48
+  require Plan.new(rule, tree.layout.levels) returns made and identical(made, plan)
+  require chosen == mending.choose(ranked, tree.layout, tree.alive, hash, plan), tree.are_up(chosen)
+
+  claim if tree.repair(key, holders, rule) returns repair {
+    tree.repair_between(working, chosen, rule) returns same and identical(same, repair)
   }
 }
 
@@ -143,8 +177,7 @@ proof fn unplaced_device_is_ignored(
   rule: Rule,
 ) {
   require later.differs_only_at(name, tree), not tree.is_among(name, devices)
-  require tree.layout.are_working(tree.alive, devices),
-    later.layout.are_working(later.alive, devices)
+  require tree.are_up(devices), later.are_up(devices)
   claim if tree.placement(devices, rule) returns before
       and later.placement(devices, rule) returns after {
     after == before
@@ -160,9 +193,8 @@ proof fn unused_device_is_ignored(
   rule: Rule,
 ) {
   require later.differs_only_at(name, tree), not tree.is_among(name, chosen)
-  require tree.layout.are_working(tree.alive, working),
-    later.layout.are_working(later.alive, working)
-  require tree.layout.are_working(tree.alive, chosen), later.layout.are_working(later.alive, chosen)
+  require tree.are_up(working), later.are_up(working)
+  require tree.are_up(chosen), later.are_up(chosen)
   claim if tree.repair_between(working, chosen, rule) returns before
       and later.repair_between(working, chosen, rule) returns after {
     after == before
@@ -184,7 +216,7 @@ proof fn unnamed_device_is_ignored(tree: Tree, later: Tree, name: Text, names: [
 }
 
 proof fn names_lead_back(tree: Tree, devices: [Size], names: [Text]) {
-  require tree.layout.are_working(tree.alive, devices), tree.are_named(devices, names)
+  require tree.are_up(devices), tree.are_named(devices, names)
   claim tree.up_among(names) == devices
 
   last = names.size - 1
