@@ -259,6 +259,7 @@ pub fn Tree.repair(self, key: [u8], holders: [Text], rule: Rule) -> Repair
   }
 
   claim if succeeds { @spares_draining(result.after.devices(), holders) }
+  claim if succeeds { @allows(result.steps) }
   claim if succeeds and @can_meet(rule) { result.after is :complete(_) }
   claim if succeeds and @can_meet_with(holders, rule) { result.after is :complete(_) }
   claim if succeeds { @is_unbeaten(result.after.devices(), rule) }
@@ -457,6 +458,16 @@ pub spec fn Tree.has(self, name: Str) -> Bool {
 pub spec fn Tree.differs_only_at(self, name: Str, other: Tree) -> Bool {
   identical(@layout, other.layout) and every at, device in @layout.devices {
     device.name == name or (@up[at] == other.up[at] and @draining[at] == other.draining[at])
+  }
+}
+
+pub spec fn Tree.takes_copies(self, name: Str) -> Bool { @is_up(name) and not @is_draining(name) }
+
+// Says whether the steps touch only devices that are up, and add to none that's draining.
+pub spec fn Tree.allows(self, steps: [Step]) -> Bool {
+  every name: Text {
+    (if steps.has(:add(name)) { @takes_copies(name) })
+      and (if steps.has(:remove(name)) { @is_up(name) })
   }
 }
 

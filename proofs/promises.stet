@@ -1,14 +1,34 @@
 // The promises that compare two calls.
 part of replicas
 
-// Marking a device as down never disturbs a key that had no copy there.
-fn place_before_and_after(tree: Tree, name: Text, key: [u8], rule: Rule) -> (Placement, Placement) {
+// Marking a device as down or draining never disturbs a key that had no copy there.
+fn place_before_and_after(
+  tree: Tree,
+  name: Text,
+  drains: Bool,
+  key: [u8],
+  rule: Rule,
+) -> (Placement, Placement) {
   claim succeeds == (tree.has(name) and rule.makes_sense(tree.layout.levels))
   claim if succeeds and not result.0.devices().has(name) { result.1 == result.0 }
 
-  before = tree.place(key, rule)
   var later = copy tree
-  later.mark_down(name)
+  if drains { later.mark_draining(name) } else { later.mark_down(name) }
+  place_with_and_without(tree, later, name, key, rule)
+}
+
+fn place_with_and_without(
+  tree: Tree,
+  later: Tree,
+  name: Text,
+  key: [u8],
+  rule: Rule,
+) -> (Placement, Placement) {
+  proved require later.differs_only_at(name, tree), tree.has(name), not later.takes_copies(name)
+  claim succeeds == rule.makes_sense(tree.layout.levels)
+  claim if succeeds and not result.0.devices().has(name) { result.1 == result.0 }
+
+  before = tree.place(key, rule)
   after = later.place(key, rule)
   if not before.devices().has(name) {
     (hash, plan) = (race.hash_key(key), Plan.new(rule, tree.layout.levels))
@@ -21,7 +41,7 @@ fn place_before_and_after(tree: Tree, name: Text, key: [u8], rule: Rule) -> (Pla
   (before, after)
 }
 
-// Nor does it change the key's repair, unless that would have put a new copy there.
+// Nor does marking it as down change the key's repair, unless that would have put a new copy there.
 fn repair_before_and_after(
   tree: Tree,
   name: Text,
@@ -146,7 +166,7 @@ proof fn unchosen_device_is_ignored(
   spec last = layout.levels.size + 1
   spec chosen = tree.search(key, plan, holders).chosen(last)
 
-  require later.differs_only_at(name, tree), tree.has(name), not later.is_up(name)
+  require later.differs_only_at(name, tree), tree.has(name), not later.takes_copies(name)
   require not tree.is_among(name, chosen)
 
   claim later.search(key, plan, holders).chosen(last) == chosen
