@@ -210,6 +210,7 @@ pub fn Tree.place(self, key: [u8], rule: Rule) -> Placement fails RuleError {
   }
 
   claim if succeeds and @can_meet(rule) { result is :complete(_) }
+  claim if succeeds and result is :complete(devices) { devices.size == rule.copies }
   claim if succeeds { @is_unbeaten(result.devices(), rule) }
 
   (hash, plan) = (race.hash_key(key), Plan.new(rule, @layout.levels))
@@ -301,6 +302,27 @@ pub fn Tree.repair(self, key: [u8], holders: [Text], rule: Rule) -> Repair
 // already meet the rule. If that placement would be partial, it returns the key's repair instead.
 pub fn Tree.rebalance(self, key: [u8], holders: [Text], rule: Rule) -> Repair
     fails RuleError | NoWorkingCopy {
+  claim succeeds == (rule.makes_sense(@layout.levels) and any name in holders { @is_up(name) })
+  claim if succeeds {
+    @are_working(result.after.devices()) and @is_honest(result.after, rule)
+  }
+
+  claim if succeeds {
+    every name: Text {
+      result.sources.has(name) == (holders.has(name) and @is_up(name))
+    }
+  }
+
+  claim if succeeds { result.is_safe(rule) and @allows(result.steps) }
+  claim if succeeds { layouts.is_distinct(result.steps) }
+  claim if succeeds and @can_meet(rule) {
+    result.after is :complete(_) and @spares_draining(result.after.devices(), [])
+  }
+
+  claim if succeeds {
+    rule.is_as_close(@copies_on(result.after.devices()), @copies_on(holders), @layout.levels)
+  }
+
   after = @place(key, rule)
   if after is :partial(_, _) { return @repair(key, holders, rule) }
 

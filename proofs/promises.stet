@@ -74,6 +74,18 @@ fn repair_before_and_after(
   (before, after)
 }
 
+// If a new placement is complete, a rebalance ends on it from any holders. Otherwise it's a repair.
+pub proof fn rebalance_follows_placement(tree: Tree, key: [u8], holders: [Text], rule: Rule) {
+  claim if tree.place(key, rule) returns placement
+      and tree.rebalance(key, holders, rule) returns moves {
+    if placement is :complete(_) {
+      moves.after == placement
+    } else {
+      tree.repair(key, holders, rule) returns repair and moves == repair
+    }
+  }
+}
+
 // A placement, new or repaired, reports the very list that an audit of its devices would.
 pub proof fn reports_match_audits(tree: Tree, key: [u8], holders: [Text], rule: Rule) {
   claim if tree.place(key, rule) returns placement { tree.matches_audit(placement, rule) }
