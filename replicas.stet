@@ -6,7 +6,7 @@ pub module
 must not panic
 must terminate
 
-part proofs/promises
+part proofs/promises, proofs/steps
 
 import ./descent
 import ./favorites { Search }
