@@ -108,10 +108,32 @@ pub fn Tree.new(levels: [Text], devices: [Device]) -> Tree fails TreeError {
 
 // Returns a tree with the same levels and these devices. Those that are in both keep their marks.
 pub fn Tree.with_devices(self, devices: [Device]) -> Tree fails TreeError {
+  claim succeeds == layouts.makes_sense(@layout.levels, devices)
+  claim if succeeds {
+    result.layout.levels == @layout.levels and is_permutation(result.layout.devices, devices)
+  }
+
+  claim if succeeds {
+    every device in devices {
+      result.is_up(device.name) == (@is_up(device.name) or not @has(device.name))
+        and result.is_draining(device.name) == @is_draining(device.name)
+    }
+  }
+
   var tree = Tree.new(@layout.levels, devices)
+  spec layout = tree.layout
 
   // Going backwards keeps this linear, since each mark finds a living sibling at its first look.
   for device in reverse 0..tree.layout.devices.size {
+    invariant identical(tree.layout, layout)
+    invariant every at, each in layout.devices {
+      if at >= device and @layout.positions.get(each.name) is some(before) {
+        tree.up[at] == @up[before] and tree.draining[at] == @draining[before]
+      } else {
+        tree.up[at] and not tree.draining[at]
+      }
+    }
+
     before = @layout.positions.get(tree.layout.devices[device].name) else continue
     tree.mark(device, @up[before], @draining[before])
   }
