@@ -86,6 +86,23 @@ pub proof fn rebalance_follows_placement(tree: Tree, key: [u8], holders: [Text],
   }
 }
 
+// Every addition of a repair or a rebalance has a device to copy from.
+pub proof fn additions_have_sources(
+  tree: Tree,
+  key: [u8],
+  holders: [Text],
+  rule: Rule,
+  name: Text,
+) {
+  claim if tree.repair(key, holders, rule) returns moves and moves.steps.has(:add(name)) {
+    tree.source_for(moves, name) returns source and tree.is_up(source)
+  }
+
+  claim if tree.rebalance(key, holders, rule) returns moves and moves.steps.has(:add(name)) {
+    tree.source_for(moves, name) returns source and tree.is_up(source)
+  }
+}
+
 // A placement, new or repaired, reports the very list that an audit of its devices would.
 pub proof fn reports_match_audits(tree: Tree, key: [u8], holders: [Text], rule: Rule) {
   claim if tree.place(key, rule) returns placement { tree.matches_audit(placement, rule) }
