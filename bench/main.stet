@@ -32,12 +32,18 @@ fn measure(regions: Size, racks: Size, per_rack: Size) {
   time("audit", 50_000, _ => tree.audit(one_region, rule).size)
   time("repair", 50_000, n => tree.repair("key-{n}", one_region, rule).steps.size)
 
+  time("rebalance, with sources", 50_000, n => {
+    moves = tree.rebalance("key-{n}", one_region, rule)
+    moves.steps.sum(step => if step is :add(name) { tree.source_for(moves, name).size } else { 0 })
+  })
+
   time("mark down", devices.size, n => {
     if n % regions != 0 { tree.mark_down(devices[n].name) }
     1
   })
 
   time("place 3, one region left", 50_000, n => tree.place("key-{n}", rule).devices().size)
+  time("change the devices", 2, _ => Int(tree.with_devices(devices).is_up(devices[0].name)))
 }
 
 fn main() {
