@@ -28,7 +28,3 @@
 - A repair that can't meet the rule may break an "at most" that the key kept, to gain in another part. With three copies, at most two in a region and at least two racks, a key with two copies in one rack of the only region gets a third there.
 - A repair that can't meet the rule doesn't make copies just to be less crowded. With at most one in a region and one in a rack, two copies in one rack of the only region stay there, though another rack is free.
 - If an "at most" is on a wider level than an "at least", a repair may also move a healthy copy. If such a rule can't be met, it may move one and get no closer.
-- A tree that's changed to a new list of devices keeps its levels, and the marks of each device whose name is in both. The list is accepted or refused as for a new tree.
-- Draining and up or down are separate marks, and a device that's down is treated as down. New placements treat a draining device as down, but a copy that's there is a working copy. A repair keeps no draining copy if the key's other copies can meet the rule by themselves.
-- Only a rebalance moves good copies to follow a new placement. It adds the missing devices in the placement's order, and then removes the other working copies in the order given. If that placement would be partial, it's exactly a repair.
-- A new copy is made from the candidate whose path begins with the most names in common with its own, and the first of those on a tie. The candidates are the working copies in the order given, and then those that earlier steps added.

@@ -1,11 +1,11 @@
 # replicas
 
-A Stet package that places each key's copies across a tree of failure domains, such as regions and racks, by rendezvous hashing. It follows a spreading rule, and audits and repairs placements that already exist. It does no input or output, so every process that has the same tree gets the same answers.
+A Stet package that places each key's copies across a tree of failure domains, such as regions and racks, by rendezvous hashing. It follows a spreading rule, and audits, repairs and rebalances placements that already exist. It does no input or output, so every process that has the same tree gets the same answers.
 
 Add it with `stet add PATH/TO/replicas local/replicas`, and then:
 
 ```stet
-import local/replicas { Device, Rule, Tree }
+import local/replicas { Device, NoWorkingCopy, Rule, Tree }
 
 fn main() {
   var tree = Tree.new(["region", "rack"], [
@@ -27,7 +27,7 @@ fn main() {
   repair = tree.repair("photos/42.jpg", holders, rule)
   for step in repair.steps {
     match step {
-      :add(device) => Console.print("copy from {repair.sources[0]} to {device}")
+      :add(device) => Console.print("copy from {tree.source_for(repair, device)} to {device}")
       :remove(device) => Console.print("remove from {device}")
     }
   }
@@ -39,45 +39,109 @@ demo/main.stet goes on to lose a whole region.
 | Call | What it does |
 |-|-|
 | `Tree.new(levels, devices)` | Builds a tree, with its levels from widest to narrowest. A device has a unique name, a path with a name for each level, and a weight of at least 1, which is the default. Two regions can each have a "rack-a". |
+| `with_devices(devices)` | Returns a tree with the same levels and a new list of devices, which is accepted or refused as by `Tree.new`. A device whose name is in both keeps its marks, even if its path or weight changed. Others start up and not draining. |
 | `mark_down(name)`, `mark_up(name)`, `is_up(name)` | Change or read a device's state. Marking an unknown device fails. |
+| `mark_draining(name)`, `clear_draining(name)`, `is_draining(name)` | The same for a second mark, which is separate from up or down. A draining device gets no new copies, but while it's up, those that it has still count and can be copied from. |
 | `place(key, rule)` | Returns `:complete(devices)` or `:partial(devices, unmet)`. The key's favorite device is first, and asking for more copies only adds to the end. |
 | `audit(holders, rule)` | Lists the parts of the rule that copies on those devices don't meet. Down, unknown and repeated devices don't count as copies. |
 | `repair(key, holders, rule)` | Returns the working copies (`sources`), the `steps` to take in order, and the placement `after` them. Stop if an addition fails. It fails with `NoWorkingCopy` if there's nothing to copy from. |
+| `rebalance(key, holders, rule)` | Takes and returns what `repair` does, but ends on exactly what `place` returns, even if the copies already met the rule. It adds the missing devices in that order, and then removes the other working copies in the order given. If `place` would be partial, it returns the repair. |
+| `source_for(repair, name)` | Names the device to copy from, for an addition in a repair or a rebalance. Of the working copies in the order given, and then those that earlier steps added, it's the first whose path begins with the most names in common with the new device's. It fails with `NoSource` if no step adds that device. |
 
 A call fails with a `RuleError` if its rule names an unknown level, or asks for more domains than copies.
+
+## Adding a rack and retiring a device
+Change the tree, and then rebalance every key. Here `held` is your record of where each key's copies are.
+
+```stet
+type Held = Map<Text, List<Text>>
+
+fn add_rack(edit tree: Tree, devices: [Device], rack: [Device], edit held: Held, rule: Rule) {
+  tree = tree.with_devices(devices + rack)
+  rebalance_all(tree, edit held, rule)
+}
+
+// Returns true if the device is empty, and so can be unplugged.
+fn retire(edit tree: Tree, device: Text, edit held: Held, rule: Rule) -> Bool {
+  tree.mark_draining(device)
+  rebalance_all(tree, edit held, rule)
+  if held.any((_, holders) => holders.has(device)) { return false }
+  tree.mark_down(device)
+  true
+}
+
+fn rebalance_all(tree: Tree, edit held: Held, rule: Rule) {
+  for key, edit holders in held {
+    moves = tree.rebalance(key, holders, rule) catch NoWorkingCopy(_) {
+      Console.print("{key} has no working copy")
+      continue
+    }
+
+    for step in moves.steps {
+      match step {
+        :add(device) => {
+          // If the copy fails, take no more of this key's steps.
+          Console.print("copy {key} from {tree.source_for(moves, device)} to {device}")
+          holders.push(device)
+        }
+        :remove(device) => {
+          holders.retain(holder => holder != device)
+          Console.print("remove {key} from {device}")
+        }
+      }
+    }
+  }
+}
+```
+
+A rebalance can be cut short after any step. Run it again with the copies that the key has by then.
+
+**It's safe to unplug a device** once every process that places keys has it marked as draining, the writes that they began before that are in your record, and no key in that record has a copy there. Keep it up until then, since a device that's down is neither copied from nor emptied.
+
+**A rebalance that ends `:complete` may not have emptied it,** so check your record. While a new placement would be partial, a rebalance is a repair, and that would rather keep a draining copy than make a new one. Add devices or bring them back up, and then rebalance again.
+
+**Leave an emptied device in the tree, marked down.** That moves no other key. Dropping it from the tree changes the weights of the domains above it, so the next rebalance moves keys that never had a copy there. With 96 devices and 60,000 keys, emptying one made 1,843 new copies, and dropping it then made 3,530 more.
 
 ## What to expect
 - **Rules.** `:at_least(n, level)` asks for n different domains, and `:at_most_per(n, level)` limits the copies in each. Copies are spread only as far as the rule says, so two may share a rack unless it forbids that.
 - **When a rule can't be met,** `place` keeps the "at most" limits, even if that means fewer copies. `repair` aims for the same, but won't remove a copy from a key that would then be short of them, or further from an "at least" than it was. So it can leave a domain crowded, even by adding a copy there for spread, and `after` says so. It removes the copies that crowd the most, looking at wider levels first. But new copies on other devices might still have left the key less crowded.
 - **When a device goes down,** its copy is replaced and the key's others stay, though their order may change. A repair makes as few new copies as it can. The exception to both is a rule with an "at most" on a wider level than one of its "at least"s, where more copies may move.
 - **A repair never touches a device that's down.** When that's back, repair again with it among the holders, and the extra copy is removed. That's usually the stand-in, so only list the device if its copy is up to date.
-- **Record where each key's copies are.** A repair leaves good copies where it finds them, so its `after` can differ from what `place` returns, and it never moves them to a new device to even out the load.
+- **When a device is draining,** `place` treats it as down. A repair still leaves copies that meet the rule alone, but prefers draining ones least, so it keeps none if the key's other copies can meet the rule by themselves.
+- **Record where each key's copies are.** A repair leaves good copies where it finds them, so its `after` can differ from what `place` returns, and it never moves them to a new device to even out the load. Only a rebalance does.
 - **Load.** Keys' first copies are shared among the working devices by weight. Later copies are shared evenly in an even tree. In any other, light devices and small domains get more than their share, even where the rule would allow better. With three copies and weights of 1, 1, 1, 1, 1, 1 and 3, each light device gets 12% too many. With three copies in two regions, of 4 and 8 devices, the small region gets 24% too many.
-- **Adding, removing or reweighting a device** takes a new tree, in which every device starts out up. It changes the weights of the domains above it, so it also moves some keys between other devices. For an outage, use `mark_down`, which doesn't.
-- **Speed.** A call scores only the children of the branches that it enters. In bench/main.stet, placing three copies takes about 4 µs among 1,024 devices (4 × 16 × 16), and 130 µs among a million (10 × 1,000 × 100). The time also grows with the square of the number of copies.
+- **Adding, removing or reweighting a device** changes the weights of the domains above it, so it also moves some keys between other devices. For an outage, use `mark_down`, which doesn't.
+- **Speed.** A call scores only the children of the branches that it enters. In bench/main.stet, placing three copies takes about 4 µs among 1,024 devices (4 × 16 × 16), and 130 µs among a million (10 × 1,000 × 100). A rebalance takes about as long, and `with_devices` as long as building a tree, which is a second for a million devices. A key's time also grows with the square of the number of copies.
 
 ## What's proved
 These hold for every tree, rule and key.
 - No call panics or loops forever, unless memory runs out. `stet add` proves that again, which takes about two minutes.
-- A tree is accepted exactly when its levels' names differ, its devices' names differ, and each path has a name for each level.
+- A tree is accepted exactly when its levels' names differ, its devices' names differ, and each path has a name for each level. That goes for a changed tree too, which has the same levels, the new devices, and the marks of those that stayed.
+- Marking a device changes no other device's marks, and draining and up or down never change each other.
 - The same devices make an identical tree, and so the same placements, in whatever order they're declared. If they're refused, it's with the same error.
 - An audit lists exactly the unmet parts of the rule, with the right names and numbers, and is empty exactly when the rule is met.
-- A placement, new or repaired, is on different devices that are all up. It's complete exactly when an audit of it is empty, and otherwise carries that audit's list.
-- **If any working devices meet the rule, a new or repaired placement does.** Otherwise it has as many copies, and comes as close to each "at least", as any working devices that keep the "at most" limits.
+- A placement, whether new, repaired or rebalanced, is on different devices that are all up. It's complete exactly when an audit of it is empty, and otherwise carries that audit's list.
+- **If any working devices that aren't draining meet the rule, a new or repaired placement does.** Otherwise it has as many copies, and comes as close to each "at least", as any of them that keep the "at most" limits. For a repair, the key's own draining copies count among those devices.
+- No new placement has a draining device, and no step adds a copy to one. No step touches a device that's down or unknown.
 - A new placement never exceeds an "at most", or the rule's count of copies.
-- Marking a device as down leaves the placement of a key that had no copy there exactly as it was. It leaves a repair exactly as it was too, unless the device is among the holders, or the repair would have added a copy there.
+- Marking a device as down or draining leaves the placement of a key that had no copy there exactly as it was. Marking it as down leaves a repair exactly as it was too, unless the device is among the holders, or the repair would have added a copy there.
 - If a key's working copies meet the rule, its repair has no steps.
 - A repair's steps lead from its sources to its `after`, with every addition before any removal, and none of them twice. It only removes a copy if at least the rule's count remains. It ends with no extra copy, and no further from any "at least" than the key was.
+- A rebalance fails exactly when a repair would. **If a new placement would be complete, it ends on exactly that, from any working copies.** Otherwise it's exactly the repair. Its steps lead from its sources to its `after`, with every addition before any removal.
+- **After each step of a rebalance,** the key has as many working copies as it had or as the rule asks for, whichever is fewer, and is no further from any "at least" than it was.
+- Every addition has a source, which is up and has a copy by then. That it's the nearest is only tested.
 - The descent picks the same devices as a scan of all the devices' scores would (favorites.stet).
 
 The proofs are about one release. They say nothing of which scores the hashes give, or how fast a call is, and they take the claims of Stet's standard library and of `xxh` as given. proofs/counting.stet and proofs/passes.stet have the argument that a search never needs to backtrack.
 
-Your own claims can rest on those of `place` and `repair`, as the program in slow/import.sh shows. But a program that says `must not panic` is refused, since Stet can't prove the package's guards again from there. It can say `must only panic explicitly` instead.
+Your own claims can rest on those of `place`, `repair` and `rebalance`, as the program in slow/import.sh shows. But a program that says `must not panic` is refused, since Stet can't prove the package's guards again from there. It can say `must only panic explicitly` instead.
 
 ## What's only tested
 - **That placements are the same in every release.** tests/pinned.txt pins the devices for over 5,000 cases, with long keys, "at most" limits, trees of 0 to 5 levels, devices that are down, and tied scores. test/reference.py works them out again without the package, and needs Python 3. No repair is pinned.
 - That first copies follow weight, and that an even tree shares all copies evenly.
 - In random trees of up to nine devices, against a search of every alternative where that's needed: how few copies move, that asking for more copies only adds to the end, that a key would be no less crowded if its repair removed other copies, and that a key which a repair leaves short has no other device that it could use without crowding a domain.
 - In random trees of up to 39 devices: that a second repair has nothing to do, and that the order of the holders doesn't change which devices a repair ends with.
-- The order of an audit's list, and which error a bad tree or rule gets.
+- With draining devices, in random trees of up to nine: that a repair keeps no draining copy if the key's others can meet the rule. In those of up to 39: that a new placement is exactly as if they were down, that a changed tree places keys like a new one with the same marks, the order of a rebalance's additions and of its removals, and which source is named.
+- On 96 devices: that rebalances fill a new rack and empty a draining device, and that dropping that device moves other keys.
+- The order of an audit's list, and which error a bad tree, rule or call gets.
 - That a program which imports the package can be proved. slow/import.sh tries two, and takes about six minutes, so the gate doesn't run it. Run it after changing a proof.

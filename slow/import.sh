@@ -35,10 +35,18 @@ fn repaired(tree: Tree, key: [u8], holders: [Text], rule: Rule) -> Repair {
   tree.repair(key, holders, rule)
 }
 
+fn rebalanced(tree: Tree, key: [u8], holders: [Text], rule: Rule) -> Repair {
+  claim if succeeds { result.is_safe(rule) and tree.allows(result.steps) }
+  claim if succeeds and tree.can_meet(rule) { result.after is :complete(_) }
+
+  tree.rebalance(key, holders, rule)
+}
+
 fn main() {
   tree = Tree.new(["rack"], [Device { name: "a", path: ["1"] }])
   rule = Rule { copies: 1 }
   _ = repaired(tree, "key", placed(tree, "key", rule).devices(), rule)
+  _ = rebalanced(tree, "key", ["a"], rule)
 }
 END
 stet prove
