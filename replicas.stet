@@ -255,7 +255,6 @@ pub fn Tree.audit(self, holders: [Text], rule: Rule) -> List<Unmet> fails RuleEr
   }
 
   devices = @working(holders).map(device => @layout.devices[device])
-  prove devices == copies
   rule.unmet_by(devices, @layout.levels)
 }
 
@@ -369,10 +368,6 @@ pub fn Tree.source_for(self, repair: Repair, name: Str) -> Text fails NoSource |
 
   at = repair.steps.find(:add(name)) else fail NoSource { name }
   candidates = repair.sources + repair.steps[..at].filter_map(step => step.added())
-  prove every other in candidates {
-    repair.sources.has(other) or repair.steps[..at].has(:add(other))
-  }
-
   nearest = @nearest(name, candidates) else fail NoSource { name }
   candidates[nearest]
 }

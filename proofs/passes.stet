@@ -138,6 +138,7 @@ proof fn filling_leaves_no_room(pass: Pass, chosen: [Size], rival: [Size]) {
 
     filling_leaves_no_room(pass, chosen + [next], rival)
   } else {
+    // With no favorite left, none of the rival's devices is eligible either.
     prove every device in rival { not pass.is_eligible(chosen, pass.leaf(device)) }
   }
 }

@@ -203,10 +203,11 @@ proof fn unchosen_device_is_ignored(
   lost = layout.positions.get(name) else return
   first_leaf = layout.leaf(0)
 
-  // This step names each leaf's device, which the prover is slow to do by itself.
+  // Only the lost device's leaf differs.
   prove every leaf in first_leaf..tree.alive.size {
     later.alive[leaf] == (tree.alive[leaf] and leaf != first_leaf + lost)
   } by {
+    // This step names each leaf's device, which the prover is slow to do by itself.
     prove layout.leaf(leaf - first_leaf) == leaf
   }
 

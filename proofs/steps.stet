@@ -71,7 +71,6 @@ proof fn more_names_are_as_close(tree: Tree, some_of: [Text], names: [Text], rul
 
   (fewer, more) = (tree.up_among(some_of), tree.up_among(names))
   up_names_count(tree, names)
-  prove every device in fewer { more.has(device) }
   pigeonhole(fewer, device => device, more)
   prove every depth in 1..layout.levels.size + 1 {
     rules.domain_count(tree.copies_on(names), depth)
