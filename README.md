@@ -144,4 +144,4 @@ Your own claims can rest on those of `place`, `repair` and `rebalance`, as the p
 - With draining devices, in random trees of up to nine: that a repair keeps no draining copy if the key's others can meet the rule. In those of up to 39: that a new placement is exactly as if they were down, that a changed tree places keys like a new one with the same marks, the order of a rebalance's additions and of its removals, and which source is named.
 - On 96 devices: that rebalances fill a new rack and empty a draining device, and that dropping that device moves other keys.
 - The order of an audit's list, and which error a bad tree, rule or call gets.
-- That a program which imports the package can be proved. slow/import.sh tries two, and takes about six minutes, so the gate doesn't run it. Run it after changing a proof.
+- That a program which imports the package can be proved. slow/import.sh tries two, and takes several minutes, so the gate doesn't run it. Run it after changing a proof.
