@@ -1,8 +1,7 @@
 # Notes
 
 ## Open questions about the spec
-- **Should a device drain while the rule can't be met anyway?** If a new placement would be partial, a rebalance is exactly a repair, as the owner asked. A repair would rather keep a draining copy than make a new one, even where another device would do as well. So with a rule of two regions and only one region up, a draining device there keeps its copies until the other is back.
-- **Must the device to copy from be a part of the `Repair`?** Today's programs match `:add(device)`, and build and compare `Repair`s, so a new field in either would break them. So the tree names it, by `source_for(repair, device)`.
+- **Should a rebalance with a limit remove the nearest old copy, even if that costs the key its spread?** The ticket's choice can break rule 9, which the ticket doesn't name. Take four copies in at least three regions, on u1, e1, s1 and s2, where the one new copy is e2, and e1 is to stay. No old copy that may go is near e2, so the ticket removes the first, u1, and leaves two regions. The package keeps rule 9: it passes over such a copy, and removes the next nearest. Wherever the ticket's answer keeps rule 9, it's the one that's given.
 
 ## What must always hold
 1. My placement satisfies my rule, or tells me exactly which parts are unmet. So does an audit.
@@ -13,9 +12,11 @@
 6. Following a repair list never loses my data: it adds before it removes, and never removes a copy if that would leave fewer than I asked for.
 7. A repair never takes my key further from an "at least" than it was, leaves copies that meet my rule alone, and ends with no extra copy.
 8. No call panics or runs forever.
-9. Following a rebalance never loses my data. After every step, the key has as many working copies as it had or as I asked for, whichever is fewer, and is no further from any "at least" than it was.
-10. Whenever a new placement would be complete, a rebalance ends on it, from any working copies, and so also after being cut short.
+9. Following a rebalance, with or without a limit, never loses my data. After every step, the key has as many working copies as it had or as I asked for, whichever is fewer, and is no further from any "at least" than it was.
+10. Whenever a new placement would be complete, a rebalance without a limit ends on it, from any working copies, and so also after being cut short.
 11. A draining device never gets a new copy, and draining it never changes a placement that didn't include it.
+12. A rebalance never makes more new copies than my limit.
+13. If a new placement would be complete and my limit is at least 1, rebalancing again and again from where I ended reaches that placement. In all, it makes the same new copies as one rebalance without a limit.
 
 ## Other rules
 - A tree with several mistakes reports the same one in whatever order its devices were declared.
@@ -28,3 +29,4 @@
 - A repair that can't meet the rule may break an "at most" that the key kept, to gain in another part. With three copies, at most two in a region and at least two racks, a key with two copies in one rack of the only region gets a third there.
 - A repair that can't meet the rule doesn't make copies just to be less crowded. With at most one in a region and one in a rack, two copies in one rack of the only region stay there, though another rack is free.
 - If an "at most" is on a wider level than an "at least", a repair may also move a healthy copy. If such a rule can't be met, it may move one and get no closer.
+- When a limit holds back some additions, all of those that are made count from the start, both toward "more working copies than the rule asks for" and toward the spread. So if a key that's one copy short gets two new ones, it's the first of them that replaces an old one.
