@@ -47,6 +47,9 @@ pub fn Placement.devices(self) -> [Text] {
 
 pub type Step = add(Text) | remove(Text)
 
+// The most new copies that a rebalance may make.
+pub type Limit = Int where it >= 0
+
 pub data Repair {
   sources: List<Text>,  // The working copies. `source_for` says which to make a new one from.
   steps: List<Step>,    // Every addition comes before any removal. Stop if an addition fails.
@@ -190,6 +193,12 @@ pub fn Tree.clear_draining(edit self, name: Str) fails UnknownDevice {
 
 fn Tree.position(self, name: Str) -> Size fails UnknownDevice {
   @layout.positions.get(name) else fail UnknownDevice { name }
+}
+
+fn Tree.device(self, name: Str) -> read Device {
+  proved require @is_up(name)
+
+  @layout.devices[@layout.positions[name]]
 }
 
 fn Tree.mark(edit self, device: Size, is_up: Bool, is_draining: Bool) {
@@ -352,6 +361,45 @@ pub fn Tree.rebalance(self, key: [u8], holders: [Text], rule: Rule) -> Repair
   Repair { sources, steps: steps_between(sources, after.devices()), after }
 }
 
+// Returns the same as `rebalance`, if that makes no more new copies than the limit. Otherwise it
+// makes just the first of them, and each replaces an old copy while the key has any to spare. That
+// answer may be complete, though the key has further to go.
+pub fn Tree.rebalance_up_to(self, key: [u8], holders: [Text], rule: Rule, limit: Limit) -> Repair
+    fails RuleError | NoWorkingCopy {
+  whole = @rebalance(key, holders, rule)
+  additions = whole.steps.filter_map(step => step.added())
+  if additions.size <= limit { return whole }
+
+  (sources, added) = (whole.sources, additions[..limit])
+  leaving = sources.filter(name => not whole.after.devices().has(name))
+  removed = @replaced(sources, added, leaving, rule)
+  Repair {
+    sources,
+    steps: added.map(name => Step.add(name)) + removed.map(name => Step.remove(name)),
+    after: @audited(sources.filter(name => not removed.has(name)) + added, rule),
+  }
+}
+
+// Returns the old copies that the new ones replace, in turn. Each is the nearest that's leaving.
+fn Tree.replaced(
+  self,
+  sources: [Text],
+  added: [Text],
+  take leaving: List<Text>,
+  rule: Rule,
+) -> List<Text> {
+  var removed = List<Text>()
+  while removed.size < added.size and sources.size + added.size - removed.size > rule.copies {
+    decreases leaving.size
+
+    device = @device(added[removed.size])
+    nearest = leaving.find_max_by(name => device.shared_depth(@device(name))) else break
+    removed.push(leaving.remove(nearest))
+  }
+
+  removed
+}
+
 // Names the device to copy from, for an addition in one of this tree's repairs or rebalances. It's
 // the nearest that has a copy by then, so the steps have to be taken in order.
 pub fn Tree.source_for(self, repair: Repair, name: Str) -> Text fails NoSource | UnknownDevice {
@@ -473,7 +521,10 @@ fn Tree.placement(self, devices: [Size], rule: Rule) -> Placement fails RuleErro
     (result is :complete(_)) == rule.is_met(counting.declared(@layout, devices), @layout.levels)
   }
 
-  names = @names(devices)
+  @audited(@names(devices), rule)
+}
+
+fn Tree.audited(self, take names: List<Text>, rule: Rule) -> Placement fails RuleError {
   unmet = @audit(names, rule)
   if unmet.is_empty() { :complete(names) } else { :partial(names, unmet) }
 }
