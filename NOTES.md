@@ -1,7 +1,7 @@
 # Notes
 
 ## Open questions about the spec
-- **Should a rebalance with a limit remove the nearest old copy, even if that costs the key its spread?** The ticket's choice can break rule 9, which the ticket doesn't name. Take four copies in at least three regions, on u1, e1, s1 and s2, where the one new copy is e2, and e1 is to stay. No old copy that may go is near e2, so the ticket removes the first, u1, and leaves two regions. The package keeps rule 9: it passes over such a copy, and removes the next nearest. Wherever the ticket's answer keeps rule 9, it's the one that's given.
+- **Should a rebalance with a limit remove the nearest old copy, even if that costs the key its spread?** The ticket's choice can break rule 9, which the ticket doesn't name. In the ticket's tree, take four copies of "k6" in at least three regions, on u2, e1, s1 and s2, with a limit of 1. The new copy is e2, and neither u2 nor s1, which are to go, is near it. So the ticket removes the first, u2, and leaves two regions. The package keeps rule 9: it passes over such a copy, and removes the next nearest. Wherever the ticket's answer keeps rule 9, it's the one that's given.
 
 ## What must always hold
 1. My placement satisfies my rule, or tells me exactly which parts are unmet. So does an audit.

@@ -201,6 +201,12 @@ fn Tree.device(self, name: Str) -> read Device {
   @layout.devices[@layout.positions[name]]
 }
 
+fn Tree.devices(self, names: [Text]) -> List<Device> {
+  proved require @are_working(names)
+
+  names.map(name => @device(name))
+}
+
 fn Tree.mark(edit self, device: Size, is_up: Bool, is_draining: Bool) {
   proved require device < @layout.devices.size
   claim identical(@layout, old @layout)
@@ -380,21 +386,30 @@ pub fn Tree.rebalance_up_to(self, key: [u8], holders: [Text], rule: Rule, limit:
   }
 }
 
-// Returns the old copies that the new ones replace, in turn. Each is the nearest that's leaving.
+// Returns the old copies that the new ones replace, in turn. Each is the nearest that's leaving,
+// unless the key would be further from an "at least" without it.
 fn Tree.replaced(
   self,
   sources: [Text],
   added: [Text],
   take leaving: List<Text>,
   rule: Rule,
-) -> List<Text> {
-  var removed = List<Text>()
-  while removed.size < added.size and sources.size + added.size - removed.size > rule.copies {
+) -> List<Text> fails RuleError {
+  before = @devices(sources)
+  var held = sources + added, removed = List<Text>()
+  while removed.size < added.size and held.size > rule.copies {
     decreases leaving.size
 
     device = @device(added[removed.size])
     nearest = leaving.find_max_by(name => device.shared_depth(@device(name))) else break
-    removed.push(leaving.remove(nearest))
+
+    // A copy that's needed now will still be needed once others have gone, so each is tried once.
+    name = leaving.remove(nearest)
+    rest = held.filter(other => other != name)
+    if rule.is_as_spread(@devices(rest), before, @layout.levels) {
+      held = rest
+      removed.push(name)
+    }
   }
 
   removed

@@ -80,6 +80,22 @@ internal fn Rule.unmet_by(self, holders: [Device], levels: [Text]) -> List<Unmet
   unmet
 }
 
+// Says whether some copies come as close as a rival's to each "at least".
+internal fn Rule.is_as_spread(self, holders: [Device], rival: [Device], levels: [Text]) -> Bool
+    fails RuleError {
+  proved require every holder in holders { holder.path.size == levels.size }
+  proved require every holder in rival { holder.path.size == levels.size }
+
+  for part in @spread {
+    :at_least(wanted, _) = part else continue
+    depth = @depth_of(part, levels)
+    found = copies_by_domain(holders, depth).size
+    if found < wanted and found < copies_by_domain(rival, depth).size { return false }
+  }
+
+  true
+}
+
 fn Spread.unmet_by(self, holders: [Device], depth: Size) -> List<Unmet> {
   proved require every holder in holders { depth <= holder.path.size }
   claim result.is_empty() == @is_met(holders, depth)

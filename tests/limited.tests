@@ -1,6 +1,10 @@
 // A rebalance with a limit on its new copies.
-import replicas { Limit, NoWorkingCopy, Placement, Repair, Rule, Tree }
+import random
+import replicas {
+  Limit, NoWorkingCopy, Placement, Repair, Rule, RuleError, Step, Tree, TreeError, UnknownDevice,
+}
 import ./trees { apart, asia, four_devices, levels }
+import ./worlds { World, for_worlds_of_any_size }
 
 fn six() -> Tree { Tree.new(levels, four_devices + asia) }
 
@@ -87,4 +91,70 @@ test "a key that's one copy short gives up an old one for the first of two new o
       "add s2 from s1, add e2 from e1, remove s1",
       :partial(["e1", "s2", "e2"], [:too_few_domains("region", 3, 2)]),
     )
+}
+
+// Runs a check on random keys that have a working copy. Some already hold the end of their new
+// placement, so that a new copy often joins a domain where an old one is to stay.
+fn for_keys<E>(seed: u64, check: fn(World, [Text]) fails E)
+    fails E | RuleError | TreeError | UnknownDevice {
+  var rng = random.new(seed)
+  for_worlds_of_any_size(seed, undrained => {
+    world = undrained.with_draining(edit rng)
+    placement = world.tree().place(world.key, world.rule)
+    staying = placement.devices().last_items(1 + rng.below(3))
+    mixed = world.random_holders(edit rng).first_items(world.rule.copies - 1) + staying
+    for holders in [world.random_holders(edit rng), mixed] {
+      if not world.working(holders).is_empty() { check(world, holders) }
+    }
+  })
+}
+
+fn additions(steps: [Step]) -> List<Text> {
+  steps.filter_map(step => if step is :add(name) { name } else { none })
+}
+
+test "no step goes over the limit, or loses copies or spread" (seed: u64) {
+  for_keys(seed, (world, holders) => {
+    (tree, working) = (world.tree(), world.working(holders))
+    for limit in 0..world.rule.copies {
+      answer = tree.rebalance_up_to(world.key, holders, world.rule, limit)
+      expect additions(answer.steps).size <= limit
+
+      var held = copy working
+      for step in answer.steps {
+        match step {
+          :add(name) => {
+            expect world.up().has(name) and not world.draining.has(name) and not held.has(name)
+            expect held.has(tree.source_for(answer, name))
+            held.push(name)
+          }
+          :remove(name) => {
+            expect held.has(name)
+            held.retain(other => other != name)
+          }
+        }
+
+        expect held.size >= min(working.size, world.rule.copies)
+        expect world.is_as_spread(held, working)
+      }
+
+      expect held.sorted() == answer.after.devices().sorted()
+    }
+  })
+}
+
+test "an old copy stays if the key's spread needs it, and the next nearest goes" {
+  rule = Rule { copies: 4, spread: [:at_least(3, "region")] }
+  expect six().place("k6", rule) == :complete(["e2", "s2", "u1", "e1"])
+
+  // Neither u2 nor s1 is near e2, and u2 is first. But it's the only copy in its region.
+  expect moves(six(), ["u2", "e1", "s1", "s2"], 1, "k6", rule)
+    == ("add e2 from e1, remove s1", :complete(["u2", "e1", "s2", "e2"]))
+}
+
+test "a key may give up spread that its rule doesn't ask for" {
+  rule = Rule { copies: 4, spread: [:at_least(2, "region")] }
+  expect six().place("k6", rule) == :complete(["e2", "s2", "e1", "u1"])
+  expect moves(six(), ["u2", "e1", "s1", "s2"], 1, "k6", rule)
+    == ("add e2 from e1, remove u2", :complete(["e1", "s1", "s2", "e2"]))
 }
