@@ -158,3 +158,63 @@ test "a key may give up spread that its rule doesn't ask for" {
   expect moves(six(), ["u2", "e1", "s1", "s2"], 1, "k6", rule)
     == ("add e2 from e1, remove u2", :complete(["e1", "s1", "s2", "e2"]))
 }
+
+// Works out an answer that's held back by its limit from the ticket's words, and from the one
+// without a limit. Only if `guards_spread` is set does it keep a copy that the spread needs.
+fn model(world: World, whole: Repair, limit: Limit, guards_spread: Bool) -> Repair {
+  added = additions(whole.steps).first_items(limit)
+  var held = whole.sources + added, steps = added.map(name => Step.add(name))
+  for new in added {
+    if held.size <= world.rule.copies { break }
+    leaving = held.filter(name => {
+      whole.steps.has(:remove(name))
+        and (not guards_spread
+          or world.is_as_spread(held.filter(other => other != name), whole.sources))
+    })
+
+    gone = world.nearest(new, leaving)
+    held.retain(name => name != gone)
+    steps.push(:remove(gone))
+  }
+
+  unmet = world.tree().audit(held, world.rule)
+  after: Placement = if unmet.is_empty() { :complete(held) } else { :partial(held, unmet) }
+  Repair { sources: whole.sources, steps, after }
+}
+
+test "the answer is the ticket's, unless that would lose spread" (seed: u64) {
+  for_keys(seed, (world, holders) => {
+    tree = world.tree()
+    whole = tree.rebalance(world.key, holders, world.rule)
+    count = additions(whole.steps).size
+    expect tree.rebalance_up_to(world.key, holders, world.rule, count) == whole
+    for limit in 0..count {
+      answer = tree.rebalance_up_to(world.key, holders, world.rule, limit)
+      plain = model(world, whole, limit, guards_spread: false)
+      if world.is_as_spread(plain.after.devices(), whole.sources) {
+        expect answer == plain
+      } else {
+        expect answer == model(world, whole, limit, guards_spread: true)
+      }
+    }
+  })
+}
+
+test "rebalancing again and again comes to rest, on the placement if it's complete" (seed: u64) {
+  for_keys(seed, (world, holders) => {
+    tree = world.tree()
+    whole = tree.rebalance(world.key, holders, world.rule)
+    for limit in 1..=2 {
+      var answer = tree.rebalance_up_to(world.key, holders, world.rule, limit), made = List<Text>()
+      for _ in 0..world.rule.copies {
+        made.append(additions(answer.steps))
+        answer = tree.rebalance_up_to(world.key, answer.after.devices(), world.rule, limit)
+      }
+
+      expect answer.steps == []
+      if tree.place(world.key, world.rule) is :complete(devices) {
+        expect answer.after == :complete(devices) and made == additions(whole.steps)
+      }
+    }
+  })
+}

@@ -1,7 +1,7 @@
 import random
 import replicas { NoSource, Repair, Rule, Tree, UnknownDevice }
 import ./trees { apart, asia, four, four_devices, grid }
-import ./worlds { World, for_worlds_of_any_size }
+import ./worlds { for_worlds_of_any_size }
 
 fn describe(tree: Tree, repair: Repair) -> Text {
   var lines = List<Text>()
@@ -53,17 +53,6 @@ test "there's no source for what isn't an addition, or for another tree's device
   expect source_of_a11([]) fails NoSource { name: "a11" }
 }
 
-// Narrows the candidates down a level at a time, for as long as any are left.
-fn nearest(world: World, name: Text, candidates: [Text]) -> Text {
-  var near = copy candidates
-  for level in world.levels {
-    nearer = near.filter(other => world.domains([other], level) == world.domains([name], level))
-    if not nearer.is_empty() { near = nearer }
-  }
-
-  near[0]
-}
-
 test "each addition is made from the nearest copy that there is by then" (seed: u64) {
   var rng = random.new(seed)
   for_worlds_of_any_size(seed, undrained => {
@@ -76,7 +65,7 @@ test "each addition is made from the nearest copy that there is by then" (seed: 
       var held = world.working(holders)
       for step in answer.steps {
         :add(name) = step else continue
-        expect tree.source_for(answer, name) == nearest(world, name, held)
+        expect tree.source_for(answer, name) == world.nearest(name, held)
         held.push(name)
       }
     }

@@ -211,6 +211,17 @@ pub fn World.domains(self, names: [Text], level: Text) -> List<Text> {
   @devices.filter(device => names.has(device.name)).map(device => device.path[..last + 1].join("/"))
 }
 
+// Narrows the candidates down a level at a time, for as long as any are left.
+pub fn World.nearest(self, name: Text, candidates: [Text]) -> Text {
+  var near = copy candidates
+  for level in @levels {
+    nearer = near.filter(other => @domains([other], level) == @domains([name], level))
+    if not nearer.is_empty() { near = nearer }
+  }
+
+  near[0]
+}
+
 // With such a rule, making up for one lost copy can force another one to move.
 pub fn World.limits_a_wider_level_than_it_spreads(self) -> Bool {
   @rule.spread.any(limit => @rule.spread.any(spread => {
