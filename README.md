@@ -5,7 +5,7 @@ A Stet package that places each key's copies across a tree of failure domains, s
 Add it with `stet add PATH/TO/replicas local/replicas`, and then:
 
 ```stet
-import local/replicas { Device, NoWorkingCopy, Rule, Tree }
+import local/replicas { Device, Limit, NoWorkingCopy, Repair, Rule, Tree }
 
 fn main() {
   var tree = Tree.new(["region", "rack"], [
@@ -46,6 +46,7 @@ demo/main.stet goes on to lose a whole region.
 | `audit(holders, rule)` | Lists the parts of the rule that copies on those devices don't meet. Down, unknown and repeated devices don't count as copies. |
 | `repair(key, holders, rule)` | Returns the working copies (`sources`), the `steps` to take in order, and the placement `after` them. Stop if an addition fails. It fails with `NoWorkingCopy` if there's nothing to copy from. |
 | `rebalance(key, holders, rule)` | Takes and returns what `repair` does, but ends on exactly what `place` returns, even if the copies already met the rule. It adds the missing devices in that order, and then removes the other working copies in the order given. If `place` would be partial, it returns the repair. |
+| `rebalance_up_to(key, holders, rule, limit)` | A rebalance that makes at most `limit` new copies, which is 0 or more. If `rebalance` makes no more than that, it returns exactly the same. Otherwise see "Moving a little at a time", below. |
 | `source_for(repair, name)` | Names the device to copy from, for an addition in a repair or a rebalance. Of the working copies in the order given, and then those that earlier steps added, it's the first whose path begins with the most names in common with the new device's. It fails with `NoSource` if no step adds that device. |
 
 A call fails with a `RuleError` if its rule names an unknown level, or asks for more domains than copies.
@@ -77,17 +78,21 @@ fn rebalance_all(tree: Tree, edit held: Held, rule: Rule) {
       continue
     }
 
-    for step in moves.steps {
-      match step {
-        :add(device) => {
-          // If the copy fails, take no more of this key's steps.
-          Console.print("copy {key} from {tree.source_for(moves, device)} to {device}")
-          holders.push(device)
-        }
-        :remove(device) => {
-          holders.retain(holder => holder != device)
-          Console.print("remove {key} from {device}")
-        }
+    follow(tree, key, moves, edit holders)
+  }
+}
+
+fn follow(tree: Tree, key: Text, moves: Repair, edit holders: List<Text>) {
+  for step in moves.steps {
+    match step {
+      :add(device) => {
+        // If the copy fails, take no more of this key's steps.
+        Console.print("copy {key} from {tree.source_for(moves, device)} to {device}")
+        holders.push(device)
+      }
+      :remove(device) => {
+        holders.retain(holder => holder != device)
+        Console.print("remove {key} from {device}")
       }
     }
   }
@@ -101,6 +106,38 @@ A rebalance can be cut short after any step. Run it again with the copies that t
 **A rebalance that ends `:complete` may not have emptied it,** so check your record. While a new placement would be partial, a rebalance is a repair, and that would rather keep a draining copy than make a new one. Add devices or bring them back up, and then rebalance again.
 
 **Leave an emptied device in the tree, marked down.** That moves no other key. Dropping it from the tree changes the weights of the domains above it, so the next rebalance moves keys that never had a copy there. With 96 devices and 60,000 keys, emptying one made 1,843 new copies, and dropping it then made 3,530 more.
+
+## Moving a little at a time
+To share a budget of new copies among many keys, give each a limit out of what's left. Run this again, with a new budget, until it returns 0.
+
+```stet
+// Makes at most `budget` new copies in all, and returns how many keys have further to go.
+fn rebalance_some(tree: Tree, edit held: Held, rule: Rule, budget: Limit) -> Int {
+  var left = budget, unfinished = 0
+  for key, edit holders in held {
+    // Each key gets one new copy at most. Pass `left` to let it take all that it needs. Carry on
+    // once the budget is spent, since a key that has all of its new copies can still drop old ones.
+    moves = tree.rebalance_up_to(key, holders, rule, min(left, 1)) catch NoWorkingCopy(_) {
+      Console.print("{key} has no working copy")
+      continue
+    }
+
+    follow(tree, key, moves, edit holders)
+    left -= moves.steps.count(step => step is :add(_))
+    if not tree.rebalance(key, holders, rule).steps.is_empty() { unfinished += 1 }
+  }
+
+  unfinished
+}
+```
+
+**A key has further to go if a rebalance without a limit still has steps for it.** `:complete` only says that its copies meet the rule, and a limit of 0 may give no steps to a key that has yet to move. The budget goes to keys in the order that you visit them, so repair those that are short of copies first.
+
+When the limit holds some additions back:
+- The answer makes the first of the additions that `rebalance` would, as many as the limit.
+- Then each new copy in turn replaces an old one, so long as the key has more working copies than the rule asks for. Of those that `rebalance` would remove, it's the one whose path begins with the most names in common with the new device's, and on a tie the first in the order given.
+- An old copy is passed over, for the next nearest, if the key would be further from an "at least" without it than it was before the rebalance.
+- It ends on the copies that stay, in the order given, and then the new ones, and is complete or partial as an audit of those says. So on its way a key may have too few copies or too many, and even one that met the rule may crowd a domain, if a copy was passed over.
 
 ## What to expect
 - **Rules.** `:at_least(n, level)` asks for n different domains, and `:at_most_per(n, level)` limits the copies in each. Copies are spread only as far as the rule says, so two may share a rack unless it forbids that.

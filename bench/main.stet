@@ -37,6 +37,16 @@ fn measure(regions: Size, racks: Size, per_rack: Size) {
     moves.steps.sum(step => if step is :add(name) { tree.source_for(moves, name).size } else { 0 })
   })
 
+  time("rebalance, up to 1", 50_000, n => {
+    tree.rebalance_up_to("key-{n}", one_region, rule, 1).steps.size
+  })
+
+  wide = Rule { ..rule, copies: 1000 }
+  elsewhere = tree.place("another key", wide)
+  time("rebalance 1000, up to 500", 2, n => {
+    tree.rebalance_up_to("key-{n}", elsewhere.devices(), wide, 500).steps.size
+  })
+
   time("mark down", devices.size, n => {
     if n % regions != 0 { tree.mark_down(devices[n].name) }
     1

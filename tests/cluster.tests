@@ -1,5 +1,5 @@
 // Follows README.md's advice on a cluster of 96 devices that holds data.
-import replicas { Device, Tree }
+import replicas { Device, Repair, Tree }
 import ./trees { apart, grid, grid_devices }
 
 const key_count = 2000
@@ -8,20 +8,22 @@ fn placements(tree: Tree) -> List<List<Text>> {
   List.filled_by(key_count, n => copy tree.place("key {n}", apart).devices())
 }
 
+fn follow(tree: Tree, moves: Repair, edit holders: List<Text>) {
+  for step in moves.steps {
+    match step {
+      :add(name) => {
+        expect holders.has(tree.source_for(moves, name))
+        holders.push(name)
+      }
+      :remove(name) => holders.retain(other => other != name)
+    }
+  }
+}
+
 // Takes the steps of each key's rebalance, and returns where the copies are then.
 fn rebalanced(tree: Tree, take held: List<List<Text>>) -> List<List<Text>> {
   for n, edit holders in held {
-    moves = tree.rebalance("key {n}", holders, apart)
-    for step in moves.steps {
-      match step {
-        :add(name) => {
-          expect holders.has(tree.source_for(moves, name))
-          holders.push(name)
-        }
-        :remove(name) => holders.retain(other => other != name)
-      }
-    }
-
+    follow(tree, tree.rebalance("key {n}", holders, apart), edit holders)
     holders.sort()
   }
 
@@ -58,4 +60,33 @@ test "an emptied device moves no other key if it's marked down, but does if it's
   dropped = tree.with_devices(grid_devices(3, 4, 8).filter(device => device.name != "a11"))
   moved = rebalanced(dropped, after)
   expect any n in 0..key_count { not before[n].has("a11") and moved[n] != after[n] }
+}
+
+fn new_copies(moves: Repair) -> Int { moves.steps.count(step => step is :add(_)) }
+
+test "a budget fills a new region a little at a time, with no more new copies in all" {
+  budget = 500
+  tree = grid(4, 4, 8)
+  var held = placements(grid(3, 4, 8))
+  needed = List.filled_by(key_count, n => new_copies(tree.rebalance("key {n}", held[n], apart)))
+  expect needed.has(2)
+
+  var made = 0, unfinished = key_count
+  while unfinished > 0 {
+    var left = budget
+    unfinished = 0
+    for n, edit holders in held {
+      moves = tree.rebalance_up_to("key {n}", holders, apart, min(left, 1))
+      follow(tree, moves, edit holders)
+      left -= new_copies(moves)
+      expect tree.audit(holders, apart) == []
+      if not tree.rebalance("key {n}", holders, apart).steps.is_empty() { unfinished += 1 }
+    }
+
+    expect 0 <= left < budget
+    made += budget - left
+  }
+
+  expect made == needed.sum()
+  expect held.map(holders => holders.sorted()) == placements(tree).map(holders => holders.sorted())
 }
