@@ -6,7 +6,7 @@ pub module
 must not panic
 must terminate
 
-part proofs/promises, proofs/steps
+part proofs/limited, proofs/promises, proofs/steps
 
 import ./descent
 import ./favorites { Search }
@@ -203,7 +203,10 @@ fn Tree.device(self, name: Str) -> read Device {
 
 fn Tree.devices(self, names: [Text]) -> List<Device> {
   proved require @are_working(names)
+  claim result == @copies_on(names) and result.size == names.size
+  claim every device in result { device.path.size == @layout.levels.size }
 
+  proof working_names_are_all_copies(self, names)
   names.map(name => @device(name))
 }
 
@@ -372,32 +375,77 @@ pub fn Tree.rebalance(self, key: [u8], holders: [Text], rule: Rule) -> Repair
 // answer may be complete, though the key has further to go.
 pub fn Tree.rebalance_up_to(self, key: [u8], holders: [Text], rule: Rule, limit: Limit) -> Repair
     fails RuleError | NoWorkingCopy {
+  claim succeeds == (rule.makes_sense(@layout.levels) and any name in holders { @is_up(name) })
+  claim if succeeds { additions_in(result.steps).size <= limit }
+  claim if succeeds {
+    @are_working(result.after.devices()) and @is_honest(result.after, rule)
+  }
+
+  claim if succeeds {
+    every name: Text {
+      result.sources.has(name) == (holders.has(name) and @is_up(name))
+    }
+  }
+
+  claim if succeeds { result.is_safe(rule) and @allows(result.steps) }
+  claim if succeeds {
+    layouts.is_distinct(result.steps) and @are_working(result.sources)
+  }
+
+  claim if succeeds {
+    rule.is_as_close(@copies_on(result.after.devices()), @copies_on(holders), @layout.levels)
+  }
+
   whole = @rebalance(key, holders, rule)
   additions = whole.steps.filter_map(step => step.added())
+  proof additions_are_the_added(whole.steps)
   if additions.size <= limit { return whole }
 
-  (sources, added) = (whole.sources, additions[..limit])
-  leaving = sources.filter(name => not whole.after.devices().has(name))
-  removed = @replaced(sources, added, leaving, rule)
-  Repair {
-    sources,
-    steps: added.map(name => Step.add(name)) + removed.map(name => Step.remove(name)),
-    after: @audited(sources.filter(name => not removed.has(name)) + added, rule),
-  }
+  proof more_names_are_as_close(self, holders, whole.sources, rule)
+  @cut_short(whole.sources, whole.after.devices(), additions[..limit], rule)
 }
 
-// Returns the old copies that the new ones replace, in turn. Each is the nearest that's leaving,
-// unless the key would be further from an "at least" without it.
-fn Tree.replaced(
-  self,
-  sources: [Text],
-  added: [Text],
-  take leaving: List<Text>,
-  rule: Rule,
-) -> List<Text> fails RuleError {
+// Makes just some of the additions that lead to a goal. Each in turn replaces the nearest old copy
+// that isn't in the goal, unless the key would be further from an "at least" without that.
+fn Tree.cut_short(self, sources: [Text], goal: [Text], added: [Text], rule: Rule) -> Repair
+    fails RuleError {
+  proved require rule.makes_sense(@layout.levels), @are_working(sources), @are_working(added)
+  proved require every name in added { not sources.has(name) }
+  claim succeeds
+  claim if succeeds {
+    result.sources == sources and additions_in(result.steps) == added
+  }
+
+  claim if succeeds {
+    @are_working(result.after.devices()) and @is_honest(result.after, rule)
+  }
+
+  claim if succeeds { result.is_safe(rule) and layouts.is_distinct(result.steps) }
+  claim if succeeds {
+    every name in goal { not result.steps.has(:remove(name)) }
+  }
+
+  claim if succeeds {
+    rule.is_as_close(@copies_on(result.after.devices()), @copies_on(sources), @layout.levels)
+  }
+
   before = @devices(sources)
   var held = sources + added, removed = List<Text>()
+  var leaving = sources.filter(name => not goal.has(name))
+  proof more_names_are_as_close(self, sources, held, rule)
   while removed.size < added.size and held.size > rule.copies {
+    invariant @are_working(held) and layouts.is_distinct(leaving) and layouts.is_distinct(removed)
+    invariant every name in leaving {
+      sources.has(name) and not goal.has(name) and not removed.has(name)
+    }
+
+    invariant every name in removed { sources.has(name) and not goal.has(name) }
+    invariant every name: Text {
+      held.has(name) == (added.has(name) or (sources.has(name) and not removed.has(name)))
+    }
+
+    invariant removed.is_empty() or held.size >= rule.copies
+    invariant rule.is_as_close(@copies_on(held), before, @layout.levels)
     decreases leaving.size
 
     device = @device(added[removed.size])
@@ -405,14 +453,22 @@ fn Tree.replaced(
 
     // A copy that's needed now will still be needed once others have gone, so each is tried once.
     name = leaving.remove(nearest)
-    rest = held.filter(other => other != name)
+    rest = without(held, name)
     if rule.is_as_spread(@devices(rest), before, @layout.levels) {
       held = rest
       removed.push(name)
     }
   }
 
-  removed
+  Repair { sources, steps: steps_of(added, removed), after: @audited(held, rule) }
+}
+
+fn without(names: [Text], name: Text) -> List<Text> {
+  proved require layouts.is_distinct(names)
+  claim layouts.is_distinct(result) and result.size >= names.size - 1
+  claim every other: Text { result.has(other) == (names.has(other) and other != name) }
+
+  names.filter(other => other != name)
 }
 
 // Names the device to copy from, for an addition in one of this tree's repairs or rebalances. It's
@@ -519,9 +575,21 @@ fn steps_between(before: [Text], after: [Text]) -> List<Step> {
   }
 
   claim if every name: Text { before.has(name) == after.has(name) } { result.is_empty() }
+  claim additions_in(result) == after.filter(name => not before.has(name))
 
-  after.filter(name => not before.has(name)).map(name => Step.add(name))
-    + before.filter(name => not after.has(name)).map(name => Step.remove(name))
+  steps_of(after.filter(name => not before.has(name)), before.filter(name => not after.has(name)))
+}
+
+fn steps_of(added: [Text], removed: [Text]) -> List<Step> {
+  claim additions_in(result) == added and result.size == added.size + removed.size
+  claim every name: Text { result.has(:add(name)) == added.has(name) }
+  claim every name: Text { result.has(:remove(name)) == removed.has(name) }
+  claim every at in 1..result.size { result[at - 1] is :add(_) or result[at] is :remove(_) }
+  claim if layouts.is_distinct(added) and layouts.is_distinct(removed) {
+    layouts.is_distinct(result)
+  }
+
+  added.map(name => Step.add(name)) + removed.map(name => Step.remove(name))
 }
 
 fn Tree.placement(self, devices: [Size], rule: Rule) -> Placement fails RuleError {
@@ -540,6 +608,9 @@ fn Tree.placement(self, devices: [Size], rule: Rule) -> Placement fails RuleErro
 }
 
 fn Tree.audited(self, take names: List<Text>, rule: Rule) -> Placement fails RuleError {
+  claim succeeds == rule.makes_sense(@layout.levels)
+  claim if succeeds { result.devices() == old names and @is_honest(result, rule) }
+
   unmet = @audit(names, rule)
   if unmet.is_empty() { :complete(names) } else { :partial(names, unmet) }
 }
@@ -683,6 +754,16 @@ spec fn Tree.is_among(self, name: Str, devices: [Size]) -> Bool {
 spec fn Tree.are_named(self, devices: [Size], names: [Text]) -> Bool {
   devices.size == names.size
     and every at, name in names { @layout.positions.get(name) == devices[at] }
+}
+
+// Returns the devices that some steps add, in order.
+pub spec fn additions_in(steps: [Step]) -> [Text] {
+  claim every name: Text { result.has(name) == steps.has(:add(name)) }
+  claim if layouts.is_distinct(steps) { layouts.is_distinct(result) }
+
+  last = steps.last() else return []
+  earlier = additions_in(steps[..steps.size - 1])
+  if last is :add(name) { earlier + [name] } else { earlier }
 }
 
 // A repair only removes a copy if it leaves as many as the rule asks for.

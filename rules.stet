@@ -85,6 +85,8 @@ internal fn Rule.is_as_spread(self, holders: [Device], rival: [Device], levels: 
     fails RuleError {
   proved require every holder in holders { holder.path.size == levels.size }
   proved require every holder in rival { holder.path.size == levels.size }
+  claim if @makes_sense(levels) { succeeds }
+  claim if succeeds and holders.size >= @copies { result == @is_as_close(holders, rival, levels) }
 
   for part in @spread {
     :at_least(wanted, _) = part else continue

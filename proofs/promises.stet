@@ -103,6 +103,21 @@ pub proof fn additions_have_sources(
   }
 }
 
+// So does every addition of a rebalance with a limit.
+pub proof fn limited_additions_have_sources(
+  tree: Tree,
+  key: [u8],
+  holders: [Text],
+  rule: Rule,
+  limit: Limit,
+  name: Text,
+) {
+  claim if tree.rebalance_up_to(key, holders, rule, limit) returns moves
+      and moves.steps.has(:add(name)) {
+    tree.source_for(moves, name) returns source and tree.is_up(source)
+  }
+}
+
 // A placement, new or repaired, reports the very list that an audit of its devices would.
 pub proof fn reports_match_audits(tree: Tree, key: [u8], holders: [Text], rule: Rule) {
   claim if tree.place(key, rule) returns placement { tree.matches_audit(placement, rule) }

@@ -14,6 +14,26 @@ pub proof fn no_step_loses_data(tree: Tree, key: [u8], holders: [Text], rule: Ru
   }
 }
 
+// The same goes for a rebalance with a limit.
+pub proof fn no_limited_step_loses_data(
+  tree: Tree,
+  key: [u8],
+  holders: [Text],
+  rule: Rule,
+  limit: Limit,
+  taken: Size,
+) {
+  claim if tree.rebalance_up_to(key, holders, rule, limit) returns moves
+      and taken <= moves.steps.size {
+    held = held_after(holders, moves.steps[..taken])
+    rule.is_as_close(tree.copies_on(held), tree.copies_on(holders), tree.layout.levels)
+  }
+
+  if tree.rebalance_up_to(key, holders, rule, limit) returns moves and taken <= moves.steps.size {
+    safe_steps_lose_nothing(tree, holders, rule, moves, taken)
+  }
+}
+
 // Returns the devices that hold a key once some steps have been taken.
 spec fn held_after(holders: [Text], steps: [Step]) -> [Text] {
   claim every name: Text {
@@ -65,7 +85,8 @@ proof fn additions_come_first(steps: [Step], taken: Size) {
 proof fn more_names_are_as_close(tree: Tree, some_of: [Text], names: [Text], rule: Rule) {
   spec layout = tree.layout
 
-  require rule.makes_sense(layout.levels), every name in some_of { names.has(name) }
+  require rule.makes_sense(layout.levels)
+  require every name in some_of { names.has(name) or not tree.is_up(name) }
 
   claim rule.is_as_close(tree.copies_on(names), tree.copies_on(some_of), layout.levels)
 
