@@ -397,49 +397,51 @@ pub fn Tree.rebalance_up_to(self, key: [u8], holders: [Text], rule: Rule, limit:
   }
 
   whole = @rebalance(key, holders, rule)
-  additions = whole.steps.filter_map(step => step.added())
-  proof additions_are_the_added(whole.steps)
-  if additions.size <= limit { return whole }
-
   proof more_names_are_as_close(self, holders, whole.sources, rule)
-  @cut_short(whole.sources, whole.after.devices(), additions[..limit], rule)
+  @cut_short(whole, rule, limit)
 }
 
-// Makes just some of the additions that lead to a goal. Each in turn replaces the nearest old copy
-// that isn't in the goal, unless the key would be further from an "at least" without that.
-fn Tree.cut_short(self, sources: [Text], goal: [Text], added: [Text], rule: Rule) -> Repair
-    fails RuleError {
-  proved require rule.makes_sense(@layout.levels), @are_working(sources), @are_working(added)
-  proved require every name in added { not sources.has(name) }
+// Makes just the first additions of a rebalance. Each in turn replaces the nearest old copy that's
+// leaving, unless the key would be further from an "at least" without that.
+fn Tree.cut_short(self, take whole: Repair, rule: Rule, limit: Limit) -> Repair fails RuleError {
+  spec all = additions_in((old whole).steps)
+  proved require rule.makes_sense(@layout.levels), @are_working(whole.sources)
+  proved require whole.is_safe(rule), @allows(whole.steps), layouts.is_distinct(whole.steps)
   claim succeeds
-  claim if succeeds {
-    result.sources == sources and additions_in(result.steps) == added
+  claim if succeeds and all.size <= limit { result == old whole }
+  claim if succeeds and all.size > limit {
+    result.sources == (old whole).sources and additions_in(result.steps) == all[..limit]
   }
 
-  claim if succeeds {
+  claim if succeeds and all.size > limit {
     @are_working(result.after.devices()) and @is_honest(result.after, rule)
   }
 
   claim if succeeds { result.is_safe(rule) and layouts.is_distinct(result.steps) }
   claim if succeeds {
-    every name in goal { not result.steps.has(:remove(name)) }
+    every name: Text {
+      if result.steps.has(:remove(name)) { (old whole).steps.has(:remove(name)) }
+    }
   }
 
-  claim if succeeds {
-    rule.is_as_close(@copies_on(result.after.devices()), @copies_on(sources), @layout.levels)
+  claim if succeeds and all.size > limit {
+    rule.is_as_close(@copies_on(result.after.devices()), @copies_on(result.sources), @layout.levels)
   }
 
+  additions = whole.steps.filter_map(step => step.added())
+  proof additions_are_the_added(whole.steps)
+  if additions.size <= limit { return whole }
+
+  (sources, added) = (whole.sources, additions[..limit])
   before = @devices(sources)
   var held = sources + added, removed = List<Text>()
-  var leaving = sources.filter(name => not goal.has(name))
+  var leaving = sources.filter(name => whole.steps.has(:remove(name)))
   proof more_names_are_as_close(self, sources, held, rule)
   while removed.size < added.size and held.size > rule.copies {
     invariant @are_working(held) and layouts.is_distinct(leaving) and layouts.is_distinct(removed)
-    invariant every name in leaving {
-      sources.has(name) and not goal.has(name) and not removed.has(name)
-    }
+    invariant every name in leaving { whole.steps.has(:remove(name)) and not removed.has(name) }
 
-    invariant every name in removed { sources.has(name) and not goal.has(name) }
+    invariant every name in removed { whole.steps.has(:remove(name)) }
     invariant every name: Text {
       held.has(name) == (added.has(name) or (sources.has(name) and not removed.has(name)))
     }
