@@ -440,7 +440,6 @@ fn Tree.cut_short(self, take whole: Repair, rule: Rule, limit: Limit) -> Repair 
   while removed.size < added.size and held.size > rule.copies {
     invariant @are_working(held) and layouts.is_distinct(leaving) and layouts.is_distinct(removed)
     invariant every name in leaving { whole.steps.has(:remove(name)) and not removed.has(name) }
-
     invariant every name in removed { whole.steps.has(:remove(name)) }
     invariant every name: Text {
       held.has(name) == (added.has(name) or (sources.has(name) and not removed.has(name)))

@@ -67,6 +67,7 @@ proof fn safe_steps_lose_nothing(
   spec held = held_after(holders, moves.steps[..taken])
   claim rule.is_as_close(tree.copies_on(held), tree.copies_on(holders), tree.layout.levels)
 
+  // If a removal has been taken, then so has every addition.
   additions_come_first(moves.steps, taken)
   if every step in moves.steps[..taken] { step is :add(_) } {
     more_names_are_as_close(tree, holders, held, rule)
