@@ -582,7 +582,8 @@ fn steps_between(before: [Text], after: [Text]) -> List<Step> {
 }
 
 fn steps_of(added: [Text], removed: [Text]) -> List<Step> {
-  claim additions_in(result) == added and result.size == added.size + removed.size
+  claim result.size == added.size + removed.size
+  claim additions_in(result) == added by { additions_are_the_start(result, added) }
   claim every name: Text { result.has(:add(name)) == added.has(name) }
   claim every name: Text { result.has(:remove(name)) == removed.has(name) }
   claim every at in 1..result.size { result[at - 1] is :add(_) or result[at] is :remove(_) }

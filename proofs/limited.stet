@@ -137,6 +137,21 @@ proof fn additions_are_the_added(steps: [Step]) {
   claim steps.filter_map(step => step.added()) == additions_in(steps)
 }
 
+// Without this lemma, an importer's proof doesn't find the induction.
+proof fn additions_are_the_start(steps: [Step], added: [Text]) {
+  require added.size <= steps.size
+  require every at, step in steps {
+    if step is :add(name) { at < added.size and name == added[at] } else { at >= added.size }
+  }
+
+  claim additions_in(steps) == added
+
+  last = steps.size - 1
+  if last >= 0 {
+    additions_are_the_start(steps[..last], added[..min(last, added.size)])
+  }
+}
+
 proof fn working_names_are_all_copies(tree: Tree, names: [Text]) {
   require tree.are_working(names)
   claim tree.are_named(tree.up_among(names), names)

@@ -87,16 +87,16 @@ proof fn more_names_are_as_close(tree: Tree, some_of: [Text], names: [Text], rul
   spec layout = tree.layout
 
   require rule.makes_sense(layout.levels)
-  require every name in some_of { names.has(name) or not tree.is_up(name) }
+  require every device in tree.up_among(some_of) { names.has(layout.devices[device].name) }
 
   claim rule.is_as_close(tree.copies_on(names), tree.copies_on(some_of), layout.levels)
 
   (fewer, more) = (tree.up_among(some_of), tree.up_among(names))
-  up_names_count(tree, names)
+  prove every device in fewer { more.has(device) } by { up_names_count(tree, names, device) }
   pigeonhole(fewer, device => device, more)
   prove every depth in 1..layout.levels.size + 1 {
-    rules.domain_count(tree.copies_on(names), depth)
-      >= rules.domain_count(tree.copies_on(some_of), depth)
+    rules.domain_count(counting.declared(layout, more), depth)
+      >= rules.domain_count(counting.declared(layout, fewer), depth)
   } by {
     counting.spread_only_grows(layout, fewer, more, depth)
     counting.spread_means_the_same(layout, fewer, depth)
@@ -104,10 +104,11 @@ proof fn more_names_are_as_close(tree: Tree, some_of: [Text], names: [Text], rul
   }
 }
 
-proof fn up_names_count(tree: Tree, names: [Text]) {
-  claim every name in names {
-    if tree.is_up(name) { tree.is_among(name, tree.up_among(names)) }
-  }
+// This takes one device, since an importer's proof can't call `up_among` inside an `every`.
+proof fn up_names_count(tree: Tree, names: [Text], device: Size) {
+  require tree.are_up([device]), names.has(tree.layout.devices[device].name)
+  claim tree.up_among(names).has(device)
 
-  if not names.is_empty() { up_names_count(tree, names[..names.size - 1]) }
+  earlier = names[..names.size - 1]
+  if earlier.has(tree.layout.devices[device].name) { up_names_count(tree, earlier, device) }
 }

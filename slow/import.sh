@@ -19,7 +19,7 @@ stet prove
 stet run src/main.stet
 
 cat >src/main.stet <<'END'
-import local/replicas { Device, Placement, Repair, Rule, Tree }
+import local/replicas { Device, Limit, Placement, Repair, Rule, Tree }
 
 fn placed(tree: Tree, key: [u8], rule: Rule) -> Placement {
   claim if succeeds { tree.are_working(result.devices()) and tree.is_honest(result, rule) }
@@ -42,11 +42,18 @@ fn rebalanced(tree: Tree, key: [u8], holders: [Text], rule: Rule) -> Repair {
   tree.rebalance(key, holders, rule)
 }
 
+fn limited(tree: Tree, key: [u8], holders: [Text], rule: Rule, limit: Limit) -> Repair {
+  claim if succeeds { result.is_safe(rule) and replicas.additions_in(result.steps).size <= limit }
+
+  tree.rebalance_up_to(key, holders, rule, limit)
+}
+
 fn main() {
   tree = Tree.new(["rack"], [Device { name: "a", path: ["1"] }])
   rule = Rule { copies: 1 }
   _ = repaired(tree, "key", placed(tree, "key", rule).devices(), rule)
   _ = rebalanced(tree, "key", ["a"], rule)
+  _ = limited(tree, "key", ["a"], rule, 1)
 }
 END
 stet prove
