@@ -148,7 +148,7 @@ When the limit holds some additions back:
 - **Record where each key's copies are.** A repair leaves good copies where it finds them, so its `after` can differ from what `place` returns, and it never moves them to a new device to even out the load. Only a rebalance does.
 - **Load.** Keys' first copies are shared among the working devices by weight. Later copies are shared evenly in an even tree. In any other, light devices and small domains get more than their share, even where the rule would allow better. With three copies and weights of 1, 1, 1, 1, 1, 1 and 3, each light device gets 12% too many. With three copies in two regions, of 4 and 8 devices, the small region gets 24% too many.
 - **Adding, removing or reweighting a device** changes the weights of the domains above it, so it also moves some keys between other devices. For an outage, use `mark_down`, which doesn't.
-- **Speed.** A call scores only the children of the branches that it enters. In bench/main.stet, placing three copies takes about 4 µs among 1,024 devices (4 × 16 × 16), and 130 µs among a million (10 × 1,000 × 100). A rebalance takes about as long, and `with_devices` as long as building a tree, which is a second for a million devices. A key's time also grows with the square of the number of copies.
+- **Speed.** A call scores only the children of the branches that it enters. In bench/main.stet, placing three copies takes about 4 µs among 1,024 devices (4 × 16 × 16), and 130 µs among a million (10 × 1,000 × 100). A rebalance takes about as long, with or without a limit, and `with_devices` as long as building a tree, which is a second for a million devices. A key's time also grows with the square of the number of copies.
 
 ## What's proved
 These hold for every tree, rule and key.
@@ -164,14 +164,17 @@ These hold for every tree, rule and key.
 - Marking a device as down or draining leaves the placement of a key that had no copy there exactly as it was. Marking it as down leaves a repair exactly as it was too, unless the device is among the holders, or the repair would have added a copy there.
 - If a key's working copies meet the rule, its repair has no steps.
 - A repair's steps lead from its sources to its `after`, with every addition before any removal, and none of them twice. It only removes a copy if at least the rule's count remains. It ends with no extra copy, and no further from any "at least" than the key was.
-- A rebalance fails exactly when a repair would. **If a new placement would be complete, it ends on exactly that, from any working copies.** Otherwise it's exactly the repair. Its steps lead from its sources to its `after`, with every addition before any removal.
-- **After each step of a rebalance,** the key has as many working copies as it had or as the rule asks for, whichever is fewer, and is no further from any "at least" than it was.
+- A rebalance, with or without a limit, fails exactly when a repair would. Its steps lead from its sources to its `after`, with every addition before any removal.
+- **If a new placement would be complete, a rebalance without a limit ends on exactly that, from any working copies.** Otherwise it's exactly the repair.
+- **A rebalance never makes more new copies than its limit.** If one without a limit makes no more, the answer is exactly the same, and so is any error. Otherwise it makes the first of those additions, as many as the limit, and removes no copy that the other would keep. How many old copies it replaces, and which, is only tested.
+- **If a new placement would be complete and the limit is at least 1, rebalancing again and again reaches it,** within one round for each of the rule's copies, while the tree stays the same. In all, it makes the same new copies, in the same order, as one rebalance without a limit.
+- **After each step of a rebalance, with or without a limit,** the key has as many working copies as it had or as the rule asks for, whichever is fewer, and is no further from any "at least" than it was.
 - Every addition has a source, which is up and has a copy by then. That it's the nearest is only tested.
 - The descent picks the same devices as a scan of all the devices' scores would (favorites.stet).
 
 The proofs are about one release. They say nothing of which scores the hashes give, or how fast a call is, and they take the claims of Stet's standard library and of `xxh` as given. proofs/counting.stet and proofs/passes.stet have the argument that a search never needs to backtrack.
 
-Your own claims can rest on those of `place`, `repair` and `rebalance`, as the program in slow/import.sh shows. But a program that says `must not panic` is refused, since Stet can't prove the package's guards again from there. It can say `must only panic explicitly` instead.
+Your own claims can rest on those of `place`, `repair`, `rebalance` and `rebalance_up_to`, as the program in slow/import.sh shows. But a program that says `must not panic` is refused, since Stet can't prove the package's guards again from there. It can say `must only panic explicitly` instead.
 
 ## What's only tested
 - **That placements are the same in every release.** tests/pinned.txt pins the devices for over 5,000 cases, with long keys, "at most" limits, trees of 0 to 5 levels, devices that are down, and tied scores. test/reference.py works them out again without the package, and needs Python 3. No repair is pinned.
@@ -179,6 +182,7 @@ Your own claims can rest on those of `place`, `repair` and `rebalance`, as the p
 - In random trees of up to nine devices, against a search of every alternative where that's needed: how few copies move, that asking for more copies only adds to the end, that a key would be no less crowded if its repair removed other copies, and that a key which a repair leaves short has no other device that it could use without crowding a domain.
 - In random trees of up to 39 devices: that a second repair has nothing to do, and that the order of the holders doesn't change which devices a repair ends with.
 - With draining devices, in random trees of up to nine: that a repair keeps no draining copy if the key's others can meet the rule. In those of up to 39: that a new placement is exactly as if they were down, that a changed tree places keys like a new one with the same marks, the order of a rebalance's additions and of its removals, and which source is named.
-- On 96 devices: that rebalances fill a new rack and empty a draining device, and that dropping that device moves other keys.
+- With a limit, in random trees of up to 39 devices: which old copies are replaced, the order of the removals and of the copies that it ends on, and that rebalancing again and again comes to rest even if a new placement would be partial.
+- On 96 devices: that rebalances fill a new rack and empty a draining device, that dropping that device moves other keys, and that a budget fills a new region with no more new copies in all.
 - The order of an audit's list, and which error a bad tree, rule or call gets.
 - That a program which imports the package can be proved. slow/import.sh tries two, and takes several minutes, so the gate doesn't run it. Run it after changing a proof.
