@@ -70,6 +70,7 @@ proof fn safe_steps_lose_nothing(
   // If a removal has been taken, then so has every addition.
   additions_come_first(moves.steps, taken)
   if every step in moves.steps[..taken] { step is :add(_) } {
+    // Nothing has been removed yet.
     more_names_are_as_close(tree, holders, held, rule)
   } else {
     more_names_are_as_close(tree, after, held, rule)
@@ -99,8 +100,10 @@ proof fn more_names_are_as_close(tree: Tree, some_of: [Text], names: [Text], rul
       >= rules.domain_count(counting.declared(layout, fewer), depth)
   } by {
     counting.spread_only_grows(layout, fewer, more, depth)
-    counting.spread_means_the_same(layout, fewer, depth)
+
+    // The rules count each side's domains as the layout does.
     counting.spread_means_the_same(layout, more, depth)
+    counting.spread_means_the_same(layout, fewer, depth)
   }
 }
 
