@@ -157,7 +157,7 @@ These hold for every tree, rule and key.
 - Marking a device changes no other device's marks, and draining and up or down never change each other.
 - The same devices make an identical tree, and so the same placements, in whatever order they're declared. If they're refused, it's with the same error.
 - An audit lists exactly the unmet parts of the rule, with the right names and numbers, and is empty exactly when the rule is met.
-- A placement, whether new, repaired or rebalanced, is on different devices that are all up. It's complete exactly when an audit of it is empty, and otherwise carries that audit's list.
+- A placement, whether new, repaired or rebalanced, is on different devices that are all up. It's complete exactly when an audit of it is empty, and otherwise carries that audit's list. If a limit held it back, it's proved to have the same entries, and their order is only tested.
 - **If any working devices that aren't draining meet the rule, a new or repaired placement does.** Otherwise it has as many copies, and comes as close to each "at least", as any of them that keep the "at most" limits. For a repair, the key's own draining copies count among those devices.
 - No new placement has a draining device, and no step adds a copy to one. No step touches a device that's down or unknown.
 - A new placement never exceeds an "at most", or the rule's count of copies.
