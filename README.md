@@ -152,25 +152,35 @@ When the limit holds some additions back:
 
 ## What's proved
 These hold for every tree, rule and key.
-- No call panics or loops forever, unless memory runs out. `stet add` proves that again, which takes about two minutes.
-- A tree is accepted exactly when its levels' names differ, its devices' names differ, and each path has a name for each level. That goes for a changed tree too, which has the same levels, the new devices, and the marks of those that stayed.
-- Marking a device changes no other device's marks, and draining and up or down never change each other.
-- The same devices make an identical tree, and so the same placements, in whatever order they're declared. If they're refused, it's with the same error.
+
+**Every call**
+- No call panics or loops forever, unless memory runs out. `stet add` proves that again, which takes about two minutes. But a weight or count below 1, or a negative limit, panics in your own code before the call, so check numbers that come from outside.
 - An audit lists exactly the unmet parts of the rule, with the right names and numbers, and is empty exactly when the rule is met.
-- A placement, whether new, repaired or rebalanced, is on different devices that are all up. It's complete exactly when an audit of it is empty, and otherwise carries that audit's list. If a limit held it back, it's proved to have the same entries, and their order is only tested.
-- **If any working devices that aren't draining meet the rule, a new or repaired placement does.** Otherwise it has as many copies, and comes as close to each "at least", as any of them that keep the "at most" limits. For a repair, the key's own draining copies count among those devices.
+- A placement, whether new, repaired or rebalanced, is on different devices that are all up. It's complete exactly when an audit of it is empty, and otherwise lists the same unmet parts as that audit.
 - No new placement has a draining device, and no step adds a copy to one. No step touches a device that's down or unknown.
-- A new placement never exceeds an "at most", or the rule's count of copies.
-- Marking a device as down or draining leaves the placement of a key that had no copy there exactly as it was. Marking it as down leaves a repair exactly as it was too, unless the device is among the holders, or the repair would have added a copy there.
-- If a key's working copies meet the rule, its repair has no steps.
-- A repair's steps lead from its sources to its `after`, with every addition before any removal, and none of them twice. It only removes a copy if at least the rule's count remains. It ends with no extra copy, and no further from any "at least" than the key was.
-- A rebalance, with or without a limit, fails exactly when a repair would. Its steps lead from its sources to its `after`, with every addition before any removal.
-- **If a new placement would be complete, a rebalance without a limit ends on exactly that, from any working copies.** Otherwise it's exactly the repair.
-- **A rebalance never makes more new copies than its limit.** If one without a limit makes no more, the answer is exactly the same, and so is any error. Otherwise it makes the first of those additions, as many as the limit, and removes no copy that the other would keep. How many old copies it replaces, and which, is only tested.
-- **If a new placement would be complete and the limit is at least 1, rebalancing again and again reaches it,** within one round for each of the rule's copies, while the tree stays the same. In all, it makes the same new copies, in the same order, as one rebalance without a limit.
-- **After each step of a rebalance, with or without a limit,** the key has as many working copies as it had or as the rule asks for, whichever is fewer, and is no further from any "at least" than it was.
+- Following the steps of a repair or a rebalance takes a key from `sources` to `after`. Every addition comes before any removal, and no step comes twice.
 - Every addition has a source, which is up and has a copy by then. That it's the nearest is only tested.
-- The descent picks the same devices as a scan of all the devices' scores would (favorites.stet).
+
+**Trees**
+- A tree is accepted exactly when its levels' names differ, its devices' names differ, and each path has a name for each level. That goes for a changed tree too, which has the same levels, the new devices, and the marks of those that stayed.
+- `Tree.new` makes an identical tree, and so the same placements, in whatever order the devices are declared. If they're refused, it's with the same error. That a changed tree places keys like a new one is only tested.
+- Marking a device changes no other device's marks. Marking it as draining doesn't change whether it's up, nor the other way round.
+
+**Placing and repairing**
+- **If the working devices that aren't draining can meet the rule, a new or repaired placement does.** If they can't, no choice of them that keeps the "at most" limits has more copies, or comes closer to any "at least". For a repair, the key's own draining copies count among those devices.
+- A new placement never exceeds an "at most", or the rule's count of copies. It has the same devices as if every device in the tree had been scored.
+- Marking a device as down or draining doesn't change what `place` returns, unless that included the device. Marking it as down doesn't change a repair either, unless the device is among the holders, or the repair would have added a copy there.
+- If a key's working copies meet the rule, its repair has no steps.
+- A repair only removes a copy if as many remain as the rule asks for. It ends with no extra copy, and no further from any "at least" than the key was.
+
+**Rebalancing**
+- A rebalance, with or without a limit, fails exactly when a repair would.
+- **If a new placement would be complete, a rebalance without a limit ends on exactly that, from any working copies.** Otherwise it's exactly the repair.
+- **A rebalance never makes more new copies than its limit.** If one without a limit would stay within it, the two give the same answer, or the same error. Otherwise it makes the first of those additions, as many as the limit, and removes no copy that the other would keep.
+- **If a new placement would be complete and the limit is at least 1, rebalancing again and again reaches it,** so long as the tree stays the same. That takes at most one round for each of the rule's copies. In all, it makes the same new copies, in the same order, as one rebalance without a limit.
+- **After each step of a rebalance, with or without a limit,** the key has as many working copies as it had or as the rule asks for, whichever is fewer, and is no further from any "at least" than it was.
+
+**Which old copies go, and how many, is only tested,** beyond those rules, for a repair and for a rebalance that its limit holds back. Either may end over an "at most", and then says so. REVIEWS.md has two cases in which a repair removes the wrong copy.
 
 The proofs are about one release. They say nothing of which scores the hashes give, or how fast a call is, and they take the claims of Stet's standard library and of `xxh` as given. proofs/counting.stet and proofs/passes.stet have the argument that a search never needs to backtrack.
 
@@ -184,5 +194,5 @@ Your own claims can rest on those of `place`, `repair`, `rebalance` and `rebalan
 - With draining devices, in random trees of up to nine: that a repair keeps no draining copy if the key's others can meet the rule. In those of up to 39: that a new placement is exactly as if they were down, that a changed tree places keys like a new one with the same marks, the order of a rebalance's additions and of its removals, and which source is named.
 - With a limit, in random trees of up to 39 devices: which old copies are replaced, the order of the removals and of the copies that it ends on, and that rebalancing again and again comes to rest even if a new placement would be partial.
 - On 96 devices: that rebalances fill a new rack and empty a draining device, that dropping that device moves other keys, and that a budget fills a new region with no more new copies in all.
-- The order of an audit's list, and which error a bad tree, rule or call gets.
+- The order of the unmet parts in an audit or a placement, and which error a bad tree, rule or call gets.
 - That a program which imports the package can be proved. slow/import.sh tries two, and takes several minutes, so the gate doesn't run it. Run it after changing a proof.
