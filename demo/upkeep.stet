@@ -1,0 +1,64 @@
+// The functions that README.md shows, which keep a record of where each key's copies are.
+import replicas { Device, Limit, NoWorkingCopy, Repair, Rule, Tree }
+
+type Held = Map<Text, List<Text>>
+
+fn add_rack(edit tree: Tree, devices: [Device], rack: [Device], edit held: Held, rule: Rule) {
+  tree = tree.with_devices(devices + rack)
+  rebalance_all(tree, edit held, rule)
+}
+
+// Returns true if the device is empty, and so can be unplugged.
+fn retire(edit tree: Tree, device: Text, edit held: Held, rule: Rule) -> Bool {
+  tree.mark_draining(device)
+  rebalance_all(tree, edit held, rule)
+  if held.any((_, holders) => holders.has(device)) { return false }
+  tree.mark_down(device)
+  true
+}
+
+fn rebalance_all(tree: Tree, edit held: Held, rule: Rule) {
+  for key, edit holders in held {
+    moves = tree.rebalance(key, holders, rule) catch NoWorkingCopy(_) {
+      Console.print("{key} has no working copy")
+      continue
+    }
+
+    follow(tree, key, moves, edit holders)
+  }
+}
+
+fn follow(tree: Tree, key: Text, moves: Repair, edit holders: List<Text>) {
+  for step in moves.steps {
+    match step {
+      :add(device) => {
+        // If the copy fails, take no more of this key's steps.
+        Console.print("copy {key} from {tree.source_for(moves, device)} to {device}")
+        holders.push(device)
+      }
+      :remove(device) => {
+        holders.retain(holder => holder != device)
+        Console.print("remove {key} from {device}")
+      }
+    }
+  }
+}
+
+// Makes at most `budget` new copies in all, and returns how many keys have further to go.
+fn rebalance_some(tree: Tree, edit held: Held, rule: Rule, budget: Limit) -> Int {
+  var left = budget, unfinished = 0
+  for key, edit holders in held {
+    // Each key gets one new copy at most. Pass `left` to let it take all that it needs. Carry on
+    // once the budget is spent, since a key that has all of its new copies can still drop old ones.
+    moves = tree.rebalance_up_to(key, holders, rule, min(left, 1)) catch NoWorkingCopy(_) {
+      Console.print("{key} has no working copy")
+      continue
+    }
+
+    follow(tree, key, moves, edit holders)
+    left -= moves.steps.count(step => step is :add(_))
+    if not tree.rebalance(key, holders, rule).steps.is_empty() { unfinished += 1 }
+  }
+
+  unfinished
+}
