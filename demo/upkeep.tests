@@ -8,6 +8,8 @@ fn printed() -> List<Text> {
   replace(edit Console.out, []).utf8_lossy().lines().map(line => "{line}")
 }
 
+fn six() -> Tree { four().with_devices(four_devices + asia) }
+
 fn k7_on(take holders: List<Text>) -> Held { Map.of_pairs([("k7", holders)]) }
 
 test "a new rack gets its copies, and a retired device gives up its own" {
@@ -22,10 +24,52 @@ test "a new rack gets its copies, and a retired device gives up its own" {
 }
 
 test "a budget moves a key one copy at a time" {
-  tree = four().with_devices(four_devices + asia)
+  tree = six()
   var held = k7_on(["u1", "e1", "e2"])
   expect rebalance_some(tree, edit held, apart, 5) == 1
   expect rebalance_some(tree, edit held, apart, 5) == 0
   expect printed()
     == ["copy k7 from u1 to s1", "remove k7 from e1", "copy k7 from s1 to s2", "remove k7 from e2"]
+}
+
+test "new devices with the names of dead ones start empty" {
+  var tree = six().with_devices(four_devices), held = k7_on(["s1", "u1", "s2"])
+  rebalance_all(tree, edit held, apart)
+  expect printed() == ["copy k7 from u1 to e1", "copy k7 from e1 to e2"]
+  expect held["k7"] == ["u1", "e1", "e2"]
+
+  add_rack(edit tree, four_devices, asia, edit held, apart)
+  expect printed()
+    == ["copy k7 from u1 to s1", "copy k7 from s1 to s2", "remove k7 from e1", "remove k7 from e2"]
+}
+
+test "a copy that was replaced while it was down is made again before its stand-in goes" {
+  var tree = six(), held = k7_on(["s1", "u1", "s2"])
+  tree.mark_down("s1")
+  rebalance_all(tree, edit held, apart)
+  expect printed() == ["copy k7 from u1 to e1"]
+  expect held["k7"].sorted() == ["e1", "s2", "u1"]
+
+  tree.mark_up("s1")
+  rebalance_all(tree, edit held, apart)
+  expect printed() == ["copy k7 from s2 to s1", "remove k7 from e1"]
+}
+
+test "a copy that's down stays in the record while the key is short of copies" {
+  var tree = six(), held = k7_on(["s1", "u1", "s2"])
+  tree.mark_down("s1")
+  expect rebalance_some(tree, edit held, apart, 0) == 1
+  expect printed() == [] and held["k7"] == ["s1", "u1", "s2"]
+}
+
+test "a new device isn't taken for a key's last copy" {
+  var tree = six(), held = k7_on(["s1"])
+  tree.mark_down("s1")
+  rebalance_all(tree, edit held, apart)
+  expect printed() == ["k7 has no working copy"] and held["k7"] == ["s1"]
+
+  others = four_devices + asia[1..]
+  tree = tree.with_devices(others)
+  add_rack(edit tree, others, asia[..1], edit held, apart)
+  expect printed() == ["k7 has no working copy"] and held["k7"] == []
 }
