@@ -1,3 +1,4 @@
+import random
 import system { FakeStdout }
 import ../tests/trees { apart, asia, four, four_devices }
 
@@ -72,4 +73,77 @@ test "a new device isn't taken for a key's last copy" {
   tree = tree.with_devices(others)
   add_rack(edit tree, others, asia[..1], edit held, apart)
   expect printed() == ["k7 has no working copy"] and held["k7"] == []
+}
+
+// What the devices really hold, which neither the package nor the record can see. A key and a
+// device are here if that device has the key's latest data.
+type Disks { copies: Set<(Text, Text)> }
+
+fn Disks.obey(edit self, lines: [Text]) {
+  for line in lines {
+    match line.words().map(word => "{word}") {
+      ["copy", key, "from", source, "to", device] => {
+        expect @copies.has((key, source))
+        @copies.add((key, device))
+      }
+      ["remove", key, "from", device] => expect @copies.swap_remove((key, device))
+      else => expect line.ends_with("has no working copy")
+    }
+  }
+}
+
+test "whatever happens to the devices, each working copy in the record is real" (seed: u64) {
+  var rng = random.new(seed)
+  all = four_devices + asia
+  var tree = six(), devices = copy all, held = Held(), disks = Disks { copies: Set() }
+  for n in 0..8 {
+    held["k{n}"] = tree.place("k{n}", apart).devices()
+    for name in held["k{n}"] { disks.copies.add(("k{n}", name)) }
+  }
+
+  for _ in 0..40 {
+    device = all[rng.below(all.size)]
+    (name, before, event) = (device.name, copy held, rng.below(8))
+    is_new = not devices.has(device)
+    var has_rebalanced = true
+    if is_new and event < 4 {
+      add_rack(edit tree, devices, [device], edit held, apart)
+      devices.push(device)
+    } else if is_new or event == 0 {
+      _ = rebalance_some(tree, edit held, apart, rng.below(4))
+    } else if event == 1 {
+      _ = retire(edit tree, name, edit held, apart)
+    } else if event == 2 {
+      rebalance_all(tree, edit held, apart)
+    } else {
+      has_rebalanced = false
+      if event == 3 {
+        devices.retain(other => other != device)
+        tree = tree.with_devices(devices)
+        disks.copies.retain(((_, holder)) => holder != name)
+      } else if event == 4 {
+        tree.mark_down(name)
+      } else {
+        tree.mark_up(name)
+      }
+    }
+
+    disks.obey(printed())
+    for key, holders in held {
+      working = holders.filter(holder => tree.is_up(holder))
+      for holder in working { expect disks.copies.has((key, holder)) }
+      if not has_rebalanced { continue }
+
+      if working.size >= apart.copies {
+        expect holders == working
+
+        // The key is written to, and any copy that was replaced misses that.
+        disks.copies.retain(((other, holder)) => other != key or working.has(holder))
+      } else {
+        for holder in before[key] {
+          if holder != name and not tree.is_up(holder) { expect holders.has(holder) }
+        }
+      }
+    }
+  }
 }
