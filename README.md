@@ -31,10 +31,15 @@ fn main() {
       :remove(device) => Console.print("remove from {device}")
     }
   }
+
+  // The key has enough working copies again, so its record drops the one that's down.
+  if repair.after.devices().size >= rule.copies {
+    Console.print("record {repair.after.devices().join(", ")}")
+  }
 }
 ```
 
-demo/main.stet goes on to lose a whole region.
+demo/main.stet goes on to lose a whole region. **A wrong record of a key's copies can lose it,** so keep yours as the sections below show.
 
 | Call | What it does |
 |-|-|
@@ -54,11 +59,21 @@ A call fails with a `RuleError` if its rule names an unknown level, or asks for 
 ## Adding a rack and retiring a device
 Change the tree, and then rebalance every key. Here `held` is your record of where each key's copies are.
 
+**The package can't know what a device holds.** It counts every device that you list for a key, and that's up, as a good copy. If that device is empty or out of date, a repair or a rebalance may copy from it and remove the real copies, and an audit will find nothing wrong. So keep your record by two rules, as these functions do:
+- A device that you add starts empty, so no key's record lists it, whatever its name. Change the record before any process uses the new tree.
+- Once a key's steps leave it with as many working copies as the rule asks for, its record lists only those. Until then it keeps the others, since they may come back.
+
 ```stet
 type Held = Map<Text, List<Text>>
 
+// `devices` are those that the tree has now, and `rack` has every one that's being added.
 fn add_rack(edit tree: Tree, devices: [Device], rack: [Device], edit held: Held, rule: Rule) {
-  tree = tree.with_devices(devices + rack)
+  larger = tree.with_devices(devices + rack)
+
+  // A new device is empty, even if it has the name of one that held copies.
+  names = Set.of(rack.map(device => device.name))
+  for _, edit holders in held { holders.retain(holder => not names.has(holder)) }
+  tree = larger
   rebalance_all(tree, edit held, rule)
 }
 
@@ -78,17 +93,19 @@ fn rebalance_all(tree: Tree, edit held: Held, rule: Rule) {
       continue
     }
 
-    follow(tree, key, moves, edit holders)
+    follow(tree, key, moves, edit holders, rule)
   }
 }
 
-fn follow(tree: Tree, key: Text, moves: Repair, edit holders: List<Text>) {
+fn follow(tree: Tree, key: Text, moves: Repair, edit holders: List<Text>, rule: Rule) {
+  forget_replaced(tree, edit holders, rule)
   for step in moves.steps {
     match step {
       :add(device) => {
         // If the copy fails, take no more of this key's steps.
         Console.print("copy {key} from {tree.source_for(moves, device)} to {device}")
         holders.push(device)
+        forget_replaced(tree, edit holders, rule)
       }
       :remove(device) => {
         holders.retain(holder => holder != device)
@@ -96,6 +113,12 @@ fn follow(tree: Tree, key: Text, moves: Repair, edit holders: List<Text>) {
       }
     }
   }
+}
+
+// Once a key has enough working copies, those on devices that are down or gone no longer count.
+fn forget_replaced(tree: Tree, edit holders: List<Text>, rule: Rule) {
+  working = holders.filter(holder => tree.is_up(holder))
+  if working.size >= rule.copies { holders = working }
 }
 ```
 
@@ -122,7 +145,7 @@ fn rebalance_some(tree: Tree, edit held: Held, rule: Rule, budget: Limit) -> Int
       continue
     }
 
-    follow(tree, key, moves, edit holders)
+    follow(tree, key, moves, edit holders, rule)
     left -= moves.steps.count(step => step is :add(_))
     if not tree.rebalance(key, holders, rule).steps.is_empty() { unfinished += 1 }
   }
@@ -143,7 +166,7 @@ When the limit holds some additions back:
 - **Rules.** `:at_least(n, level)` asks for n different domains, and `:at_most_per(n, level)` limits the copies in each. Copies are spread only as far as the rule says, so two may share a rack unless it forbids that.
 - **When a rule can't be met,** `place` keeps the "at most" limits, even if that means fewer copies. `repair` aims for the same, but won't remove a copy from a key that would then be short of them, or further from an "at least" than it was. So it can leave a domain crowded, even by adding a copy there for spread, and `after` says so. It removes the copies that crowd the most, looking at wider levels first. But new copies on other devices might still have left the key less crowded.
 - **When a device goes down,** its copy is replaced and the key's others stay, though their order may change. A repair makes as few new copies as it can. The exception to both is a rule with an "at most" on a wider level than one of its "at least"s, where more copies may move.
-- **A repair never touches a device that's down.** When that's back, repair again with it among the holders, and the extra copy is removed. That's usually the stand-in, so only list the device if its copy is up to date.
+- **A repair never touches a device that's down.** Once its copy has been replaced, your record drops it. When the device is back, a repair leaves the stand-in where it is, and a rebalance copies the key to the device again before it removes the stand-in.
 - **When a device is draining,** `place` treats it as down. A repair still leaves copies that meet the rule alone, but prefers draining ones least, so it keeps none if the key's other copies can meet the rule by themselves.
 - **Record where each key's copies are.** A repair leaves good copies where it finds them, so its `after` can differ from what `place` returns, and it never moves them to a new device to even out the load. Only a rebalance does.
 - **Load.** Keys' first copies are shared among the working devices by weight. Later copies are shared evenly in an even tree. In any other, light devices and small domains get more than their share, even where the rule would allow better. With three copies and weights of 1, 1, 1, 1, 1, 1 and 3, each light device gets 12% too many. With three copies in two regions, of 4 and 8 devices, the small region gets 24% too many.
@@ -194,5 +217,6 @@ Your own claims can rest on those of `place`, `repair`, `rebalance` and `rebalan
 - With draining devices, in random trees of up to nine: that a repair keeps no draining copy if the key's others can meet the rule. In those of up to 39: that a new placement is exactly as if they were down, that a changed tree places keys like a new one with the same marks, the order of a rebalance's additions and of its removals, and which source is named.
 - With a limit, in random trees of up to 39 devices: which old copies are replaced, the order of the removals and of the copies that it ends on, and that rebalancing again and again comes to rest even if a new placement would be partial.
 - On 96 devices: that rebalances fill a new rack and empty a draining device, that dropping that device moves other keys, and that a budget fills a new region with no more new copies in all.
+- That the functions on this page keep a true record. demo/upkeep.tests runs them through random histories of six devices, against what each really holds.
 - The order of the unmet parts in an audit or a placement, and which error a bad tree, rule or call gets.
 - That a program which imports the package can be proved. slow/import.sh tries two, and takes several minutes, so the gate doesn't run it. Run it after changing a proof.

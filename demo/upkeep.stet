@@ -3,8 +3,14 @@ import replicas { Device, Limit, NoWorkingCopy, Repair, Rule, Tree }
 
 type Held = Map<Text, List<Text>>
 
+// `devices` are those that the tree has now, and `rack` has every one that's being added.
 fn add_rack(edit tree: Tree, devices: [Device], rack: [Device], edit held: Held, rule: Rule) {
-  tree = tree.with_devices(devices + rack)
+  larger = tree.with_devices(devices + rack)
+
+  // A new device is empty, even if it has the name of one that held copies.
+  names = Set.of(rack.map(device => device.name))
+  for _, edit holders in held { holders.retain(holder => not names.has(holder)) }
+  tree = larger
   rebalance_all(tree, edit held, rule)
 }
 
@@ -24,17 +30,19 @@ fn rebalance_all(tree: Tree, edit held: Held, rule: Rule) {
       continue
     }
 
-    follow(tree, key, moves, edit holders)
+    follow(tree, key, moves, edit holders, rule)
   }
 }
 
-fn follow(tree: Tree, key: Text, moves: Repair, edit holders: List<Text>) {
+fn follow(tree: Tree, key: Text, moves: Repair, edit holders: List<Text>, rule: Rule) {
+  forget_replaced(tree, edit holders, rule)
   for step in moves.steps {
     match step {
       :add(device) => {
         // If the copy fails, take no more of this key's steps.
         Console.print("copy {key} from {tree.source_for(moves, device)} to {device}")
         holders.push(device)
+        forget_replaced(tree, edit holders, rule)
       }
       :remove(device) => {
         holders.retain(holder => holder != device)
@@ -42,6 +50,12 @@ fn follow(tree: Tree, key: Text, moves: Repair, edit holders: List<Text>) {
       }
     }
   }
+}
+
+// Once a key has enough working copies, those on devices that are down or gone no longer count.
+fn forget_replaced(tree: Tree, edit holders: List<Text>, rule: Rule) {
+  working = holders.filter(holder => tree.is_up(holder))
+  if working.size >= rule.copies { holders = working }
 }
 
 // Makes at most `budget` new copies in all, and returns how many keys have further to go.
@@ -55,7 +69,7 @@ fn rebalance_some(tree: Tree, edit held: Held, rule: Rule, budget: Limit) -> Int
       continue
     }
 
-    follow(tree, key, moves, edit holders)
+    follow(tree, key, moves, edit holders, rule)
     left -= moves.steps.count(step => step is :add(_))
     if not tree.rebalance(key, holders, rule).steps.is_empty() { unfinished += 1 }
   }
