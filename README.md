@@ -45,7 +45,7 @@ demo/main.stet goes on to lose a whole region. **A wrong record of a key's copie
 |-|-|
 | `Tree.new(levels, devices)` | Builds a tree, with its levels from widest to narrowest. A device has a unique name, a path with a name for each level, and a weight of at least 1, which is the default. Two regions can each have a "rack-a". |
 | `with_devices(devices)` | Returns a tree with the same levels and a new list of devices, which is accepted or refused as by `Tree.new`. A device whose name is in both keeps its marks, even if its path or weight changed. Others start up and not draining. |
-| `mark_down(name)`, `mark_up(name)`, `is_up(name)` | Change or read a device's state. Marking an unknown device fails. |
+| `mark_down(name)`, `mark_up(name)`, `is_up(name)` | Change or read a device's state. Marking an unknown device fails. Before `mark_up`, see "When a device comes back", below. |
 | `mark_draining(name)`, `clear_draining(name)`, `is_draining(name)` | The same for a second mark, which is separate from up or down. A draining device gets no new copies, but while it's up, those that it has still count and can be copied from. |
 | `place(key, rule)` | Returns `:complete(devices)` or `:partial(devices, unmet)`. The key's favorite device is first, and asking for more copies only adds to the end. |
 | `audit(holders, rule)` | Lists the parts of the rule that copies on those devices don't meet. Down, unknown and repeated devices don't count as copies. |
@@ -129,6 +129,22 @@ A rebalance can be cut short after any step. Run it again with the copies that t
 **A rebalance that ends `:complete` may not have emptied it,** so check your record. While a new placement would be partial, a rebalance is a repair, and that would rather keep a draining copy than make a new one. Add devices or bring them back up, and then rebalance again.
 
 **Leave an emptied device in the tree, marked down.** That moves no other key. Dropping it from the tree changes the weights of the domains above it, so the next rebalance moves keys that never had a copy there. With 96 devices and 60,000 keys, emptying one made 1,843 new copies, and dropping it then made 3,530 more.
+
+## When a device comes back
+**Before you mark a device as up, check each key whose record still lists it.** Those keys were short of copies, or haven't been visited since it went down. If its copy is gone or has missed a write, take the device out of that key's record. If that's a key's last copy, it's for you to say whether old data is better than none.
+
+```stet
+// `current` has the keys whose copies are still on the device, and have missed no write.
+fn bring_back(edit tree: Tree, device: Text, current: Set<Text>, edit held: Held) {
+  for key, edit holders in held {
+    if not current.has(key) { holders.retain(holder => holder != device) }
+  }
+
+  tree.mark_up(device)
+}
+```
+
+**Copies that it holds and your record doesn't list are leftovers.** No step will ever remove them. Don't read them or put them back in the record, and delete them before you mark the device as up, since from then on it may get new copies of the same keys. An addition has to overwrite whatever it finds there. Then rebalance every key.
 
 ## Moving a little at a time
 To share a budget of new copies among many keys, give each a limit out of what's left. Run this again, with a new budget, until it returns 0.

@@ -58,6 +58,15 @@ fn forget_replaced(tree: Tree, edit holders: List<Text>, rule: Rule) {
   if working.size >= rule.copies { holders = working }
 }
 
+// `current` has the keys whose copies are still on the device, and have missed no write.
+fn bring_back(edit tree: Tree, device: Text, current: Set<Text>, edit held: Held) {
+  for key, edit holders in held {
+    if not current.has(key) { holders.retain(holder => holder != device) }
+  }
+
+  tree.mark_up(device)
+}
+
 // Makes at most `budget` new copies in all, and returns how many keys have further to go.
 fn rebalance_some(tree: Tree, edit held: Held, rule: Rule, budget: Limit) -> Int {
   var left = budget, unfinished = 0

@@ -75,6 +75,14 @@ test "a new device isn't taken for a key's last copy" {
   expect printed() == ["k7 has no working copy"] and held["k7"] == []
 }
 
+test "a device that comes back only counts for the keys that it's up to date on" {
+  var tree = six(), held = k7_on(["s1", "u1"])
+  held["k8"] = ["s1", "u1"]
+  tree.mark_down("s1")
+  bring_back(edit tree, "s1", Set.of(["k8"]), edit held)
+  expect tree.is_up("s1") and held["k7"] == ["u1"] and held["k8"] == ["s1", "u1"]
+}
+
 // What the devices really hold, which neither the package nor the record can see. A key and a
 // device are here if that device has the key's latest data.
 type Disks { copies: Set<(Text, Text)> }
@@ -123,6 +131,11 @@ test "whatever happens to the devices, each working copy in the record is real" 
         disks.copies.retain(((_, holder)) => holder != name)
       } else if event == 4 {
         tree.mark_down(name)
+      } else if event == 5 and not tree.is_up(name) {
+        // It lost some copies while it was down, or they missed a write.
+        disks.copies.retain(((_, holder)) => holder != name or rng.below(2) == 0)
+        current = held.keys().filter(key => disks.copies.has((key, name)))
+        bring_back(edit tree, name, Set.of(current), edit held)
       } else {
         tree.mark_up(name)
       }
