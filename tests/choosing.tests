@@ -1,0 +1,40 @@
+// Which copies a repair keeps and makes, when the rule doesn't settle that by itself.
+import replicas { Device, Repair, Rule, Tree }
+import ./trees { levels }
+
+// Each device is a name and then its path, as in "e1 eu a".
+fn tree_of(devices: [Str], names: [Text] = levels) -> Tree {
+  Tree.new(names, devices.map(device => {
+    words = device.words().map(word => "{word}")
+    Device { name: words[0], path: words[1..] }
+  }))
+}
+
+// A new placement is partial in each of these cases, so a rebalance has to give the same answer.
+fn repaired(tree: Tree, key: Str, holders: [Text], rule: Rule) -> Repair {
+  repair = tree.repair(key, holders, rule)
+  expect tree.rebalance(key, holders, rule) == repair
+  repair
+}
+
+test "a draining copy that the rule doesn't need goes before a healthy one" {
+  var tree = tree_of(["e1 eu a", "e2 eu a", "e3 eu b", "u1 us a"])
+  for name in ["e3", "u1"] { tree.mark_draining(name) }
+  rule = Rule { copies: 3, spread: [:at_least(2, "rack"), :at_most_per(2, "region")] }
+  for n in 0..1000 {
+    repair = repaired(tree, "k{n}", ["e1", "e2", "e3", "u1"], rule)
+    expect repair.steps == [:remove("e3")] and repair.after == :complete(["e1", "e2", "u1"])
+  }
+}
+
+test "if either of two regions has to be crowded, the draining copy goes" {
+  var tree = tree_of(["e1 eu a", "e2 eu a", "e3 eu b", "u1 us a", "u2 us a", "u3 us b"])
+  for name in ["u2", "u3"] { tree.mark_draining(name) }
+  rule = Rule { copies: 5, spread: [:at_most_per(2, "region")] }
+  for n in 0..1000 {
+    repair = repaired(tree, "k{n}", ["e1", "e2", "e3", "u1", "u2", "u3"], rule)
+    expect repair.steps == [:remove("u2")]
+    expect repair.after
+      == :partial(["e1", "e2", "e3", "u1", "u3"], [:crowded("region", ["eu"], 2, 3)])
+  }
+}
