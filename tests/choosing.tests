@@ -38,3 +38,24 @@ test "if either of two regions has to be crowded, the draining copy goes" {
       == :partial(["e1", "e2", "e3", "u1", "u3"], [:crowded("region", ["eu"], 2, 3)])
   }
 }
+
+test "the only copy in a rack stays, if that meets an \"at least\" with no more crowding" {
+  devices = ["e1 eu x a", "e2 eu x b", "e3 eu y a", "u1 us x a", "u2 us x a"]
+  tree = tree_of(devices, ["region", "zone", "rack"])
+  rule = Rule { copies: 4, spread: [:at_least(4, "rack"), :at_most_per(1, "zone")] }
+  repair = repaired(tree, "k1", ["e1", "e2", "u1", "u2"], rule)
+  expect repair.steps == [:add("e3"), :remove("u2")] and tree.source_for(repair, "e3") == "e1"
+  expect repair.after == :partial(["e1", "e2", "u1", "e3"], [:crowded("zone", ["eu", "x"], 1, 2)])
+}
+
+test "a key that has to be crowded keeps as many racks as it can" {
+  tree = tree_of(["e1 eu a", "e2 eu a", "e3 eu b", "e4 eu c"])
+  rule = Rule { copies: 3, spread: [:at_most_per(2, "region")] }
+  holders: List<Text> = ["e1", "e2", "e3", "e4"]
+  repair = repaired(tree, "k11", holders, rule)
+  expect repair.steps == [:remove("e1")]
+  expect repair.after == :partial(["e2", "e3", "e4"], [:crowded("region", ["eu"], 2, 3)])
+  for n in 0..1000 {
+    expect repaired(tree, "k{n}", holders, rule).steps is [:remove("e1" | "e2")]
+  }
+}
