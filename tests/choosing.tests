@@ -1,6 +1,8 @@
 // Which copies a repair keeps and makes, when the rule doesn't settle that by itself.
+import random
 import replicas { Device, Repair, Rule, Tree }
 import ./trees { levels }
+import ./worlds { for_worlds_of_any_size }
 
 // Each device is a name and then its path, as in "e1 eu a".
 fn tree_of(devices: [Str], names: [Text] = levels) -> Tree {
@@ -58,4 +60,21 @@ test "a key that has to be crowded keeps as many racks as it can" {
   for n in 0..1000 {
     expect repaired(tree, "k{n}", holders, rule).steps is [:remove("e1" | "e2")]
   }
+}
+
+test "keeping a removed copy in place of another would never be plainly better" (seed: u64) {
+  var rng = random.new(seed)
+  for_worlds_of_any_size(seed, undrained => {
+    world = undrained.with_draining(edit rng)
+    var up = world.up()
+    rng.shuffle(edit up)
+    holders = up.first_items(world.rule.copies + rng.below(4))
+    if holders.is_empty() { return }
+    after = world.tree().repair(world.key, holders, world.rule).after.devices()
+    for removed in holders.filter(name => not after.has(name)) {
+      for kept in holders.filter(name => after.has(name)) {
+        expect not world.is_plainly_better(after.filter(name => name != kept) + [removed], after)
+      }
+    }
+  })
 }

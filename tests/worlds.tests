@@ -174,6 +174,27 @@ pub fn World.is_less_crowded(self, names: [Text], rival: [Text]) -> Bool {
   gains.all(gain => gain >= 0) and gains.any(gain => gain > 0)
 }
 
+// Says whether some devices are better than a rival's in one of these ways, and worse in none:
+// closer to an "at least", less crowded, less often draining or, if the rival is crowded, in more
+// domains.
+pub fn World.is_plainly_better(self, names: [Text], rival: [Text]) -> Bool {
+  var gains = @rule.spread.map(part => @distance(rival, part) - @distance(names, part))
+  gains.push(rival.count(name => @draining.has(name)) - names.count(name => @draining.has(name)))
+  if not @keeps_limits(rival) {
+    for level in @levels {
+      gains.push(Set.of(@domains(names, level)).size - Set.of(@domains(rival, level)).size)
+    }
+  }
+
+  gains.all(gain => gain >= 0) and gains.any(gain => gain > 0)
+}
+
+// Says how far some devices are from meeting a part of the rule.
+fn World.distance(self, names: [Text], part: Spread) -> Int {
+  :at_least(wanted, level) = part else return @crowding(names, part)
+  max(0, wanted - Set.of(@domains(names, level)).size)
+}
+
 // Adds up how far over the limit each copy takes its domain. So two extra copies are worse in one
 // domain than in two.
 fn World.crowding(self, names: [Text], part: Spread) -> Int {
