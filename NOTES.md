@@ -18,6 +18,7 @@
 12. A rebalance never makes more new copies than my limit.
 13. If a new placement would be complete and my limit is at least 1, rebalancing again and again from where I ended reaches that placement. In all, it makes the same new copies as one rebalance without a limit.
 14. If I follow README.md, an empty device never counts as a copy, and a copy that was replaced while it was down never displaces its stand-in.
+15. A repair never removes one of my copies and keeps another, if the other way round would be better in one of these ways and worse in none: closer to an "at least", less crowded, on fewer draining devices, or, where the key ends crowded, more widely spread.
 
 ## Other rules
 - A tree with several mistakes reports the same one in whatever order its devices were declared.

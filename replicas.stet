@@ -17,6 +17,7 @@ import ./proofs/counting
 import ./proofs/passes
 import ./race
 import ./rules
+import ./trading
 
 pub type Device = layouts.Device
 pub type Weight = layouts.Weight
@@ -319,7 +320,8 @@ pub fn Tree.repair(self, key: [u8], holders: [Text], rule: Rule) -> Repair
 
   // Without this step, an importer's proof takes a long search.
   proof mending.order_keeps_different(@layout, working, ranked)
-  chosen = mending.choose(ranked, @layout, @alive, hash, plan)
+  passed = mending.choose(ranked, @layout, @alive, hash, plan)
+  chosen = trading.traded(passed, ranked, @draining, @layout, plan)
 
   // This is why the repair is safe.
   prove chosen.size >= rule.copies or every device in working { chosen.has(device) }
