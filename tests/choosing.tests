@@ -78,3 +78,24 @@ test "keeping a removed copy in place of another would never be plainly better" 
     }
   })
 }
+
+test "spread that the rule doesn't ask for isn't worth a copy" {
+  tree = tree_of(["e1 eu a", "e2 eu b", "e3 eu c", "u1 us a", "u2 us a", "u3 us b"])
+  rule = Rule { copies: 5, spread: [:at_least(4, "rack"), :at_most_per(2, "region")] }
+  holders: List<Text> = ["e1", "e2", "e3", "u1", "u2"]
+  for n in 0..1000 {
+    repair = repaired(tree, "k{n}", holders, rule)
+    expect repair.steps == []
+    expect repair.after == :partial(holders, [:crowded("region", ["eu"], 2, 3)])
+
+    // Nor is it when the key has another copy to drop.
+    larger = tree_of(["e1 eu a", "e2 eu b", "e3 eu c", "u1 us a", "u2 us a", "u3 us b", "u4 us a"])
+    expect repaired(larger, "k{n}", holders + ["u4"], rule).steps is [:remove("u1" | "u2" | "u4")]
+  }
+}
+
+test "a repair that can't meet the rule still makes a copy to be less crowded" {
+  tree = tree_of(["e1 eu", "e2 eu", "e3 eu", "u1 us"], ["region"])
+  rule = Rule { copies: 3, spread: [:at_most_per(1, "region")] }
+  expect repaired(tree, "k0", ["e1", "e2", "e3"], rule).steps == [:add("u1"), :remove("e3")]
+}
