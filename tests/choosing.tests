@@ -1,8 +1,8 @@
 // Which copies a repair keeps and makes, when the rule doesn't settle that by itself.
 import random
-import replicas { Device, Repair, Rule, Tree }
+import replicas { Device, NoWorkingCopy, Repair, Rule, RuleError, Tree, TreeError, UnknownDevice }
 import ./trees { levels }
-import ./worlds { for_worlds_of_any_size }
+import ./worlds { World, for_worlds_of_any_size, uneven_key }
 
 // Each device is a name and then its path, as in "e1 eu a".
 fn tree_of(devices: [Str], names: [Text] = levels) -> Tree {
@@ -62,23 +62,6 @@ test "a key that has to be crowded keeps as many racks as it can" {
   }
 }
 
-test "keeping a removed copy in place of another would never be plainly better" (seed: u64) {
-  var rng = random.new(seed)
-  for_worlds_of_any_size(seed, undrained => {
-    world = undrained.with_draining(edit rng)
-    var up = world.up()
-    rng.shuffle(edit up)
-    holders = up.first_items(world.rule.copies + rng.below(4))
-    if holders.is_empty() { return }
-    after = world.tree().repair(world.key, holders, world.rule).after.devices()
-    for removed in holders.filter(name => not after.has(name)) {
-      for kept in holders.filter(name => after.has(name)) {
-        expect not world.is_plainly_better(after.filter(name => name != kept) + [removed], after)
-      }
-    }
-  })
-}
-
 test "spread that the rule doesn't ask for isn't worth a copy" {
   tree = tree_of(["e1 eu a", "e2 eu b", "e3 eu c", "u1 us a", "u2 us a", "u3 us b"])
   rule = Rule { copies: 5, spread: [:at_least(4, "rack"), :at_most_per(2, "region")] }
@@ -98,4 +81,55 @@ test "a repair that can't meet the rule still makes a copy to be less crowded" {
   tree = tree_of(["e1 eu", "e2 eu", "e3 eu", "u1 us"], ["region"])
   rule = Rule { copies: 3, spread: [:at_most_per(1, "region")] }
   expect repaired(tree, "k0", ["e1", "e2", "e3"], rule).steps == [:add("u1"), :remove("e3")]
+}
+
+// Runs a check on random keys that have about as many copies as they should, and their repairs.
+fn for_repairs<E>(seed: u64, check: fn(World, [Text], Repair) fails E)
+    fails E | NoWorkingCopy | RuleError | TreeError | UnknownDevice {
+  var rng = random.new(seed)
+  for_worlds_of_any_size(seed, undrained => {
+    world = undrained.with_draining(edit rng)
+    var up = world.up()
+    rng.shuffle(edit up)
+    holders = up.first_items(world.rule.copies + rng.below(4))
+    if holders.is_empty() { return }
+    check(world, holders, world.tree().repair(world.key, holders, world.rule))
+  })
+
+  for _ in 0..20 {
+    (world, holders) = uneven_key(edit rng)
+    check(world, holders, world.tree().repair(world.key, holders, world.rule))
+  }
+}
+
+test "keeping a removed copy in place of another would never be plainly better" (seed: u64) {
+  for_repairs(seed, (world, holders, repair) => {
+    after = repair.after.devices()
+    for removed in holders.filter(name => not after.has(name)) {
+      for kept in holders.filter(name => after.has(name)) {
+        expect not world.is_plainly_better(after.filter(name => name != kept) + [removed], after)
+      }
+    }
+  })
+}
+
+test "a repair that has steps ends closer to some part of the rule" (seed: u64) {
+  for_repairs(seed, (world, holders, repair) => {
+    expect repair.steps.is_empty() or world.is_closer_somewhere(repair.after.devices(), holders)
+  })
+}
+
+// Making a repair and then dropping it, if it gained nothing, would break these.
+test "a repair of a crowded key comes to rest, and ignores devices that it doesn't use" (
+  seed: u64,
+) {
+  for_repairs(seed, (world, holders, repair) => {
+    var tree = world.tree()
+    expect tree.repair(world.key, repair.after.devices(), world.rule).steps == []
+    for name in world.up() {
+      if holders.has(name) or repair.steps.has(:add(name)) { continue }
+      tree.mark_down(name)
+      expect tree.repair(world.key, holders, world.rule) == repair
+    }
+  })
 }

@@ -77,6 +77,34 @@ fn cramped_world(edit rng: random.Rng) -> World {
   World { levels, devices, down: [], rule: Rule { copies, spread }, key: "key {rng.next()}" }
 }
 
+// Returns a world, and holders for its key. The key has its count of copies, with too many in one
+// region and several to a rack in another, and each region has a few free devices.
+pub fn uneven_key(edit rng: random.Rng) -> (World, List<Text>) {
+  levels: List<Text> = ["region", "zone", "rack"]
+  limit = 2 + rng.below(2)
+  (in_first, copies) = (limit + 1, 2 * limit + rng.below(3))
+  devices = List.filled_by(copies + 2 + rng.below(4), n => {
+    path = if n < in_first {
+      [0, rng.below(3), rng.below(4)]
+    } else if n < copies {
+      [1, rng.below(5) / 4, rng.below(5) / 4]
+    } else {
+      [(2 + rng.below(7)) / 4, rng.below(2), rng.below(3)]
+    }
+
+    Device { name: "d{n}", path: path.map(name => "{name}") }
+  })
+
+  var spread: List<Spread> = [:at_most_per(limit, "region")]
+  for level in levels[1..] {
+    if rng.below(3) == 0 { spread.push(:at_most_per(1 + rng.below(2), level)) }
+    if rng.below(3) > 0 { spread.push(:at_least(copies - rng.below(4), level)) }
+  }
+
+  world = World { levels, devices, down: [], rule: Rule { copies, spread }, key: "key {rng.next()}" }
+  (world, devices[..copies].map(device => device.name))
+}
+
 // These have too many devices for a search of every alternative.
 fn large_world(edit rng: random.Rng) -> World {
   levels: List<Text> = ["region", "zone", "rack"]
@@ -187,6 +215,22 @@ pub fn World.is_plainly_better(self, names: [Text], rival: [Text]) -> Bool {
   }
 
   gains.all(gain => gain >= 0) and gains.any(gain => gain > 0)
+}
+
+// Says whether some devices are closer than a rival's to the rule's count, or to any other part.
+// For an "at most", there have to be fewer copies over it, and not just more evenly spread ones.
+pub fn World.is_closer_somewhere(self, names: [Text], rival: [Text]) -> Bool {
+  (names.size - @rule.copies).abs() < (rival.size - @rule.copies).abs()
+    or @rule.spread.any(part => {
+      @distance(names, part) < @distance(rival, part)
+        and (part is :at_least(_, _) or @over(names, part) < @over(rival, part))
+    })
+}
+
+fn World.over(self, names: [Text], part: Spread) -> Int {
+  :at_most_per(allowed, level) = part else return 0
+  domains = @domains(names, level)
+  Set.of(domains).keys().sum(domain => max(0, domains.count(other => other == domain) - allowed))
 }
 
 // Says how far some devices are from meeting a part of the rule.
