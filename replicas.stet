@@ -17,7 +17,7 @@ import ./proofs/counting
 import ./proofs/passes
 import ./race
 import ./rules
-import ./trading
+import ./settling
 
 pub type Device = layouts.Device
 pub type Weight = layouts.Weight
@@ -321,7 +321,7 @@ pub fn Tree.repair(self, key: [u8], holders: [Text], rule: Rule) -> Repair
   // Without this step, an importer's proof takes a long search.
   proof mending.order_keeps_different(@layout, working, ranked)
   passed = mending.choose(ranked, @layout, @alive, hash, plan)
-  chosen = trading.traded(passed, ranked, @draining, @layout, plan)
+  chosen = settling.settled(passed, ranked, @draining, @layout, @alive, hash, plan)
 
   // This is why the repair is safe.
   prove chosen.size >= rule.copies or every device in working { chosen.has(device) }

@@ -101,7 +101,14 @@ pub fn uneven_key(edit rng: random.Rng) -> (World, List<Text>) {
     if rng.below(3) > 0 { spread.push(:at_least(copies - rng.below(4), level)) }
   }
 
-  world = World { levels, devices, down: [], rule: Rule { copies, spread }, key: "key {rng.next()}" }
+  world = World {
+    levels,
+    devices,
+    down: [],
+    rule: Rule { copies, spread },
+    key: "key {rng.next()}",
+  }
+
   (world, devices[..copies].map(device => device.name))
 }
 
