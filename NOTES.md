@@ -19,6 +19,7 @@
 13. If a new placement would be complete and my limit is at least 1, rebalancing again and again from where I ended reaches that placement. In all, it makes the same new copies as one rebalance without a limit.
 14. If I follow README.md, an empty device never counts as a copy, and a copy that was replaced while it was down never displaces its stand-in.
 15. A repair never removes one of my copies and keeps another, if the other way round would be better in one of these ways and worse in none: closer to an "at least", less crowded, on fewer draining devices, or, where the key ends crowded, more widely spread.
+16. A repair that has any steps leaves my key closer than it was to some part of my rule: its count of copies, an "at least" or an "at most".
 
 ## Other rules
 - A tree with several mistakes reports the same one in whatever order its devices were declared.
@@ -29,6 +30,6 @@
 - "In every release" is about new placements. A repair's answer may change between releases.
 - "Three copies" means exactly three, so an audit reports a fourth and a repair removes it.
 - A repair that can't meet the rule may break an "at most" that the key kept, to gain in another part. With three copies, at most two in a region and at least two racks, a key with two copies in one rack of the only region gets a third there.
-- A repair that can't meet the rule doesn't make copies just to be less crowded. With at most one in a region and one in a rack, two copies in one rack of the only region stay there, though another rack is free.
-- If an "at most" is on a wider level than an "at least", a repair may also move a healthy copy. If such a rule can't be met, it may move one and get no closer.
+- A repair that can't meet the rule may make a copy to be less crowded, though it needn't. With at most one in a region, one of three copies in a region moves to a free one. But with at most one in a rack too, two copies in one rack of the only region stay there, though another rack is free.
+- If an "at most" is on a wider level than an "at least", a repair may also move a healthy copy.
 - When a limit holds back some additions, all of those that are made count from the start, both toward "more working copies than the rule asks for" and toward the spread. So if a key that's one copy short gets two new ones, it's the first of them that replaces an old one.

@@ -12,7 +12,7 @@ data Arrival { time: i128, branch: Size }
 
 // Returns the devices that a plan's passes choose for a key, in order.
 internal fn choose(layout: Layout, alive: [Bool], key: u64, plan: Plan) -> List<Size> {
-  spec search = Search { layout, alive, key, plan, holders: [] }
+  spec search = Search { layout, alive, key, plan, holders: [], spares_crowded: false }
   proved require layout.is_consistent(alive), plan.limits.size == layout.levels.size + 2
   claim result == search.chosen(layout.levels.size + 1)
   claim layout.allows(alive, [], result)

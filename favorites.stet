@@ -13,6 +13,7 @@ pub spec data Search {
   key: u64,
   plan: Plan,
   holders: List<Size>,
+  spares_crowded: Bool,
 }
 
 // Returns the devices that the passes down to a depth choose, in order.
@@ -24,9 +25,16 @@ pub spec fn Search.chosen(self, depth: Int) -> [Size] {
   wanted = limit(@plan.wanted, depth)
   if before.size >= wanted { return before }
   pass = @pass(depth)
-  within_limits = pass.filled(kept(@layout, pass.limits, before, @holders))
+  within_limits = pass.filled(kept(@layout, pass.limits, @spared(before, depth), @holders))
   if within_limits.size >= wanted { return within_limits }
-  kept_crowded(@layout, @plan, within_limits, @holders, depth)
+  total = needed(@layout, @holders, depth, wanted)
+  kept_crowded(@layout, @plan, within_limits, @holders, depth, total)
+}
+
+// Returns what a pass has before it looks at the limits.
+pub spec fn Search.spared(self, before: [Size], depth: Int) -> [Size] {
+  if not @spares_crowded { return before }
+  kept_crowded(@layout, @plan, before, @holders, depth, limit(@plan.wanted, depth))
 }
 
 pub spec fn Search.pass(self, depth: Int) -> Pass {
@@ -51,12 +59,12 @@ pub spec fn kept_crowded(
   chosen: [Size],
   holders: [Size],
   depth: Int,
+  total: Int,
 ) -> [Size] {
   claim result.size >= chosen.size and every device in chosen { result.has(device) }
   claim every device in result { chosen.has(device) or holders.has(device) }
   claim if holders.is_empty() { result == chosen }
 
-  total = needed(layout, holders, depth, limit(plan.wanted, depth))
   order = in_turn(layout, plan, chosen, holders, depth)
   kept(layout, plans.loose_limits(layout.levels.size, depth, total), chosen, order)
 }
@@ -222,7 +230,8 @@ pub proof fn unchosen_device_is_ignored(before: Search, after: Search, depth: In
   unchosen_device_is_ignored(before, after, depth - 1, lost)
   earlier = before.chosen(depth - 1)
   if earlier.size >= limit(before.plan.wanted, depth) { return }
-  start = kept(before.layout, before.pass(depth).limits, earlier, before.holders)
+  start =
+    kept(before.layout, before.pass(depth).limits, before.spared(earlier, depth), before.holders)
   pass_ignores(before.pass(depth), after.pass(depth), start, lost)
 }
 

@@ -19,7 +19,10 @@ internal fn rank(devices: [Size], draining: [Bool], layout: Layout, key: u64) ->
   })
 }
 
-// Makes the same passes as a new placement does, but tries the working copies first in each.
+// Chooses devices within the rule's limits, if that costs the key no copies and no spread.
+//
+// If not, a pass may have replaced a crowded copy that a later one had to keep after all, so the
+// new copy gained nothing. A key that has enough copies starts again, and spares the crowded ones.
 internal fn choose(
   ranked: [Size],
   layout: Layout,
@@ -27,7 +30,22 @@ internal fn choose(
   key: u64,
   plan: Plan,
 ) -> List<Size> {
-  spec search = Search { layout, alive, key, plan, holders: ranked }
+  chosen = make_passes(ranked, layout, alive, key, plan, spares_crowded: false)
+  if ranked.size < plan.limits[0] or not crowding.is_crowded(chosen, layout, plan) { return chosen }
+  make_passes(ranked, layout, alive, key, plan, spares_crowded: true)
+}
+
+// Makes the same passes as a new placement does, but tries the working copies first in each. If it
+// spares crowded ones, it only makes a new copy for a domain that's wanted and that none is in.
+fn make_passes(
+  ranked: [Size],
+  layout: Layout,
+  alive: [Bool],
+  key: u64,
+  plan: Plan,
+  spares_crowded: Bool,
+) -> List<Size> {
+  spec search = Search { layout, alive, key, plan, holders: ranked, spares_crowded }
   proved require layout.is_consistent(alive), layout.are_different(ranked)
   proved require plan.limits.size == layout.levels.size + 2
   claim result == search.chosen(layout.levels.size + 1)
@@ -44,31 +62,50 @@ internal fn choose(
 
     wanted = plan.wanted[depth]
     if chosen.size >= wanted { continue }
+    if spares_crowded {
+      keep_crowded(edit chosen, ranked, layout, plan, depth, wanted)
+    }
+
     limits = plan.pass(depth)
     keep(edit chosen, ranked, layout, limits)
     descent.fill(edit chosen, layout, alive, key, limits)
-    if chosen.size < wanted { keep_crowded(edit chosen, ranked, layout, plan, depth) }
+    if chosen.size < wanted {
+      keep_crowded(edit chosen, ranked, layout, plan, depth, needed(ranked, layout, depth, wanted))
+    }
   }
 
   chosen
 }
 
-// Makes up for a pass that fell short. A crowded copy that has nowhere to go stays, if the key
-// would otherwise have too few copies, or lose some of the spread that it has and the rule wants.
-fn keep_crowded(edit chosen: List<Size>, devices: [Size], layout: Layout, plan: Plan, depth: Size) {
+// Returns how many copies a pass has to end with. A crowded copy that has nowhere to go stays, if
+// the key would otherwise have too few copies, or lose some of the spread that the rule wants.
+fn needed(devices: [Size], layout: Layout, depth: Size, wanted: Int) -> Int {
+  proved require 0 < depth <= layout.levels.size + 1
+  proved require every device in devices { device < layout.devices.size }
+  claim result == favorites.needed(layout, devices, depth, wanted)
+
+  if depth > layout.levels.size { return wanted }
+  var spread = List<Size>()
+  keep(edit spread, devices, layout, plans.loose_pass(layout.levels.size, depth, wanted))
+  spread.size
+}
+
+// Keeps copies in new domains at a depth, whatever the limits and least crowded first, up to a
+// total.
+fn keep_crowded(
+  edit chosen: List<Size>,
+  devices: [Size],
+  layout: Layout,
+  plan: Plan,
+  depth: Size,
+  total: Int,
+) {
   proved require 0 < depth <= layout.levels.size + 1, plan.limits.size == layout.levels.size + 2
   proved require every device in devices { device < layout.devices.size }
   claim if is_distinct(old chosen) { is_distinct(chosen) }
-  claim chosen == favorites.kept_crowded(layout, plan, old chosen, devices, depth)
+  claim chosen == favorites.kept_crowded(layout, plan, old chosen, devices, depth, total)
   claim if depth > layout.levels.size {
-    chosen.size >= plan.wanted[depth] or every device in devices { chosen.has(device) }
-  }
-
-  var total = plan.wanted[depth]
-  if depth <= layout.levels.size {
-    var spread = List<Size>()
-    keep(edit spread, devices, layout, plans.loose_pass(layout.levels.size, depth, total))
-    total = spread.size
+    chosen.size >= total or every device in devices { chosen.has(device) }
   }
 
   order = crowding.least_first(devices, chosen, layout, plan, depth)

@@ -289,7 +289,7 @@ proof fn names_lead_back(tree: Tree, devices: [Size], names: [Text]) {
 }
 
 spec fn Tree.search(self, key: u64, plan: Plan, holders: [Size]) -> Search {
-  Search { layout: @layout, alive: @alive, key, plan, holders }
+  Search { layout: @layout, alive: @alive, key, plan, holders, spares_crowded: false }
 }
 
 // The same devices make the same tree, or the same error, in whatever order they're declared.
