@@ -3,7 +3,7 @@
 // A new device is only chosen once it's sure to help, and is never dropped again. If it could be,
 // marking it as down might change a repair that doesn't use it.
 
-import ./crowding
+import ./crowding { Gains }
 import ./descent
 import ./layout { Layout }
 import ./plan { Limits, Plan }
@@ -43,13 +43,15 @@ fn moved(
   key: u64,
   plan: Plan,
 ) -> List<Size> {
-  var chosen = copy start
+  var chosen = copy start, gains = crowding.gains(start, layout, plan.wanted, plan.limits)
   for at in reverse 0..start.size {
     if not ranked.has(chosen[at]) { continue }
-    limits = limits_to_move(chosen, at, layout, plan) else continue
+    limits = limits_to_move(gains, at, plan) else continue
     var next = chosen[..at] + chosen[at + 1..]
     descent.fill(edit next, layout, alive, key, limits)
-    if next.size == chosen.size { chosen = next }
+    if next.size != chosen.size { continue }
+    chosen = next
+    gains = crowding.gains(chosen, layout, plan.wanted, plan.limits)
   }
 
   chosen
@@ -57,8 +59,7 @@ fn moved(
 
 // Returns the limits that a copy's replacement has to fit, or none if that copy isn't crowded.
 // Wherever the key would miss the old copy's domain, the new one needs a domain of its own.
-fn limits_to_move(chosen: [Size], at: Size, layout: Layout, plan: Plan) -> Limits? {
-  gains = crowding.gains(chosen, layout, plan.wanted, plan.limits)
+fn limits_to_move(gains: Gains, at: Size, plan: Plan) -> Limits? {
   if not gains.any(level => level[at] > 0) { return none }
   var limits = copy plan.limits
   for level, gain in gains {
