@@ -2,6 +2,8 @@
 
 import ./layout { Branch, Layout }
 import ./plan { Plan }
+import ./proofs/counting
+import ./proofs/removal
 
 // Orders the holders so that, however many of the first join the chosen devices, they go over the
 // plan's limits by as little as they can. Those that wouldn't add a domain at `depth` come last.
@@ -55,11 +57,19 @@ fn ahead_of(device: Size, queue: [Size], chosen: [Size], layout: Layout, depth: 
 
 fn domain_of(device: Size, layout: Layout, depth: Size) -> Branch {
   proved require device < layout.devices.size
+  claim if 0 < depth <= layout.levels.size {
+    result.first_device <= device < result.end_device <= layout.devices.size
+      and every other in 0..layout.devices.size {
+        (result.first_device <= other < result.end_device)
+          == (counting.domain(layout, other, depth) == counting.domain(layout, device, depth))
+      }
+  }
 
   var at = layout.leaf(device)
   for done in 0..layout.levels.size + 1 - depth {
     invariant at < layout.branches.size
       and layout.branches[at].depth + done == layout.levels.size + 1
+    invariant layout.branches[at].first_device <= device < layout.branches[at].end_device
 
     at = layout.branches[at].parent
   }
@@ -67,9 +77,25 @@ fn domain_of(device: Size, layout: Layout, depth: Size) -> Branch {
   layout.branches[at]
 }
 
+fn first_in_domain(device: Size, layout: Layout, depth: Size) -> Size {
+  proved require device < layout.devices.size, 0 < depth <= layout.levels.size
+  spec place = counting.domain(layout, device, depth)
+  claim counting.domain(layout, result, depth) == place
+  claim every other in 0..result { counting.domain(layout, other, depth) != place }
+
+  domain_of(device, layout, depth).first_device
+}
+
 // Says whether any domain has more of these devices than the plan allows.
 internal fn is_crowded(devices: [Size], layout: Layout, plan: Plan) -> Bool {
+  proved require layout.are_different(devices), plan.limits.size == layout.levels.size + 2
+  claim result == not counting.is_within(layout, plan.limits, devices)
+
+  proof counting.different_devices_are_apart(layout, devices)
+  proof pigeonhole_in_range(devices, device => device, 0, layout.devices.size)
   for depth in 1..layout.levels.size + 1 {
+    invariant every done in 1..depth { counting.at_most(layout, devices, done, plan.limits[done]) }
+
     limit = plan.limits[depth]
     if devices.size > limit and gains_at(devices, layout, depth, 0, limit).any(gain => gain > 0) {
       return true
@@ -85,15 +111,46 @@ internal fn is_crowded(devices: [Size], layout: Layout, plan: Plan) -> Bool {
 pub type Gains = List<List<Int>>
 
 internal fn gains(held: [Size], layout: Layout, wanted: [Int], limits: [Int]) -> Gains {
+  proved require layout.are_different(held)
+  proved require held.size <= layout.devices.size
+  proved require wanted.size == layout.levels.size + 2, limits.size == wanted.size
+  proved require every most in limits { most >= 1 }
+  claim removal.are_gains(result, layout, held, wanted, limits)
+
   List.filled_by(layout.levels.size, level => {
     gains_at(held, layout, level + 1, wanted[level + 1], limits[level + 1])
   })
 }
 
 fn gains_at(held: [Size], layout: Layout, depth: Size, wanted: Int, limit: Int) -> List<Int> {
-  domains = held.map(device => domain_of(device, layout, depth).first_device)
+  proved require layout.are_different(held), 0 < depth <= layout.levels.size, limit >= 1
+  proved require held.size <= layout.devices.size
+  claim result.size == held.size
+  claim every at, device in held {
+    result[at] == removal.gain(layout, held, depth, wanted, limit, device)
+  }
+
+  domains = held.map(device => first_in_domain(device, layout, depth))
+  prove every i in 0..held.size {
+    every j in 0..held.size {
+      (domains[i] == domains[j])
+        == (counting.domain(layout, held[i], depth) == counting.domain(layout, held[j], depth))
+    }
+  }
+
   var counts = Map<Size, Int>()
-  for domain in domains { counts.increment(domain) }
+  for done, domain in domains {
+    invariant counts.size == counting.spread(layout, held[..done], depth) and counts.size <= done
+    invariant every at, device in held {
+      (counts.get(domains[at]) else 0) == counting.beside(layout, held[..done], depth, device)
+    }
+
+    invariant every _, count in counts { 0 < count <= done }
+
+    // With `increment`, the prover can't tell that the Map has room.
+    counts[domain] = (counts.get(domain) else 0) + 1
+  }
+
   domains.map(domain => {
     count = counts[domain]
     if count == 1 and counts.size <= wanted { -1 } else { max(count - limit, 0) }

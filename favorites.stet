@@ -45,6 +45,7 @@ pub spec fn Search.pass(self, depth: Int) -> Pass {
 pub spec fn kept(layout: Layout, limits: [Int], chosen: [Size], holders: [Size]) -> [Size] {
   claim result.size >= chosen.size and every device in chosen { result.has(device) }
   claim every device in result { chosen.has(device) or holders.has(device) }
+  claim if chosen.size >= limit(limits, 0) { result == chosen }
 
   last = holders.last() else return chosen
   before = kept(layout, limits, chosen, holders[..holders.size - 1])
@@ -235,7 +236,7 @@ pub proof fn unchosen_device_is_ignored(before: Search, after: Search, depth: In
   pass_ignores(before.pass(depth), after.pass(depth), start, lost)
 }
 
-proof fn pass_ignores(before: Pass, after: Pass, chosen: [Size], lost: Size) {
+pub proof fn pass_ignores(before: Pass, after: Pass, chosen: [Size], lost: Size) {
   require identical(after, Pass { ..before, alive: after.alive })
   require loses_only(before.layout, before.alive, after.alive, lost),
     not before.filled(chosen).has(lost)

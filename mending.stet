@@ -5,6 +5,7 @@ import ./descent
 import ./favorites { Search }
 import ./layout { Layout, is_distinct }
 import ./plan as plans { Plan }
+import ./proofs/passes
 import ./race
 
 // Puts devices in the key's own order, so that a stand-in is the copy to go once the original is
@@ -30,6 +31,13 @@ internal fn choose(
   key: u64,
   plan: Plan,
 ) -> List<Size> {
+  spec search = Search { layout, alive, key, plan, holders: ranked, spares_crowded: false }
+  proved require layout.is_consistent(alive), layout.are_different(ranked)
+  proved require plan.limits.size == layout.levels.size + 2
+  claim result == passes.decided(search).chosen(layout.levels.size + 1)
+  claim layout.allows(alive, ranked, result)
+  claim result.size >= plan.limits[0] or every device in ranked { result.has(device) }
+
   chosen = make_passes(ranked, layout, alive, key, plan, spares_crowded: false)
   if ranked.size < plan.limits[0] or not crowding.is_crowded(chosen, layout, plan) { return chosen }
   make_passes(ranked, layout, alive, key, plan, spares_crowded: true)

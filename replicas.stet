@@ -321,19 +321,24 @@ pub fn Tree.repair(self, key: [u8], holders: [Text], rule: Rule) -> Repair
   // Without this step, an importer's proof takes a long search.
   proof mending.order_keeps_different(@layout, working, ranked)
   passed = mending.choose(ranked, @layout, @alive, hash, plan)
+  spec search = passes.decided(@search(hash, plan, ranked))
+  proof passes.answer_has_no_extra(search)
   chosen = settling.settled(passed, ranked, @draining, @layout, @alive, hash, plan)
+
+  prove every name: Text {
+    if @is_among(name, chosen) { holders.has(name) or @takes_copies(name) }
+  }
 
   // This is why the repair is safe.
   prove chosen.size >= rule.copies or every device in working { chosen.has(device) }
   repair = @repair_between(working, chosen, rule)
-  spec search = @search(hash, plan, ranked)
   spec after = @up_among(repair.after.devices())
+  proof passes.order_keeps_answer(search, rule, chosen, after)
   proof answer_is_best(self, hash, plan, ranked, [], rule, after)
   proof answer_is_best(self, hash, plan, ranked, holders, rule, after)
   proof passes.answer_matches_holders(search, rule, after, working)
-  proof passes.answer_has_no_extra(search, rule, chosen)
   prove if rule.is_met(@copies_on(holders), @layout.levels) { repair.steps.is_empty() } by {
-    passes.good_holders_are_the_answer(search, rule, chosen, working)
+    passes.good_holders_are_the_answer(search, rule, passed, working)
   }
 
   repair

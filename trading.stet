@@ -4,6 +4,8 @@
 import ./crowding { Gains }
 import ./layout { Layout }
 import ./plan { Plan }
+import ./proofs/counting
+import ./proofs/removal { distance, without }
 
 type Verdict = better | same | worse
 
@@ -15,6 +17,14 @@ internal fn traded(
   layout: Layout,
   plan: Plan,
 ) -> List<Size> {
+  proved require layout.are_different(start), counting.exist(layout, ranked)
+  proved require draining.size == layout.devices.size, plan.limits.size == layout.levels.size + 2
+  claim never panics
+  claim swaps_only_holders(layout, ranked, start, result)
+  claim removal.is_no_worse(layout, plan, result, start)
+  claim if every device in ranked { start.has(device) } { result == start }
+
+  proof pigeonhole_in_range(start, device => device, 0, layout.devices.size)
   is_crowded = crowding.is_crowded(start, layout, plan)
   var chosen = copy start
   if not is_crowded and not chosen.any(device => draining[device]) { return chosen }
@@ -22,12 +32,37 @@ internal fn traded(
   // Spread that the rule doesn't ask for only counts if the key has to be crowded.
   widest = if is_crowded { List.filled(plan.wanted.size, plan.limits[0]) } else { plan.wanted }
   loop {
+    invariant swaps_only_holders(layout, ranked, start, chosen)
+    invariant removal.is_no_worse(layout, plan, chosen, start)
+    invariant if every device in ranked { start.has(device) } { chosen == start }
+    decreases (
+      distance(layout, chosen, plan.wanted, plan.limits, layout.levels.size),
+      distance(layout, chosen, widest, plan.limits, layout.levels.size),
+      chosen.count(device => draining.get(device) else false),
+    )
+
+    spec before = chosen
     var has_traded = false
     for device in ranked {
+      invariant swaps_only_holders(layout, ranked, start, chosen)
+      invariant removal.is_no_worse(layout, plan, chosen, start)
+      invariant if every holder in ranked { start.has(holder) } {
+        chosen == start and not has_traded
+      }
+
+      invariant if has_traded {
+        is_progress(layout, plan, widest, draining, chosen, before)
+      } else {
+        chosen == before
+      }
+
       if chosen.has(device) { continue }
       var held = chosen + [device]
       at = better_to_remove(held, ranked, draining, layout, plan, widest) else continue
+      prove without(held, chosen.size) == chosen
+      spec next = without(held, at)
       _ = held.remove(at)
+      prove held == next
       (chosen, has_traded) = (held, true)
     }
 
@@ -45,11 +80,30 @@ fn better_to_remove(
   plan: Plan,
   widest: [Int],
 ) -> Size? {
+  proved require layout.are_different(held), held.size > 0, draining.size == layout.devices.size
+  proved require plan.limits.size == layout.levels.size + 2, widest.size == plan.limits.size
+  claim if result is some(at) {
+    (after, before) = (without(held, at), without(held, held.size - 1))
+    at < held.size
+      and ranked.has(held[at])
+      and removal.is_no_worse(layout, plan, after, before)
+      and is_progress(layout, plan, widest, draining, after, before)
+  }
+
+  proof pigeonhole_in_range(held, device => device, 0, layout.devices.size)
   last = held.size - 1
   for_rule = crowding.gains(held, layout, plan.wanted, plan.limits)
   for_spread = crowding.gains(held, layout, widest, plan.limits)
   var found: Size? = none, found_rank = -1
   for at, device in held {
+    invariant if found is some(best) {
+      (after, before) = (without(held, best), without(held, last))
+      best < held.size
+        and ranked.has(held[best])
+        and removal.is_no_worse(layout, plan, after, before)
+        and is_progress(layout, plan, widest, draining, after, before)
+    }
+
     is_better = match (compare(for_rule, at, last), compare(for_spread, at, last)) {
       (:better, _) | (:same, :better) => true
       (:same, :same) => draining[device] and not draining[held[last]]
@@ -57,6 +111,7 @@ fn better_to_remove(
     }
 
     if is_better and ranked.find(device) is some(rank) and rank > found_rank {
+      proof better_is_progress(layout, plan, widest, draining, held, for_rule, for_spread, at)
       (found, found_rank) = (at, rank)
     }
   }
@@ -66,6 +121,76 @@ fn better_to_remove(
 
 // Compares removing one copy with removing a rival. It's worse if it gains less at any level.
 fn compare(gains: Gains, at: Size, rival: Size) -> Verdict {
+  proved require every level in gains { at < level.size and rival < level.size }
+
   if gains.any(level => level[at] < level[rival]) { return :worse }
   if gains.any(level => level[at] > level[rival]) { :better } else { :same }
+}
+
+// The claims are written in terms of these definitions.
+
+// Says whether the later devices are all different, and only holders have come or gone.
+pub spec fn swaps_only_holders(
+  layout: Layout,
+  holders: [Size],
+  before: [Size],
+  after: [Size],
+) -> Bool {
+  layout.are_different(after) and every device: Size {
+    holders.has(device) or after.has(device) == before.has(device)
+  }
+}
+
+spec fn is_progress(
+  layout: Layout,
+  plan: Plan,
+  widest: [Int],
+  draining: [Bool],
+  after: [Size],
+  before: [Size],
+) -> Bool {
+  depth = layout.levels.size
+  for_rule = distance(layout, before, plan.wanted, plan.limits, depth)
+    - distance(layout, after, plan.wanted, plan.limits, depth)
+  for_spread = distance(layout, before, widest, plan.limits, depth)
+    - distance(layout, after, widest, plan.limits, depth)
+  for_draining = before.count(device => draining.get(device) else false)
+    - after.count(device => draining.get(device) else false)
+  for_rule > 0 or (for_rule == 0 and (for_spread > 0 or (for_spread == 0 and for_draining > 0)))
+}
+
+proof fn better_is_progress(
+  layout: Layout,
+  plan: Plan,
+  widest: [Int],
+  draining: [Bool],
+  held: [Size],
+  for_rule: [List<Int>],
+  for_spread: [List<Int>],
+  at: Size,
+) {
+  spec last = held.size - 1
+
+  require at < held.size, layout.are_different(held), draining.size == layout.devices.size
+  require plan.limits.size == layout.levels.size + 2
+  require removal.are_gains(for_rule, layout, held, plan.wanted, plan.limits)
+  require removal.are_gains(for_spread, layout, held, widest, plan.limits)
+  require every row in for_rule { row[at] >= row[last] }
+  require (any row in for_rule { row[at] > row[last] })
+    or ((every row in for_spread { row[at] >= row[last] })
+      and ((any row in for_spread { row[at] > row[last] })
+        or (draining[held[at]] and not draining[held[last]])))
+
+  claim removal.is_no_worse(layout, plan, without(held, at), without(held, last))
+  claim is_progress(layout, plan, widest, draining, without(held, at), without(held, last))
+
+  removal.more_gain_is_no_worse(layout, plan, held, for_rule, at, last)
+  removal.more_gain_is_closer(
+    layout, held, plan.wanted, plan.limits, for_rule, at, last, layout.levels.size,
+  )
+  if every row in for_spread { row[at] >= row[last] } {
+    removal.more_gain_is_closer(
+      layout, held, widest, plan.limits, for_spread, at, last, layout.levels.size,
+    )
+  }
 }

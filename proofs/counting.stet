@@ -234,6 +234,14 @@ pub proof fn different_devices_are_all_first(layout: Layout, devices: [Size]) {
   prove every device in earlier { domain(layout, device, depth) != domain(layout, last, depth) }
 }
 
+pub proof fn different_devices_are_apart(layout: Layout, devices: [Size]) {
+  require exist(layout, devices), layouts.is_distinct(devices)
+  claim at_most(layout, devices, layout.levels.size + 1, 1)
+
+  different_devices_are_all_first(layout, devices)
+  firsts_are_apart(layout, devices, layout.levels.size + 1)
+}
+
 // Returns devices as the rules see them.
 pub spec fn declared(layout: Layout, devices: [Size]) -> [layouts.Device] {
   devices.map(at => layout.devices.get(at) else layouts.Device { path: [], name: "" })

@@ -5,6 +5,7 @@ import ../layout { Layout }
 import ../plan { Plan, loose_limits }
 import ../rules { Rule }
 import ./counting { at_most, beside, declared, exist, firsts, is_within, leaf, spread }
+import ./removal
 
 pub spec fn is_valid(search: Search) -> Bool {
   search.plan.limits.size == search.layout.levels.size + 2
@@ -13,6 +14,19 @@ pub spec fn is_valid(search: Search) -> Bool {
 
 pub spec fn may_choose(search: Search, devices: [Size]) -> Bool {
   search.layout.allows(search.alive, search.holders, devices)
+}
+
+// Returns the search whose answer a repair uses, given the one that doesn't spare crowded copies.
+pub spec fn decided(search: Search) -> Search {
+  Search {
+    ..search,
+    spares_crowded: search.holders.size >= search.plan.limits[0] and ends_crowded(search),
+  }
+}
+
+spec fn ends_crowded(search: Search) -> Bool {
+  chosen = Search { ..search, spares_crowded: false }.chosen(search.layout.levels.size + 1)
+  not is_within(search.layout, search.plan.limits, chosen)
 }
 
 // Says whether a list adds to an earlier one without taking any count over its limit.
@@ -59,14 +73,18 @@ proof fn keeping_respects_limits(layout: Layout, limits: [Int], chosen: [Size], 
   }
 }
 
-// Returns what a pass has chosen before it turns to any crowded copies.
+spec fn before_pass(search: Search, depth: Int) -> [Size] {
+  search.spared(search.chosen(depth - 1), depth)
+}
+
+// Returns what a pass has chosen before it makes up for falling short.
 spec fn after_pass(search: Search, depth: Int) -> [Size] {
   pass = search.pass(depth)
-  pass.filled(kept(search.layout, pass.limits, search.chosen(depth - 1), search.holders))
+  pass.filled(kept(search.layout, pass.limits, before_pass(search, depth), search.holders))
 }
 
 proof fn pass_respects_limits(search: Search, depth: Int) {
-  spec before = search.chosen(depth - 1)
+  spec before = before_pass(search, depth)
   spec limits = search.pass(depth).limits
 
   require is_valid(search), exist(search.layout, before)
@@ -90,8 +108,11 @@ proof fn chosen_are_one_each(search: Search, depth: Int) {
   if depth == 0 { return }
   chosen_are_one_each(search, depth - 1)
   counting.narrower_holds_no_more(layout, search.chosen(depth - 1), depth - 1, depth, 1)
-  pass_respects_limits(search, depth)
   wanted = search.plan.wanted[depth]
+  earlier = search.chosen(depth - 1)
+  spared = in_turn(layout, search.plan, earlier, search.holders, depth)
+  keeping_respects_limits(layout, loose_limits(layout.levels.size, depth, wanted), earlier, spared)
+  pass_respects_limits(search, depth)
   keeping_respects_limits(
     layout,
     loose_limits(layout.levels.size, depth, wanted),
@@ -227,10 +248,10 @@ proof fn pass_matches_rival(search: Search, rival: [Size], depth: Int) {
   pass_respects_limits(search, depth)
 
   // A rival's draining devices are among the holders, which have had their turn by now.
-  keeping_leaves_no_room(search.layout, pass.limits, search.chosen(depth - 1), search.holders)
+  keeping_leaves_no_room(search.layout, pass.limits, before_pass(search, depth), search.holders)
   filling_leaves_no_room(
     pass,
-    kept(search.layout, pass.limits, search.chosen(depth - 1), search.holders),
+    kept(search.layout, pass.limits, before_pass(search, depth), search.holders),
     rival,
   )
   no_room_means_no_better(search.layout, pass.limits, after_pass(search, depth), rival, depth)
@@ -259,6 +280,7 @@ proof fn pass_matches_holders(search: Search, depth: Size) {
   claim search.chosen(depth).size >= reach(search, search.holders, depth)
 
   (layout, holders, wanted) = (search.layout, search.holders, search.plan.wanted[depth])
+  chosen_are_one_each(search, depth - 1)
   pass_respects_limits(search, depth)
   loose_pass_matches_holders(layout, [], holders, depth, wanted)
   total = favorites.needed(layout, holders, depth, wanted)
@@ -276,10 +298,37 @@ spec fn meets_plan(search: Search, devices: [Size]) -> Bool {
   }
 }
 
-// Only a repair keeps crowded copies, and only if no devices meet the plan.
+// Says whether these devices keep the limits, and have the copies and spread that a repair needs.
+spec fn is_enough(search: Search, devices: [Size]) -> Bool {
+  is_rival(search, devices) and every depth in 1..search.layout.levels.size + 2 {
+    wanted = limit(search.plan.wanted, depth)
+    reach(search, devices, depth) >= favorites.needed(search.layout, search.holders, depth, wanted)
+  }
+}
+
+proof fn holders_have_what_is_needed(search: Search, depth: Size) {
+  spec layout = search.layout
+  spec wanted = limit(search.plan.wanted, depth)
+
+  require is_valid(search), 0 < depth <= layout.levels.size
+
+  claim favorites.needed(layout, search.holders, depth, wanted)
+    <= reach(search, search.holders, depth)
+
+  limits = loose_limits(layout.levels.size, depth, wanted)
+  keeping_respects_limits(layout, limits, [], search.holders)
+  counting.one_each_shows_spread(
+    layout,
+    kept(layout, limits, [], search.holders),
+    search.holders,
+    depth,
+  )
+}
+
+// Only a repair keeps crowded copies, and only if no devices within the limits are enough.
 proof fn chosen_are_within(search: Search, rival: [Size], depth: Int) {
-  require is_valid(search), 0 <= depth <= search.layout.levels.size + 1
-  require search.holders.is_empty() or meets_plan(search, rival)
+  require is_valid(search), not search.spares_crowded, 0 <= depth <= search.layout.levels.size + 1
+  require search.holders.is_empty() or is_enough(search, rival)
   decreases depth
   claim is_within(search.layout, search.plan.limits, search.chosen(depth))
 
@@ -287,12 +336,83 @@ proof fn chosen_are_within(search: Search, rival: [Size], depth: Int) {
   chosen_are_within(search, rival, depth - 1)
   chosen_are_one_each(search, depth - 1)
   pass_respects_limits(search, depth)
-  if meets_plan(search, rival) { pass_matches_rival(search, rival, depth) }
+  if is_enough(search, rival) { pass_matches_rival(search, rival, depth) }
+}
+
+proof fn meeting_plan_is_enough(search: Search, devices: [Size]) {
+  require is_valid(search), meets_plan(search, devices)
+  claim is_enough(search, devices)
+  claim not ends_crowded(search)
+
+  prove every depth in 1..search.layout.levels.size + 1 {
+    favorites.needed(search.layout, search.holders, depth, search.plan.wanted[depth])
+      <= search.plan.wanted[depth]
+  } by {
+    holders_have_what_is_needed(search, depth)
+  }
+
+  chosen_are_within(
+    Search { ..search, spares_crowded: false },
+    devices,
+    search.layout.levels.size + 1,
+  )
+}
+
+proof fn passes_add_up(search: Search, depth: Size) {
+  spec last = search.layout.levels.size + 1
+
+  require is_valid(search), 0 < depth <= last
+
+  claim spread(search.layout, search.chosen(last), depth) >= search.chosen(depth).size
+
+  chosen_are_one_each(search, last)
+  chosen_are_one_each(search, depth)
+  chosen_stay_chosen(search, depth, last)
+  counting.one_each_shows_spread(search.layout, search.chosen(depth), search.chosen(last), depth)
+}
+
+// Losing a device that a repair doesn't choose can't change whether it spares crowded copies. If
+// the key could keep the limits without that device, then it could with it too.
+pub proof fn unchosen_device_is_ignored(before: Search, after: Search, lost: Size) {
+  spec layout = before.layout
+  spec last = layout.levels.size + 1
+
+  require is_valid(before),
+    not before.spares_crowded,
+    identical(after, Search { ..before, alive: after.alive })
+  require favorites.loses_only(layout, before.alive, after.alive, lost)
+  require not decided(before).chosen(last).has(lost), may_choose(after, decided(after).chosen(last))
+
+  claim decided(after).chosen(last) == decided(before).chosen(last)
+
+  if not decided(before).spares_crowded {
+    favorites.unchosen_device_is_ignored(before, after, last, lost)
+    return
+  }
+
+  if not ends_crowded(after) {
+    rival = after.chosen(last)
+    prove is_rival(before, rival)
+    counting.different_devices_are_all_first(layout, before.holders)
+    prove every depth in 1..last + 1 {
+      reach(before, rival, depth)
+        >= favorites.needed(layout, before.holders, depth, limit(before.plan.wanted, depth))
+    } by {
+      passes_add_up(after, depth)
+      pass_matches_holders(after, depth)
+      if depth < last { holders_have_what_is_needed(before, depth) }
+    }
+
+    chosen_are_within(before, rival, last)
+  }
+
+  favorites.unchosen_device_is_ignored(decided(before), decided(after), last, lost)
 }
 
 // If the key's copies meet the plan, they're enough for every pass.
 proof fn good_holders_are_enough(search: Search, depth: Int) {
   require is_valid(search),
+    not search.spares_crowded,
     meets_plan(search, search.holders),
     0 <= depth <= search.layout.levels.size + 1
   decreases depth
@@ -311,12 +431,37 @@ proof fn good_holders_are_enough(search: Search, depth: Int) {
   )
 }
 
-// The rest puts all this in the rule's terms, for a search's devices in any order.
+// The rest puts all this in the rule's terms, for any devices that are no worse than a search's.
 
 pub spec fn is_answer(search: Search, rule: Rule, devices: [Size]) -> Bool {
   is_valid(search)
     and search.plan.is_for(rule, search.layout.levels)
-    and is_permutation(devices, search.chosen(search.layout.levels.size + 1))
+    and (not search.spares_crowded or ends_crowded(search))
+    and exist(search.layout, devices)
+    and removal.is_no_worse(
+      search.layout,
+      search.plan,
+      devices,
+      search.chosen(search.layout.levels.size + 1),
+    )
+}
+
+pub proof fn order_keeps_answer(search: Search, rule: Rule, devices: [Size], shuffled: [Size]) {
+  spec layout = search.layout
+
+  require is_answer(search, rule, devices), is_permutation(shuffled, devices)
+
+  claim is_answer(search, rule, shuffled)
+
+  prove every depth in 1..layout.levels.size + 1 {
+    spread(layout, shuffled, depth) >= spread(layout, devices, depth)
+  } by {
+    counting.spread_only_grows(layout, devices, shuffled, depth)
+  }
+
+  if is_within(layout, search.plan.limits, devices) {
+    order_keeps_within(layout, search.plan.limits, devices, shuffled)
+  }
 }
 
 proof fn order_keeps_within(layout: Layout, limits: [Int], devices: [Size], shuffled: [Size]) {
@@ -391,9 +536,7 @@ proof fn reach_makes_as_close(search: Search, rule: Rule, devices: [Size], rival
     rules.domain_count(declared(layout, devices), depth)
       >= min(search.plan.wanted[depth], rules.domain_count(declared(layout, rival), depth))
   } by {
-    chosen_are_one_each(search, depth)
-    chosen_stay_chosen(search, depth, last)
-    counting.one_each_shows_spread(layout, search.chosen(depth), devices, depth)
+    passes_add_up(search, depth)
     counting.spread_means_the_same(layout, devices, depth)
   }
 }
@@ -402,20 +545,25 @@ pub proof fn answer_keeps_limits(search: Search, rule: Rule, devices: [Size], ri
   spec layout = search.layout
 
   require is_answer(search, rule, devices), may_choose(search, rival)
-  require search.holders.is_empty() or rule.is_met(declared(layout, rival), layout.levels)
+  require (search.holders.is_empty() and not search.spares_crowded)
+    or rule.is_met(declared(layout, rival), layout.levels)
 
   claim rule.keeps_limits(declared(layout, devices), layout.levels)
 
   last = layout.levels.size + 1
-  if not search.holders.is_empty() { meeting_rule_meets_plan(search, rule, rival) }
+  if rule.is_met(declared(layout, rival), layout.levels) {
+    meeting_rule_meets_plan(search, rule, rival)
+    meeting_plan_is_enough(search, rival)
+  }
+
   chosen_are_one_each(search, last)
   chosen_are_within(search, rival, last)
   within_keeps_limits(layout, search.plan, rule, devices)
 }
 
-pub proof fn answer_has_no_extra(search: Search, rule: Rule, devices: [Size]) {
-  require is_answer(search, rule, devices)
-  claim devices.size <= rule.copies
+pub proof fn answer_has_no_extra(search: Search) {
+  require is_valid(search)
+  claim search.chosen(search.layout.levels.size + 1).size <= search.plan.limits[0]
 
   chosen_are_one_each(search, search.layout.levels.size + 1)
 }
@@ -479,10 +627,13 @@ pub proof fn good_holders_are_the_answer(
   require is_answer(search, rule, devices), is_permutation(search.holders, holders)
   require layout.are_different(holders), layout.are_different(devices)
   require rule.is_met(declared(layout, holders), layout.levels)
+  require devices == search.chosen(layout.levels.size + 1)
 
   claim every device: Size { devices.has(device) == holders.has(device) }
+  claim is_within(layout, search.plan.limits, devices)
 
   meeting_rule_meets_plan(search, rule, holders)
+  meeting_plan_is_enough(search, holders)
   order_keeps_within(layout, search.plan.limits, holders, search.holders)
   prove every depth in 1..layout.levels.size + 2 {
     spread(layout, search.holders, depth) >= spread(layout, holders, depth)

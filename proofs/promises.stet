@@ -33,7 +33,7 @@ fn place_with_and_without(
   if not before.devices().has(name) {
     (hash, plan) = (race.hash_key(key), Plan.new(rule, tree.layout.levels))
     chosen = descent.choose(tree.layout, tree.alive, hash, plan)
-    proof unchosen_device_is_ignored(tree, later, name, hash, plan, [])
+    proof unchosen_device_is_ignored(tree, later, name, hash, plan)
     prove descent.choose(later.layout, later.alive, hash, plan) == chosen
     proof unplaced_device_is_ignored(tree, later, name, chosen, rule)
   }
@@ -61,13 +61,18 @@ fn repair_before_and_after(
     (hash, plan) = (race.hash_key(key), Plan.new(rule, tree.layout.levels))
     proof unnamed_device_is_ignored(tree, later, name, holders)
     ranked = mending.rank(tree.working(holders), tree.draining, tree.layout, hash)
-    chosen = mending.choose(ranked, tree.layout, tree.alive, hash, plan)
-    proof repair_is_of_the_chosen(tree, key, holders, rule, plan, chosen)
+    passed = mending.choose(ranked, tree.layout, tree.alive, hash, plan)
+    proof passes.answer_has_no_extra(passes.decided(tree.search(hash, plan, ranked)))
+    chosen = settling.settled(passed, ranked, tree.draining, tree.layout, tree.alive, hash, plan)
+    proof repair_is_of_the_chosen(tree, key, holders, rule, plan, passed, chosen)
     prove not before.after.devices().has(name)
     prove not tree.is_among(name, chosen)
-    proof unchosen_device_is_ignored(tree, later, name, hash, plan, ranked)
-    prove mending.choose(ranked, later.layout, later.alive, hash, plan) == chosen
-    proof repair_is_of_the_chosen(later, key, holders, rule, plan, chosen)
+    passed_later = mending.choose(ranked, later.layout, later.alive, hash, plan)
+    proof unsettled_device_is_ignored(tree, later, name, hash, plan, ranked)
+    prove passed_later == passed
+    prove settling.settled(passed, ranked, later.draining, later.layout, later.alive, hash, plan)
+      == chosen
+    proof repair_is_of_the_chosen(later, key, holders, rule, plan, passed, chosen)
     proof unused_device_is_ignored(tree, later, name, tree.working(holders), chosen, rule)
   }
 
@@ -143,7 +148,7 @@ proof fn answer_is_best(
   rule: Rule,
   devices: [Size],
 ) {
-  spec search = tree.search(key, plan, ranked)
+  spec search = passes.decided(tree.search(key, plan, ranked))
   spec copies = counting.declared(tree.layout, devices)
   spec levels = tree.layout.levels
 
@@ -183,6 +188,7 @@ proof fn repair_is_of_the_chosen(
   holders: [Text],
   rule: Rule,
   plan: Plan,
+  passed: [Size],
   chosen: [Size],
 ) {
   spec hash = race.hash_key(key)
@@ -191,14 +197,36 @@ proof fn repair_is_of_the_chosen(
 
   require max(key.size, holders.size) <= 1 << 48
   require Plan.new(rule, tree.layout.levels) returns made and identical(made, plan)
-  require chosen == mending.choose(ranked, tree.layout, tree.alive, hash, plan), tree.are_up(chosen)
+  require passed == mending.choose(ranked, tree.layout, tree.alive, hash, plan)
+  require passed.size <= plan.limits[0], tree.are_up(chosen)
+  require chosen
+    == settling.settled(passed, ranked, tree.draining, tree.layout, tree.alive, hash, plan)
 
   claim if tree.repair(key, holders, rule) returns repair {
     tree.repair_between(working, chosen, rule) returns same and identical(same, repair)
   }
 }
 
-proof fn unchosen_device_is_ignored(
+proof fn unchosen_device_is_ignored(tree: Tree, later: Tree, name: Text, key: u64, plan: Plan) {
+  spec last = tree.layout.levels.size + 1
+  spec chosen = tree.search(key, plan, []).chosen(last)
+
+  require later.differs_only_at(name, tree), tree.has(name), not later.takes_copies(name)
+  require not tree.is_among(name, chosen)
+
+  claim later.search(key, plan, []).chosen(last) == chosen
+
+  lost = tree.layout.positions.get(name) else return
+  only_one_leaf_differs(tree, later, name, lost)
+  favorites.unchosen_device_is_ignored(
+    tree.search(key, plan, []),
+    later.search(key, plan, []),
+    last,
+    lost,
+  )
+}
+
+proof fn unsettled_device_is_ignored(
   tree: Tree,
   later: Tree,
   name: Text,
@@ -206,32 +234,45 @@ proof fn unchosen_device_is_ignored(
   plan: Plan,
   holders: [Size],
 ) {
-  spec layout = tree.layout
-  spec last = layout.levels.size + 1
-  spec chosen = tree.search(key, plan, holders).chosen(last)
+  spec last = tree.layout.levels.size + 1
+  spec before = tree.search(key, plan, holders)
+  spec after = later.search(key, plan, holders)
 
   require later.differs_only_at(name, tree), tree.has(name), not later.takes_copies(name)
-  require not tree.is_among(name, chosen)
+  require later.draining == tree.draining, passes.is_valid(before)
+  require not tree.is_among(name, holders),
+    not tree.is_among(name, tree.repaired(key, plan, holders))
+  require passes.may_choose(after, passes.decided(after).chosen(last))
 
-  claim later.search(key, plan, holders).chosen(last) == chosen
+  claim passes.decided(after).chosen(last) == passes.decided(before).chosen(last)
+  claim later.repaired(key, plan, holders) == tree.repaired(key, plan, holders)
 
-  lost = layout.positions.get(name) else return
+  lost = tree.layout.positions.get(name) else return
+  only_one_leaf_differs(tree, later, name, lost)
+  passes.unchosen_device_is_ignored(before, after, lost)
+  settling.unused_device_is_ignored(
+    settling.Settling { search: before, draining: tree.draining },
+    settling.Settling { search: after, draining: later.draining },
+    passes.decided(before).chosen(last),
+    lost,
+  )
+}
+
+proof fn only_one_leaf_differs(tree: Tree, later: Tree, name: Text, lost: Size) {
+  spec layout = tree.layout
+
+  require later.differs_only_at(name, tree), not later.takes_copies(name)
+  require layout.positions.get(name) == lost
+
+  claim favorites.loses_only(layout, tree.alive, later.alive, lost)
+
   first_leaf = layout.leaf(0)
-
-  // Only the lost device's leaf differs.
   prove every leaf in first_leaf..tree.alive.size {
     later.alive[leaf] == (tree.alive[leaf] and leaf != first_leaf + lost)
   } by {
     // This step names each leaf's device, which the prover is slow to do by itself.
     prove layout.leaf(leaf - first_leaf) == leaf
   }
-
-  favorites.unchosen_device_is_ignored(
-    tree.search(key, plan, holders),
-    later.search(key, plan, holders),
-    last,
-    lost,
-  )
 }
 
 proof fn unplaced_device_is_ignored(
@@ -290,6 +331,13 @@ proof fn names_lead_back(tree: Tree, devices: [Size], names: [Text]) {
 
 spec fn Tree.search(self, key: u64, plan: Plan, holders: [Size]) -> Search {
   Search { layout: @layout, alive: @alive, key, plan, holders, spares_crowded: false }
+}
+
+// Returns the devices that a repair ends on.
+spec fn Tree.repaired(self, key: u64, plan: Plan, holders: [Size]) -> [Size] {
+  search = @search(key, plan, holders)
+  passed = passes.decided(search).chosen(@layout.levels.size + 1)
+  settling.Settling { search, draining: @draining }.settled(passed)
 }
 
 // The same devices make the same tree, or the same error, in whatever order they're declared.

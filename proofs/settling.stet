@@ -1,0 +1,210 @@
+// The loops that settle a repair, as definitions that let a proof compare two runs.
+part of settling
+
+pub spec data Settling { search: Search, draining: List<Bool> }
+
+pub spec fn Settling.settled(self, start: [Size]) -> [Size] {
+  claim keeps_new_devices(@search.holders, start, result)
+
+  chosen = @traded(start)
+  limits = @search.plan.limits
+  if chosen.size < limits[0] or counting.is_within(@search.layout, limits, chosen) { return chosen }
+  @rounds(chosen, @search.holders.size)
+}
+
+spec fn Settling.rounds(self, chosen: [Size], left: Int) -> [Size] {
+  decreases max(left, 0)
+  claim keeps_new_devices(@search.holders, chosen, result)
+
+  if left <= 0 { return chosen }
+  next = moved_from(@search, chosen, 0)
+  if next == chosen { chosen } else { @rounds(@traded(next), left - 1) }
+}
+
+spec fn Settling.traded(self, chosen: [Size]) -> [Size] {
+  after_trades(chosen, @search.holders, @draining, @search.layout, @search.plan)
+}
+
+spec fn after_trades(
+  chosen: [Size],
+  holders: [Size],
+  draining: [Bool],
+  layout: Layout,
+  plan: Plan,
+) -> [Size] {
+  claim keeps_new_devices(holders, chosen, result)
+
+  // A proof's lists can be ones that code is never given.
+  if not (chosen.size <= 1 << 48 and holders.size <= 1 << 48 and draining.size <= 1 << 48) {
+    return chosen
+  }
+
+  if not layout.are_different(chosen) or not counting.exist(layout, holders) { return chosen }
+  if draining.size != layout.devices.size or plan.limits.size != layout.levels.size + 2 {
+    return chosen
+  }
+
+  trading.traded(chosen, holders, draining, layout, plan)
+}
+
+// Returns the devices once those from a position on have had their turn to move.
+spec fn moved_from(search: Search, start: [Size], at: Int) -> [Size] {
+  decreases max(start.size - at, 0)
+  claim keeps_new_devices(search.holders, start, result)
+
+  if not 0 <= at < start.size { return start }
+  moved_once(search, moved_from(search, start, at + 1), at)
+}
+
+spec fn moved_once(search: Search, chosen: [Size], at: Int) -> [Size] {
+  claim keeps_new_devices(search.holders, chosen, result)
+
+  if not may_move(search, chosen, at) { return chosen }
+  next = pass_to_move(search, chosen, at).filled(without(chosen, at))
+  if next.size == chosen.size { next } else { chosen }
+}
+
+spec fn may_move(search: Search, chosen: [Size], at: Int) -> Bool {
+  0 <= at < chosen.size
+    and chosen.size == search.plan.limits[0]
+    and search.holders.has(chosen[at])
+    and any depth in 1..search.layout.levels.size + 1 {
+      gain(search.layout, search.plan, chosen, depth, chosen[at]) > 0
+    }
+}
+
+spec fn pass_to_move(search: Search, chosen: [Size], at: Int) -> Pass {
+  limits = own_domain_limits(search.layout, search.plan, chosen, chosen.get(at) else 0)
+  Pass { layout: search.layout, alive: search.alive, key: search.key, limits }
+}
+
+spec fn own_domain_limits(layout: Layout, plan: Plan, chosen: [Size], device: Size) -> [Int] {
+  claim result.size == plan.limits.size
+  claim every depth, most in result {
+    most
+      == if 0 < depth <= layout.levels.size and gain(layout, plan, chosen, depth, device) < 0 {
+        1
+      } else {
+        plan.limits[depth]
+      }
+  }
+
+  range_list(0, plan.limits.size).map(depth => {
+    if 0 < depth <= layout.levels.size and gain(layout, plan, chosen, depth, device) < 0 {
+      1
+    } else {
+      favorites.limit(plan.limits, depth)
+    }
+  })
+}
+
+spec fn gain(layout: Layout, plan: Plan, chosen: [Size], depth: Int, device: Size) -> Int {
+  (wanted, most) = (favorites.limit(plan.wanted, depth), favorites.limit(plan.limits, depth))
+  removal.gain(layout, chosen, depth, wanted, most, device)
+}
+
+pub spec fn keeps_new_devices(holders: [Size], before: [Size], after: [Size]) -> Bool {
+  every device in before { holders.has(device) or after.has(device) }
+}
+
+// A replacement that fits these limits is in a new domain wherever the old copy's was needed.
+proof fn move_keeps_spread(
+  layout: Layout,
+  plan: Plan,
+  limits: [Int],
+  chosen: [Size],
+  at: Size,
+  next: [Size],
+) {
+  spec rest = without(chosen, at)
+
+  require at < chosen.size, counting.exist(layout, chosen), next.size == chosen.size
+  require next[..rest.size] == rest, next[rest.size] < layout.devices.size
+  require favorites.fits(layout, limits, rest, counting.leaf(layout, next[rest.size]))
+  require plan.limits.size == layout.levels.size + 2
+  require limits == own_domain_limits(layout, plan, chosen, chosen[at])
+
+  claim removal.is_as_spread(layout, plan, next, chosen)
+
+  counting.what_fits(layout, limits, rest, next[rest.size])
+  prove every depth in 1..layout.levels.size + 1 {
+    counting.spread(layout, next, depth)
+      >= min(plan.wanted[depth], counting.spread(layout, chosen, depth))
+  } by {
+    removal.removal_is_felt(layout, chosen, at, depth, 1)
+  }
+}
+
+// A pass with room for one more copy adds at most one, which fits.
+proof fn last_copy_fits(pass: Pass, rest: [Size]) {
+  spec next = pass.filled(rest)
+
+  require favorites.limit(pass.limits, 0) == rest.size + 1
+
+  claim next == rest
+    or (next.size == rest.size + 1
+      and next[..rest.size] == rest
+      and next[rest.size] < pass.layout.devices.size
+      and favorites.fits(
+        pass.layout,
+        pass.limits,
+        rest,
+        counting.leaf(pass.layout, next[rest.size]),
+      ))
+
+  if pass.favorite(rest, pass.layout.devices.size) is some(device) {
+    prove pass.filled(rest + [device]) == rest + [device]
+  }
+}
+
+spec fn loses_only(before: Search, after: Search, lost: Size) -> Bool {
+  identical(after, Search { ..before, alive: after.alive })
+    and favorites.loses_only(before.layout, before.alive, after.alive, lost)
+    and not before.holders.has(lost)
+}
+
+pub proof fn unused_device_is_ignored(
+  before: Settling,
+  after: Settling,
+  start: [Size],
+  lost: Size,
+) {
+  require loses_only(before.search, after.search, lost), after.draining == before.draining
+  require not before.settled(start).has(lost)
+  claim after.settled(start) == before.settled(start)
+
+  chosen = before.traded(start)
+  prove after.traded(start) == chosen
+  limits = before.search.plan.limits
+  if chosen.size < limits[0] or counting.is_within(before.search.layout, limits, chosen) { return }
+  rounds_ignore(before, after, chosen, before.search.holders.size, lost)
+}
+
+proof fn rounds_ignore(before: Settling, after: Settling, chosen: [Size], left: Int, lost: Size) {
+  require loses_only(before.search, after.search, lost), after.draining == before.draining
+  require not before.rounds(chosen, left).has(lost)
+  decreases max(left, 0)
+  claim after.rounds(chosen, left) == before.rounds(chosen, left)
+
+  if left <= 0 { return }
+  next = moved_from(before.search, chosen, 0)
+  moves_ignore(before.search, after.search, chosen, 0, lost)
+  prove after.traded(next) == before.traded(next)
+  if next != chosen {
+    rounds_ignore(before, after, before.traded(next), left - 1, lost)
+  }
+}
+
+proof fn moves_ignore(before: Search, after: Search, start: [Size], at: Int, lost: Size) {
+  require loses_only(before, after, lost), not moved_from(before, start, at).has(lost)
+  decreases max(start.size - at, 0)
+  claim moved_from(after, start, at) == moved_from(before, start, at)
+
+  if not 0 <= at < start.size { return }
+  moves_ignore(before, after, start, at + 1, lost)
+  chosen = moved_from(before, start, at + 1)
+  if not may_move(before, chosen, at) { return }
+  (pass, rest) = (pass_to_move(before, chosen, at), without(chosen, at))
+  last_copy_fits(pass, rest)
+  favorites.pass_ignores(pass, pass_to_move(after, chosen, at), rest, lost)
+}
