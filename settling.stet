@@ -80,9 +80,6 @@ fn moved(
     invariant removal.are_gains(gains, layout, chosen, plan.wanted, plan.limits)
 
     if not ranked.has(chosen[at]) { continue }
-    prove every depth in 1..layout.levels.size + 1 {
-      gains[depth - 1][at] == gain(layout, plan, chosen, depth, chosen[at])
-    }
 
     prove may_move(search, chosen, at) == gains.any(level => level[at] > 0)
     if not gains.any(level => level[at] > 0) { continue }

@@ -1,6 +1,8 @@
 // Looks again at which copies a repair removes. Each pass chooses without knowing what the later
 // ones will have to keep, so a copy that was passed over can turn out to be the better one.
 
+part proofs/trading
+
 import ./crowding { Gains }
 import ./layout { Layout }
 import ./plan { Plan }
@@ -45,7 +47,6 @@ internal fn traded(
     var has_traded = false
     for device in ranked {
       invariant swaps_only_holders(layout, ranked, start, chosen)
-      invariant removal.is_no_worse(layout, plan, chosen, start)
       invariant if every holder in ranked { start.has(holder) } {
         chosen == start and not has_traded
       }
@@ -96,14 +97,6 @@ fn better_to_remove(
   for_spread = crowding.gains(held, layout, widest, plan.limits)
   var found: Size? = none, found_rank = -1
   for at, device in held {
-    invariant if found is some(best) {
-      (after, before) = (without(held, best), without(held, last))
-      best < held.size
-        and ranked.has(held[best])
-        and removal.is_no_worse(layout, plan, after, before)
-        and is_progress(layout, plan, widest, draining, after, before)
-    }
-
     is_better = match (compare(for_rule, at, last), compare(for_spread, at, last)) {
       (:better, _) | (:same, :better) => true
       (:same, :same) => draining[device] and not draining[held[last]]
@@ -127,7 +120,7 @@ fn compare(gains: Gains, at: Size, rival: Size) -> Verdict {
   if gains.any(level => level[at] > level[rival]) { :better } else { :same }
 }
 
-// The claims are written in terms of these definitions.
+// The claims are written in terms of this definition.
 
 // Says whether the later devices are all different, and only holders have come or gone.
 pub spec fn swaps_only_holders(
@@ -138,59 +131,5 @@ pub spec fn swaps_only_holders(
 ) -> Bool {
   layout.are_different(after) and every device: Size {
     holders.has(device) or after.has(device) == before.has(device)
-  }
-}
-
-spec fn is_progress(
-  layout: Layout,
-  plan: Plan,
-  widest: [Int],
-  draining: [Bool],
-  after: [Size],
-  before: [Size],
-) -> Bool {
-  depth = layout.levels.size
-  for_rule = distance(layout, before, plan.wanted, plan.limits, depth)
-    - distance(layout, after, plan.wanted, plan.limits, depth)
-  for_spread = distance(layout, before, widest, plan.limits, depth)
-    - distance(layout, after, widest, plan.limits, depth)
-  for_draining = before.count(device => draining.get(device) else false)
-    - after.count(device => draining.get(device) else false)
-  for_rule > 0 or (for_rule == 0 and (for_spread > 0 or (for_spread == 0 and for_draining > 0)))
-}
-
-proof fn better_is_progress(
-  layout: Layout,
-  plan: Plan,
-  widest: [Int],
-  draining: [Bool],
-  held: [Size],
-  for_rule: [List<Int>],
-  for_spread: [List<Int>],
-  at: Size,
-) {
-  spec last = held.size - 1
-
-  require at < held.size, layout.are_different(held), draining.size == layout.devices.size
-  require plan.limits.size == layout.levels.size + 2
-  require removal.are_gains(for_rule, layout, held, plan.wanted, plan.limits)
-  require removal.are_gains(for_spread, layout, held, widest, plan.limits)
-  require every row in for_rule { row[at] >= row[last] }
-  require (any row in for_rule { row[at] > row[last] })
-    or ((every row in for_spread { row[at] >= row[last] })
-      and ((any row in for_spread { row[at] > row[last] })
-        or (draining[held[at]] and not draining[held[last]])))
-
-  claim removal.is_no_worse(layout, plan, without(held, at), without(held, last))
-  claim is_progress(layout, plan, widest, draining, without(held, at), without(held, last))
-
-  removal.more_gain_is_no_worse(layout, plan, held, for_rule, at, last)
-  removal.more_gain_is_closer(
-    layout, held, plan.wanted, plan.limits, for_rule, at, last, layout.levels.size,
-  )
-  if every row in for_spread { row[at] >= row[last] } {
-    removal.more_gain_is_closer(
-      layout, held, widest, plan.limits, for_spread, at, last, layout.levels.size,
-    )
   }
 }

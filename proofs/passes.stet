@@ -179,7 +179,6 @@ proof fn keeping_leaves_no_room(layout: Layout, limits: [Int], chosen: [Size], h
   } by {
     counting.what_fits(layout, limits, before, device)
     counting.what_fits(layout, limits, before + [last], device)
-    prove beside(layout, before + [last], layout.levels.size + 1, last) >= 1
   }
 }
 
@@ -344,13 +343,6 @@ proof fn meeting_plan_is_enough(search: Search, devices: [Size]) {
   claim is_enough(search, devices)
   claim not ends_crowded(search)
 
-  prove every depth in 1..search.layout.levels.size + 1 {
-    favorites.needed(search.layout, search.holders, depth, search.plan.wanted[depth])
-      <= search.plan.wanted[depth]
-  } by {
-    holders_have_what_is_needed(search, depth)
-  }
-
   chosen_are_within(
     Search { ..search, spares_crowded: false },
     devices,
@@ -392,6 +384,8 @@ pub proof fn unchosen_device_is_ignored(before: Search, after: Search, lost: Siz
 
   if not ends_crowded(after) {
     rival = after.chosen(last)
+
+    // What's chosen without the device could have been chosen with it.
     prove is_rival(before, rival)
     counting.different_devices_are_all_first(layout, before.holders)
     prove every depth in 1..last + 1 {
@@ -457,10 +451,6 @@ pub proof fn order_keeps_answer(search: Search, rule: Rule, devices: [Size], shu
     spread(layout, shuffled, depth) >= spread(layout, devices, depth)
   } by {
     counting.spread_only_grows(layout, devices, shuffled, depth)
-  }
-
-  if is_within(layout, search.plan.limits, devices) {
-    order_keeps_within(layout, search.plan.limits, devices, shuffled)
   }
 }
 
@@ -530,7 +520,6 @@ proof fn reach_makes_as_close(search: Search, rule: Rule, devices: [Size], rival
   claim rule.is_as_close(declared(layout, devices), declared(layout, rival), layout.levels)
 
   last = layout.levels.size + 1
-  chosen_are_one_each(search, last)
   counting.different_devices_are_all_first(layout, rival)
   prove every depth in 1..last {
     rules.domain_count(declared(layout, devices), depth)

@@ -217,6 +217,8 @@ proof fn unchosen_device_is_ignored(tree: Tree, later: Tree, name: Text, key: u6
   claim later.search(key, plan, []).chosen(last) == chosen
 
   lost = tree.layout.positions.get(name) else return
+
+  // The two searches see the same devices, but for this one.
   only_one_leaf_differs(tree, later, name, lost)
   favorites.unchosen_device_is_ignored(
     tree.search(key, plan, []),

@@ -93,15 +93,10 @@ pub proof fn removal_is_felt(layout: Layout, held: [Size], at: Size, depth: Int,
     == excess(layout, held, depth, most) - max(count - most, 0)
 
   earlier = held[..held.size - 1]
-  removal_lowers_counts(layout, held, at, depth)
-  if at == earlier.size {
-    prove without(held, at) == earlier
-    return
-  }
+  if at == earlier.size { return }
 
   removal_is_felt(layout, earlier, at, depth, most)
   removal_lowers_counts(layout, earlier, at, depth)
-  prove without(held, at)[..earlier.size - 1] == without(earlier, at)
 }
 
 // Removing a copy that gains no less than a rival at any level leaves the key no further away.
@@ -153,7 +148,6 @@ pub proof fn more_gain_is_no_worse(
   } by {
     removal_is_felt(layout, held, at, depth, 1)
     removal_is_felt(layout, held, rival, depth, 1)
-    prove gains[depth - 1][at] >= gains[depth - 1][rival]
   }
 
   if not is_within(layout, plan.limits, without(held, rival)) { return }
@@ -161,7 +155,6 @@ pub proof fn more_gain_is_no_worse(
   prove every depth in 1..layout.levels.size + 2 {
     counting.at_most(layout, without(held, at), depth, limit(plan.limits, depth))
   } by {
-    removal_lowers_counts(layout, held, at, depth)
     removal_lowers_counts(layout, held, rival, depth)
     prove counting.at_most(layout, without(held, rival), depth, limit(plan.limits, depth))
     prove if depth <= layout.levels.size { gains[depth - 1][at] >= gains[depth - 1][rival] }

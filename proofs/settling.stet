@@ -151,10 +151,6 @@ proof fn last_copy_fits(pass: Pass, rest: [Size]) {
         rest,
         counting.leaf(pass.layout, next[rest.size]),
       ))
-
-  if pass.favorite(rest, pass.layout.devices.size) is some(device) {
-    prove pass.filled(rest + [device]) == rest + [device]
-  }
 }
 
 spec fn loses_only(before: Search, after: Search, lost: Size) -> Bool {
@@ -174,7 +170,6 @@ pub proof fn unused_device_is_ignored(
   claim after.settled(start) == before.settled(start)
 
   chosen = before.traded(start)
-  prove after.traded(start) == chosen
   limits = before.search.plan.limits
   if chosen.size < limits[0] or counting.is_within(before.search.layout, limits, chosen) { return }
   rounds_ignore(before, after, chosen, before.search.holders.size, lost)
@@ -205,6 +200,5 @@ proof fn moves_ignore(before: Search, after: Search, start: [Size], at: Int, los
   chosen = moved_from(before, start, at + 1)
   if not may_move(before, chosen, at) { return }
   (pass, rest) = (pass_to_move(before, chosen, at), without(chosen, at))
-  last_copy_fits(pass, rest)
   favorites.pass_ignores(pass, pass_to_move(after, chosen, at), rest, lost)
 }
