@@ -105,6 +105,28 @@ internal fn is_crowded(devices: [Size], layout: Layout, plan: Plan) -> Bool {
   false
 }
 
+pub type Distance = i128 where it >= 0
+
+// Adds up the domains that some copies are short of, and how far over a limit each takes its own.
+internal fn distance(held: [Size], layout: Layout, wanted: [Int], limits: [Int]) -> Distance {
+  proved require layout.are_different(held)
+  proved require wanted.size == layout.levels.size + 2, limits.size == wanted.size
+  proved require (every count in wanted { count >= 0 }) and every most in limits { most >= 1 }
+
+  proof pigeonhole_in_range(held, device => device, 0, layout.devices.size)
+  var total: i128 = 0
+  for depth in 1..layout.levels.size + 1 {
+    invariant 0 <= total <= i128(depth) << 66
+
+    ahead = held.map(device => ahead_of(device, held, [], layout, depth))
+    prove every count in ahead { count <= held.size }
+    total += max(wanted[depth] - ahead.count(count => count == 0), 0)
+    total += ahead.sum(count => i128(max(count + 1 - limits[depth], 0)))
+  }
+
+  total
+}
+
 // What a key would gain by removing one of its copies, for each level and then for each copy.
 // That's how far over its limit the copy's domain is, or -1 if the key would lose a domain that
 // it wants.

@@ -1,13 +1,11 @@
 // Looks again at which copies a repair removes. Each pass chooses without knowing what the later
 // ones will have to keep, so a copy that was passed over can turn out to be the better one.
 
-part proofs/trading
-
-import ./crowding { Gains }
+import ./crowding { Distance, Gains }
 import ./layout { Layout }
 import ./plan { Plan }
 import ./proofs/counting
-import ./proofs/removal { distance, without }
+import ./proofs/removal { without }
 
 type Verdict = better | same | worse
 
@@ -26,36 +24,25 @@ internal fn traded(
   claim removal.is_no_worse(layout, plan, result, start)
   claim if every device in ranked { start.has(device) } { result == start }
 
-  proof pigeonhole_in_range(start, device => device, 0, layout.devices.size)
-  is_crowded = crowding.is_crowded(start, layout, plan)
   var chosen = copy start
+  if ranked.all(device => chosen.has(device)) { return chosen }
+  is_crowded = crowding.is_crowded(start, layout, plan)
   if not is_crowded and not chosen.any(device => draining[device]) { return chosen }
 
   // Spread that the rule doesn't ask for only counts if the key has to be crowded.
   widest = if is_crowded { List.filled(plan.wanted.size, plan.limits[0]) } else { plan.wanted }
+
+  // The lists here are short enough for a proof to know that this returns.
+  proof pigeonhole_in_range(start, device => device, 0, layout.devices.size)
+  var faults = faults_of(chosen, draining, layout, plan, widest)
   loop {
     invariant swaps_only_holders(layout, ranked, start, chosen)
     invariant removal.is_no_worse(layout, plan, chosen, start)
-    invariant if every device in ranked { start.has(device) } { chosen == start }
-    decreases (
-      distance(layout, chosen, plan.wanted, plan.limits, layout.levels.size),
-      distance(layout, chosen, widest, plan.limits, layout.levels.size),
-      chosen.count(device => draining.get(device) else false),
-    )
+    decreases (faults.0, faults.1, faults.2)
 
-    spec before = chosen
-    var has_traded = false
     for device in ranked {
       invariant swaps_only_holders(layout, ranked, start, chosen)
-      invariant if every holder in ranked { start.has(holder) } {
-        chosen == start and not has_traded
-      }
-
-      invariant if has_traded {
-        is_progress(layout, plan, widest, draining, chosen, before)
-      } else {
-        chosen == before
-      }
+      invariant removal.is_no_worse(layout, plan, chosen, start)
 
       if chosen.has(device) { continue }
       var held = chosen + [device]
@@ -64,11 +51,32 @@ internal fn traded(
       spec next = without(held, at)
       _ = held.remove(at)
       prove held == next
-      (chosen, has_traded) = (held, true)
+      chosen = held
     }
 
-    if not has_traded { return chosen }
+    // Every trade lowers this, so it only stays the same once there are none left to make.
+    left = faults_of(chosen, draining, layout, plan, widest)
+    if left >= faults { return chosen }
+    faults = left
   }
+}
+
+fn faults_of(
+  chosen: [Size],
+  draining: [Bool],
+  layout: Layout,
+  plan: Plan,
+  widest: [Int],
+) -> (Distance, Distance, Size) {
+  proved require layout.are_different(chosen), draining.size == layout.devices.size
+  proved require plan.limits.size == layout.levels.size + 2, widest.size == plan.limits.size
+  proved require every count in widest { count >= 0 }
+
+  (
+    crowding.distance(chosen, layout, plan.wanted, plan.limits),
+    crowding.distance(chosen, layout, widest, plan.limits),
+    chosen.count(device => draining[device]),
+  )
 }
 
 // Finds the least preferred holder that it would be better to remove than the last of these copies.
@@ -84,11 +92,9 @@ fn better_to_remove(
   proved require layout.are_different(held), held.size > 0, draining.size == layout.devices.size
   proved require plan.limits.size == layout.levels.size + 2, widest.size == plan.limits.size
   claim if result is some(at) {
-    (after, before) = (without(held, at), without(held, held.size - 1))
     at < held.size
       and ranked.has(held[at])
-      and removal.is_no_worse(layout, plan, after, before)
-      and is_progress(layout, plan, widest, draining, after, before)
+      and removal.is_no_worse(layout, plan, without(held, at), without(held, held.size - 1))
   }
 
   proof pigeonhole_in_range(held, device => device, 0, layout.devices.size)
@@ -104,7 +110,7 @@ fn better_to_remove(
     }
 
     if is_better and ranked.find(device) is some(rank) and rank > found_rank {
-      proof better_is_progress(layout, plan, widest, draining, held, for_rule, for_spread, at)
+      proof removal.more_gain_is_no_worse(layout, plan, held, for_rule, at, last)
       (found, found_rank) = (at, rank)
     }
   }

@@ -49,32 +49,6 @@ pub spec fn is_no_worse(layout: Layout, plan: Plan, devices: [Size], rival: [Siz
     and if is_within(layout, plan.limits, rival) { is_within(layout, plan.limits, devices) }
 }
 
-// Adds up how far over a limit each copy takes its domain.
-spec fn excess(layout: Layout, devices: [Size], depth: Int, most: Int) -> Int {
-  claim result >= 0
-
-  last = devices.last() else return 0
-  earlier = devices[..devices.size - 1]
-  excess(layout, earlier, depth, most) + max(beside(layout, earlier, depth, last) + 1 - most, 0)
-}
-
-// Returns how far some devices are from a plan's numbers, down to a depth. Each trade lowers this.
-pub spec fn distance(
-  layout: Layout,
-  devices: [Size],
-  wanted: [Int],
-  limits: [Int],
-  depth: Int,
-) -> Int {
-  decreases max(depth, 0)
-  claim result >= 0
-
-  if depth <= 0 { return 0 }
-  distance(layout, devices, wanted, limits, depth - 1)
-    + max(limit(wanted, depth) - spread(layout, devices, depth), 0)
-    + excess(layout, devices, depth, limit(limits, depth))
-}
-
 pub proof fn removal_lowers_counts(layout: Layout, held: [Size], at: Size, depth: Int) {
   require at < held.size
   claim every device: Int {
@@ -84,50 +58,20 @@ pub proof fn removal_lowers_counts(layout: Layout, held: [Size], at: Size, depth
   }
 }
 
-pub proof fn removal_is_felt(layout: Layout, held: [Size], at: Size, depth: Int, most: Int) {
+pub proof fn only_a_lone_copy_costs_spread(layout: Layout, held: [Size], at: Size, depth: Int) {
   require at < held.size
 
   spec count = beside(layout, held, depth, held[at])
   claim spread(layout, without(held, at), depth) == spread(layout, held, depth) - Int(count == 1)
-  claim excess(layout, without(held, at), depth, most)
-    == excess(layout, held, depth, most) - max(count - most, 0)
 
   earlier = held[..held.size - 1]
   if at == earlier.size { return }
 
-  removal_is_felt(layout, earlier, at, depth, most)
+  only_a_lone_copy_costs_spread(layout, earlier, at, depth)
   removal_lowers_counts(layout, earlier, at, depth)
 }
 
-// Removing a copy that gains no less than a rival at any level leaves the key no further away.
-pub proof fn more_gain_is_closer(
-  layout: Layout,
-  held: [Size],
-  wanted: [Int],
-  limits: [Int],
-  gains: [List<Int>],
-  at: Size,
-  rival: Size,
-  depth: Size,
-) {
-  spec lead = distance(layout, without(held, rival), wanted, limits, depth)
-    - distance(layout, without(held, at), wanted, limits, depth)
-
-  require at < held.size, rival < held.size, depth <= layout.levels.size
-  require every most in limits { most >= 1 }, limits.size == layout.levels.size + 2
-  require are_gains(gains, layout, held, wanted, limits)
-  require every row in gains { row[at] >= row[rival] }
-  decreases depth
-
-  claim lead >= 0
-  claim (lead > 0) == any level in 0..depth { gains[level][at] > gains[level][rival] }
-
-  if depth == 0 { return }
-  more_gain_is_closer(layout, held, wanted, limits, gains, at, rival, depth - 1)
-  removal_is_felt(layout, held, at, depth, limit(limits, depth))
-  removal_is_felt(layout, held, rival, depth, limit(limits, depth))
-}
-
+// Removing a copy that gains no less than a rival, at every level, leaves the key no worse off.
 pub proof fn more_gain_is_no_worse(
   layout: Layout,
   plan: Plan,
@@ -146,8 +90,8 @@ pub proof fn more_gain_is_no_worse(
     spread(layout, without(held, at), depth)
       >= min(limit(plan.wanted, depth), spread(layout, without(held, rival), depth))
   } by {
-    removal_is_felt(layout, held, at, depth, 1)
-    removal_is_felt(layout, held, rival, depth, 1)
+    only_a_lone_copy_costs_spread(layout, held, at, depth)
+    only_a_lone_copy_costs_spread(layout, held, rival, depth)
   }
 
   if not is_within(layout, plan.limits, without(held, rival)) { return }

@@ -131,7 +131,7 @@ proof fn move_keeps_spread(
     counting.spread(layout, next, depth)
       >= min(plan.wanted[depth], counting.spread(layout, chosen, depth))
   } by {
-    removal.removal_is_felt(layout, chosen, at, depth, 1)
+    removal.only_a_lone_copy_costs_spread(layout, chosen, at, depth)
   }
 }
 
