@@ -184,7 +184,6 @@ proof fn rounds_ignore(before: Settling, after: Settling, chosen: [Size], left: 
   if left <= 0 { return }
   next = moved_from(before.search, chosen, 0)
   moves_ignore(before.search, after.search, chosen, 0, lost)
-  prove after.traded(next) == before.traded(next)
   if next != chosen {
     rounds_ignore(before, after, before.traded(next), left - 1, lost)
   }
