@@ -187,7 +187,7 @@ When the limit holds some additions back:
 - **Record where each key's copies are.** A repair leaves good copies where it finds them, so its `after` can differ from what `place` returns, and it never moves them to a new device to even out the load. Only a rebalance does.
 - **Load.** Keys' first copies are shared among the working devices by weight. Later copies are shared evenly in an even tree. In any other, light devices and small domains get more than their share, even where the rule would allow better. With three copies and weights of 1, 1, 1, 1, 1, 1 and 3, each light device gets 12% too many. With three copies in two regions, of 4 and 8 devices, the small region gets 24% too many.
 - **Adding, removing or reweighting a device** changes the weights of the domains above it, so it also moves some keys between other devices. For an outage, use `mark_down`, which doesn't.
-- **Speed.** A call scores only the children of the branches that it enters. In bench/main.stet, placing three copies takes about 4 µs among 1,024 devices (4 × 16 × 16), and 130 µs among a million (10 × 1,000 × 100). A rebalance takes about as long, with or without a limit, and `with_devices` as long as building a tree, which is a second for a million devices. A key's time also grows with the square of the number of copies, and most steeply when a limit holds some back: replacing 1,000 of one key's copies then takes half a second.
+- **Speed.** A call scores only the children of the branches that it enters. In bench/main.stet, placing three copies takes about 4 µs among 1,024 devices (4 × 16 × 16), and 130 µs among a million (10 × 1,000 × 100). A rebalance takes about as long, with or without a limit, and `with_devices` as long as building a tree, which is a second for a million devices. A key's time also grows with the square of the number of copies, and most steeply when a limit holds some back: replacing 1,000 of one key's copies then takes half a second. A repair that has to leave a key crowded is slower too, since it compares each copy that goes with each that stays. That hardly shows with three copies, but cutting 400 down to 200 takes 10 to 35 ms among a million devices, and 4,000 down to 2,000 can take 4 seconds.
 
 ## What's proved
 These hold for every tree, rule and key.

@@ -47,6 +47,17 @@ fn measure(regions: Size, racks: Size, per_rack: Size) {
     tree.rebalance_up_to("key-{n}", elsewhere.devices(), wide, 500).steps.size
   })
 
+  // Half of these copies have to go, and the rest are still crowded.
+  for copies in [3, 20, 200] {
+    tight = Rule { copies, spread: [:at_most_per(1, "region")] }
+    crowded = List.filled_by(2 * copies, n => devices[n * regions % devices.size].name)
+    time(
+      "repair {copies}, crowded",
+      2000 / copies,
+      n => tree.repair("key-{n}", crowded, tight).steps.size,
+    )
+  }
+
   time("mark down", devices.size, n => {
     if n % regions != 0 { tree.mark_down(devices[n].name) }
     1
