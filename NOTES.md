@@ -1,7 +1,8 @@
 # Notes
 
 ## Open questions about the spec
-- **Should a rebalance with a limit remove the nearest old copy, even if that costs the key its spread?** The ticket's choice can break rule 9, which the ticket doesn't name. In the ticket's tree, take four copies of "k6" in at least three regions, on u2, e1, s1 and s2, with a limit of 1. The new copy is e2, and neither u2 nor s1, which are to go, is near it. So the ticket removes the first, u2, and leaves two regions. The package keeps rule 9: it passes over such a copy, and removes the next nearest. Wherever the ticket's answer keeps rule 9, it's the one that's given.
+- **Does a copy count as replaced while its key is still short?** Say two of a key's three copies go down, and a budget replaces only one. The record then keeps both, as the ticket asks, so one that comes back can displace that stand-in. README.md has the user take a copy out of the record, before marking its device as up, unless it's up to date. So only a good copy ever does that.
+- **Should every new copy have to gain something, or only the repair as a whole?** Rule 16 asks the latter. If an "at most" is on a wider level than an "at least", a repair that gains may still make two copies where one would do.
 
 ## What must always hold
 1. My placement satisfies my rule, or tells me exactly which parts are unmet. So does an audit.
@@ -25,7 +26,8 @@
 - A tree with several mistakes reports the same one in whatever order its devices were declared.
 - Names are compared byte for byte, so "Rack" isn't "rack".
 - If a rule has several parts for one level, all of them apply, and each one that's unmet is reported.
-- When a repair has more copies than it needs, it keeps those that the key prefers, wherever they come in the list that it was given, and draining ones are the least preferred. If it has to keep crowded ones, it goes by how far they're over the limits, then by how widely they're spread, and only then by the key's preference.
+- When a repair has more copies than it needs, it keeps those that the key prefers, wherever they come in the list that it was given, and draining ones are the least preferred. If it has to keep crowded ones, it goes by how far they're over the limits, then by how widely they're spread, and only then by the key's preference. So a crowded key may keep a draining copy that's the only one in its rack.
+- Crowding adds up how far over the limit each copy takes its domain, so two extra copies are worse in one domain than in two. Spread is the number of domains at each level.
 - A new placement that's partial has as many copies, and then as many domains at each level, as the rule's "at most" limits allow. A repair ends with at least as many.
 - "In every release" is about new placements. A repair's answer may change between releases.
 - "Three copies" means exactly three, so an audit reports a fourth and a repair removes it.

@@ -180,8 +180,9 @@ When the limit holds some additions back:
 
 ## What to expect
 - **Rules.** `:at_least(n, level)` asks for n different domains, and `:at_most_per(n, level)` limits the copies in each. Copies are spread only as far as the rule says, so two may share a rack unless it forbids that.
-- **When a rule can't be met,** `place` keeps the "at most" limits, even if that means fewer copies. `repair` aims for the same, but won't remove a copy from a key that would then be short of them, or further from an "at least" than it was. So it can leave a domain crowded, even by adding a copy there for spread, and `after` says so. It removes the copies that crowd the most, looking at wider levels first. But new copies on other devices might still have left the key less crowded.
-- **When a device goes down,** its copy is replaced and the key's others stay, though their order may change. A repair makes as few new copies as it can. The exception to both is a rule with an "at most" on a wider level than one of its "at least"s, where more copies may move.
+- **When a rule can't be met,** `place` keeps the "at most" limits, even if that means fewer copies. `repair` aims for the same, but won't remove a copy from a key that would then be short of them, or further from an "at least" than it was. So it can leave a domain crowded, even by adding a copy there for spread, and `after` says so. It removes the copies that crowd the most, looking at wider levels first, and moves a crowded copy if another device has room for it. But new copies on other devices might still have left the key less crowded.
+- **A repair that has steps gains something.** It leaves the key closer to the rule's count, an "at least" or an "at most". Nor does it remove one copy and keep another, if the other way round would be better in one of these ways and worse in none: closer to an "at least", less crowded, on fewer draining devices or, if the key ends crowded, more widely spread.
+- **When a device goes down,** its copy is replaced and the key's others stay, though their order may change. If the rule can be met, a repair makes as few new copies as it can. The exception to both is a rule with an "at most" on a wider level than one of its "at least"s, where more copies may move.
 - **A repair never touches a device that's down.** Once its copy has been replaced, your record drops it. When the device is back, a repair leaves the stand-in where it is, and a rebalance copies the key to the device again before it removes the stand-in.
 - **When a device is draining,** `place` treats it as down. A repair still leaves copies that meet the rule alone, but prefers draining ones least, so it keeps none if the key's other copies can meet the rule by themselves.
 - **Record where each key's copies are.** A repair leaves good copies where it finds them, so its `after` can differ from what `place` returns, and it never moves them to a new device to even out the load. Only a rebalance does.
@@ -219,7 +220,7 @@ These hold for every tree, rule and key.
 - **If a new placement would be complete and the limit is at least 1, rebalancing again and again reaches it,** so long as the tree stays the same. That takes at most one round for each of the rule's copies. In all, it makes the same new copies, in the same order, as one rebalance without a limit.
 - **After each step of a rebalance, with or without a limit,** the key has as many working copies as it had or as the rule asks for, whichever is fewer, and is no further from any "at least" than it was.
 
-**Which old copies go, and how many, is only tested,** beyond those rules, for a repair and for a rebalance that its limit holds back. Either may end over an "at most", and then says so. REVIEWS.md has two cases in which a repair removes the wrong copy.
+**Which old copies go, and how many, is only tested,** beyond those rules, for a repair and for a rebalance that its limit holds back. So is the promise that a repair with steps gains something. Either call may end over an "at most", and then says so.
 
 The proofs are about one release. They say nothing of which scores the hashes give, or how fast a call is, and they take the claims of Stet's standard library and of `xxh` as given. proofs/counting.stet and proofs/passes.stet have the argument that a search never needs to backtrack.
 
@@ -230,6 +231,7 @@ Your own claims can rest on those of `place`, `repair`, `rebalance` and `rebalan
 - That first copies follow weight, and that an even tree shares all copies evenly.
 - In random trees of up to nine devices, against a search of every alternative where that's needed: how few copies move, that asking for more copies only adds to the end, that a key would be no less crowded if its repair removed other copies, and that a key which a repair leaves short has no other device that it could use without crowding a domain.
 - In random trees of up to 39 devices: that a second repair has nothing to do, and that the order of the holders doesn't change which devices a repair ends with.
+- In those trees with draining devices, and in ones with a crowded region: that a repair with steps ends closer to some part of the rule, and that keeping any removed copy in place of another wouldn't be plainly better.
 - With draining devices, in random trees of up to nine: that a repair keeps no draining copy if the key's others can meet the rule. In those of up to 39: that a new placement is exactly as if they were down, that a changed tree places keys like a new one with the same marks, the order of a rebalance's additions and of its removals, and which source is named.
 - With a limit, in random trees of up to 39 devices: which old copies are replaced, the order of the removals and of the copies that it ends on, and that rebalancing again and again comes to rest even if a new placement would be partial.
 - On 96 devices: that rebalances fill a new rack and empty a draining device, that dropping that device moves other keys, and that a budget fills a new region with no more new copies in all.

@@ -1,5 +1,7 @@
 # Reviews
 
+The bugs in both reviews below have since been mended, and so has the way that README.md kept its record. For the second review's third bug, it was NOTES.md that changed. tests/choosing.tests and demo/upkeep.tests have the cases.
+
 ## 2027-01-07, at 5580e1e
 
 ### What I tried
