@@ -1,37 +1,26 @@
 # Notes
 
-## Open questions about the spec
-- **Does a copy count as replaced while its key is still short?** Say two of a key's three copies go down, and a budget replaces only one. The record then keeps both, as the ticket asks, so one that comes back can displace that stand-in. README.md has the user take a copy out of the record, before marking its device as up, unless it's up to date. So only a good copy ever does that.
-- **Should every new copy have to gain something, or only the repair as a whole?** Rule 16 asks the latter. If an "at most" is on a wider level than an "at least", a repair that gains may still make two copies where one would do.
-
 ## What must always hold
 1. My placement satisfies my rule, or tells me exactly which parts are unmet. So does an audit.
 2. If the working devices that aren't draining can satisfy my rule, my new placement does. If they can together with my key's working copies, my repaired one does.
-3. My copies are on different devices, and none of those is down.
-4. The same key and tree give me the same devices, in whatever order the tree was declared, on every machine and in every release.
-5. Marking a device as down never disturbs a key that had no copy there.
-6. Following a repair list never loses my data: it adds before it removes, and never removes a copy if that would leave fewer than I asked for.
-7. A repair never takes my key further from an "at least" than it was, leaves copies that meet my rule alone, and ends with no extra copy.
-8. No call panics or runs forever.
-9. Following a rebalance, with or without a limit, never loses my data. After every step, the key has as many working copies as it had or as I asked for, whichever is fewer, and is no further from any "at least" than it was.
-10. Whenever a new placement would be complete, a rebalance without a limit ends on it, from any working copies, and so also after being cut short.
-11. A draining device never gets a new copy, and draining it never changes a placement that didn't include it.
-12. A rebalance never makes more new copies than my limit.
-13. If a new placement would be complete and my limit is at least 1, rebalancing again and again from where I ended reaches that placement. In all, it makes the same new copies as one rebalance without a limit.
-14. If I follow README.md, an empty device never counts as a copy, and a copy that was replaced while it was down never displaces its stand-in.
-15. A repair never removes one of my copies and keeps another, if the other way round would be better in one of these ways and worse in none: closer to an "at least", less crowded, on fewer draining devices, or, where the key ends crowded, more widely spread.
-16. A repair that has any steps leaves my key closer than it was to some part of my rule: its count of copies, an "at least" or an "at most".
+3. My copies are on different devices, and none of those is down. A draining device never gets a new one.
+4. The same key and tree give me the same devices, in whatever order the tree was declared, and on every machine. A new placement is also the same in every release, though a repair's answer may change.
+5. Marking a device as down never disturbs a key that had no copy there, and draining it never changes a placement that didn't include it.
+6. Following a repair or a rebalance, with or without a limit, never loses my data. It adds before it removes. After every step, the key has as many working copies as it had or as I asked for, whichever is fewer, and is no further from any "at least" than it was.
+7. A repair leaves copies that meet my rule alone, and ends with no extra copy. If it has any steps, it leaves my key closer than it was to some part of my rule: its count of copies, an "at least" or an "at most". It's the repair as a whole that has to gain, and not each new copy.
+8. A repair never removes one of my copies and keeps another, if the other way round would be better in one of these ways and worse in none: closer to an "at least", less crowded, on fewer draining devices, or, where the key ends crowded, more widely spread.
+9. Whenever a new placement would be complete, a rebalance without a limit ends on it, from any working copies, and so also after being cut short. With a limit of at least 1, rebalancing again and again from where I ended reaches it too, and in all makes the same new copies.
+10. A rebalance never makes more new copies than my limit.
+11. If I follow README.md, an empty device never counts as a copy, and a copy that was replaced while it was down never displaces its stand-in. A copy that's down only counts as replaced once its key has as many working copies as my rule asks for.
+12. No call panics or runs forever.
 
 ## Other rules
-- A tree with several mistakes reports the same one in whatever order its devices were declared.
 - Names are compared byte for byte, so "Rack" isn't "rack".
 - If a rule has several parts for one level, all of them apply, and each one that's unmet is reported.
+- "Three copies" means exactly three, so an audit reports a fourth and a repair removes it.
+- A new placement that's partial has as many copies, and then as many domains at each level, as the rule's "at most" limits allow. A repair ends with at least as many.
 - When a repair has more copies than it needs, it keeps those that the key prefers, wherever they come in the list that it was given, and draining ones are the least preferred. If it has to keep crowded ones, it goes by how far they're over the limits, then by how widely they're spread, and only then by the key's preference. So a crowded key may keep a draining copy that's the only one in its rack.
 - Crowding adds up how far over the limit each copy takes its domain, so two extra copies are worse in one domain than in two. Spread is the number of domains at each level.
-- A new placement that's partial has as many copies, and then as many domains at each level, as the rule's "at most" limits allow. A repair ends with at least as many.
-- "In every release" is about new placements. A repair's answer may change between releases.
-- "Three copies" means exactly three, so an audit reports a fourth and a repair removes it.
 - A repair that can't meet the rule may break an "at most" that the key kept, to gain in another part. With three copies, at most two in a region and at least two racks, a key with two copies in one rack of the only region gets a third there.
 - A repair that can't meet the rule may make a copy to be less crowded, though it needn't. With at most one in a region, one of three copies in a region moves to a free one. But with at most one in a rack too, two copies in one rack of the only region stay there, though another rack is free.
-- If an "at most" is on a wider level than an "at least", a repair may also move a healthy copy.
 - When a limit holds back some additions, all of those that are made count from the start, both toward "more working copies than the rule asks for" and toward the spread. So if a key that's one copy short gets two new ones, it's the first of them that replaces an old one.
