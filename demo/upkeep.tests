@@ -1,6 +1,6 @@
 import random
 import system { FakeStdout }
-import ../tests/trees { apart, asia, four, four_devices }
+import ../tests/trees { apart, asia, four, four_devices, six }
 
 with Console = FakeStdout.new()
 
@@ -8,8 +8,6 @@ with Console = FakeStdout.new()
 fn printed() -> List<Text> {
   replace(edit Console.out, []).utf8_lossy().lines().map(line => "{line}")
 }
-
-fn six() -> Tree { four().with_devices(four_devices + asia) }
 
 fn k7_on(take holders: List<Text>) -> Held { Map.of_pairs([("k7", holders)]) }
 

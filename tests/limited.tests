@@ -3,13 +3,12 @@ import random
 import replicas {
   Limit, NoWorkingCopy, Placement, Repair, Rule, RuleError, Step, Tree, TreeError, UnknownDevice,
 }
-import ./trees { apart, asia, four_devices, levels }
+import ./steps { steps_in_words }
+import ./trees { apart, six }
 import ./worlds { World, for_worlds_of_any_size }
 
-fn six() -> Tree { Tree.new(levels, four_devices + asia) }
-
-// Returns the steps in words, with the source of each addition, and where they end.
-fn moves(
+// Returns the steps of a rebalance with a limit, and where they end.
+fn limited(
   tree: Tree,
   holders: [Text],
   limit: Limit,
@@ -17,52 +16,47 @@ fn moves(
   rule: Rule = apart,
 ) -> (Text, Placement) {
   answer = tree.rebalance_up_to(key, holders, rule, limit)
-  steps = answer.steps.map(step => match step {
-    :add(name) => "add {name} from {tree.source_for(answer, name)}"
-    :remove(name) => "remove {name}"
-  })
-
-  (steps.join(", "), answer.after)
+  (steps_in_words(tree, answer), answer.after)
 }
 
 test "a key moves one copy at a time, until it's on its new placement" {
   expect six().rebalance_up_to("k7", ["u1", "e1", "e2"], apart, 1).sources == ["u1", "e1", "e2"]
-  expect moves(six(), ["u1", "e1", "e2"], 1)
+  expect limited(six(), ["u1", "e1", "e2"], 1)
     == ("add s1 from u1, remove e1", :complete(["u1", "e2", "s1"]))
-  expect moves(six(), ["u1", "e2", "s1"], 1)
+  expect limited(six(), ["u1", "e2", "s1"], 1)
     == ("add s2 from s1, remove e2", :complete(["s1", "u1", "s2"]))
-  expect moves(six(), ["s1", "u1", "s2"], 1) == ("", :complete(["s1", "u1", "s2"]))
+  expect limited(six(), ["s1", "u1", "s2"], 1) == ("", :complete(["s1", "u1", "s2"]))
 }
 
 test "a limit that's high enough changes nothing" {
-  expect moves(six(), ["u1", "e1", "e2"], each(2, 100, Int.max_value()))
+  expect limited(six(), ["u1", "e1", "e2"], each(2, 100, Int.max_value()))
     == ("add s1 from u1, add s2 from s1, remove e1, remove e2", :complete(["s1", "u1", "s2"]))
 }
 
 test "a limit of 0 only removes copies once there are none to add" {
-  expect moves(six(), ["u1", "e1", "e2"], 0) == ("", :complete(["u1", "e1", "e2"]))
-  expect moves(six(), ["u1", "e1", "e2", "s1", "s2"], 0)
+  expect limited(six(), ["u1", "e1", "e2"], 0) == ("", :complete(["u1", "e1", "e2"]))
+  expect limited(six(), ["u1", "e1", "e2", "s1", "s2"], 0)
     == ("remove e1, remove e2", :complete(["s1", "u1", "s2"]))
 }
 
 test "each new copy replaces the nearest old one" {
   expect six().place("k2", apart) == :complete(["s2", "e2", "u2"])
-  expect moves(six(), ["e1", "s1", "u1"], 1, "k2")
+  expect limited(six(), ["e1", "s1", "u1"], 1, "k2")
     == ("add s2 from s1, remove s1", :complete(["e1", "u1", "s2"]))
-  expect moves(six(), ["e1", "s1", "u1"], 2, "k2")
+  expect limited(six(), ["e1", "s1", "u1"], 2, "k2")
     == ("add s2 from s1, add e2 from e1, remove s1, remove e1", :complete(["u1", "s2", "e2"]))
 }
 
 test "a copy that's down isn't replaced, and can't be copied from" {
   var tree = six()
   tree.mark_down("e1")
-  expect moves(tree, ["e1", "u2", "e2"], 1) == ("add s1 from u2", :complete(["u2", "e2", "s1"]))
-  expect moves(tree, ["e1"], each(0, 1)) fails NoWorkingCopy {}
+  expect limited(tree, ["e1", "u2", "e2"], 1) == ("add s1 from u2", :complete(["u2", "e2", "s1"]))
+  expect limited(tree, ["e1"], each(0, 1)) fails NoWorkingCopy {}
 }
 
 test "a key may be left with too few copies, or too many" {
-  expect moves(six(), ["e1"], 1) == ("add s1 from e1", :partial(["e1", "s1"], [:copies(3, 2)]))
-  expect moves(six(), ["e1", "e2", "u1", "u2"], 1)
+  expect limited(six(), ["e1"], 1) == ("add s1 from e1", :partial(["e1", "s1"], [:copies(3, 2)]))
+  expect limited(six(), ["e1", "e2", "u1", "u2"], 1)
     == ("add s1 from e1, remove e1", :partial(["e2", "u1", "u2", "s1"], [:copies(3, 4)]))
 }
 
@@ -70,9 +64,9 @@ test "the limit holds when a new placement would be partial" {
   var tree = six()
   for name in ["s1", "s2"] { tree.mark_down(name) }
   rule = Rule { copies: 3, spread: [:at_least(3, "region")] }
-  expect moves(tree, ["e1"], 1, rule: rule)
+  expect limited(tree, ["e1"], 1, rule: rule)
     == ("add u1 from e1", :partial(["e1", "u1"], [:copies(3, 2), :too_few_domains("region", 3, 2)]))
-  expect moves(tree, ["e1"], 2, rule: rule)
+  expect limited(tree, ["e1"], 2, rule: rule)
     == (
       "add u1 from e1, add e2 from e1",
       :partial(["e1", "u1", "e2"], [:too_few_domains("region", 3, 2)]),
@@ -81,12 +75,12 @@ test "the limit holds when a new placement would be partial" {
 
 test "a bad rule is reported before the lack of a working copy, whatever the limit" {
   misspelled = Rule { copies: 3, spread: [:at_least(2, "zone")] }
-  expect moves(six(), [], each(0, 1), rule: misspelled) fails :unknown_level("zone")
+  expect limited(six(), [], each(0, 1), rule: misspelled) fails :unknown_level("zone")
 }
 
 test "a key that's one copy short gives up an old one for the first of two new ones" {
   rule = Rule { copies: 3, spread: [:at_least(3, "region")] }
-  expect moves(six(), ["e1", "s1"], 2, "k2", rule)
+  expect limited(six(), ["e1", "s1"], 2, "k2", rule)
     == (
       "add s2 from s1, add e2 from e1, remove s1",
       :partial(["e1", "s2", "e2"], [:too_few_domains("region", 3, 2)]),
@@ -148,14 +142,14 @@ test "an old copy stays if the key's spread needs it, and the next nearest goes"
   expect six().place("k6", rule) == :complete(["e2", "s2", "u1", "e1"])
 
   // Neither u2 nor s1 is near e2, and u2 is first. But it's the only copy in its region.
-  expect moves(six(), ["u2", "e1", "s1", "s2"], 1, "k6", rule)
+  expect limited(six(), ["u2", "e1", "s1", "s2"], 1, "k6", rule)
     == ("add e2 from e1, remove s1", :complete(["u2", "e1", "s2", "e2"]))
 }
 
 test "a key may give up spread that its rule doesn't ask for" {
   rule = Rule { copies: 4, spread: [:at_least(2, "region")] }
   expect six().place("k6", rule) == :complete(["e2", "s2", "e1", "u1"])
-  expect moves(six(), ["u2", "e1", "s1", "s2"], 1, "k6", rule)
+  expect limited(six(), ["u2", "e1", "s1", "s2"], 1, "k6", rule)
     == ("add e2 from e1, remove u2", :complete(["e1", "s1", "s2", "e2"]))
 }
 

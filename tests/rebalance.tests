@@ -1,10 +1,10 @@
 import random
 import replicas { NoWorkingCopy, Repair, Rule, Step }
-import ./trees { apart, asia, four, four_devices }
+import ./trees { apart, four, six }
 import ./worlds { World, for_worlds_of_any_size }
 
 test "a rebalance moves good copies onto new devices, and carries on if it was cut short" {
-  tree = four().with_devices(four_devices + asia)
+  tree = six()
   expect tree.rebalance("k7", ["u1", "e1", "e2"], apart) == Repair {
     sources: ["u1", "e1", "e2"],
     steps: [:add("s1"), :add("s2"), :remove("e1"), :remove("e2")],

@@ -1,35 +1,31 @@
 import random
-import replicas { NoSource, Repair, Rule, Tree, UnknownDevice }
-import ./trees { apart, asia, four, four_devices, grid }
+import replicas { NoSource, Repair, Rule, UnknownDevice }
+import ./steps { steps_in_words }
+import ./trees { apart, four, grid, six }
 import ./worlds { for_worlds_of_any_size }
 
-fn describe(tree: Tree, repair: Repair) -> Text {
-  var lines = List<Text>()
-  for step in repair.steps {
-    if step is :add(name) { lines.push("{name} from {tree.source_for(repair, name)}") }
-  }
-
-  lines.join(", ")
-}
-
 test "a copy crosses to a new region once, and the next is made from that one" {
-  tree = four().with_devices(four_devices + asia)
-  expect describe(tree, tree.rebalance("k7", ["u1", "e1", "e2"], apart)) == "s1 from u1, s2 from s1"
-  expect describe(tree, tree.rebalance("k7", ["u1", "e1", "e2", "s1"], apart)) == "s2 from s1"
+  tree = six()
+  expect steps_in_words(tree, tree.rebalance("k7", ["u1", "e1", "e2"], apart))
+    == "add s1 from u1, add s2 from s1, remove e1, remove e2"
+  expect steps_in_words(tree, tree.rebalance("k7", ["u1", "e1", "e2", "s1"], apart))
+    == "add s2 from s1, remove e1, remove e2"
 }
 
 test "a copy is made in its own region if it can be, and a draining device is a source" {
   var tree = four()
   tree.mark_draining("e1")
-  expect describe(tree, tree.rebalance("k1", ["e1", "u2", "e2"], apart)) == "u1 from u2"
-  expect describe(tree, tree.rebalance("k1", ["e1"], Rule { copies: 1 })) == "u2 from e1"
+  expect steps_in_words(tree, tree.rebalance("k1", ["e1", "u2", "e2"], apart))
+    == "add u1 from u2, remove e1"
+  expect steps_in_words(tree, tree.rebalance("k1", ["e1"], Rule { copies: 1 }))
+    == "add u2 from e1, remove e1"
 }
 
 test "a repair names its sources too" {
   var tree = four()
   for name in ["u1", "u2"] { tree.mark_draining(name) }
-  expect describe(tree, tree.repair("k1", ["u2", "e2"], apart)) == "e1 from e2"
-  expect describe(tree, tree.rebalance("k1", ["u2", "e2"], apart)) == "e1 from e2"
+  expect steps_in_words(tree, tree.repair("k1", ["u2", "e2"], apart)) == "add e1 from e2"
+  expect steps_in_words(tree, tree.rebalance("k1", ["u2", "e2"], apart)) == "add e1 from e2"
 }
 
 fn source_of_a11(take sources: List<Text>) -> Text {
@@ -45,7 +41,7 @@ test "the longest start of a path wins, and then the first" {
 }
 
 test "there's no source for what isn't an addition, or for another tree's devices" {
-  larger = four().with_devices(four_devices + asia)
+  larger = six()
   rebalance = larger.rebalance("k7", ["u1", "e1", "e2"], apart)
   name = each("u1", "e1", "u2", "gone")
   expect larger.source_for(rebalance, name) fails NoSource { name }

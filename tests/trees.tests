@@ -37,3 +37,5 @@ pub const asia: List<Device> = [
 ]
 
 pub fn four() -> Tree { Tree.new(levels, four_devices) }
+
+pub fn six() -> Tree { Tree.new(levels, four_devices + asia) }
