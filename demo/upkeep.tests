@@ -22,6 +22,18 @@ test "a new rack gets its copies, and a retired device gives up its own" {
   expect held["k7"] == ["u1", "s2", "e1"]
 }
 
+test "a device isn't retired until its copies have somewhere to go" {
+  var tree = four(), held = k7_on(["u1", "e1", "e2"])
+  tree.mark_draining("u2")
+  expect not retire(edit tree, "u1", edit held, apart)
+  expect printed() == [] and held["k7"] == ["u1", "e1", "e2"]
+  expect tree.is_up("u1") and tree.is_draining("u1")
+
+  tree.clear_draining("u2")
+  expect retire(edit tree, "u1", edit held, apart) and not tree.is_up("u1")
+  expect printed() == ["copy k7 from u1 to u2", "remove k7 from u1"]
+}
+
 test "a budget moves a key one copy at a time" {
   tree = six()
   var held = k7_on(["u1", "e1", "e2"])
@@ -59,6 +71,20 @@ test "a copy that's down stays in the record while the key is short of copies" {
   tree.mark_down("s1")
   expect rebalance_some(tree, edit held, apart, 0) == 1
   expect printed() == [] and held["k7"] == ["s1", "u1", "s2"]
+}
+
+test "a key that's still short lists both of its down copies, and only a good one comes back" {
+  var tree = six(), held = k7_on(["s1", "u1", "s2"])
+  for name in ["s1", "s2"] { tree.mark_down(name) }
+  expect rebalance_some(tree, edit held, apart, 1) == 1
+  expect printed() == ["copy k7 from u1 to e1"] and held["k7"] == ["s1", "u1", "s2", "e1"]
+
+  bring_back(edit tree, "s1", Set.of(["k7"]), edit held)
+  bring_back(edit tree, "s2", Set(), edit held)
+  expect held["k7"] == ["s1", "u1", "e1"]
+
+  rebalance_all(tree, edit held, apart)
+  expect printed() == ["copy k7 from s1 to s2", "remove k7 from e1"]
 }
 
 test "a new device isn't taken for a key's last copy" {

@@ -1,6 +1,7 @@
 import random
 import replicas { Device, Tree, UnknownDevice }
-import ./trees { apart, asia, four, four_devices, levels }
+import ./steps { steps_in_words }
+import ./trees { apart, asia, four, four_devices, levels, six }
 import ./worlds { World, for_worlds_of_any_size }
 
 test "a larger tree places a key anew, and the old tree doesn't" {
@@ -9,6 +10,17 @@ test "a larger tree places a key anew, and the old tree doesn't" {
   expect larger.place("k7", apart) == :complete(["s1", "u1", "s2"])
   expect larger.repair("k7", ["u1", "e1", "e2"], apart).steps == []
   expect tree.place("k7", apart) == :complete(["u1", "e1", "e2"])
+}
+
+test "renaming a region moves copies in a rebalance, but not in a repair" {
+  apac = asia.map(device => Device { ..device, path: ["apac", device.path[1]] })
+  renamed = six().with_devices(four_devices + apac)
+  holders: List<Text> = ["s1", "u1", "s2"]
+  expect renamed.repair("k7", holders, apart).steps == []
+
+  rebalance = renamed.rebalance("k7", holders, apart)
+  expect steps_in_words(renamed, rebalance) == "add e1 from s1, remove s2"
+  expect rebalance.after == :complete(["s1", "u1", "e1"])
 }
 
 test "a device keeps its marks for as long as its name is in the tree" {

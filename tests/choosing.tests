@@ -1,16 +1,8 @@
 // Which copies a repair keeps and makes, when the rule doesn't settle that by itself.
 import random
-import replicas { Device, NoWorkingCopy, Repair, Rule, RuleError, Tree, TreeError, UnknownDevice }
-import ./trees { levels }
+import replicas { NoWorkingCopy, Repair, Rule, RuleError, Tree, TreeError, UnknownDevice }
+import ./trees { tree_of }
 import ./worlds { World, for_worlds_of_any_size, uneven_key }
-
-// Each device is a name and then its path, as in "e1 eu a".
-fn tree_of(devices: [Str], names: [Text] = levels) -> Tree {
-  Tree.new(names, devices.map(device => {
-    words = device.words().map(word => "{word}")
-    Device { name: words[0], path: words[1..] }
-  }))
-}
 
 // A new placement is partial in each of these cases, so a rebalance has to give the same answer.
 fn repaired(tree: Tree, key: Str, holders: [Text], rule: Rule) -> Repair {
@@ -81,6 +73,33 @@ test "a repair that can't meet the rule still makes a copy to be less crowded" {
   tree = tree_of(["e1 eu", "e2 eu", "e3 eu", "u1 us"], ["region"])
   rule = Rule { copies: 3, spread: [:at_most_per(1, "region")] }
   expect repaired(tree, "k0", ["e1", "e2", "e3"], rule).steps == [:add("u1"), :remove("e3")]
+}
+
+test "a crowded key keeps a draining copy that's alone in its rack, but no other key does" {
+  var tree = tree_of(["e1 eu a", "e2 eu a", "e3 eu b"])
+  tree.mark_draining("e3")
+  holders: List<Text> = ["e1", "e2", "e3"]
+  repair = tree.repair("k0", holders, Rule { copies: 2, spread: [:at_most_per(1, "region")] })
+  expect repair.steps == [:remove("e1")]
+  expect repair.after == :partial(["e2", "e3"], [:crowded("region", ["eu"], 1, 2)])
+
+  roomy = Rule { copies: 2, spread: [:at_most_per(2, "region")] }
+  for n in 0..1000 {
+    expect tree.repair("k{n}", holders, roomy).steps == [:remove("e3")]
+  }
+}
+
+test "two copies stay in one rack, if the only free rack is in their crowded region" (
+  key: List<u8>,
+) {
+  tree = tree_of(["e1 eu a", "e2 eu a", "e3 eu b"])
+  rule = Rule { copies: 2, spread: [:at_most_per(1, "region"), :at_most_per(1, "rack")] }
+  repair = tree.repair(key, ["e1", "e2"], rule)
+  expect repair.steps == []
+  expect repair.after == :partial(
+    ["e1", "e2"],
+    [:crowded("region", ["eu"], 1, 2), :crowded("rack", ["eu", "a"], 1, 2)],
+  )
 }
 
 // Runs a check on random keys that have about as many copies as they should, and their repairs.

@@ -4,7 +4,7 @@ import replicas {
   Limit, NoWorkingCopy, Placement, Repair, Rule, RuleError, Step, Tree, TreeError, UnknownDevice,
 }
 import ./steps { steps_in_words }
-import ./trees { apart, six }
+import ./trees { apart, six, tree_of }
 import ./worlds { World, for_worlds_of_any_size }
 
 // Returns the steps of a rebalance with a limit, and where they end.
@@ -85,6 +85,19 @@ test "a key that's one copy short gives up an old one for the first of two new o
       "add s2 from s1, add e2 from e1, remove s1",
       :partial(["e1", "s2", "e2"], [:too_few_domains("region", 3, 2)]),
     )
+}
+
+test "a key that met the rule may crowd a region on its way" {
+  tree = tree_of(["e1 eu a", "e2 eu a", "e3 eu b", "u1 us a", "u2 us a", "u3 us b"])
+  rule = Rule { copies: 4, spread: [:at_least(3, "rack"), :at_most_per(2, "region")] }
+  expect tree.audit(["e1", "e3", "u1", "u2"], rule) == []
+  expect limited(tree, ["e1", "e3", "u1", "u2"], 1, "k32", rule)
+    == (
+      "add e2 from e1, remove u2",
+      :partial(["e1", "e3", "u1", "e2"], [:crowded("region", ["eu"], 2, 3)]),
+    )
+  expect limited(tree, ["e1", "e3", "u1", "e2"], 1, "k32", rule)
+    == ("add u3 from u1, remove e3", :complete(["e2", "u3", "u1", "e1"]))
 }
 
 // Runs a check on random keys that have a working copy. Some already hold the end of their new

@@ -28,6 +28,18 @@ test "a repair names its sources too" {
   expect steps_in_words(tree, tree.rebalance("k1", ["u2", "e2"], apart)) == "add e1 from e2"
 }
 
+test "a source that has gone down is still named, until the steps are worked out again" {
+  var tree = six()
+  holders: List<Text> = ["u1", "e1", "e2"]
+  stale = tree.rebalance("k7", holders, apart)
+  tree.mark_down("u1")
+  expect tree.source_for(stale, "s1") == "u1"
+
+  fresh = tree.rebalance("k7", holders, apart)
+  expect steps_in_words(tree, fresh) == "add s1 from e1, add s2 from s1, remove e2"
+  expect fresh.after == :complete(["s1", "e1", "s2"])
+}
+
 fn source_of_a11(take sources: List<Text>) -> Text {
   grid(2, 2, 3).source_for(Repair { sources, steps: [:add("a11")], after: :complete([]) }, "a11")
 }

@@ -39,3 +39,11 @@ pub const asia: List<Device> = [
 pub fn four() -> Tree { Tree.new(levels, four_devices) }
 
 pub fn six() -> Tree { Tree.new(levels, four_devices + asia) }
+
+// Each device is a name and then its path, as in "e1 eu a".
+pub fn tree_of(devices: [Str], names: [Text] = levels) -> Tree {
+  Tree.new(names, devices.map(device => {
+    words = device.words().map(word => "{word}")
+    Device { name: words[0], path: words[1..] }
+  }))
+}
