@@ -1,8 +1,9 @@
 import random
 import replicas { Device, Tree, UnknownDevice }
+import ./generators { for_worlds_of_any_size, with_draining }
 import ./steps { steps_in_words }
 import ./trees { apart, asia, four, four_devices, levels, six }
-import ./worlds { World, for_worlds_of_any_size }
+import ./worlds { World }
 
 test "a larger tree places a key anew, and the old tree doesn't" {
   tree = four()
@@ -58,7 +59,7 @@ test "a list is refused as it would be for a new tree" {
 test "a changed tree answers like a new one with the same marks" (seed: u64) {
   var rng = random.new(seed)
   for_worlds_of_any_size(seed, undrained => {
-    world = undrained.with_draining(edit rng)
+    world = with_draining(undrained, edit rng)
     var devices = List<Device>()
     for device in world.devices {
       moved = Device { ..device, path: world.levels.map(_ => "{rng.below(3)}"), weight: 3 }

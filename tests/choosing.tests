@@ -1,8 +1,9 @@
 // Which copies a repair keeps and makes, when the rule doesn't settle that by itself.
 import random
 import replicas { NoWorkingCopy, Repair, Rule, RuleError, Tree, TreeError, UnknownDevice }
+import ./generators { for_worlds_of_any_size, uneven_key, with_draining }
 import ./trees { tree_of }
-import ./worlds { World, for_worlds_of_any_size, uneven_key }
+import ./worlds { World }
 
 // A new placement is partial in each of these cases, so a rebalance has to give the same answer.
 fn repaired(tree: Tree, key: Str, holders: [Text], rule: Rule) -> Repair {
@@ -107,7 +108,7 @@ fn for_repairs<E>(seed: u64, check: fn(World, [Text], Repair) fails E)
     fails E | NoWorkingCopy | RuleError | TreeError | UnknownDevice {
   var rng = random.new(seed)
   for_worlds_of_any_size(seed, undrained => {
-    world = undrained.with_draining(edit rng)
+    world = with_draining(undrained, edit rng)
     var up = world.up()
     rng.shuffle(edit up)
     holders = up.first_items(world.rule.copies + rng.below(4))

@@ -1,7 +1,8 @@
 import random
 import replicas { Repair, Rule, UnknownDevice }
+import ./generators { for_worlds, for_worlds_of_any_size, random_holders, with_draining }
 import ./trees { apart, four, grid }
-import ./worlds { World, for_worlds, for_worlds_of_any_size }
+import ./worlds { World }
 
 test "draining and being down never change each other" {
   var tree = four(), is_up = true, is_draining = false
@@ -80,11 +81,11 @@ test "of two copies that are as crowded, the draining one goes" (key: List<u8>) 
 test "a new placement is as if the draining devices were down" (seed: u64) {
   var rng = random.new(seed)
   for_worlds_of_any_size(seed, undrained => {
-    world = undrained.with_draining(edit rng)
+    world = with_draining(undrained, edit rng)
     as_if = World { ..undrained, down: world.down + world.draining }
     expect world.tree().place(world.key, world.rule) == as_if.tree().place(world.key, world.rule)
 
-    holders = world.random_holders(edit rng)
+    holders = random_holders(world, edit rng)
     expect world.tree().audit(holders, world.rule) == undrained.tree().audit(holders, world.rule)
   })
 }
@@ -92,8 +93,8 @@ test "a new placement is as if the draining devices were down" (seed: u64) {
 test "a repair meets the rule if it can without a new draining copy" (seed: u64) {
   var rng = random.new(seed)
   for_worlds(seed, undrained => {
-    world = undrained.with_draining(edit rng)
-    holders = world.working(world.random_holders(edit rng))
+    world = with_draining(undrained, edit rng)
+    holders = world.working(random_holders(world, edit rng))
     if holders.is_empty() { return }
     repair = world.tree().repair(world.key, holders, world.rule)
     after = repair.after.devices()
@@ -123,8 +124,8 @@ test "a repair with draining devices leaves nothing more to do, in any order of 
 ) {
   var rng = random.new(seed)
   for_worlds_of_any_size(seed, undrained => {
-    world = undrained.with_draining(edit rng)
-    holders = world.working(world.random_holders(edit rng))
+    world = with_draining(undrained, edit rng)
+    holders = world.working(random_holders(world, edit rng))
     if holders.is_empty() { return }
     tree = world.tree()
     after = tree.repair(world.key, holders, world.rule).after.devices()

@@ -3,9 +3,10 @@ import random
 import replicas {
   Limit, NoWorkingCopy, Placement, Repair, Rule, RuleError, Step, Tree, TreeError, UnknownDevice,
 }
+import ./generators { for_worlds_of_any_size, random_holders, with_draining }
 import ./steps { steps_in_words }
 import ./trees { apart, six, tree_of }
-import ./worlds { World, for_worlds_of_any_size }
+import ./worlds { World }
 
 // Returns the steps of a rebalance with a limit, and where they end.
 fn limited(
@@ -106,11 +107,11 @@ fn for_keys<E>(seed: u64, check: fn(World, [Text]) fails E)
     fails E | RuleError | TreeError | UnknownDevice {
   var rng = random.new(seed)
   for_worlds_of_any_size(seed, undrained => {
-    world = undrained.with_draining(edit rng)
+    world = with_draining(undrained, edit rng)
     placement = world.tree().place(world.key, world.rule)
     staying = placement.devices().last_items(1 + rng.below(3))
-    mixed = world.random_holders(edit rng).first_items(world.rule.copies - 1) + staying
-    for holders in [world.random_holders(edit rng), mixed] {
+    mixed = random_holders(world, edit rng).first_items(world.rule.copies - 1) + staying
+    for holders in [random_holders(world, edit rng), mixed] {
       if not world.working(holders).is_empty() { check(world, holders) }
     }
   })

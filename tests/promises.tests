@@ -1,7 +1,8 @@
 // Checks placements in small worlds against every other choice of devices.
 import random
 import replicas { Rule }
-import ./worlds { World, for_worlds }
+import ./generators { for_worlds }
+import ./worlds { World }
 
 fn placed(world: World) -> List<Text> { world.tree().place(world.key, world.rule).devices() }
 

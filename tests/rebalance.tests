@@ -1,7 +1,7 @@
 import random
 import replicas { NoWorkingCopy, Repair, Rule, Step }
+import ./generators { for_worlds_of_any_size, random_holders, with_draining }
 import ./trees { apart, four, six }
-import ./worlds { World, for_worlds_of_any_size }
 
 test "a rebalance moves good copies onto new devices, and carries on if it was cut short" {
   tree = six()
@@ -62,8 +62,8 @@ test "a bad rule is reported before the lack of a working copy, as in a repair" 
 test "a rebalance ends on a complete placement, and is otherwise a repair" (seed: u64) {
   var rng = random.new(seed)
   for_worlds_of_any_size(seed, undrained => {
-    world = undrained.with_draining(edit rng)
-    holders = world.random_holders(edit rng)
+    world = with_draining(undrained, edit rng)
+    holders = random_holders(world, edit rng)
     (tree, working) = (world.tree(), world.working(holders))
     if working.is_empty() {
       expect tree.rebalance(world.key, holders, world.rule) fails NoWorkingCopy {}
@@ -91,8 +91,8 @@ test "a rebalance ends on a complete placement, and is otherwise a repair" (seed
 test "no step of a rebalance loses copies or spread, and it can be cut short at any" (seed: u64) {
   var rng = random.new(seed)
   for_worlds_of_any_size(seed, undrained => {
-    world = undrained.with_draining(edit rng)
-    holders = world.random_holders(edit rng)
+    world = with_draining(undrained, edit rng)
+    holders = random_holders(world, edit rng)
     (tree, working) = (world.tree(), world.working(holders))
     if working.is_empty() { return }
 

@@ -1,7 +1,8 @@
 import random
 import replicas { NoWorkingCopy, Repair, Rule, Tree }
+import ./generators { for_worlds, for_worlds_of_any_size, random_holders }
 import ./trees { grid, grid_devices, levels, two_regions }
-import ./worlds { World, for_worlds, for_worlds_of_any_size }
+import ./worlds { World }
 
 test "copies that meet the rule stay, even where the key wouldn't have put them" (key: List<u8>) {
   holders: List<Text> = ["b22", "a11", "a12"]
@@ -81,7 +82,7 @@ test "with nothing to copy from, a repair is refused" {
 
 // Returns the world's working devices among some random ones, and a repair of those.
 fn random_repair(world: World, edit rng: random.Rng) -> (List<Text>, Repair)? {
-  holders = world.random_holders(edit rng)
+  holders = random_holders(world, edit rng)
   working = world.up().filter(name => holders.has(name))
   if working.is_empty() { return none }
   (working, world.tree().repair(world.key, holders, world.rule))

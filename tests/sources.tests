@@ -1,8 +1,8 @@
 import random
 import replicas { NoSource, Repair, Rule, UnknownDevice }
+import ./generators { for_worlds_of_any_size, random_holders, with_draining }
 import ./steps { steps_in_words }
 import ./trees { apart, four, grid, six }
-import ./worlds { for_worlds_of_any_size }
 
 test "a copy crosses to a new region once, and the next is made from that one" {
   tree = six()
@@ -64,8 +64,8 @@ test "there's no source for what isn't an addition, or for another tree's device
 test "each addition is made from the nearest copy that there is by then" (seed: u64) {
   var rng = random.new(seed)
   for_worlds_of_any_size(seed, undrained => {
-    world = undrained.with_draining(edit rng)
-    (tree, holders) = (world.tree(), world.random_holders(edit rng))
+    world = with_draining(undrained, edit rng)
+    (tree, holders) = (world.tree(), random_holders(world, edit rng))
     if world.working(holders).is_empty() { return }
 
     repair = tree.repair(world.key, holders, world.rule)

@@ -1,5 +1,5 @@
-// Random trees and rules, and a plain judge of them that calls nothing in the package.
-import random
+// A tree, a rule and a key as plain data, and ways to judge a choice of devices for them. Only
+// `tree` calls the package, so a judge can't share its mistakes.
 import replicas { Device, Rule, Spread, Tree }
 
 pub data World {
@@ -9,156 +9,6 @@ pub data World {
   draining: List<Text> = [],
   rule: Rule,
   key: Text,
-}
-
-// The trees are lopsided, and about half of the rules can be met.
-pub fn random_world(edit rng: random.Rng) -> World {
-  all_levels: List<Text> = ["region", "zone", "rack"]
-  levels = all_levels[..max(rng.below(4), rng.below(4))]
-  var devices = List<Device>(), down = List<Text>()
-  for n in 0..max(rng.below(10), rng.below(10)) {
-    path = levels.map(_ => "{min(rng.below(3), rng.below(4))}")
-    devices.push(Device { name: "d{n}", path, weight: u32(1 + rng.below(4)) })
-    if rng.below(6) == 0 { down.push("d{n}") }
-  }
-
-  copies = 1 + rng.below(5)
-  var spread = List<Spread>()
-  for level in levels {
-    // A level may get several parts of one kind.
-    while rng.below(2) == 0 { spread.push(:at_least(1 + rng.below(copies), level)) }
-    while rng.below(3) == 0 { spread.push(:at_most_per(1 + rng.below(3), level)) }
-  }
-
-  rng.shuffle(edit spread)
-  World { levels, devices, down, rule: Rule { copies, spread }, key: "key {rng.next()}" }
-}
-
-// Region 0 has many racks and the others have few, so a limit on copies works against the spread.
-fn tight_world(edit rng: random.Rng) -> World {
-  levels: List<Text> = ["region", "zone", "rack"]
-  devices = List.filled_by(7 + rng.below(3), n => {
-    path = if n < 5 {
-      [0, rng.below(4), rng.below(4)]
-    } else {
-      [1 + rng.below(5) / 4, 0, rng.below(5) / 4]
-    }
-
-    Device { name: "d{n}", path: path.map(name => "{name}") }
-  })
-
-  copies = 4 + rng.below(3)
-  var spread: List<Spread> = [:at_most_per(1 + rng.below(3), "region")]
-  if rng.below(3) == 0 {
-    spread.push(:at_most_per(1 + rng.below(2), levels[1 + rng.below(2)]))
-  }
-
-  for level in levels {
-    if rng.below(3) > 0 { spread.push(:at_least(copies - rng.below(3), level)) }
-  }
-
-  World { levels, devices, down: [], rule: Rule { copies, spread }, key: "key {rng.next()}" }
-}
-
-// There are few racks and most levels have a limit, so that a repair has to keep crowded copies.
-fn cramped_world(edit rng: random.Rng) -> World {
-  levels: List<Text> = ["region", "zone", "rack"]
-  devices = List.filled_by(7 + rng.below(3), n => {
-    Device { name: "d{n}", path: levels.map(_ => "{min(rng.below(3), rng.below(3))}") }
-  })
-
-  copies = 3 + rng.below(4)
-  var spread = List<Spread>()
-  for at, level in levels {
-    if rng.below(4) > 0 { spread.push(:at_most_per(1 + rng.below(3 - at), level)) }
-    if rng.below(3) == 0 { spread.push(:at_least(1 + rng.below(copies), level)) }
-  }
-
-  World { levels, devices, down: [], rule: Rule { copies, spread }, key: "key {rng.next()}" }
-}
-
-// Returns a world, and holders for its key. The key has its count of copies, with too many in one
-// region and several to a rack in another, and each region has a few free devices.
-pub fn uneven_key(edit rng: random.Rng) -> (World, List<Text>) {
-  levels: List<Text> = ["region", "zone", "rack"]
-  limit = 2 + rng.below(2)
-  (in_first, copies) = (limit + 1, 2 * limit + rng.below(3))
-  devices = List.filled_by(copies + 2 + rng.below(4), n => {
-    path = if n < in_first {
-      [0, rng.below(3), rng.below(4)]
-    } else if n < copies {
-      [1, rng.below(5) / 4, rng.below(5) / 4]
-    } else {
-      [(2 + rng.below(7)) / 4, rng.below(2), rng.below(3)]
-    }
-
-    Device { name: "d{n}", path: path.map(name => "{name}") }
-  })
-
-  var spread: List<Spread> = [:at_most_per(limit, "region")]
-  for level in levels[1..] {
-    if rng.below(3) == 0 { spread.push(:at_most_per(1 + rng.below(2), level)) }
-    if rng.below(3) > 0 { spread.push(:at_least(copies - rng.below(4), level)) }
-  }
-
-  world = World {
-    levels,
-    devices,
-    down: [],
-    rule: Rule { copies, spread },
-    key: "key {rng.next()}",
-  }
-
-  (world, devices[..copies].map(device => device.name))
-}
-
-// These have too many devices for a search of every alternative.
-fn large_world(edit rng: random.Rng) -> World {
-  levels: List<Text> = ["region", "zone", "rack"]
-  fan_outs = List.filled_by(32, _ => 1 + rng.below(3) * rng.below(3))
-  regions = 1 + rng.below(4)
-  var devices = List<Device>(), down = List<Text>()
-  for n in 0..10 + rng.below(30) {
-    region = rng.below(regions)
-    zone = rng.below(fan_outs[region])
-    rack = rng.below(fan_outs[4 + region * 5 + zone])
-    devices.push(Device { name: "d{n}", path: ["{region}", "{zone}", "{rack}"] })
-    if rng.below(6) == 0 { down.push("d{n}") }
-  }
-
-  copies = 3 + rng.below(7)
-  var spread = List<Spread>()
-  for level in levels {
-    if rng.below(2) == 0 { spread.push(:at_most_per(1 + rng.below(3), level)) }
-    if rng.below(3) > 0 { spread.push(:at_least(max(1, copies - rng.below(5)), level)) }
-  }
-
-  World { levels, devices, down, rule: Rule { copies, spread }, key: "key {rng.next()}" }
-}
-
-// Runs a check on a batch of worlds, since few of them have any one awkward shape.
-pub fn for_worlds<E>(seed: u64, check: fn(World) fails E) fails E {
-  var rng = random.new(seed)
-  for _ in 0..20 { check(random_world(edit rng)) }
-  for _ in 0..5 { check(tight_world(edit rng)) }
-  for _ in 0..5 { check(cramped_world(edit rng)) }
-}
-
-pub fn for_worlds_of_any_size<E>(seed: u64, check: fn(World) fails E) fails E {
-  for_worlds(seed, check)
-  var rng = random.new(seed)
-  for _ in 0..10 { check(large_world(edit rng)) }
-}
-
-// Returns the same world with some of its devices draining, whether they're up or down.
-pub fn World.with_draining(self, edit rng: random.Rng) -> World {
-  odds = 2 + rng.below(4)
-  World { ..self, draining: @devices.map(device => device.name).filter(_ => rng.below(odds) == 0) }
-}
-
-// Returns some names, which may be repeated, or of devices that are down or aren't in the tree.
-pub fn World.random_holders(self, edit rng: random.Rng) -> List<Text> {
-  List.filled_by(rng.below(8), _ => "d{rng.below(@devices.size + 1)}")
 }
 
 // Returns the holders that are up, once each and in order.
@@ -205,7 +55,7 @@ pub fn World.is_as_spread(self, names: [Text], rival: [Text]) -> Bool {
 
 // Says whether some devices go less far over one "at most" than a rival's, and no further over any.
 pub fn World.is_less_crowded(self, names: [Text], rival: [Text]) -> Bool {
-  gains = @rule.spread.map(part => @crowding(rival, part) - @crowding(names, part))
+  gains = @rule.spread.map(part => @weighted_excess(rival, part) - @weighted_excess(names, part))
   gains.all(gain => gain >= 0) and gains.any(gain => gain > 0)
 }
 
@@ -213,7 +63,8 @@ pub fn World.is_less_crowded(self, names: [Text], rival: [Text]) -> Bool {
 // closer to an "at least", less crowded, less often draining or, if the rival is crowded, in more
 // domains.
 pub fn World.is_plainly_better(self, names: [Text], rival: [Text]) -> Bool {
-  var gains = @rule.spread.map(part => @distance(rival, part) - @distance(names, part))
+  var gains =
+    @rule.spread.map(part => @distance_from_part(rival, part) - @distance_from_part(names, part))
   gains.push(rival.count(name => @draining.has(name)) - names.count(name => @draining.has(name)))
   if not @keeps_limits(rival) {
     for level in @levels {
@@ -229,26 +80,23 @@ pub fn World.is_plainly_better(self, names: [Text], rival: [Text]) -> Bool {
 pub fn World.is_closer_somewhere(self, names: [Text], rival: [Text]) -> Bool {
   (names.size - @rule.copies).abs() < (rival.size - @rule.copies).abs()
     or @rule.spread.any(part => {
-      @distance(names, part) < @distance(rival, part)
-        and (part is :at_least(_, _) or @over(names, part) < @over(rival, part))
+      @distance_from_part(names, part) < @distance_from_part(rival, part)
+        and (part is :at_least(_, _)
+          or @copies_over_limit(names, part) < @copies_over_limit(rival, part))
     })
 }
 
-fn World.over(self, names: [Text], part: Spread) -> Int {
+// Counts the copies that would have to go to meet an "at most". Four in a domain that may have two
+// are 2 too many.
+fn World.copies_over_limit(self, names: [Text], part: Spread) -> Int {
   :at_most_per(allowed, level) = part else return 0
   domains = @domains(names, level)
   Set.of(domains).keys().sum(domain => max(0, domains.count(other => other == domain) - allowed))
 }
 
-// Says how far some devices are from meeting a part of the rule.
-fn World.distance(self, names: [Text], part: Spread) -> Int {
-  :at_least(wanted, level) = part else return @crowding(names, part)
-  max(0, wanted - Set.of(@domains(names, level)).size)
-}
-
-// Adds up how far over the limit each copy takes its domain. So two extra copies are worse in one
-// domain than in two.
-fn World.crowding(self, names: [Text], part: Spread) -> Int {
+// Adds up how far over an "at most" each copy takes its domain. Four in a domain that may have two
+// come to 1 + 2, so two extra copies are worse in one domain than in two.
+fn World.weighted_excess(self, names: [Text], part: Spread) -> Int {
   :at_most_per(allowed, level) = part else return 0
   domains = @domains(names, level)
   var total = 0
@@ -257,6 +105,13 @@ fn World.crowding(self, names: [Text], part: Spread) -> Int {
   }
 
   total
+}
+
+// Returns the domains that some devices lack for an "at least", or their weighted excess over an
+// "at most".
+fn World.distance_from_part(self, names: [Text], part: Spread) -> Int {
+  :at_least(wanted, level) = part else return @weighted_excess(names, part)
+  max(0, wanted - Set.of(@domains(names, level)).size)
 }
 
 // Says whether one of some devices is in a domain that has too many of them.
