@@ -1,6 +1,6 @@
 import random
 import replicas { Device, Tree, UnknownDevice }
-import ./generators { for_worlds_of_any_size, with_draining }
+import ./generators { with_draining, worlds_of_any_size }
 import ./steps { steps_in_words }
 import ./trees { apart, asia, four, four_devices, levels, six }
 import ./worlds { World }
@@ -58,7 +58,7 @@ test "a list is refused as it would be for a new tree" {
 
 test "a changed tree answers like a new one with the same marks" (seed: u64) {
   var rng = random.new(seed)
-  for_worlds_of_any_size(seed, undrained => {
+  for undrained in worlds_of_any_size(seed) {
     world = with_draining(undrained, edit rng)
     var devices = List<Device>()
     for device in world.devices {
@@ -82,5 +82,5 @@ test "a changed tree answers like a new one with the same marks" (seed: u64) {
       expect changed.is_up(device.name) == fresh.is_up(device.name)
       expect changed.is_draining(device.name) == fresh.is_draining(device.name)
     }
-  })
+  }
 }

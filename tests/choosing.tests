@@ -1,7 +1,7 @@
 // Which copies a repair keeps and makes, when the rule doesn't settle that by itself.
 import random
 import replicas { NoWorkingCopy, Repair, Rule, RuleError, Tree, TreeError, UnknownDevice }
-import ./generators { for_worlds_of_any_size, uneven_key, with_draining }
+import ./generators { Keys, for_keys, uneven_key }
 import ./trees { tree_of }
 import ./worlds { World }
 
@@ -106,16 +106,11 @@ test "two copies stay in one rack, if the only free rack is in their crowded reg
 // Runs a check on random keys that have about as many copies as they should, and their repairs.
 fn for_repairs<E>(seed: u64, check: fn(World, [Text], Repair) fails E)
     fails E | NoWorkingCopy | RuleError | TreeError | UnknownDevice {
-  var rng = random.new(seed)
-  for_worlds_of_any_size(seed, undrained => {
-    world = with_draining(undrained, edit rng)
-    var up = world.up()
-    rng.shuffle(edit up)
-    holders = up.first_items(world.rule.copies + rng.below(4))
-    if holders.is_empty() { return }
+  for_keys(seed, Keys { holders: [:about_enough] }, (world, holders) => {
     check(world, holders, world.tree().repair(world.key, holders, world.rule))
   })
 
+  var rng = random.new(seed)
   for _ in 0..20 {
     (world, holders) = uneven_key(edit rng)
     check(world, holders, world.tree().repair(world.key, holders, world.rule))

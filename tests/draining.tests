@@ -1,6 +1,5 @@
-import random
 import replicas { Repair, Rule, UnknownDevice }
-import ./generators { for_worlds, for_worlds_of_any_size, random_holders, with_draining }
+import ./generators { Keys, for_keys }
 import ./trees { apart, four, grid }
 import ./worlds { World }
 
@@ -79,23 +78,16 @@ test "of two copies that are as crowded, the draining one goes" (key: List<u8>) 
 }
 
 test "a new placement is as if the draining devices were down" (seed: u64) {
-  var rng = random.new(seed)
-  for_worlds_of_any_size(seed, undrained => {
-    world = with_draining(undrained, edit rng)
+  for_keys(seed, Keys { includes_lost: true }, (world, holders) => {
+    undrained = World { ..world, draining: [] }
     as_if = World { ..undrained, down: world.down + world.draining }
     expect world.tree().place(world.key, world.rule) == as_if.tree().place(world.key, world.rule)
-
-    holders = random_holders(world, edit rng)
     expect world.tree().audit(holders, world.rule) == undrained.tree().audit(holders, world.rule)
   })
 }
 
 test "a repair meets the rule if it can without a new draining copy" (seed: u64) {
-  var rng = random.new(seed)
-  for_worlds(seed, undrained => {
-    world = with_draining(undrained, edit rng)
-    holders = world.working(random_holders(world, edit rng))
-    if holders.is_empty() { return }
+  for_keys(seed, Keys { are_small: true }, (world, holders) => {
     repair = world.tree().repair(world.key, holders, world.rule)
     after = repair.after.devices()
 
@@ -122,11 +114,7 @@ test "a repair meets the rule if it can without a new draining copy" (seed: u64)
 test "a repair with draining devices leaves nothing more to do, in any order of holders" (
   seed: u64,
 ) {
-  var rng = random.new(seed)
-  for_worlds_of_any_size(seed, undrained => {
-    world = with_draining(undrained, edit rng)
-    holders = world.working(random_holders(world, edit rng))
-    if holders.is_empty() { return }
+  for_keys(seed, Keys {}, (world, holders) => {
     tree = world.tree()
     after = tree.repair(world.key, holders, world.rule).after.devices()
     expect tree.repair(world.key, after, world.rule).steps == []

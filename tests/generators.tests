@@ -1,6 +1,6 @@
 // Draws random worlds, and random holders for their keys.
 import random
-import replicas { Device, Rule, Spread }
+import replicas { Device, Rule, RuleError, Spread, TreeError, UnknownDevice }
 import ./worlds { World }
 
 // The trees are lopsided, and about half of the rules can be met.
@@ -128,18 +128,17 @@ fn large_world(edit rng: random.Rng) -> World {
   World { levels, devices, down, rule: Rule { copies, spread }, key: "key {rng.next()}" }
 }
 
-// Runs a check on a batch of worlds, since few of them have any one awkward shape.
-pub fn for_worlds<E>(seed: u64, check: fn(World) fails E) fails E {
+// Returns a batch of worlds, since few of them have any one awkward shape.
+pub fn small_worlds(seed: u64) -> List<World> {
   var rng = random.new(seed)
-  for _ in 0..20 { check(random_world(edit rng)) }
-  for _ in 0..5 { check(tight_world(edit rng)) }
-  for _ in 0..5 { check(cramped_world(edit rng)) }
+  List.filled_by(20, _ => random_world(edit rng))
+    + List.filled_by(5, _ => tight_world(edit rng))
+    + List.filled_by(5, _ => cramped_world(edit rng))
 }
 
-pub fn for_worlds_of_any_size<E>(seed: u64, check: fn(World) fails E) fails E {
-  for_worlds(seed, check)
+pub fn worlds_of_any_size(seed: u64) -> List<World> {
   var rng = random.new(seed)
-  for _ in 0..10 { check(large_world(edit rng)) }
+  small_worlds(seed) + List.filled_by(10, _ => large_world(edit rng))
 }
 
 // Returns the same world with some of its devices draining, whether they're up or down.
@@ -151,7 +150,50 @@ pub fn with_draining(world: World, edit rng: random.Rng) -> World {
   }
 }
 
-// Returns some names, which may be repeated, or of devices that are down or aren't in the tree.
-pub fn random_holders(world: World, edit rng: random.Rng) -> List<Text> {
+// Which keys to draw.
+pub data Keys {
+  holders: List<Holders> = [:any_names],  // Each world gets a key of each of these kinds.
+  has_draining: Bool = true,  // Whether their worlds have draining devices.
+  are_small: Bool = false,  // Whether their worlds all allow a search of every alternative.
+  includes_lost: Bool = false,  // Whether to include those that have no working copy.
+}
+
+pub type Holders =
+  | any_names      // They may be repeated, down or unknown.
+  | most_devices   // Most of the devices that are up.
+  | about_enough   // The rule's count of working devices, or a few more.
+  | partly_placed  // Any names, and then the end of the key's new placement.
+
+// Runs a check on a batch of worlds, each with holders for its key.
+pub fn for_keys<E>(seed: u64, keys: Keys, check: fn(World, [Text]) fails E)
+    fails E | RuleError | TreeError | UnknownDevice {
+  var rng = random.new(seed)
+  for drawn in if keys.are_small { small_worlds(seed) } else { worlds_of_any_size(seed) } {
+    world = if keys.has_draining { with_draining(drawn, edit rng) } else { drawn }
+    for kind in keys.holders {
+      holders = kind.draw(world, edit rng)
+      if keys.includes_lost or not world.working(holders).is_empty() { check(world, holders) }
+    }
+  }
+}
+
+fn Holders.draw(self, world: World, edit rng: random.Rng) -> List<Text> {
+  match self {
+    :any_names => random_names(world, edit rng)
+    :most_devices => world.up().filter(_ => rng.below(4) > 0)
+    :about_enough => {
+      var up = world.up()
+      rng.shuffle(edit up)
+      up.first_items(world.rule.copies + rng.below(4))
+    }
+    :partly_placed => {
+      placement = world.tree().place(world.key, world.rule)
+      staying = placement.devices().last_items(1 + rng.below(3))
+      random_names(world, edit rng).first_items(world.rule.copies - 1) + staying
+    }
+  }
+}
+
+fn random_names(world: World, edit rng: random.Rng) -> List<Text> {
   List.filled_by(rng.below(8), _ => "d{rng.below(world.devices.size + 1)}")
 }

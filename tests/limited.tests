@@ -1,9 +1,6 @@
 // A rebalance with a limit on its new copies.
-import random
-import replicas {
-  Limit, NoWorkingCopy, Placement, Repair, Rule, RuleError, Step, Tree, TreeError, UnknownDevice,
-}
-import ./generators { for_worlds_of_any_size, random_holders, with_draining }
+import replicas { Limit, NoWorkingCopy, Placement, Repair, Rule, Step, Tree }
+import ./generators { Keys, for_keys }
 import ./steps { steps_in_words }
 import ./trees { apart, six, tree_of }
 import ./worlds { World }
@@ -101,28 +98,16 @@ test "a key that met the rule may crowd a region on its way" {
     == ("add u3 from u1, remove e3", :complete(["e2", "u3", "u1", "e1"]))
 }
 
-// Runs a check on random keys that have a working copy. Some already hold the end of their new
-// placement, so that a new copy often joins a domain where an old one is to stay.
-fn for_keys<E>(seed: u64, check: fn(World, [Text]) fails E)
-    fails E | RuleError | TreeError | UnknownDevice {
-  var rng = random.new(seed)
-  for_worlds_of_any_size(seed, undrained => {
-    world = with_draining(undrained, edit rng)
-    placement = world.tree().place(world.key, world.rule)
-    staying = placement.devices().last_items(1 + rng.below(3))
-    mixed = random_holders(world, edit rng).first_items(world.rule.copies - 1) + staying
-    for holders in [random_holders(world, edit rng), mixed] {
-      if not world.working(holders).is_empty() { check(world, holders) }
-    }
-  })
-}
+// A key that holds the end of its new placement often gets a new copy in a domain where an old one
+// is to stay.
+const moving_keys = Keys { holders: [:partly_placed, :any_names] }
 
 fn additions(steps: [Step]) -> List<Text> {
   steps.filter_map(step => if step is :add(name) { name } else { none })
 }
 
 test "no step goes over the limit, or loses copies or spread" (seed: u64) {
-  for_keys(seed, (world, holders) => {
+  for_keys(seed, moving_keys, (world, holders) => {
     (tree, working) = (world.tree(), world.working(holders))
     for limit in 0..world.rule.copies {
       answer = tree.rebalance_up_to(world.key, holders, world.rule, limit)
@@ -167,8 +152,8 @@ test "a key may give up spread that its rule doesn't ask for" {
     == ("add e2 from e1, remove u2", :complete(["e1", "s1", "s2", "e2"]))
 }
 
-// Works out an answer that's held back by its limit from the ticket's words, and from the one
-// without a limit. Only if `guards_spread` is set does it keep a copy that the spread needs.
+// Works out an answer that's held back by its limit from the one without a limit, as NOTES.md
+// describes it. Only if `guards_spread` is set does it keep a copy that the spread needs.
 fn model(world: World, whole: Repair, limit: Limit, guards_spread: Bool) -> Repair {
   added = additions(whole.steps).first_items(limit)
   var held = whole.sources + added, steps = added.map(name => Step.add(name))
@@ -190,8 +175,8 @@ fn model(world: World, whole: Repair, limit: Limit, guards_spread: Bool) -> Repa
   Repair { sources: whole.sources, steps, after }
 }
 
-test "the answer is the ticket's, unless that would lose spread" (seed: u64) {
-  for_keys(seed, (world, holders) => {
+test "each new copy replaces the nearest old one, unless that would lose spread" (seed: u64) {
+  for_keys(seed, moving_keys, (world, holders) => {
     tree = world.tree()
     whole = tree.rebalance(world.key, holders, world.rule)
     count = additions(whole.steps).size
@@ -209,7 +194,7 @@ test "the answer is the ticket's, unless that would lose spread" (seed: u64) {
 }
 
 test "rebalancing again and again comes to rest, on the placement if it's complete" (seed: u64) {
-  for_keys(seed, (world, holders) => {
+  for_keys(seed, moving_keys, (world, holders) => {
     tree = world.tree()
     whole = tree.rebalance(world.key, holders, world.rule)
     for limit in 1..=2 {

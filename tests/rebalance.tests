@@ -1,6 +1,5 @@
-import random
 import replicas { NoWorkingCopy, Repair, Rule, Step }
-import ./generators { for_worlds_of_any_size, random_holders, with_draining }
+import ./generators { Keys, for_keys }
 import ./trees { apart, four, six }
 
 test "a rebalance moves good copies onto new devices, and carries on if it was cut short" {
@@ -60,10 +59,7 @@ test "a bad rule is reported before the lack of a working copy, as in a repair" 
 }
 
 test "a rebalance ends on a complete placement, and is otherwise a repair" (seed: u64) {
-  var rng = random.new(seed)
-  for_worlds_of_any_size(seed, undrained => {
-    world = with_draining(undrained, edit rng)
-    holders = random_holders(world, edit rng)
+  for_keys(seed, Keys { includes_lost: true }, (world, holders) => {
     (tree, working) = (world.tree(), world.working(holders))
     if working.is_empty() {
       expect tree.rebalance(world.key, holders, world.rule) fails NoWorkingCopy {}
@@ -89,13 +85,8 @@ test "a rebalance ends on a complete placement, and is otherwise a repair" (seed
 }
 
 test "no step of a rebalance loses copies or spread, and it can be cut short at any" (seed: u64) {
-  var rng = random.new(seed)
-  for_worlds_of_any_size(seed, undrained => {
-    world = with_draining(undrained, edit rng)
-    holders = random_holders(world, edit rng)
+  for_keys(seed, Keys {}, (world, holders) => {
     (tree, working) = (world.tree(), world.working(holders))
-    if working.is_empty() { return }
-
     placement = tree.place(world.key, world.rule)
     rebalance = tree.rebalance(world.key, holders, world.rule)
     var held = copy working

@@ -1,6 +1,5 @@
-import random
 import replicas { NoWorkingCopy, Repair, Rule, Tree }
-import ./generators { for_worlds, for_worlds_of_any_size, random_holders }
+import ./generators { Keys, for_keys, small_worlds }
 import ./trees { grid, grid_devices, levels, two_regions }
 import ./worlds { World }
 
@@ -80,18 +79,13 @@ test "with nothing to copy from, a repair is refused" {
   expect tree.repair("k", [], two_regions) fails NoWorkingCopy {}
 }
 
-// Returns the world's working devices among some random ones, and a repair of those.
-fn random_repair(world: World, edit rng: random.Rng) -> (List<Text>, Repair)? {
-  holders = random_holders(world, edit rng)
-  working = world.up().filter(name => holders.has(name))
-  if working.is_empty() { return none }
-  (working, world.tree().repair(world.key, holders, world.rule))
-}
+const undrained = Keys { has_draining: false }
+const small_undrained = Keys { ..undrained, are_small: true }
 
 test "following the steps never loses data, and leaves nothing more to do" (seed: u64) {
-  var rng = random.new(seed)
-  for_worlds_of_any_size(seed, world => {
-    (working, repair) = random_repair(world, edit rng) else return
+  for_keys(seed, undrained, (world, holders) => {
+    working = world.working(holders)
+    repair = world.tree().repair(world.key, holders, world.rule)
     expect repair.sources.sorted() == working.sorted()
 
     var held = Set.of(working)
@@ -112,9 +106,9 @@ test "following the steps never loses data, and leaves nothing more to do" (seed
 }
 
 test "a repair meets the rule if any devices could, and makes the fewest new copies" (seed: u64) {
-  var rng = random.new(seed)
-  for_worlds(seed, world => {
-    (working, repair) = random_repair(world, edit rng) else return
+  for_keys(seed, small_undrained, (world, holders) => {
+    working = world.working(holders)
+    repair = world.tree().repair(world.key, holders, world.rule)
     solutions = world.candidates().filter(set => world.is_met_by(set))
     expect (repair.after is :complete(_)) == world.is_met_by(repair.after.devices())
     expect (repair.after is :complete(_)) == not solutions.is_empty()
@@ -127,9 +121,9 @@ test "a repair meets the rule if any devices could, and makes the fewest new cop
 }
 
 test "a repair makes all the copies it can, and as many domains as the limits allow" (seed: u64) {
-  var rng = random.new(seed)
-  for_worlds(seed, world => {
-    (working, repair) = random_repair(world, edit rng) else return
+  for_keys(seed, small_undrained, (world, holders) => {
+    working = world.working(holders)
+    repair = world.tree().repair(world.key, holders, world.rule)
     after = repair.after.devices()
     expect min(working.size, world.rule.copies) <= after.size <= world.rule.copies
     for rival in world.candidates().filter(set => world.keeps_limits(set)) {
@@ -144,18 +138,15 @@ test "a repair makes all the copies it can, and as many domains as the limits al
 }
 
 test "a repair keeps the spread that the key had, as far as the rule asks for it" (seed: u64) {
-  var rng = random.new(seed)
-  for_worlds_of_any_size(seed, world => {
-    (working, repair) = random_repair(world, edit rng) else return
+  for_keys(seed, undrained, (world, holders) => {
+    working = world.working(holders)
+    repair = world.tree().repair(world.key, holders, world.rule)
     expect world.is_as_spread(repair.after.devices(), working)
   })
 }
 
 test "removing other copies instead would never leave a key less crowded" (seed: u64) {
-  var rng = random.new(seed)
-  for_worlds(seed, world => {
-    holders = world.up().filter(_ => rng.below(4) > 0)
-    if holders.is_empty() { return }
+  for_keys(seed, Keys { ..small_undrained, holders: [:most_devices] }, (world, holders) => {
     after = world.tree().repair(world.key, holders, world.rule).after.devices()
 
     // The rivals are made of the copies that there are once the additions are done.
@@ -171,10 +162,12 @@ test "removing other copies instead would never leave a key less crowded" (seed:
 test "a repair doesn't depend on a device that it doesn't use, or on the holders' order" (
   seed: u64,
 ) {
-  var rng = random.new(seed)
-  for_worlds_of_any_size(seed, world => {
-    (working, repair) = random_repair(world, edit rng) else return
+  for_keys(seed, undrained, (world, holders) => {
     var tree = world.tree()
+    repair = tree.repair(world.key, holders, world.rule)
+
+    // These are in the tree's order, and not the holders'.
+    working = world.up().filter(name => holders.has(name))
     before = tree.repair(world.key, working, world.rule)
     expect before.after.devices().sorted() == repair.after.devices().sorted()
 
@@ -187,10 +180,10 @@ test "a repair doesn't depend on a device that it doesn't use, or on the holders
 }
 
 test "repairs follow the key's placement as a device goes down and comes back" (seed: u64) {
-  for_worlds(seed, world => {
+  for world in small_worlds(seed) {
     var tree = world.tree()
     original = tree.place(world.key, world.rule).devices()
-    if original.size < 2 or world.limits_a_wider_level_than_it_spreads() { return }
+    if original.size < 2 or world.limits_a_wider_level_than_it_spreads() { continue }
     for name in original {
       tree.mark_down(name)
       mended = tree.repair(world.key, original, world.rule).after.devices()
@@ -203,5 +196,5 @@ test "repairs follow the key's placement as a device goes down and comes back" (
       expected = if original.size == world.rule.copies { original } else { mended + [name] }
       expect restored.sorted() == expected.sorted()
     }
-  })
+  }
 }

@@ -1,6 +1,5 @@
-import random
 import replicas { NoSource, Repair, Rule, UnknownDevice }
-import ./generators { for_worlds_of_any_size, random_holders, with_draining }
+import ./generators { Keys, for_keys }
 import ./steps { steps_in_words }
 import ./trees { apart, four, grid, six }
 
@@ -62,12 +61,8 @@ test "there's no source for what isn't an addition, or for another tree's device
 }
 
 test "each addition is made from the nearest copy that there is by then" (seed: u64) {
-  var rng = random.new(seed)
-  for_worlds_of_any_size(seed, undrained => {
-    world = with_draining(undrained, edit rng)
-    (tree, holders) = (world.tree(), random_holders(world, edit rng))
-    if world.working(holders).is_empty() { return }
-
+  for_keys(seed, Keys {}, (world, holders) => {
+    tree = world.tree()
     repair = tree.repair(world.key, holders, world.rule)
     for answer in [repair, tree.rebalance(world.key, holders, world.rule)] {
       var held = world.working(holders)
