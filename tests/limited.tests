@@ -1,7 +1,7 @@
 // A rebalance with a limit on its new copies.
 import replicas { Limit, NoWorkingCopy, Placement, Repair, Rule, Step, Tree }
 import ./generators { Keys, for_keys }
-import ./steps { steps_in_words }
+import ./steps { follow_safely, steps_in_words }
 import ./trees { apart, six, tree_of }
 import ./worlds { World }
 
@@ -108,30 +108,11 @@ fn additions(steps: [Step]) -> List<Text> {
 
 test "no step goes over the limit, or loses copies or spread" (seed: u64) {
   for_keys(seed, moving_keys, (world, holders) => {
-    (tree, working) = (world.tree(), world.working(holders))
+    tree = world.tree()
     for limit in 0..world.rule.copies {
       answer = tree.rebalance_up_to(world.key, holders, world.rule, limit)
       expect additions(answer.steps).size <= limit
-
-      var held = copy working
-      for step in answer.steps {
-        match step {
-          :add(name) => {
-            expect world.up().has(name) and not world.draining.has(name) and not held.has(name)
-            expect held.has(tree.source_for(answer, name))
-            held.push(name)
-          }
-          :remove(name) => {
-            expect held.has(name)
-            held.retain(other => other != name)
-          }
-        }
-
-        expect held.size >= min(working.size, world.rule.copies)
-        expect world.is_as_spread(held, working)
-      }
-
-      expect held.sorted() == answer.after.devices().sorted()
+      _ = follow_safely(world, holders, answer)
     }
   })
 }

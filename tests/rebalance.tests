@@ -1,5 +1,6 @@
 import replicas { NoWorkingCopy, Repair, Rule, Step }
 import ./generators { Keys, for_keys }
+import ./steps { follow_safely }
 import ./trees { apart, four, six }
 
 test "a rebalance moves good copies onto new devices, and carries on if it was cut short" {
@@ -86,28 +87,12 @@ test "a rebalance ends on a complete placement, and is otherwise a repair" (seed
 
 test "no step of a rebalance loses copies or spread, and it can be cut short at any" (seed: u64) {
   for_keys(seed, Keys {}, (world, holders) => {
-    (tree, working) = (world.tree(), world.working(holders))
+    tree = world.tree()
     placement = tree.place(world.key, world.rule)
-    rebalance = tree.rebalance(world.key, holders, world.rule)
-    var held = copy working
-    for step in rebalance.steps {
-      match step {
-        :add(name) => {
-          expect world.up().has(name) and not world.draining.has(name) and not held.has(name)
-          held.push(name)
-        }
-        :remove(name) => {
-          expect held.has(name)
-          held.retain(other => other != name)
-        }
-      }
-
-      expect held.size >= min(working.size, world.rule.copies) and world.is_as_spread(held, working)
+    for held in follow_safely(world, holders, tree.rebalance(world.key, holders, world.rule)) {
       if placement is :complete(_) {
         expect tree.rebalance(world.key, held, world.rule).after == placement
       }
     }
-
-    expect held.sorted() == rebalance.after.devices().sorted()
   })
 }

@@ -1,5 +1,6 @@
 import replicas { NoWorkingCopy, Repair, Rule, Tree }
 import ./generators { Keys, for_keys, small_worlds }
+import ./steps { follow_safely }
 import ./trees { grid, grid_devices, levels, two_regions }
 import ./worlds { World }
 
@@ -84,24 +85,9 @@ const small_undrained = Keys { ..undrained, are_small: true }
 
 test "following the steps never loses data, and leaves nothing more to do" (seed: u64) {
   for_keys(seed, undrained, (world, holders) => {
-    working = world.working(holders)
     repair = world.tree().repair(world.key, holders, world.rule)
-    expect repair.sources.sorted() == working.sorted()
-
-    var held = Set.of(working)
-    for step in repair.steps {
-      match step {
-        :add(name) => {
-          expect world.up().has(name) and not held.has(name)
-          held.add(name)
-        }
-        :remove(name) => expect held.swap_remove(name) and held.size >= world.rule.copies
-      }
-    }
-
-    after = repair.after.devices()
-    expect held.keys().sorted() == after.sorted()
-    expect world.tree().repair(world.key, after, world.rule).steps == []
+    _ = follow_safely(world, holders, repair)
+    expect world.tree().repair(world.key, repair.after.devices(), world.rule).steps == []
   })
 }
 
