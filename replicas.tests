@@ -1,4 +1,4 @@
-test "a domain is alive as long as one of its devices is up" {
+test "a domain is alive as long as one of its devices takes new copies" {
   var tree = Tree.new(
     ["rack"],
     [
@@ -18,6 +18,9 @@ test "a domain is alive as long as one of its devices is up" {
   tree.mark_up("a")
   expect tree.is_up("a") and not tree.is_up("b")
   expect tree.alive[..3] == [true, true, true]
+
+  tree.mark_draining("a")
+  expect tree.is_up("a") and tree.alive[..3] == [true, false, true]
 }
 
 test "a device that isn't in the tree can't be marked, and isn't up" {

@@ -8,4 +8,4 @@ awk '
     found = 1
   }
   END { exit found }
-' ./*.stet proofs/*.stet
+' ./*.stet ./*/*.stet
