@@ -220,7 +220,7 @@ pub spec fn loses_only(layout: Layout, alive: [Bool], later: [Bool], lost: Int) 
     }
 }
 
-pub proof fn unchosen_device_is_ignored(before: Search, after: Search, depth: Int, lost: Size) {
+pub proof fn loss_keeps_passes(before: Search, after: Search, depth: Int, lost: Size) {
   require identical(after, Search { ..before, alive: after.alive })
   require loses_only(before.layout, before.alive, after.alive, lost),
     not before.chosen(depth).has(lost)
@@ -228,15 +228,15 @@ pub proof fn unchosen_device_is_ignored(before: Search, after: Search, depth: In
   claim after.chosen(depth) == before.chosen(depth)
 
   if depth <= 0 { return }
-  unchosen_device_is_ignored(before, after, depth - 1, lost)
+  loss_keeps_passes(before, after, depth - 1, lost)
   earlier = before.chosen(depth - 1)
   if earlier.size >= limit(before.plan.wanted, depth) { return }
   start =
     kept(before.layout, before.pass(depth).limits, before.spared(earlier, depth), before.holders)
-  pass_ignores(before.pass(depth), after.pass(depth), start, lost)
+  loss_keeps_filling(before.pass(depth), after.pass(depth), start, lost)
 }
 
-pub proof fn pass_ignores(before: Pass, after: Pass, chosen: [Size], lost: Size) {
+pub proof fn loss_keeps_filling(before: Pass, after: Pass, chosen: [Size], lost: Size) {
   require identical(after, Pass { ..before, alive: after.alive })
   require loses_only(before.layout, before.alive, after.alive, lost),
     not before.filled(chosen).has(lost)
@@ -252,6 +252,6 @@ pub proof fn pass_ignores(before: Pass, after: Pass, chosen: [Size], lost: Size)
 
   prove before.favorite(chosen, count) != lost
   if before.favorite(chosen, count) is some(next) {
-    pass_ignores(before, after, chosen + [next], lost)
+    loss_keeps_filling(before, after, chosen + [next], lost)
   }
 }

@@ -170,25 +170,3 @@ internal proof fn order_keeps_different(layout: Layout, devices: [Size], shuffle
   // This keeps the proof quick.
   permutation_distinct(shuffled, devices, device => device)
 }
-
-// If this claim were on `rank` itself, an importer's proofs couldn't use the one that's there.
-fn rank_follows_the_race(
-  devices: [Size],
-  draining: [Bool],
-  layout: Layout,
-  key: u64,
-) -> List<Size> {
-  proved require draining.size == layout.devices.size
-  proved require every device in devices { device < layout.devices.size }
-  claim every at in 1..result.size {
-    (earlier, later) = (result[at - 1], result[at])
-    if draining[earlier] == draining[later] {
-      favorites.time(layout, key, layout.leaf(earlier))
-        <= favorites.time(layout, key, layout.leaf(later))
-    } else {
-      draining[later]
-    }
-  }
-
-  rank(devices, draining, layout, key)
-}

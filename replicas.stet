@@ -14,7 +14,7 @@ part replicas/names
 part replicas/sources
 part replicas/terms
 part replicas/tree
-part proofs/limited, proofs/promises, proofs/steps
+part proofs/best, proofs/names, proofs/outages, proofs/promises, proofs/rounds, proofs/steps
 
 import ./descent
 import ./favorites { Search }

@@ -80,8 +80,9 @@ internal fn Rule.unmet_by(self, holders: [Device], levels: [Text]) -> List<Unmet
   unmet
 }
 
-// Says whether some copies come as close as a rival's to each "at least".
-internal fn Rule.is_as_spread(self, holders: [Device], rival: [Device], levels: [Text]) -> Bool
+// Says whether some copies are in as many domains as a rival's, as far as each "at least" asks.
+// Unlike `is_as_close`, this runs, and it doesn't look at the count of copies.
+internal fn Rule.loses_no_domains(self, holders: [Device], rival: [Device], levels: [Text]) -> Bool
     fails RuleError {
   proved require every holder in holders { holder.path.size == levels.size }
   proved require every holder in rival { holder.path.size == levels.size }

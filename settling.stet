@@ -45,7 +45,7 @@ internal fn settled(
   for round in 0..ranked.size {
     invariant settling.rounds(chosen, ranked.size - round) == settling.settled(start)
     invariant layout.allows(alive, ranked, chosen)
-      and removal.is_as_spread(layout, plan, chosen, start)
+      and removal.is_safe_swap(layout, plan, chosen, start)
 
     next = moved(chosen, ranked, layout, alive, key, plan)
     if next == chosen { break }
@@ -69,14 +69,14 @@ fn moved(
   proved require layout.are_different(ranked), start.size == plan.limits[0]
   proved require plan.limits.size == layout.levels.size + 2
   claim result == moved_from(search, start, 0)
-  claim layout.allows(alive, ranked, result) and removal.is_as_spread(layout, plan, result, start)
+  claim layout.allows(alive, ranked, result) and removal.is_safe_swap(layout, plan, result, start)
 
   proof pigeonhole_in_range(start, device => device, 0, layout.devices.size)
   var chosen = copy start, gains = crowding.gains(start, layout, plan.wanted, plan.limits)
   for at in reverse 0..start.size {
     invariant chosen == moved_from(search, start, at)
     invariant layout.allows(alive, ranked, chosen)
-      and removal.is_as_spread(layout, plan, chosen, start)
+      and removal.is_safe_swap(layout, plan, chosen, start)
     invariant removal.are_gains(gains, layout, chosen, plan.wanted, plan.limits)
 
     if not ranked.has(chosen[at]) { continue }

@@ -365,7 +365,7 @@ proof fn passes_add_up(search: Search, depth: Size) {
 
 // Losing a device that a repair doesn't choose can't change whether it spares crowded copies. If
 // the key could keep the limits without that device, then it could with it too.
-pub proof fn unchosen_device_is_ignored(before: Search, after: Search, lost: Size) {
+pub proof fn loss_keeps_answer(before: Search, after: Search, lost: Size) {
   spec layout = before.layout
   spec last = layout.levels.size + 1
 
@@ -378,7 +378,7 @@ pub proof fn unchosen_device_is_ignored(before: Search, after: Search, lost: Siz
   claim decided(after).chosen(last) == decided(before).chosen(last)
 
   if not decided(before).spares_crowded {
-    favorites.unchosen_device_is_ignored(before, after, last, lost)
+    favorites.loss_keeps_passes(before, after, last, lost)
     return
   }
 
@@ -400,7 +400,7 @@ pub proof fn unchosen_device_is_ignored(before: Search, after: Search, lost: Siz
     chosen_are_within(before, rival, last)
   }
 
-  favorites.unchosen_device_is_ignored(decided(before), decided(after), last, lost)
+  favorites.loss_keeps_passes(decided(before), decided(after), last, lost)
 }
 
 // If the key's copies meet the plan, they're enough for every pass.

@@ -36,8 +36,9 @@ pub spec fn are_gains(
   }
 }
 
-// Says whether some devices are as many as a rival's, and as close to each spread that's wanted.
-pub spec fn is_as_spread(layout: Layout, plan: Plan, devices: [Size], rival: [Size]) -> Bool {
+// Says whether some devices could replace a rival's: they're just as many, and as close to each
+// spread that's wanted.
+pub spec fn is_safe_swap(layout: Layout, plan: Plan, devices: [Size], rival: [Size]) -> Bool {
   devices.size == rival.size and every depth in 1..layout.levels.size + 1 {
     spread(layout, devices, depth) >= min(limit(plan.wanted, depth), spread(layout, rival, depth))
   }
@@ -45,7 +46,7 @@ pub spec fn is_as_spread(layout: Layout, plan: Plan, devices: [Size], rival: [Si
 
 // The same, and that they keep the limits if the rival does.
 pub spec fn is_no_worse(layout: Layout, plan: Plan, devices: [Size], rival: [Size]) -> Bool {
-  is_as_spread(layout, plan, devices, rival)
+  is_safe_swap(layout, plan, devices, rival)
     and if is_within(layout, plan.limits, rival) { is_within(layout, plan.limits, devices) }
 }
 

@@ -124,7 +124,7 @@ proof fn move_keeps_spread(
   require plan.limits.size == layout.levels.size + 2
   require limits == own_domain_limits(layout, plan, chosen, chosen[at])
 
-  claim removal.is_as_spread(layout, plan, next, chosen)
+  claim removal.is_safe_swap(layout, plan, next, chosen)
 
   counting.what_fits(layout, limits, rest, next[rest.size])
   prove every depth in 1..layout.levels.size + 1 {
@@ -159,12 +159,7 @@ spec fn loses_only(before: Search, after: Search, lost: Size) -> Bool {
     and not before.holders.has(lost)
 }
 
-pub proof fn unused_device_is_ignored(
-  before: Settling,
-  after: Settling,
-  start: [Size],
-  lost: Size,
-) {
+pub proof fn loss_keeps_settled(before: Settling, after: Settling, start: [Size], lost: Size) {
   require loses_only(before.search, after.search, lost), after.draining == before.draining
   require not before.settled(start).has(lost)
   claim after.settled(start) == before.settled(start)
@@ -172,10 +167,16 @@ pub proof fn unused_device_is_ignored(
   chosen = before.traded(start)
   limits = before.search.plan.limits
   if chosen.size < limits[0] or counting.is_within(before.search.layout, limits, chosen) { return }
-  rounds_ignore(before, after, chosen, before.search.holders.size, lost)
+  loss_keeps_rounds(before, after, chosen, before.search.holders.size, lost)
 }
 
-proof fn rounds_ignore(before: Settling, after: Settling, chosen: [Size], left: Int, lost: Size) {
+proof fn loss_keeps_rounds(
+  before: Settling,
+  after: Settling,
+  chosen: [Size],
+  left: Int,
+  lost: Size,
+) {
   require loses_only(before.search, after.search, lost), after.draining == before.draining
   require not before.rounds(chosen, left).has(lost)
   decreases max(left, 0)
@@ -183,21 +184,21 @@ proof fn rounds_ignore(before: Settling, after: Settling, chosen: [Size], left: 
 
   if left <= 0 { return }
   next = moved_from(before.search, chosen, 0)
-  moves_ignore(before.search, after.search, chosen, 0, lost)
+  loss_keeps_moves(before.search, after.search, chosen, 0, lost)
   if next != chosen {
-    rounds_ignore(before, after, before.traded(next), left - 1, lost)
+    loss_keeps_rounds(before, after, before.traded(next), left - 1, lost)
   }
 }
 
-proof fn moves_ignore(before: Search, after: Search, start: [Size], at: Int, lost: Size) {
+proof fn loss_keeps_moves(before: Search, after: Search, start: [Size], at: Int, lost: Size) {
   require loses_only(before, after, lost), not moved_from(before, start, at).has(lost)
   decreases max(start.size - at, 0)
   claim moved_from(after, start, at) == moved_from(before, start, at)
 
   if not 0 <= at < start.size { return }
-  moves_ignore(before, after, start, at + 1, lost)
+  loss_keeps_moves(before, after, start, at + 1, lost)
   chosen = moved_from(before, start, at + 1)
   if not may_move(before, chosen, at) { return }
   (pass, rest) = (pass_to_move(before, chosen, at), without(chosen, at))
-  favorites.pass_ignores(pass, pass_to_move(after, chosen, at), rest, lost)
+  favorites.loss_keeps_filling(pass, pass_to_move(after, chosen, at), rest, lost)
 }

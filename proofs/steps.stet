@@ -1,52 +1,34 @@
-// What a key has partway through a rebalance.
+// What a list of steps adds, and what a key has partway through it.
 part of replicas
 
-// However few of its steps are taken, the key has as many working copies as it had or as the rule
-// asks for, and is no further from any "at least".
-pub proof fn no_step_loses_data(tree: Tree, key: [u8], holders: [Text], rule: Rule, taken: Size) {
-  claim if tree.rebalance(key, holders, rule) returns moves and taken <= moves.steps.size {
-    held = held_after(holders, moves.steps[..taken])
-    rule.is_as_close(tree.copies_on(held), tree.copies_on(holders), tree.layout.levels)
-  }
+proof fn regrouping_keeps_all(working: [Size], chosen: [Size], regrouped: [Size]) {
+  require layouts.is_distinct(working), layouts.is_distinct(chosen)
+  require regrouped
+    == working.filter(device => chosen.has(device))
+      + chosen.filter(device => not working.has(device))
+  claim layouts.is_distinct(regrouped)
+  claim every device: Size { regrouped.has(device) == chosen.has(device) }
+  claim is_permutation(regrouped, chosen)
 
-  if tree.rebalance(key, holders, rule) returns moves and taken <= moves.steps.size {
-    safe_steps_lose_nothing(tree, holders, rule, moves, taken)
-  }
+  prove every device: Size { regrouped.count_of(device) == chosen.count_of(device) }
 }
 
-// The same goes for a rebalance with a limit.
-pub proof fn no_limited_step_loses_data(
-  tree: Tree,
-  key: [u8],
-  holders: [Text],
-  rule: Rule,
-  limit: Limit,
-  taken: Size,
-) {
-  claim if tree.rebalance_up_to(key, holders, rule, limit) returns moves
-      and taken <= moves.steps.size {
-    held = held_after(holders, moves.steps[..taken])
-    rule.is_as_close(tree.copies_on(held), tree.copies_on(holders), tree.layout.levels)
-  }
-
-  if tree.rebalance_up_to(key, holders, rule, limit) returns moves and taken <= moves.steps.size {
-    safe_steps_lose_nothing(tree, holders, rule, moves, taken)
-  }
+proof fn additions_are_the_added(steps: [Step]) {
+  claim steps.filter_map(step => step.added()) == additions_in(steps)
 }
 
-// Returns the devices that hold a key once some steps have been taken.
-spec fn held_after(holders: [Text], steps: [Step]) -> [Text] {
-  claim every name: Text {
-    if (holders.has(name) or steps.has(:add(name))) and not steps.has(:remove(name)) {
-      result.has(name)
-    }
+// Without this lemma, an importer's proof doesn't find the induction.
+proof fn additions_are_the_start(steps: [Step], added: [Text]) {
+  require added.size <= steps.size
+  require every at, step in steps {
+    if step is :add(name) { at < added.size and name == added[at] } else { at >= added.size }
   }
 
-  last = steps.last() else return holders
-  held = held_after(holders, steps[..steps.size - 1])
-  match last {
-    :add(name) => held + [name]
-    :remove(name) => held.filter(other => other != name)
+  claim additions_in(steps) == added
+
+  last = steps.size - 1
+  if last >= 0 {
+    additions_are_the_start(steps[..last], added[..min(last, added.size)])
   }
 }
 
@@ -82,36 +64,4 @@ proof fn additions_come_first(steps: [Step], taken: Size) {
   require every at in 1..steps.size { steps[at - 1] is :add(_) or steps[at] is :remove(_) }
   claim (every step in steps[..taken] { step is :add(_) })
     or every step in steps[taken..] { step is :remove(_) }
-}
-
-proof fn more_names_are_as_close(tree: Tree, some_of: [Text], names: [Text], rule: Rule) {
-  spec layout = tree.layout
-
-  require rule.makes_sense(layout.levels)
-  require every device in tree.up_among(some_of) { names.has(layout.devices[device].name) }
-
-  claim rule.is_as_close(tree.copies_on(names), tree.copies_on(some_of), layout.levels)
-
-  (fewer, more) = (tree.up_among(some_of), tree.up_among(names))
-  prove every device in fewer { more.has(device) } by { up_names_count(tree, names, device) }
-  pigeonhole(fewer, device => device, more)
-  prove every depth in 1..layout.levels.size + 1 {
-    rules.domain_count(counting.declared(layout, more), depth)
-      >= rules.domain_count(counting.declared(layout, fewer), depth)
-  } by {
-    counting.spread_only_grows(layout, fewer, more, depth)
-
-    // The rules count each side's domains as the layout does.
-    counting.spread_means_the_same(layout, more, depth)
-    counting.spread_means_the_same(layout, fewer, depth)
-  }
-}
-
-// This takes one device, since an importer's proof can't call `up_among` inside an `every`.
-proof fn up_names_count(tree: Tree, names: [Text], device: Size) {
-  require tree.are_up([device]), names.has(tree.layout.devices[device].name)
-  claim tree.up_among(names).has(device)
-
-  earlier = names[..names.size - 1]
-  if earlier.has(tree.layout.devices[device].name) { up_names_count(tree, earlier, device) }
 }

@@ -55,7 +55,7 @@ fn Tree.cut_short(self, take whole: Repair, rule: Rule, limit: Limit) -> Repair 
     // A copy that's needed now will still be needed once others have gone, so each is tried once.
     name = leaving.remove(nearest)
     rest = without(held, name)
-    if rule.is_as_spread(@devices(rest), before, @layout.levels) {
+    if rule.loses_no_domains(@devices(rest), before, @layout.levels) {
       held = rest
       removed.push(name)
     }

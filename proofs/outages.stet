@@ -1,0 +1,165 @@
+// Why losing a device changes nothing for a key that doesn't use it. A device is lost when it stops
+// taking new copies. Each `loss_keeps_` lemma, here or elsewhere, is named for what stays the same.
+part of replicas
+
+fn place_with_and_without(
+  tree: Tree,
+  later: Tree,
+  name: Text,
+  key: [u8],
+  rule: Rule,
+) -> (Placement, Placement) {
+  proved require later.differs_only_at(name, tree), tree.has(name), not later.takes_copies(name)
+  claim succeeds == rule.makes_sense(tree.layout.levels)
+  claim if succeeds and not result.0.devices().has(name) { result.1 == result.0 }
+
+  before = tree.place(key, rule)
+  after = later.place(key, rule)
+  if not before.devices().has(name) {
+    (hash, plan) = (race.hash_key(key), Plan.new(rule, tree.layout.levels))
+    chosen = descent.choose(tree.layout, tree.alive, hash, plan)
+    proof loss_keeps_placed_devices(tree, later, name, hash, plan)
+    prove descent.choose(later.layout, later.alive, hash, plan) == chosen
+    proof loss_keeps_report(tree, later, name, chosen, rule)
+  }
+
+  (before, after)
+}
+
+// This looks inside a repair once, which the prover can't afford to do in a longer proof.
+proof fn repair_is_of_the_chosen(
+  tree: Tree,
+  key: [u8],
+  holders: [Text],
+  rule: Rule,
+  plan: Plan,
+  passed: [Size],
+  chosen: [Size],
+) {
+  spec hash = race.hash_key(key)
+  spec working = tree.working(holders)
+  spec ranked = mending.rank(working, tree.draining, tree.layout, hash)
+
+  require max(key.size, holders.size) <= 1 << 48
+  require Plan.new(rule, tree.layout.levels) returns made and identical(made, plan)
+  require passed == mending.choose(ranked, tree.layout, tree.alive, hash, plan)
+  require passed.size <= plan.limits[0], tree.are_up(chosen)
+  require chosen
+    == settling.settled(passed, ranked, tree.draining, tree.layout, tree.alive, hash, plan)
+
+  claim if tree.repair(key, holders, rule) returns repair {
+    tree.repair_between(working, chosen, rule) returns same and identical(same, repair)
+  }
+}
+
+proof fn loss_keeps_placed_devices(tree: Tree, later: Tree, name: Text, key: u64, plan: Plan) {
+  spec last = tree.layout.levels.size + 1
+  spec chosen = tree.search(key, plan, []).chosen(last)
+
+  require later.differs_only_at(name, tree), tree.has(name), not later.takes_copies(name)
+  require not tree.is_among(name, chosen)
+
+  claim later.search(key, plan, []).chosen(last) == chosen
+
+  lost = tree.layout.positions.get(name) else return
+
+  // The two searches see the same devices, but for this one.
+  only_one_leaf_differs(tree, later, name, lost)
+  favorites.loss_keeps_passes(tree.search(key, plan, []), later.search(key, plan, []), last, lost)
+}
+
+proof fn loss_keeps_repaired_devices(
+  tree: Tree,
+  later: Tree,
+  name: Text,
+  key: u64,
+  plan: Plan,
+  holders: [Size],
+) {
+  spec last = tree.layout.levels.size + 1
+  spec before = tree.search(key, plan, holders)
+  spec after = later.search(key, plan, holders)
+
+  require later.differs_only_at(name, tree), tree.has(name), not later.takes_copies(name)
+  require later.draining == tree.draining, passes.is_valid(before)
+  require not tree.is_among(name, holders),
+    not tree.is_among(name, tree.repaired(key, plan, holders))
+  require passes.may_choose(after, passes.decided(after).chosen(last))
+
+  claim passes.decided(after).chosen(last) == passes.decided(before).chosen(last)
+  claim later.repaired(key, plan, holders) == tree.repaired(key, plan, holders)
+
+  lost = tree.layout.positions.get(name) else return
+  only_one_leaf_differs(tree, later, name, lost)
+  passes.loss_keeps_answer(before, after, lost)
+  settling.loss_keeps_settled(
+    settling.Settling { search: before, draining: tree.draining },
+    settling.Settling { search: after, draining: later.draining },
+    passes.decided(before).chosen(last),
+    lost,
+  )
+}
+
+proof fn only_one_leaf_differs(tree: Tree, later: Tree, name: Text, lost: Size) {
+  spec layout = tree.layout
+
+  require later.differs_only_at(name, tree), not later.takes_copies(name)
+  require layout.positions.get(name) == lost
+
+  claim favorites.loses_only(layout, tree.alive, later.alive, lost)
+
+  first_leaf = layout.leaf(0)
+  prove every leaf in first_leaf..tree.alive.size {
+    later.alive[leaf] == (tree.alive[leaf] and leaf != first_leaf + lost)
+  } by {
+    // This step names each leaf's device, which the prover is slow to do by itself.
+    prove layout.leaf(leaf - first_leaf) == leaf
+  }
+}
+
+proof fn loss_keeps_report(tree: Tree, later: Tree, name: Text, devices: [Size], rule: Rule) {
+  require later.differs_only_at(name, tree), not tree.is_among(name, devices)
+  require tree.are_up(devices), later.are_up(devices)
+  claim if tree.placement(devices, rule) returns before
+      and later.placement(devices, rule) returns after {
+    after == before
+  }
+}
+
+proof fn loss_keeps_steps(
+  tree: Tree,
+  later: Tree,
+  name: Text,
+  working: [Size],
+  chosen: [Size],
+  rule: Rule,
+) {
+  require later.differs_only_at(name, tree), not tree.is_among(name, chosen)
+  require tree.are_up(working), later.are_up(working)
+  require tree.are_up(chosen), later.are_up(chosen)
+  claim if tree.repair_between(working, chosen, rule) returns before
+      and later.repair_between(working, chosen, rule) returns after {
+    after == before
+  }
+
+  regrouped =
+    working.filter(device => chosen.has(device)) + chosen.filter(device => not working.has(device))
+  regrouping_keeps_all(working, chosen, regrouped)
+  loss_keeps_report(tree, later, name, regrouped, rule)
+}
+
+proof fn loss_keeps_working_copies(tree: Tree, later: Tree, name: Text, names: [Text]) {
+  require later.differs_only_at(name, tree), not names.has(name)
+  claim later.up_among(names) == tree.up_among(names)
+
+  if not names.is_empty() {
+    loss_keeps_working_copies(tree, later, name, names[..names.size - 1])
+  }
+}
+
+// Returns the devices that a repair ends on.
+spec fn Tree.repaired(self, key: u64, plan: Plan, holders: [Size]) -> [Size] {
+  search = @search(key, plan, holders)
+  passed = passes.decided(search).chosen(@layout.levels.size + 1)
+  settling.Settling { search, draining: @draining }.settled(passed)
+}
