@@ -12,14 +12,14 @@ data Arrival { time: i128, branch: Size }
 
 // Returns the devices that a plan's passes choose for a key, in order.
 internal fn choose(layout: Layout, alive: [Bool], key: u64, plan: Plan) -> List<Size> {
-  spec search = Search { layout, alive, key, plan, holders: [], spares_crowded: false }
+  spec search = Search { layout, alive, key, plan, holders: [] }
   proved require layout.is_consistent(alive), plan.limits.size == layout.levels.size + 2
-  claim result == search.chosen(layout.levels.size + 1)
+  claim result == search.answer()
   claim layout.allows(alive, [], result)
 
   var chosen = List<Size>()
   for depth in 1..plan.wanted.size {
-    invariant chosen == search.chosen(depth - 1) and layout.allows(alive, [], chosen)
+    invariant chosen == search.chosen(:limits_first, depth - 1) and layout.allows(alive, [], chosen)
 
     if chosen.size < plan.wanted[depth] { fill(edit chosen, layout, alive, key, plan.pass(depth)) }
   }

@@ -3,7 +3,8 @@
 
 import ./crowding
 import ./layout { Layout, root }
-import ./plan as plans { Plan }
+import ./plan as plans { Plan, Run }
+import ./proofs/counting
 import ./race
 
 // A repair starts from the devices that hold a key, in the key's order. A new placement has none.
@@ -13,27 +14,38 @@ pub spec data Search {
   key: u64,
   plan: Plan,
   holders: List<Size>,
-  spares_crowded: Bool,
 }
 
-// Returns the devices that the passes down to a depth choose, in order.
-pub spec fn Search.chosen(self, depth: Int) -> [Size] {
+// Returns the devices that the passes end with.
+pub spec fn Search.answer(self) -> [Size] { @chosen(@deciding_run(), @layout.levels.size + 1) }
+
+// The limits come first, unless a key that has enough copies would end crowded anyway.
+pub spec fn Search.deciding_run(self) -> Run {
+  if @holders.size >= @plan.limits[0] and @ends_crowded() { :holders_first } else { :limits_first }
+}
+
+pub spec fn Search.ends_crowded(self) -> Bool {
+  not counting.is_within(@layout, @plan.limits, @chosen(:limits_first, @layout.levels.size + 1))
+}
+
+// Returns the devices that a run's passes down to a depth choose, in order.
+pub spec fn Search.chosen(self, run: Run, depth: Int) -> [Size] {
   decreases max(depth, 0)
 
   if depth <= 0 { return [] }
-  before = @chosen(depth - 1)
+  before = @chosen(run, depth - 1)
   wanted = limit(@plan.wanted, depth)
   if before.size >= wanted { return before }
   pass = @pass(depth)
-  within_limits = pass.filled(kept(@layout, pass.limits, @spared(before, depth), @holders))
+  within_limits = pass.filled(kept(@layout, pass.limits, @spared(run, before, depth), @holders))
   if within_limits.size >= wanted { return within_limits }
   total = needed(@layout, @holders, depth, wanted)
   kept_crowded(@layout, @plan, within_limits, @holders, depth, total)
 }
 
 // Returns what a pass has before it looks at the limits.
-pub spec fn Search.spared(self, before: [Size], depth: Int) -> [Size] {
-  if not @spares_crowded { return before }
+pub spec fn Search.spared(self, run: Run, before: [Size], depth: Int) -> [Size] {
+  if run is :limits_first { return before }
   kept_crowded(@layout, @plan, before, @holders, depth, limit(@plan.wanted, depth))
 }
 
@@ -220,19 +232,23 @@ pub spec fn loses_only(layout: Layout, alive: [Bool], later: [Bool], lost: Int) 
     }
 }
 
-pub proof fn loss_keeps_passes(before: Search, after: Search, depth: Int, lost: Size) {
+pub proof fn loss_keeps_passes(before: Search, after: Search, run: Run, depth: Int, lost: Size) {
   require identical(after, Search { ..before, alive: after.alive })
   require loses_only(before.layout, before.alive, after.alive, lost),
-    not before.chosen(depth).has(lost)
+    not before.chosen(run, depth).has(lost)
   decreases max(depth, 0)
-  claim after.chosen(depth) == before.chosen(depth)
+  claim after.chosen(run, depth) == before.chosen(run, depth)
 
   if depth <= 0 { return }
-  loss_keeps_passes(before, after, depth - 1, lost)
-  earlier = before.chosen(depth - 1)
+  loss_keeps_passes(before, after, run, depth - 1, lost)
+  earlier = before.chosen(run, depth - 1)
   if earlier.size >= limit(before.plan.wanted, depth) { return }
-  start =
-    kept(before.layout, before.pass(depth).limits, before.spared(earlier, depth), before.holders)
+  start = kept(
+    before.layout,
+    before.pass(depth).limits,
+    before.spared(run, earlier, depth),
+    before.holders,
+  )
   loss_keeps_filling(before.pass(depth), after.pass(depth), start, lost)
 }
 

@@ -4,8 +4,7 @@ import ./crowding
 import ./descent
 import ./favorites { Search }
 import ./layout { Layout, is_distinct }
-import ./plan as plans { Plan }
-import ./proofs/passes
+import ./plan as plans { Plan, Run }
 import ./race
 
 // Puts devices in the key's own order, so that a stand-in is the copy to go once the original is
@@ -23,7 +22,7 @@ internal fn rank(devices: [Size], draining: [Bool], layout: Layout, key: u64) ->
 // Chooses devices within the rule's limits, if that costs the key no copies and no spread.
 //
 // If not, a pass may have replaced a crowded copy that a later one had to keep after all, so the
-// new copy gained nothing. A key that has enough copies starts again, and spares the crowded ones.
+// new copy gained nothing. A key that has enough copies starts again, and puts its holders first.
 internal fn choose(
   ranked: [Size],
   layout: Layout,
@@ -31,38 +30,37 @@ internal fn choose(
   key: u64,
   plan: Plan,
 ) -> List<Size> {
-  spec search = Search { layout, alive, key, plan, holders: ranked, spares_crowded: false }
+  spec search = Search { layout, alive, key, plan, holders: ranked }
   proved require layout.is_consistent(alive), layout.are_different(ranked)
   proved require plan.limits.size == layout.levels.size + 2
-  claim result == passes.decided(search).chosen(layout.levels.size + 1)
+  claim result == search.answer()
   claim layout.allows(alive, ranked, result)
   claim result.size >= plan.limits[0] or every device in ranked { result.has(device) }
 
-  chosen = make_passes(ranked, layout, alive, key, plan, spares_crowded: false)
+  chosen = make_passes(ranked, layout, alive, key, plan, :limits_first)
   if ranked.size < plan.limits[0] or not crowding.is_crowded(chosen, layout, plan) { return chosen }
-  make_passes(ranked, layout, alive, key, plan, spares_crowded: true)
+  make_passes(ranked, layout, alive, key, plan, :holders_first)
 }
 
-// Makes the same passes as a new placement does, but tries the working copies first in each. If it
-// spares crowded ones, it only makes a new copy for a domain that's wanted and that none is in.
+// Makes the same passes as a new placement does, but tries the working copies first in each.
 fn make_passes(
   ranked: [Size],
   layout: Layout,
   alive: [Bool],
   key: u64,
   plan: Plan,
-  spares_crowded: Bool,
+  run: Run,
 ) -> List<Size> {
-  spec search = Search { layout, alive, key, plan, holders: ranked, spares_crowded }
+  spec search = Search { layout, alive, key, plan, holders: ranked }
   proved require layout.is_consistent(alive), layout.are_different(ranked)
   proved require plan.limits.size == layout.levels.size + 2
-  claim result == search.chosen(layout.levels.size + 1)
+  claim result == search.chosen(run, layout.levels.size + 1)
   claim layout.allows(alive, ranked, result)
   claim result.size >= plan.limits[0] or every device in ranked { result.has(device) }
 
   var chosen = List<Size>()
   for depth in 1..plan.wanted.size {
-    invariant chosen == search.chosen(depth - 1)
+    invariant chosen == search.chosen(run, depth - 1)
     invariant layout.allows(alive, ranked, chosen)
     invariant if depth == plan.wanted.size {
       chosen.size >= plan.limits[0] or every device in ranked { chosen.has(device) }
@@ -70,7 +68,7 @@ fn make_passes(
 
     wanted = plan.wanted[depth]
     if chosen.size >= wanted { continue }
-    if spares_crowded {
+    if run is :holders_first {
       keep_crowded(edit chosen, ranked, layout, plan, depth, wanted)
     }
 

@@ -11,6 +11,11 @@ import ./rules { Rule, RuleError, Spread }
 // last is for a device.
 pub type Limits = List<Int>
 
+// How a run of the passes treats the copies that a key already has.
+pub type Run =
+  | limits_first   // A crowded copy only stays if no device within the limits can take its place.
+  | holders_first  // A new copy is only made for a domain that's wanted, and that no holder is in.
+
 pub type Plan {
   pub readonly limits: Limits,
   pub readonly wanted: List<Int>,  // How many branches at each depth should hold a copy.

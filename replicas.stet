@@ -151,7 +151,7 @@ pub fn Tree.repair(self, key: [u8], holders: [Text], rule: Rule) -> Repair
   // Without this step, an importer's proof takes a long search.
   proof mending.order_keeps_different(@layout, working, ranked)
   passed = mending.choose(ranked, @layout, @alive, hash, plan)
-  spec search = passes.decided(@search(hash, plan, ranked))
+  spec search = @search(hash, plan, ranked)
   proof passes.answer_has_no_extra(search)
   chosen = settling.settled(passed, ranked, @draining, @layout, @alive, hash, plan)
 

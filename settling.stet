@@ -24,7 +24,7 @@ internal fn settled(
   key: u64,
   plan: Plan,
 ) -> List<Size> {
-  spec search = Search { layout, alive, key, plan, holders: ranked, spares_crowded: false }
+  spec search = Search { layout, alive, key, plan, holders: ranked }
   spec settling = Settling { search, draining }
   proved require layout.is_consistent(alive), layout.allows(alive, ranked, start)
   proved require layout.are_different(ranked), start.size <= plan.limits[0]
@@ -64,7 +64,7 @@ fn moved(
   key: u64,
   plan: Plan,
 ) -> List<Size> {
-  spec search = Search { layout, alive, key, plan, holders: ranked, spares_crowded: false }
+  spec search = Search { layout, alive, key, plan, holders: ranked }
   proved require layout.is_consistent(alive), layout.allows(alive, ranked, start)
   proved require layout.are_different(ranked), start.size == plan.limits[0]
   proved require plan.limits.size == layout.levels.size + 2

@@ -2,7 +2,7 @@
 part of replicas
 
 spec fn Tree.search(self, key: u64, plan: Plan, holders: [Size]) -> Search {
-  Search { layout: @layout, alive: @alive, key, plan, holders, spares_crowded: false }
+  Search { layout: @layout, alive: @alive, key, plan, holders }
 }
 
 proof fn answer_is_best(
@@ -14,7 +14,7 @@ proof fn answer_is_best(
   rule: Rule,
   devices: [Size],
 ) {
-  spec search = passes.decided(tree.search(key, plan, ranked))
+  spec search = tree.search(key, plan, ranked)
   spec copies = counting.declared(tree.layout, devices)
   spec levels = tree.layout.levels
 

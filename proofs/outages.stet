@@ -53,19 +53,19 @@ proof fn repair_is_of_the_chosen(
 }
 
 proof fn loss_keeps_placed_devices(tree: Tree, later: Tree, name: Text, key: u64, plan: Plan) {
-  spec last = tree.layout.levels.size + 1
-  spec chosen = tree.search(key, plan, []).chosen(last)
+  spec chosen = tree.search(key, plan, []).answer()
 
   require later.differs_only_at(name, tree), tree.has(name), not later.takes_copies(name)
   require not tree.is_among(name, chosen)
 
-  claim later.search(key, plan, []).chosen(last) == chosen
+  claim later.search(key, plan, []).answer() == chosen
 
   lost = tree.layout.positions.get(name) else return
 
   // The two searches see the same devices, but for this one.
   only_one_leaf_differs(tree, later, name, lost)
-  favorites.loss_keeps_passes(tree.search(key, plan, []), later.search(key, plan, []), last, lost)
+  (before, after) = (tree.search(key, plan, []), later.search(key, plan, []))
+  favorites.loss_keeps_passes(before, after, :limits_first, tree.layout.levels.size + 1, lost)
 }
 
 proof fn loss_keeps_repaired_devices(
@@ -76,7 +76,6 @@ proof fn loss_keeps_repaired_devices(
   plan: Plan,
   holders: [Size],
 ) {
-  spec last = tree.layout.levels.size + 1
   spec before = tree.search(key, plan, holders)
   spec after = later.search(key, plan, holders)
 
@@ -84,9 +83,9 @@ proof fn loss_keeps_repaired_devices(
   require later.draining == tree.draining, passes.is_valid(before)
   require not tree.is_among(name, holders),
     not tree.is_among(name, tree.repaired(key, plan, holders))
-  require passes.may_choose(after, passes.decided(after).chosen(last))
+  require passes.may_choose(after, after.answer())
 
-  claim passes.decided(after).chosen(last) == passes.decided(before).chosen(last)
+  claim after.answer() == before.answer()
   claim later.repaired(key, plan, holders) == tree.repaired(key, plan, holders)
 
   lost = tree.layout.positions.get(name) else return
@@ -95,7 +94,7 @@ proof fn loss_keeps_repaired_devices(
   settling.loss_keeps_settled(
     settling.Settling { search: before, draining: tree.draining },
     settling.Settling { search: after, draining: later.draining },
-    passes.decided(before).chosen(last),
+    before.answer(),
     lost,
   )
 }
@@ -160,6 +159,6 @@ proof fn loss_keeps_working_copies(tree: Tree, later: Tree, name: Text, names: [
 // Returns the devices that a repair ends on.
 spec fn Tree.repaired(self, key: u64, plan: Plan, holders: [Size]) -> [Size] {
   search = @search(key, plan, holders)
-  passed = passes.decided(search).chosen(@layout.levels.size + 1)
+  passed = search.answer()
   settling.Settling { search, draining: @draining }.settled(passed)
 }

@@ -2,7 +2,7 @@
 
 import ../favorites { Pass, Search, fits, in_turn, kept, limit }
 import ../layout { Layout }
-import ../plan { Plan, loose_limits }
+import ../plan { Plan, Run, loose_limits }
 import ../rules { Rule }
 import ./counting { at_most, beside, declared, exist, firsts, is_within, leaf, spread }
 import ./removal
@@ -14,19 +14,6 @@ pub spec fn is_valid(search: Search) -> Bool {
 
 pub spec fn may_choose(search: Search, devices: [Size]) -> Bool {
   search.layout.allows(search.alive, search.holders, devices)
-}
-
-// Returns the search whose answer a repair uses, given the one that doesn't spare crowded copies.
-pub spec fn decided(search: Search) -> Search {
-  Search {
-    ..search,
-    spares_crowded: search.holders.size >= search.plan.limits[0] and ends_crowded(search),
-  }
-}
-
-spec fn ends_crowded(search: Search) -> Bool {
-  chosen = Search { ..search, spares_crowded: false }.chosen(search.layout.levels.size + 1)
-  not is_within(search.layout, search.plan.limits, chosen)
 }
 
 // Says whether a list adds to an earlier one without taking any count over its limit.
@@ -73,46 +60,47 @@ proof fn keeping_respects_limits(layout: Layout, limits: [Int], chosen: [Size], 
   }
 }
 
-spec fn before_pass(search: Search, depth: Int) -> [Size] {
-  search.spared(search.chosen(depth - 1), depth)
+spec fn before_pass(search: Search, run: Run, depth: Int) -> [Size] {
+  search.spared(run, search.chosen(run, depth - 1), depth)
 }
 
 // Returns what a pass has chosen before it makes up for falling short.
-spec fn after_pass(search: Search, depth: Int) -> [Size] {
+spec fn after_pass(search: Search, run: Run, depth: Int) -> [Size] {
   pass = search.pass(depth)
-  pass.filled(kept(search.layout, pass.limits, before_pass(search, depth), search.holders))
+  pass.filled(kept(search.layout, pass.limits, before_pass(search, run, depth), search.holders))
 }
 
-proof fn pass_respects_limits(search: Search, depth: Int) {
-  spec before = before_pass(search, depth)
+proof fn pass_respects_limits(search: Search, run: Run, depth: Int) {
+  spec before = before_pass(search, run, depth)
   spec limits = search.pass(depth).limits
 
   require is_valid(search), exist(search.layout, before)
 
-  claim grows_within(search.layout, limits, before, after_pass(search, depth))
+  claim grows_within(search.layout, limits, before, after_pass(search, run, depth))
 
   keeping_respects_limits(search.layout, limits, before, search.holders)
   filling_respects_limits(search.pass(depth), kept(search.layout, limits, before, search.holders))
 }
 
 // After the pass for a depth, each copy is in a domain of its own there. So its size is a spread.
-proof fn chosen_are_one_each(search: Search, depth: Int) {
+proof fn chosen_are_one_each(search: Search, run: Run, depth: Int) {
   spec layout = search.layout
 
   require is_valid(search), 0 <= depth <= layout.levels.size + 1
   decreases depth
 
-  claim exist(layout, search.chosen(depth)) and search.chosen(depth).size <= search.plan.limits[0]
-  claim at_most(layout, search.chosen(depth), depth, 1)
+  claim exist(layout, search.chosen(run, depth))
+    and search.chosen(run, depth).size <= search.plan.limits[0]
+  claim at_most(layout, search.chosen(run, depth), depth, 1)
 
   if depth == 0 { return }
-  chosen_are_one_each(search, depth - 1)
-  counting.narrower_holds_no_more(layout, search.chosen(depth - 1), depth - 1, depth, 1)
+  chosen_are_one_each(search, run, depth - 1)
+  counting.narrower_holds_no_more(layout, search.chosen(run, depth - 1), depth - 1, depth, 1)
   wanted = search.plan.wanted[depth]
-  earlier = search.chosen(depth - 1)
+  earlier = search.chosen(run, depth - 1)
   spared = in_turn(layout, search.plan, earlier, search.holders, depth)
   keeping_respects_limits(layout, loose_limits(layout.levels.size, depth, wanted), earlier, spared)
-  pass_respects_limits(search, depth)
+  pass_respects_limits(search, run, depth)
   keeping_respects_limits(
     layout,
     loose_limits(layout.levels.size, depth, wanted),
@@ -120,17 +108,17 @@ proof fn chosen_are_one_each(search: Search, depth: Int) {
     search.holders,
   )
   total = favorites.needed(layout, search.holders, depth, wanted)
-  before = after_pass(search, depth)
+  before = after_pass(search, run, depth)
   order = in_turn(layout, search.plan, before, search.holders, depth)
   keeping_respects_limits(layout, loose_limits(layout.levels.size, depth, total), before, order)
 }
 
-proof fn chosen_stay_chosen(search: Search, depth: Int, later: Int) {
+proof fn chosen_stay_chosen(search: Search, run: Run, depth: Int, later: Int) {
   require 0 <= depth <= later
   decreases later
-  claim every device in search.chosen(depth) { search.chosen(later).has(device) }
+  claim every device in search.chosen(run, depth) { search.chosen(run, later).has(device) }
 
-  if later > depth { chosen_stay_chosen(search, depth, later - 1) }
+  if later > depth { chosen_stay_chosen(search, run, depth, later - 1) }
 }
 
 spec fn none_fit(layout: Layout, limits: [Int], chosen: [Size], devices: [Size]) -> Bool {
@@ -237,23 +225,28 @@ spec fn reach(search: Search, devices: [Size], depth: Int) -> Int {
   min(limit(search.plan.wanted, depth), spread(search.layout, devices, depth))
 }
 
-proof fn pass_matches_rival(search: Search, rival: [Size], depth: Int) {
+proof fn pass_matches_rival(search: Search, run: Run, rival: [Size], depth: Int) {
   require is_valid(search), is_rival(search, rival), 0 < depth <= search.layout.levels.size + 1
-  claim after_pass(search, depth).size >= reach(search, rival, depth)
-  claim search.chosen(depth).size >= reach(search, rival, depth)
+  claim after_pass(search, run, depth).size >= reach(search, rival, depth)
+  claim search.chosen(run, depth).size >= reach(search, rival, depth)
 
   pass = search.pass(depth)
-  chosen_are_one_each(search, depth - 1)
-  pass_respects_limits(search, depth)
+  chosen_are_one_each(search, run, depth - 1)
+  pass_respects_limits(search, run, depth)
 
   // A rival's draining devices are among the holders, which have had their turn by now.
-  keeping_leaves_no_room(search.layout, pass.limits, before_pass(search, depth), search.holders)
+  keeping_leaves_no_room(
+    search.layout,
+    pass.limits,
+    before_pass(search, run, depth),
+    search.holders,
+  )
   filling_leaves_no_room(
     pass,
-    kept(search.layout, pass.limits, before_pass(search, depth), search.holders),
+    kept(search.layout, pass.limits, before_pass(search, run, depth), search.holders),
     rival,
   )
-  no_room_means_no_better(search.layout, pass.limits, after_pass(search, depth), rival, depth)
+  no_room_means_no_better(search.layout, pass.limits, after_pass(search, run, depth), rival, depth)
 }
 
 proof fn loose_pass_matches_holders(
@@ -274,16 +267,16 @@ proof fn loose_pass_matches_holders(
 }
 
 // A repair matches the key's own copies too, even if they're crowded.
-proof fn pass_matches_holders(search: Search, depth: Size) {
+proof fn pass_matches_holders(search: Search, run: Run, depth: Size) {
   require is_valid(search), 0 < depth <= search.layout.levels.size + 1
-  claim search.chosen(depth).size >= reach(search, search.holders, depth)
+  claim search.chosen(run, depth).size >= reach(search, search.holders, depth)
 
   (layout, holders, wanted) = (search.layout, search.holders, search.plan.wanted[depth])
-  chosen_are_one_each(search, depth - 1)
-  pass_respects_limits(search, depth)
+  chosen_are_one_each(search, run, depth - 1)
+  pass_respects_limits(search, run, depth)
   loose_pass_matches_holders(layout, [], holders, depth, wanted)
   total = favorites.needed(layout, holders, depth, wanted)
-  before = after_pass(search, depth)
+  before = after_pass(search, run, depth)
   order = in_turn(layout, search.plan, before, holders, depth)
   counting.spread_only_grows(layout, holders, order, depth)
 
@@ -326,64 +319,63 @@ proof fn holders_have_what_is_needed(search: Search, depth: Size) {
 
 // Only a repair keeps crowded copies, and only if no devices within the limits are enough.
 proof fn chosen_are_within(search: Search, rival: [Size], depth: Int) {
-  require is_valid(search), not search.spares_crowded, 0 <= depth <= search.layout.levels.size + 1
+  require is_valid(search), 0 <= depth <= search.layout.levels.size + 1
   require search.holders.is_empty() or is_enough(search, rival)
   decreases depth
-  claim is_within(search.layout, search.plan.limits, search.chosen(depth))
+  claim is_within(search.layout, search.plan.limits, search.chosen(:limits_first, depth))
 
   if depth == 0 { return }
   chosen_are_within(search, rival, depth - 1)
-  chosen_are_one_each(search, depth - 1)
-  pass_respects_limits(search, depth)
-  if is_enough(search, rival) { pass_matches_rival(search, rival, depth) }
+  chosen_are_one_each(search, :limits_first, depth - 1)
+  pass_respects_limits(search, :limits_first, depth)
+  if is_enough(search, rival) { pass_matches_rival(search, :limits_first, rival, depth) }
 }
 
 proof fn meeting_plan_is_enough(search: Search, devices: [Size]) {
   require is_valid(search), meets_plan(search, devices)
   claim is_enough(search, devices)
-  claim not ends_crowded(search)
+  claim not search.ends_crowded()
 
-  chosen_are_within(
-    Search { ..search, spares_crowded: false },
-    devices,
-    search.layout.levels.size + 1,
-  )
+  chosen_are_within(search, devices, search.layout.levels.size + 1)
 }
 
-proof fn passes_add_up(search: Search, depth: Size) {
+proof fn passes_add_up(search: Search, run: Run, depth: Size) {
   spec last = search.layout.levels.size + 1
 
   require is_valid(search), 0 < depth <= last
 
-  claim spread(search.layout, search.chosen(last), depth) >= search.chosen(depth).size
+  claim spread(search.layout, search.chosen(run, last), depth) >= search.chosen(run, depth).size
 
-  chosen_are_one_each(search, last)
-  chosen_are_one_each(search, depth)
-  chosen_stay_chosen(search, depth, last)
-  counting.one_each_shows_spread(search.layout, search.chosen(depth), search.chosen(last), depth)
+  chosen_are_one_each(search, run, last)
+  chosen_are_one_each(search, run, depth)
+  chosen_stay_chosen(search, run, depth, last)
+  counting.one_each_shows_spread(
+    search.layout,
+    search.chosen(run, depth),
+    search.chosen(run, last),
+    depth,
+  )
 }
 
-// Losing a device that a repair doesn't choose can't change whether it spares crowded copies. If
-// the key could keep the limits without that device, then it could with it too.
+// Losing a device that a repair doesn't choose can't change which of its runs decides. If the
+// key could keep the limits without that device, then it could with it too.
 pub proof fn loss_keeps_answer(before: Search, after: Search, lost: Size) {
   spec layout = before.layout
   spec last = layout.levels.size + 1
 
-  require is_valid(before),
-    not before.spares_crowded,
-    identical(after, Search { ..before, alive: after.alive })
+  require is_valid(before), identical(after, Search { ..before, alive: after.alive })
   require favorites.loses_only(layout, before.alive, after.alive, lost)
-  require not decided(before).chosen(last).has(lost), may_choose(after, decided(after).chosen(last))
+  require not before.answer().has(lost), may_choose(after, after.answer())
 
-  claim decided(after).chosen(last) == decided(before).chosen(last)
+  claim after.answer() == before.answer()
 
-  if not decided(before).spares_crowded {
-    favorites.loss_keeps_passes(before, after, last, lost)
+  if before.deciding_run() is :limits_first {
+    favorites.loss_keeps_passes(before, after, :limits_first, last, lost)
     return
   }
 
-  if not ends_crowded(after) {
-    rival = after.chosen(last)
+  if not after.ends_crowded() {
+    rival = after.chosen(:limits_first, last)
 
     // What's chosen without the device could have been chosen with it.
     prove is_rival(before, rival)
@@ -392,29 +384,29 @@ pub proof fn loss_keeps_answer(before: Search, after: Search, lost: Size) {
       reach(before, rival, depth)
         >= favorites.needed(layout, before.holders, depth, limit(before.plan.wanted, depth))
     } by {
-      passes_add_up(after, depth)
-      pass_matches_holders(after, depth)
+      passes_add_up(after, :limits_first, depth)
+      pass_matches_holders(after, :limits_first, depth)
       if depth < last { holders_have_what_is_needed(before, depth) }
     }
 
     chosen_are_within(before, rival, last)
   }
 
-  favorites.loss_keeps_passes(decided(before), decided(after), last, lost)
+  favorites.loss_keeps_passes(before, after, :holders_first, last, lost)
 }
 
 // If the key's copies meet the plan, they're enough for every pass.
 proof fn good_holders_are_enough(search: Search, depth: Int) {
   require is_valid(search),
-    not search.spares_crowded,
     meets_plan(search, search.holders),
     0 <= depth <= search.layout.levels.size + 1
   decreases depth
-  claim every device in search.chosen(depth) { search.holders.has(device) }
+  claim every device in search.chosen(:limits_first, depth) { search.holders.has(device) }
 
   if depth == 0 { return }
   good_holders_are_enough(search, depth - 1)
-  (layout, limits, before) = (search.layout, search.pass(depth).limits, search.chosen(depth - 1))
+  (layout, limits, before) =
+    (search.layout, search.pass(depth).limits, search.chosen(:limits_first, depth - 1))
   keeping_leaves_no_room(layout, limits, before, search.holders)
   no_room_means_no_better(
     layout,
@@ -430,14 +422,8 @@ proof fn good_holders_are_enough(search: Search, depth: Int) {
 pub spec fn is_answer(search: Search, rule: Rule, devices: [Size]) -> Bool {
   is_valid(search)
     and search.plan.is_for(rule, search.layout.levels)
-    and (not search.spares_crowded or ends_crowded(search))
     and exist(search.layout, devices)
-    and removal.is_no_worse(
-      search.layout,
-      search.plan,
-      devices,
-      search.chosen(search.layout.levels.size + 1),
-    )
+    and removal.is_no_worse(search.layout, search.plan, devices, search.answer())
 }
 
 pub proof fn order_keeps_answer(search: Search, rule: Rule, devices: [Size], shuffled: [Size]) {
@@ -514,7 +500,7 @@ proof fn reach_makes_as_close(search: Search, rule: Rule, devices: [Size], rival
 
   require is_answer(search, rule, devices), layout.are_different(rival)
   require every depth in 1..layout.levels.size + 2 {
-    search.chosen(depth).size >= reach(search, rival, depth)
+    search.chosen(search.deciding_run(), depth).size >= reach(search, rival, depth)
   }
 
   claim rule.is_as_close(declared(layout, devices), declared(layout, rival), layout.levels)
@@ -525,7 +511,7 @@ proof fn reach_makes_as_close(search: Search, rule: Rule, devices: [Size], rival
     rules.domain_count(declared(layout, devices), depth)
       >= min(search.plan.wanted[depth], rules.domain_count(declared(layout, rival), depth))
   } by {
-    passes_add_up(search, depth)
+    passes_add_up(search, search.deciding_run(), depth)
     counting.spread_means_the_same(layout, devices, depth)
   }
 }
@@ -534,8 +520,7 @@ pub proof fn answer_keeps_limits(search: Search, rule: Rule, devices: [Size], ri
   spec layout = search.layout
 
   require is_answer(search, rule, devices), may_choose(search, rival)
-  require (search.holders.is_empty() and not search.spares_crowded)
-    or rule.is_met(declared(layout, rival), layout.levels)
+  require search.holders.is_empty() or rule.is_met(declared(layout, rival), layout.levels)
 
   claim rule.keeps_limits(declared(layout, devices), layout.levels)
 
@@ -545,16 +530,16 @@ pub proof fn answer_keeps_limits(search: Search, rule: Rule, devices: [Size], ri
     meeting_plan_is_enough(search, rival)
   }
 
-  chosen_are_one_each(search, last)
+  chosen_are_one_each(search, search.deciding_run(), last)
   chosen_are_within(search, rival, last)
   within_keeps_limits(layout, search.plan, rule, devices)
 }
 
 pub proof fn answer_has_no_extra(search: Search) {
   require is_valid(search)
-  claim search.chosen(search.layout.levels.size + 1).size <= search.plan.limits[0]
+  claim search.answer().size <= search.plan.limits[0]
 
-  chosen_are_one_each(search, search.layout.levels.size + 1)
+  chosen_are_one_each(search, search.deciding_run(), search.layout.levels.size + 1)
 }
 
 pub proof fn answer_matches_rival(search: Search, rule: Rule, devices: [Size], rival: [Size]) {
@@ -567,9 +552,9 @@ pub proof fn answer_matches_rival(search: Search, rule: Rule, devices: [Size], r
 
   keeping_limits_makes_a_rival(search, rule, rival)
   prove every depth in 1..layout.levels.size + 2 {
-    search.chosen(depth).size >= reach(search, rival, depth)
+    search.chosen(search.deciding_run(), depth).size >= reach(search, rival, depth)
   } by {
-    pass_matches_rival(search, rival, depth)
+    pass_matches_rival(search, search.deciding_run(), rival, depth)
   }
 
   reach_makes_as_close(search, rule, devices, rival)
@@ -596,9 +581,9 @@ pub proof fn answer_matches_holders(search: Search, rule: Rule, devices: [Size],
   claim rule.is_as_close(declared(layout, devices), declared(layout, holders), layout.levels)
 
   prove every depth in 1..layout.levels.size + 2 {
-    search.chosen(depth).size >= reach(search, holders, depth)
+    search.chosen(search.deciding_run(), depth).size >= reach(search, holders, depth)
   } by {
-    pass_matches_holders(search, depth)
+    pass_matches_holders(search, search.deciding_run(), depth)
     counting.spread_only_grows(layout, holders, search.holders, depth)
   }
 
@@ -616,7 +601,7 @@ pub proof fn good_holders_are_the_answer(
   require is_answer(search, rule, devices), is_permutation(search.holders, holders)
   require layout.are_different(holders), layout.are_different(devices)
   require rule.is_met(declared(layout, holders), layout.levels)
-  require devices == search.chosen(layout.levels.size + 1)
+  require devices == search.answer()
 
   claim every device: Size { devices.has(device) == holders.has(device) }
   claim is_within(layout, search.plan.limits, devices)

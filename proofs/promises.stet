@@ -59,7 +59,7 @@ fn repair_before_and_after(
     proof loss_keeps_working_copies(tree, later, name, holders)
     ranked = mending.rank(tree.working(holders), tree.draining, tree.layout, hash)
     passed = mending.choose(ranked, tree.layout, tree.alive, hash, plan)
-    proof passes.answer_has_no_extra(passes.decided(tree.search(hash, plan, ranked)))
+    proof passes.answer_has_no_extra(tree.search(hash, plan, ranked))
     chosen = settling.settled(passed, ranked, tree.draining, tree.layout, tree.alive, hash, plan)
     proof repair_is_of_the_chosen(tree, key, holders, rule, plan, passed, chosen)
     prove not before.after.devices().has(name)
