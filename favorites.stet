@@ -1,5 +1,5 @@
 // The plain definition of a placement, which looks at every device and never descends. It's only
-// for proofs: descent.stet and mending.stet are proved to agree with it.
+// for proofs: descent.stet and repairs/passes.stet are proved to agree with it.
 
 import ./crowding
 import ./layout { Layout, root }

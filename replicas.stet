@@ -19,13 +19,12 @@ part proofs/best, proofs/names, proofs/outages, proofs/promises, proofs/rounds, 
 import ./descent
 import ./favorites { Search }
 import ./layout as layouts { Layout }
-import ./mending
 import ./plan as plans { Plan }
 import ./proofs/counting
 import ./proofs/passes
 import ./race
+import ./repairs { Job }
 import ./rules
-import ./settling
 
 pub type Device = layouts.Device
 pub type Weight = layouts.Weight
@@ -141,20 +140,12 @@ pub fn Tree.repair(self, key: [u8], holders: [Text], rule: Rule) -> Repair
 
   claim if succeeds and rule.is_met(@copies_on(holders), @layout.levels) { result.steps.is_empty() }
 
-  plan = Plan.new(rule, @layout.levels)
   working = @working(holders)
+  job = @job(key, working, rule)
   if working.is_empty() { fail NoWorkingCopy {} }
 
-  hash = race.hash_key(key)
-  ranked = mending.rank(working, @draining, @layout, hash)
-
-  // Without this step, an importer's proof takes a long search.
-  proof mending.order_keeps_different(@layout, working, ranked)
-  passed = mending.choose(ranked, @layout, @alive, hash, plan)
-  spec search = @search(hash, plan, ranked)
-  proof passes.answer_has_no_extra(search)
-  chosen = settling.settled(passed, ranked, @draining, @layout, @alive, hash, plan)
-
+  chosen = job.choose(@alive)
+  spec search = job.search(@alive)
   prove every name: Text {
     if @is_among(name, chosen) { holders.has(name) or @takes_copies(name) }
   }
@@ -164,11 +155,11 @@ pub fn Tree.repair(self, key: [u8], holders: [Text], rule: Rule) -> Repair
   repair = @repair_between(working, chosen, rule)
   spec after = @up_among(repair.after.devices())
   proof passes.order_keeps_answer(search, rule, chosen, after)
-  proof answer_is_best(self, hash, plan, ranked, [], rule, after)
-  proof answer_is_best(self, hash, plan, ranked, holders, rule, after)
+  proof answer_is_best(self, job.key, job.plan, job.holders, [], rule, after)
+  proof answer_is_best(self, job.key, job.plan, job.holders, holders, rule, after)
   proof passes.answer_matches_holders(search, rule, after, working)
   prove if rule.is_met(@copies_on(holders), @layout.levels) { repair.steps.is_empty() } by {
-    passes.good_holders_are_the_answer(search, rule, passed, working)
+    passes.good_holders_are_the_answer(search, rule, search.answer(), working)
   }
 
   repair

@@ -32,20 +32,14 @@ proof fn repair_is_of_the_chosen(
   key: [u8],
   holders: [Text],
   rule: Rule,
-  plan: Plan,
-  passed: [Size],
+  job: Job,
   chosen: [Size],
 ) {
-  spec hash = race.hash_key(key)
   spec working = tree.working(holders)
-  spec ranked = mending.rank(working, tree.draining, tree.layout, hash)
 
   require max(key.size, holders.size) <= 1 << 48
-  require Plan.new(rule, tree.layout.levels) returns made and identical(made, plan)
-  require passed == mending.choose(ranked, tree.layout, tree.alive, hash, plan)
-  require passed.size <= plan.limits[0], tree.are_up(chosen)
-  require chosen
-    == settling.settled(passed, ranked, tree.draining, tree.layout, tree.alive, hash, plan)
+  require tree.job(key, working, rule) returns made and identical(made, job)
+  require chosen == job.outcome(tree.alive), tree.are_up(chosen)
 
   claim if tree.repair(key, holders, rule) returns repair {
     tree.repair_between(working, chosen, rule) returns same and identical(same, repair)
@@ -68,35 +62,18 @@ proof fn loss_keeps_placed_devices(tree: Tree, later: Tree, name: Text, key: u64
   favorites.loss_keeps_passes(before, after, :limits_first, tree.layout.levels.size + 1, lost)
 }
 
-proof fn loss_keeps_repaired_devices(
-  tree: Tree,
-  later: Tree,
-  name: Text,
-  key: u64,
-  plan: Plan,
-  holders: [Size],
-) {
-  spec before = tree.search(key, plan, holders)
-  spec after = later.search(key, plan, holders)
+proof fn loss_keeps_repaired_devices(tree: Tree, later: Tree, name: Text, job: Job) {
+  spec after = job.search(later.alive)
 
   require later.differs_only_at(name, tree), tree.has(name), not later.takes_copies(name)
-  require later.draining == tree.draining, passes.is_valid(before)
-  require not tree.is_among(name, holders),
-    not tree.is_among(name, tree.repaired(key, plan, holders))
-  require passes.may_choose(after, after.answer())
+  require identical(job.layout, tree.layout), passes.may_choose(after, after.answer())
+  require not tree.is_among(name, job.holders), not tree.is_among(name, job.outcome(tree.alive))
 
-  claim after.answer() == before.answer()
-  claim later.repaired(key, plan, holders) == tree.repaired(key, plan, holders)
+  claim job.outcome(later.alive) == job.outcome(tree.alive)
 
   lost = tree.layout.positions.get(name) else return
   only_one_leaf_differs(tree, later, name, lost)
-  passes.loss_keeps_answer(before, after, lost)
-  settling.loss_keeps_settled(
-    settling.Settling { search: before, draining: tree.draining },
-    settling.Settling { search: after, draining: later.draining },
-    before.answer(),
-    lost,
-  )
+  repairs.loss_keeps_outcome(job, tree.alive, later.alive, lost)
 }
 
 proof fn only_one_leaf_differs(tree: Tree, later: Tree, name: Text, lost: Size) {
@@ -154,11 +131,4 @@ proof fn loss_keeps_working_copies(tree: Tree, later: Tree, name: Text, names: [
   if not names.is_empty() {
     loss_keeps_working_copies(tree, later, name, names[..names.size - 1])
   }
-}
-
-// Returns the devices that a repair ends on.
-spec fn Tree.repaired(self, key: u64, plan: Plan, holders: [Size]) -> [Size] {
-  search = @search(key, plan, holders)
-  passed = search.answer()
-  settling.Settling { search, draining: @draining }.settled(passed)
 }

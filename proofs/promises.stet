@@ -55,22 +55,18 @@ fn repair_before_and_after(
   later.mark_down(name)
   after = later.repair(key, holders, rule)
   if not before.steps.has(:add(name)) {
-    (hash, plan) = (race.hash_key(key), Plan.new(rule, tree.layout.levels))
     proof loss_keeps_working_copies(tree, later, name, holders)
-    ranked = mending.rank(tree.working(holders), tree.draining, tree.layout, hash)
-    passed = mending.choose(ranked, tree.layout, tree.alive, hash, plan)
-    proof passes.answer_has_no_extra(tree.search(hash, plan, ranked))
-    chosen = settling.settled(passed, ranked, tree.draining, tree.layout, tree.alive, hash, plan)
-    proof repair_is_of_the_chosen(tree, key, holders, rule, plan, passed, chosen)
+    working = tree.working(holders)
+    job = tree.job(key, working, rule)
+    chosen = job.choose(tree.alive)
+    proof repair_is_of_the_chosen(tree, key, holders, rule, job, chosen)
     prove not before.after.devices().has(name)
     prove not tree.is_among(name, chosen)
-    passed_later = mending.choose(ranked, later.layout, later.alive, hash, plan)
-    proof loss_keeps_repaired_devices(tree, later, name, hash, plan, ranked)
-    prove passed_later == passed
-    prove settling.settled(passed, ranked, later.draining, later.layout, later.alive, hash, plan)
-      == chosen
-    proof repair_is_of_the_chosen(later, key, holders, rule, plan, passed, chosen)
-    proof loss_keeps_steps(tree, later, name, tree.working(holders), chosen, rule)
+    chosen_later = job.choose(later.alive)
+    proof loss_keeps_repaired_devices(tree, later, name, job)
+    prove chosen_later == chosen
+    proof repair_is_of_the_chosen(later, key, holders, rule, job, chosen)
+    proof loss_keeps_steps(tree, later, name, working, chosen, rule)
   }
 
   (before, after)
@@ -96,7 +92,7 @@ fn rank_follows_the_race(
     }
   }
 
-  mending.rank(devices, draining, layout, key)
+  repairs.rank(devices, draining, layout, key)
 }
 
 // A placement, new or repaired, reports the very list that an audit of its devices would.

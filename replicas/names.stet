@@ -51,3 +51,11 @@ fn Tree.names(self, devices: [Size]) -> List<Text> {
 
   devices.map(device => @layout.devices[device].name)
 }
+
+// Sets up the repair of a key whose working copies are on these devices.
+fn Tree.job(self, key: [u8], working: [Size], rule: Rule) -> Job fails RuleError {
+  from self
+  proved require @are_up(working)
+
+  Job.new(@layout, @draining, Plan.new(rule, @layout.levels), race.hash_key(key), working)
+}

@@ -1,50 +1,37 @@
-// The loops that settle a repair, as definitions that let a proof compare two runs.
-part of settling
+// A repair's stages as definitions that let a proof compare two repairs, and lemmas about them.
+part of repairs
 
-pub spec data Settling { search: Search, draining: List<Bool> }
-
-pub spec fn Settling.settled(self, start: [Size]) -> [Size] {
-  claim keeps_new_devices(@search.holders, start, result)
-
-  chosen = @traded(start)
-  limits = @search.plan.limits
-  if chosen.size < limits[0] or counting.is_within(@search.layout, limits, chosen) { return chosen }
-  @rounds(chosen, @search.holders.size)
+internal spec fn Job.search(self, alive: [Bool]) -> Search {
+  Search { layout: @layout, alive, key: @key, plan: @plan, holders: @holders }
 }
 
-spec fn Settling.rounds(self, chosen: [Size], left: Int) -> [Size] {
+// Returns the devices that a repair ends on.
+internal spec fn Job.outcome(self, alive: [Bool]) -> [Size] {
+  claim keeps_new_devices(@holders, @search(alive).answer(), result)
+
+  chosen = @after_trades(@search(alive).answer())
+  if chosen.size < @plan.limits[0] or counting.is_within(@layout, @plan.limits, chosen) {
+    return chosen
+  }
+
+  @after_rounds(alive, chosen, @holders.size)
+}
+
+spec fn Job.after_rounds(self, alive: [Bool], chosen: [Size], left: Int) -> [Size] {
   decreases max(left, 0)
-  claim keeps_new_devices(@search.holders, chosen, result)
+  claim keeps_new_devices(@holders, chosen, result)
 
   if left <= 0 { return chosen }
-  next = moved_from(@search, chosen, 0)
-  if next == chosen { chosen } else { @rounds(@traded(next), left - 1) }
+  next = moved_from(@search(alive), chosen, 0)
+  if next == chosen { chosen } else { @after_rounds(alive, @after_trades(next), left - 1) }
 }
 
-spec fn Settling.traded(self, chosen: [Size]) -> [Size] {
-  after_trades(chosen, @search.holders, @draining, @search.layout, @search.plan)
-}
-
-spec fn after_trades(
-  chosen: [Size],
-  holders: [Size],
-  draining: [Bool],
-  layout: Layout,
-  plan: Plan,
-) -> [Size] {
-  claim keeps_new_devices(holders, chosen, result)
+spec fn Job.after_trades(self, chosen: [Size]) -> [Size] {
+  claim keeps_new_devices(@holders, chosen, result)
 
   // A proof's lists can be ones that code is never given.
-  if not (chosen.size <= 1 << 48 and holders.size <= 1 << 48 and draining.size <= 1 << 48) {
-    return chosen
-  }
-
-  if not layout.are_different(chosen) or not counting.exist(layout, holders) { return chosen }
-  if draining.size != layout.devices.size or plan.limits.size != layout.levels.size + 2 {
-    return chosen
-  }
-
-  trading.traded(chosen, holders, draining, layout, plan)
+  if chosen.size > 1 << 48 or not @layout.are_different(chosen) { return chosen }
+  @trades(chosen)
 }
 
 // Returns the devices once those from a position on have had their turn to move.
@@ -103,8 +90,53 @@ spec fn gain(layout: Layout, plan: Plan, chosen: [Size], depth: Int, device: Siz
   removal.gain(layout, chosen, depth, wanted, most, device)
 }
 
-pub spec fn keeps_new_devices(holders: [Size], before: [Size], after: [Size]) -> Bool {
+internal spec fn Job.keeps_all(self, devices: [Size]) -> Bool {
+  every device in @holders { devices.has(device) }
+}
+
+// Says whether the later devices are all different, and only holders have come or gone.
+spec fn swaps_only_holders(layout: Layout, holders: [Size], before: [Size], after: [Size]) -> Bool {
+  layout.are_different(after) and every device: Size {
+    holders.has(device) or after.has(device) == before.has(device)
+  }
+}
+
+spec fn keeps_new_devices(holders: [Size], before: [Size], after: [Size]) -> Bool {
   every device in before { holders.has(device) or after.has(device) }
+}
+
+// `at` is the device's own branch, or one that isn't a device.
+proof fn loose_limits_leave_room(
+  layout: Layout,
+  limits: [Int],
+  chosen: [Size],
+  device: Size,
+  at: Int,
+) {
+  spec first_leaf = layout.branches.size - layout.devices.size
+  spec total = favorites.limit(limits, 0)
+
+  require device < layout.devices.size, 0 <= at < first_leaf or at == first_leaf + device
+  decreases at
+
+  claim if favorites.limits_only_the_total(layout.levels, limits, total)
+      and chosen.size < total
+      and not chosen.has(device) {
+    favorites.fits(layout, limits, chosen, at)
+  }
+
+  if at > 0 {
+    loose_limits_leave_room(layout, limits, chosen, device, layout.branches[at].parent)
+  }
+}
+
+proof fn order_keeps_different(layout: Layout, devices: [Size], shuffled: [Size]) {
+  require is_permutation(shuffled, devices), layout.are_different(devices)
+  claim layout.are_different(shuffled)
+  claim every device: Size { shuffled.has(device) == devices.has(device) }
+
+  // This keeps the proof quick.
+  permutation_distinct(shuffled, devices, device => device)
 }
 
 // A replacement that fits these limits is in a new domain wherever the old copy's was needed.
@@ -159,34 +191,40 @@ spec fn loses_only(before: Search, after: Search, lost: Size) -> Bool {
     and not before.holders.has(lost)
 }
 
-pub proof fn loss_keeps_settled(before: Settling, after: Settling, start: [Size], lost: Size) {
-  require loses_only(before.search, after.search, lost), after.draining == before.draining
-  require not before.settled(start).has(lost)
-  claim after.settled(start) == before.settled(start)
+internal proof fn loss_keeps_outcome(job: Job, alive: [Bool], later: [Bool], lost: Size) {
+  spec before = job.search(alive)
+  spec after = job.search(later)
 
-  chosen = before.traded(start)
-  limits = before.search.plan.limits
-  if chosen.size < limits[0] or counting.is_within(before.search.layout, limits, chosen) { return }
-  loss_keeps_rounds(before, after, chosen, before.search.holders.size, lost)
+  require loses_only(before, after, lost), not job.outcome(alive).has(lost)
+  require passes.may_choose(after, after.answer())
+
+  claim job.outcome(later) == job.outcome(alive)
+
+  passes.loss_keeps_answer(before, after, lost)
+  chosen = job.after_trades(before.answer())
+  limits = job.plan.limits
+  if chosen.size < limits[0] or counting.is_within(job.layout, limits, chosen) { return }
+  loss_keeps_rounds(job, alive, later, chosen, job.holders.size, lost)
 }
 
 proof fn loss_keeps_rounds(
-  before: Settling,
-  after: Settling,
+  job: Job,
+  alive: [Bool],
+  later: [Bool],
   chosen: [Size],
   left: Int,
   lost: Size,
 ) {
-  require loses_only(before.search, after.search, lost), after.draining == before.draining
-  require not before.rounds(chosen, left).has(lost)
+  require loses_only(job.search(alive), job.search(later), lost)
+  require not job.after_rounds(alive, chosen, left).has(lost)
   decreases max(left, 0)
-  claim after.rounds(chosen, left) == before.rounds(chosen, left)
+  claim job.after_rounds(later, chosen, left) == job.after_rounds(alive, chosen, left)
 
   if left <= 0 { return }
-  next = moved_from(before.search, chosen, 0)
-  loss_keeps_moves(before.search, after.search, chosen, 0, lost)
+  next = moved_from(job.search(alive), chosen, 0)
+  loss_keeps_moves(job.search(alive), job.search(later), chosen, 0, lost)
   if next != chosen {
-    loss_keeps_rounds(before, after, before.traded(next), left - 1, lost)
+    loss_keeps_rounds(job, alive, later, job.after_trades(next), left - 1, lost)
   }
 }
 
