@@ -1,12 +1,158 @@
-// Measures how crowded a key's copies are, and decides which stay when a repair needs only some.
+// Measures how crowded a key's copies are, and how well spread. Each measure is read from a Tally.
+//
+// A copy's excess is how far over the limit it takes its domain, when the copies join in turn. So
+// four copies in a domain that may hold two have excesses of 0, 0, 1 and 2.
+// - `is_crowded` says whether any copy has an excess.
+// - `distance` adds up the excesses, and the wanted domains that are missing.
+// - A `Gain` is what removing one copy would do to that distance, at one level.
+// - `least_first` orders copies so that the first of them add the least excess.
 
 import ./layout { Branch, Layout }
 import ./plan { Plan }
 import ./proofs/counting
 import ./proofs/removal
 
+// How a list of copies falls into the domains at one depth.
+pub data Tally {
+  depth: Size,
+  domains: Size,        // How many have a copy.
+  counts: List<Count>,  // One for each copy.
+}
+
+// A copy is the `turn`th of the `total` in its domain, which is known by its first device.
+pub data Count { device: Size, domain: Size, turn: Size = 0, total: Size = 0 }
+
+// What a key would gain at one level by removing one of its copies.
+pub type Gain =
+  | loses_domain        // It's the only copy in a domain that's wanted.
+  | sheds(excess: Int)  // This is 0 if its domain isn't crowded.
+
+pub type Distance = i128 where it >= 0
+
+// Returns a tally for each level, widest first.
+internal fn tallies_of(held: [Size], layout: Layout) -> List<Tally> {
+  proved require layout.are_different(held)
+  claim removal.are_tallies(result, layout, held)
+
+  proof pigeonhole_in_range(held, device => device, 0, layout.devices.size)
+  List.filled_by(layout.levels.size, level => tally_of(held, layout, level + 1))
+}
+
+fn tally_of(held: [Size], layout: Layout, depth: Size) -> Tally {
+  proved require counting.exist(layout, held), held.size <= layout.devices.size
+  proved require 0 < depth <= layout.levels.size + 1
+  claim never panics
+  claim removal.is_tally(result, layout, held, depth)
+
+  var counts = held.map(device => Count { device, domain: first_in_domain(device, layout, depth) })
+  spec domains = counts.map(count => count.domain)
+  prove every i in 0..held.size {
+    every j in 0..held.size {
+      (domains[i] == domains[j])
+        == (counting.domain(layout, held[i], depth) == counting.domain(layout, held[j], depth))
+    }
+  }
+
+  var totals = Map<Size, Size>()
+  for done in 0..held.size {
+    invariant totals.size == counting.spread(layout, held[..done], depth) and totals.size <= done
+    invariant every at, device in held {
+      (totals.get(domains[at]) else 0) == counting.beside(layout, held[..done], depth, device)
+    }
+
+    invariant every _, total in totals { 0 < total <= done }
+    invariant counts.size == held.size and every at, count in counts {
+      count.device == held[at] and count.domain == domains[at] and count.turn <= done
+    }
+
+    // With `increment`, the prover can't tell that the Map has room.
+    domain = counts[done].domain
+    turn = (totals.get(domain) else 0) + 1
+    totals[domain] = turn
+    counts[done].turn = turn
+  }
+
+  for edit count in counts { count.total = totals[count.domain] }
+  Tally { depth, domains: totals.size, counts }
+}
+
+fn excess(turn: Size, limit: Int) -> Size {
+  proved require limit >= 1
+
+  max(turn - limit, 0)
+}
+
+// Says whether any domain has more of these devices than the plan allows.
+internal fn is_crowded(devices: [Size], layout: Layout, plan: Plan) -> Bool {
+  proved require layout.are_different(devices), plan.limits.size == layout.levels.size + 2
+  claim result == not counting.is_within(layout, plan.limits, devices)
+
+  proof counting.different_devices_are_apart(layout, devices)
+  proof pigeonhole_in_range(devices, device => device, 0, layout.devices.size)
+  for depth in 1..layout.levels.size + 1 {
+    invariant every done in 1..depth { counting.at_most(layout, devices, done, plan.limits[done]) }
+
+    limit = plan.limits[depth]
+    if devices.size <= limit { continue }
+    if tally_of(devices, layout, depth).counts.any(count => count.total > limit) { return true }
+  }
+
+  false
+}
+
+// Returns how far the copies that were tallied are from a plan's spread and limits.
+internal fn distance(tallies: [Tally], plan: Plan) -> Distance {
+  proved require every tally in tallies {
+    tally.depth < plan.limits.size
+      and tally.counts.size < 1 << 32
+      and every count in tally.counts { count.turn < 1 << 32 }
+  }
+
+  var total: i128 = 0
+  for done, tally in tallies {
+    invariant 0 <= total <= i128(done) << 66
+
+    total += tally.distance(plan)
+  }
+
+  total
+}
+
+fn Tally.distance(self, plan: Plan) -> Distance {
+  proved require @depth < plan.limits.size, @counts.size < 1 << 32
+  proved require every count in @counts { count.turn < 1 << 32 }
+  claim result <= 1 << 66
+
+  var total = i128(max(plan.wanted[@depth] - @domains, 0))
+  for done, count in @counts {
+    invariant 0 <= total <= (1 << 63) + (i128(done) << 32)
+
+    total += excess(count.turn, plan.limits[@depth])
+  }
+
+  total
+}
+
+// Whichever of a domain's copies is removed, the domain sheds the excess of its last.
+internal fn Tally.gain(self, at: Size, plan: Plan) -> Gain {
+  proved require at < @counts.size, @depth < plan.limits.size
+
+  total = @counts[at].total
+  if total == 1 and @domains <= plan.wanted[@depth] { return :loses_domain }
+  :sheds(excess(total, plan.limits[@depth]))
+}
+
+internal fn Gain.is_less(self, other: Gain) -> Bool {
+  match (self, other) {
+    (_, :loses_domain) => false
+    (:loses_domain, :sheds(_)) => true
+    (:sheds(own), :sheds(others)) => own < others
+  }
+}
+
 // Orders the holders so that, however many of the first join the chosen devices, they go over the
-// plan's limits by as little as they can. Those that wouldn't add a domain at `depth` come last.
+// plan's limits by as little as they can. Those that wouldn't add a domain at `depth` come last,
+// unless only one holder is left to join, when any order will do.
 internal fn least_first(
   holders: [Size],
   chosen: [Size],
@@ -14,50 +160,60 @@ internal fn least_first(
   plan: Plan,
   depth: Size,
 ) -> List<Size> {
-  proved require depth < plan.limits.size
-  proved require every device in holders { device < layout.devices.size }
+  proved require 0 < depth < plan.limits.size, plan.limits.size == layout.levels.size + 2
+  proved require layout.are_different(holders), layout.are_different(chosen)
   claim never panics
   claim is_permutation(result, holders)
 
-  var order = holders.filter(device => ahead_of(device, holders, chosen, layout, depth) == 0)
+  waiting = holders.filter(device => not chosen.has(device))
+  if waiting.size <= 1 { return holders }
+
+  // The queue is short enough for a proof to know that this returns.
+  proof pigeonhole_in_range(chosen + waiting, device => device, 0, layout.devices.size)
+  var queue = chosen + waiting
+  tally = tally_of(queue, layout, depth)
+  queue.truncate(chosen.size)
+  for at, count in tally.counts[chosen.size..] {
+    invariant counting.exist(layout, queue) and chosen.size <= queue.size <= chosen.size + at
+
+    if count.turn == 1 { queue.push(count.device) }
+  }
 
   // The sorts are stable, so the last counts the most. That puts wide levels before narrow ones,
   // and the limits before spread that the rule doesn't ask for.
-  for level in reverse 1..depth { order = by_excess(order, chosen, layout, level, 1) }
+  for level in reverse 1..depth { sort_by_excess(edit queue, chosen.size, layout, level, 1) }
   for level in reverse 1..depth {
-    order = by_excess(order, chosen, layout, level, plan.limits[level])
+    sort_by_excess(edit queue, chosen.size, layout, level, plan.limits[level])
   }
 
+  order = queue[chosen.size..]
   holders.sorted_by(device => order.find(device) else order.size)
 }
 
-// Sorts devices by how far over a limit each would take its domain, if they were added in turn.
-fn by_excess(
-  devices: [Size],
-  chosen: [Size],
-  layout: Layout,
-  depth: Size,
-  limit: Int,
-) -> List<Size> {
-  proved require every device in devices { device < layout.devices.size }
-  claim every device in result { device < layout.devices.size }
+// Sorts a queue's devices from a position on, by the excess that each has where it stands.
+fn sort_by_excess(edit queue: List<Size>, start: Size, layout: Layout, depth: Size, limit: Int) {
+  proved require counting.exist(layout, queue), start <= queue.size <= layout.devices.size
+  proved require 0 < depth <= layout.levels.size, limit >= 1
+  claim counting.exist(layout, queue) and queue.size == old queue.size
 
-  devices.sorted_by(device => max(ahead_of(device, devices, chosen, layout, depth) + 1, limit))
+  if queue.size - start <= 1 or queue.size <= limit { return }
+  var tally = tally_of(queue, layout, depth)
+  tally.counts[start..].sort_by(count => excess(count.turn, limit))
+  for at, count in tally.counts { queue[at] = count.device }
 }
 
-// Counts the copies in a device's domain that are chosen, or come before it in a queue.
-fn ahead_of(device: Size, queue: [Size], chosen: [Size], layout: Layout, depth: Size) -> Size {
-  proved require device < layout.devices.size
+fn first_in_domain(device: Size, layout: Layout, depth: Size) -> Size {
+  proved require device < layout.devices.size, 0 < depth <= layout.levels.size + 1
+  spec place = counting.domain(layout, device, depth)
+  claim result <= device and counting.domain(layout, result, depth) == place
+  claim every other in 0..result { counting.domain(layout, other, depth) != place }
 
-  domain = domain_of(device, layout, depth)
-  earlier = queue[..queue.find(device) else queue.size]
-  chosen.count(other => domain.first_device <= other < domain.end_device)
-    + earlier.count(other => domain.first_device <= other < domain.end_device)
+  domain_of(device, layout, depth).first_device
 }
 
 fn domain_of(device: Size, layout: Layout, depth: Size) -> Branch {
   proved require device < layout.devices.size
-  claim if 0 < depth <= layout.levels.size {
+  claim if 0 < depth <= layout.levels.size + 1 {
     result.first_device <= device < result.end_device <= layout.devices.size
       and every other in 0..layout.devices.size {
         (result.first_device <= other < result.end_device)
@@ -75,106 +231,4 @@ fn domain_of(device: Size, layout: Layout, depth: Size) -> Branch {
   }
 
   layout.branches[at]
-}
-
-fn first_in_domain(device: Size, layout: Layout, depth: Size) -> Size {
-  proved require device < layout.devices.size, 0 < depth <= layout.levels.size
-  spec place = counting.domain(layout, device, depth)
-  claim counting.domain(layout, result, depth) == place
-  claim every other in 0..result { counting.domain(layout, other, depth) != place }
-
-  domain_of(device, layout, depth).first_device
-}
-
-// Says whether any domain has more of these devices than the plan allows.
-internal fn is_crowded(devices: [Size], layout: Layout, plan: Plan) -> Bool {
-  proved require layout.are_different(devices), plan.limits.size == layout.levels.size + 2
-  claim result == not counting.is_within(layout, plan.limits, devices)
-
-  proof counting.different_devices_are_apart(layout, devices)
-  proof pigeonhole_in_range(devices, device => device, 0, layout.devices.size)
-  for depth in 1..layout.levels.size + 1 {
-    invariant every done in 1..depth { counting.at_most(layout, devices, done, plan.limits[done]) }
-
-    limit = plan.limits[depth]
-    if devices.size > limit and gains_at(devices, layout, depth, 0, limit).any(gain => gain > 0) {
-      return true
-    }
-  }
-
-  false
-}
-
-pub type Distance = i128 where it >= 0
-
-// Adds up the domains that some copies are short of, and how far over a limit each takes its own.
-internal fn distance(held: [Size], layout: Layout, wanted: [Int], limits: [Int]) -> Distance {
-  proved require layout.are_different(held)
-  proved require wanted.size == layout.levels.size + 2, limits.size == wanted.size
-  proved require (every count in wanted { count >= 0 }) and every most in limits { most >= 1 }
-
-  proof pigeonhole_in_range(held, device => device, 0, layout.devices.size)
-  var total: i128 = 0
-  for depth in 1..layout.levels.size + 1 {
-    invariant 0 <= total <= i128(depth) << 66
-
-    ahead = held.map(device => ahead_of(device, held, [], layout, depth))
-    prove every count in ahead { count <= held.size }
-    total += max(wanted[depth] - ahead.count(count => count == 0), 0)
-    total += ahead.sum(count => i128(max(count + 1 - limits[depth], 0)))
-  }
-
-  total
-}
-
-// What a key would gain by removing one of its copies, for each level and then for each copy.
-// That's how far over its limit the copy's domain is, or -1 if the key would lose a domain that
-// it wants.
-pub type Gains = List<List<Int>>
-
-internal fn gains(held: [Size], layout: Layout, wanted: [Int], limits: [Int]) -> Gains {
-  proved require layout.are_different(held)
-  proved require held.size <= layout.devices.size
-  proved require wanted.size == layout.levels.size + 2, limits.size == wanted.size
-  proved require every most in limits { most >= 1 }
-  claim removal.are_gains(result, layout, held, wanted, limits)
-
-  List.filled_by(layout.levels.size, level => {
-    gains_at(held, layout, level + 1, wanted[level + 1], limits[level + 1])
-  })
-}
-
-fn gains_at(held: [Size], layout: Layout, depth: Size, wanted: Int, limit: Int) -> List<Int> {
-  proved require layout.are_different(held), 0 < depth <= layout.levels.size, limit >= 1
-  proved require held.size <= layout.devices.size
-  claim result.size == held.size
-  claim every at, device in held {
-    result[at] == removal.gain(layout, held, depth, wanted, limit, device)
-  }
-
-  domains = held.map(device => first_in_domain(device, layout, depth))
-  prove every i in 0..held.size {
-    every j in 0..held.size {
-      (domains[i] == domains[j])
-        == (counting.domain(layout, held[i], depth) == counting.domain(layout, held[j], depth))
-    }
-  }
-
-  var counts = Map<Size, Int>()
-  for done, domain in domains {
-    invariant counts.size == counting.spread(layout, held[..done], depth) and counts.size <= done
-    invariant every at, device in held {
-      (counts.get(domains[at]) else 0) == counting.beside(layout, held[..done], depth, device)
-    }
-
-    invariant every _, count in counts { 0 < count <= done }
-
-    // With `increment`, the prover can't tell that the Map has room.
-    counts[domain] = (counts.get(domain) else 0) + 1
-  }
-
-  domains.map(domain => {
-    count = counts[domain]
-    if count == 1 and counts.size <= wanted { -1 } else { max(count - limit, 0) }
-  })
 }

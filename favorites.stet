@@ -93,11 +93,9 @@ pub spec fn in_turn(
   claim is_permutation(result, holders)
 
   // A proof's lists and numbers can be ones that code is never given.
-  if not (max(chosen.size, holders.size) <= 1 << 48 and 0 <= depth < plan.limits.size) {
-    return holders
-  }
-
-  if any device in holders { device >= layout.devices.size } { return holders }
+  if max(chosen.size, holders.size) > 1 << 48 or not 0 < depth < plan.limits.size { return holders }
+  if plan.limits.size != layout.levels.size + 2 { return holders }
+  if not layout.are_different(holders) or not layout.are_different(chosen) { return holders }
   crowding.least_first(holders, chosen, layout, plan, depth)
 }
 

@@ -53,6 +53,13 @@ internal fn Plan.pass(self, depth: Size) -> Limits {
   limits
 }
 
+// Returns a plan with the same limits, that wants every copy in a domain of its own at every level.
+pub fn Plan.widest(self) -> Plan {
+  claim result.limits == @limits
+
+  Plan { limits: @limits, wanted: List.filled(@limits.size, @limits[0]) }
+}
+
 // Returns limits that ignore the rule's, and allow one copy in each branch at a depth.
 pub fn loose_pass(level_count: Size, depth: Size, total: Int) -> Limits {
   claim result == loose_limits(level_count, depth, total)

@@ -10,7 +10,7 @@
 
 part repairs/moves, repairs/passes, repairs/trades, proofs/repairs
 
-import ./crowding { Distance, Gains }
+import ./crowding { Distance, Tally }
 import ./descent
 import ./favorites { Pass, Search }
 import ./layout { Layout, is_distinct }
@@ -94,9 +94,15 @@ internal fn rank(devices: [Size], draining: [Bool], layout: Layout, key: u64) ->
   proved require every device in devices { device < layout.devices.size }
   claim is_permutation(result, devices)
 
-  devices.sorted_by(device => {
+  if devices.size <= 1 { return devices }
+
+  // A sort by a key would run the race again for each comparison.
+  var entries = devices.map(device => {
     (draining[device], race.arrival(layout, layout.leaf(device), key), device)
   })
+
+  entries.sort()
+  entries.map(entry => entry.2)
 }
 
 fn Job.is_crowded(self, devices: [Size]) -> Bool {

@@ -1,5 +1,6 @@
 // What removing one of a key's copies does to its spread and its crowding.
 
+import ../crowding { Tally }
 import ../favorites { limit }
 import ../layout { Layout }
 import ../plan { Plan }
@@ -9,31 +10,47 @@ pub spec fn without(held: [Size], at: Int) -> [Size] {
   if 0 <= at < held.size { held[..at] + held[at + 1..] } else { held }
 }
 
-pub spec fn gain(
-  layout: Layout,
-  held: [Size],
-  depth: Int,
-  wanted: Int,
-  most: Int,
-  device: Int,
-) -> Int {
-  count = beside(layout, held, depth, device)
-  if count == 1 and spread(layout, held, depth) <= wanted { -1 } else { max(count - most, 0) }
+// Says whether a key would lose a domain that's wanted at a depth, if it lost this copy.
+pub spec fn is_missed(layout: Layout, plan: Plan, held: [Size], depth: Int, device: Int) -> Bool {
+  beside(layout, held, depth, device) == 1
+    and spread(layout, held, depth) <= limit(plan.wanted, depth)
 }
 
-pub spec fn are_gains(
-  gains: [List<Int>],
+// Returns how far over its limit a copy's domain is at a depth.
+pub spec fn overflow(layout: Layout, plan: Plan, held: [Size], depth: Int, device: Int) -> Int {
+  max(beside(layout, held, depth, device) - limit(plan.limits, depth), 0)
+}
+
+// Says whether removing one copy is as good as removing a rival, at every level.
+pub spec fn gains_no_less(
   layout: Layout,
+  plan: Plan,
   held: [Size],
-  wanted: [Int],
-  limits: [Int],
+  device: Int,
+  rival: Int,
 ) -> Bool {
-  gains.size == layout.levels.size and every level, row in gains {
-    row.size == held.size and every at, device in held {
-      row[at]
-        == gain(layout, held, level + 1, limit(wanted, level + 1), limit(limits, level + 1), device)
-    }
+  every depth in 1..layout.levels.size + 1 {
+    overflow(layout, plan, held, depth, device) >= overflow(layout, plan, held, depth, rival)
+      and if is_missed(layout, plan, held, depth, device) {
+        is_missed(layout, plan, held, depth, rival)
+      }
   }
+}
+
+pub spec fn is_tally(tally: Tally, layout: Layout, held: [Size], depth: Int) -> Bool {
+  tally.depth == depth
+    and tally.domains == spread(layout, held, depth)
+    and tally.counts.size == held.size
+    and every at, count in tally.counts {
+      count.device == held[at]
+        and count.turn <= held.size
+        and count.total == beside(layout, held, depth, held[at])
+    }
+}
+
+pub spec fn are_tallies(tallies: [Tally], layout: Layout, held: [Size]) -> Bool {
+  tallies.size == layout.levels.size
+    and every level, tally in tallies { is_tally(tally, layout, held, level + 1) }
 }
 
 // Says whether some devices could replace a rival's: they're just as many, and as close to each
@@ -77,14 +94,12 @@ pub proof fn more_gain_is_no_worse(
   layout: Layout,
   plan: Plan,
   held: [Size],
-  gains: [List<Int>],
   at: Size,
   rival: Size,
 ) {
   require at < held.size, rival < held.size, layout.are_different(held)
   require plan.limits.size == layout.levels.size + 2
-  require are_gains(gains, layout, held, plan.wanted, plan.limits)
-  require every row in gains { row[at] >= row[rival] }
+  require gains_no_less(layout, plan, held, held[at], held[rival])
   claim is_no_worse(layout, plan, without(held, at), without(held, rival))
 
   prove every depth in 1..layout.levels.size + 1 {
@@ -102,6 +117,5 @@ pub proof fn more_gain_is_no_worse(
   } by {
     removal_lowers_counts(layout, held, rival, depth)
     prove counting.at_most(layout, without(held, rival), depth, limit(plan.limits, depth))
-    prove if depth <= layout.levels.size { gains[depth - 1][at] >= gains[depth - 1][rival] }
   }
 }

@@ -56,7 +56,7 @@ spec fn may_move(search: Search, chosen: [Size], at: Int) -> Bool {
     and chosen.size == search.plan.limits[0]
     and search.holders.has(chosen[at])
     and any depth in 1..search.layout.levels.size + 1 {
-      gain(search.layout, search.plan, chosen, depth, chosen[at]) > 0
+      removal.overflow(search.layout, search.plan, chosen, depth, chosen[at]) > 0
     }
 }
 
@@ -69,25 +69,21 @@ spec fn own_domain_limits(layout: Layout, plan: Plan, chosen: [Size], device: Si
   claim result.size == plan.limits.size
   claim every depth, most in result {
     most
-      == if 0 < depth <= layout.levels.size and gain(layout, plan, chosen, depth, device) < 0 {
-        1
-      } else {
-        plan.limits[depth]
-      }
+      == if 0 < depth <= layout.levels.size
+          and removal.is_missed(layout, plan, chosen, depth, device) {
+            1
+          } else {
+            plan.limits[depth]
+          }
   }
 
   range_list(0, plan.limits.size).map(depth => {
-    if 0 < depth <= layout.levels.size and gain(layout, plan, chosen, depth, device) < 0 {
+    if 0 < depth <= layout.levels.size and removal.is_missed(layout, plan, chosen, depth, device) {
       1
     } else {
       favorites.limit(plan.limits, depth)
     }
   })
-}
-
-spec fn gain(layout: Layout, plan: Plan, chosen: [Size], depth: Int, device: Size) -> Int {
-  (wanted, most) = (favorites.limit(plan.wanted, depth), favorites.limit(plan.limits, depth))
-  removal.gain(layout, chosen, depth, wanted, most, device)
 }
 
 internal spec fn Job.keeps_all(self, devices: [Size]) -> Bool {

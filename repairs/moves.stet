@@ -11,18 +11,19 @@ fn Job.moves(self, start: [Size], alive: [Bool]) -> List<Size> {
     and removal.is_safe_swap(@layout, @plan, result, start)
 
   proof pigeonhole_in_range(start, device => device, 0, @layout.devices.size)
-  var chosen = copy start, gains = crowding.gains(start, @layout, @plan.wanted, @plan.limits)
+  var chosen = copy start, tallies = crowding.tallies_of(start, @layout)
   for at in reverse 0..start.size {
     invariant chosen == moved_from(search, start, at)
     invariant @layout.allows(alive, @holders, chosen)
       and removal.is_safe_swap(@layout, @plan, chosen, start)
-    invariant removal.are_gains(gains, @layout, chosen, @plan.wanted, @plan.limits)
+    invariant removal.are_tallies(tallies, @layout, chosen)
 
     if not @holders.has(chosen[at]) { continue }
 
-    prove may_move(search, chosen, at) == gains.any(level => level[at] > 0)
-    if not gains.any(level => level[at] > 0) { continue }
-    limits = limits_to_move(gains, at, @plan)
+    is_crowded = tallies.any(tally => tally.gain(at, @plan) is :sheds(excess) and excess > 0)
+    prove may_move(search, chosen, at) == is_crowded
+    if not is_crowded { continue }
+    limits = limits_to_move(tallies, at, @plan)
     prove limits == own_domain_limits(@layout, @plan, chosen, chosen[at])
     var next = chosen[..at] + chosen[at + 1..]
     descent.fill(edit next, @layout, alive, @key, limits)
@@ -30,7 +31,7 @@ fn Job.moves(self, start: [Size], alive: [Bool]) -> List<Size> {
     proof last_copy_fits(Pass { layout: @layout, alive, key: @key, limits }, without(chosen, at))
     proof move_keeps_spread(@layout, @plan, limits, chosen, at, next)
     chosen = next
-    gains = crowding.gains(chosen, @layout, @plan.wanted, @plan.limits)
+    tallies = crowding.tallies_of(chosen, @layout)
   }
 
   chosen
@@ -38,10 +39,14 @@ fn Job.moves(self, start: [Size], alive: [Bool]) -> List<Size> {
 
 // Returns the limits that a copy's replacement has to fit. Wherever the key would miss the old
 // copy's domain, the new one needs a domain of its own.
-fn limits_to_move(gains: Gains, at: Size, plan: Plan) -> Limits {
-  proved require gains.size + 2 == plan.limits.size, every level in gains { at < level.size }
+fn limits_to_move(tallies: [Tally], at: Size, plan: Plan) -> Limits {
+  proved require tallies.size + 2 == plan.limits.size
+  proved require every tally in tallies {
+    at < tally.counts.size and tally.depth < plan.limits.size
+  }
 
   List.filled_by(plan.limits.size, depth => {
-    if 0 < depth <= gains.size and gains[depth - 1][at] < 0 { 1 } else { plan.limits[depth] }
+    is_missed = 0 < depth <= tallies.size and tallies[depth - 1].gain(at, plan) is :loses_domain
+    if is_missed { 1 } else { plan.limits[depth] }
   })
 }

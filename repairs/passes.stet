@@ -58,8 +58,8 @@ fn Job.needed(self, depth: Size, wanted: Int) -> Int {
 // Keeps holders in new domains at a depth, whatever the limits and least crowded first, up to a
 // total.
 fn Job.keep_crowded(self, edit chosen: List<Size>, depth: Size, total: Int) {
-  proved require 0 < depth <= @layout.levels.size + 1
-  claim if is_distinct(old chosen) { is_distinct(chosen) }
+  proved require 0 < depth <= @layout.levels.size + 1, @layout.are_different(chosen)
+  claim is_distinct(chosen)
   claim chosen == favorites.kept_crowded(@layout, @plan, old chosen, @holders, depth, total)
   claim if depth > @layout.levels.size { chosen.size >= total or @keeps_all(chosen) }
 
