@@ -80,6 +80,15 @@ internal fn Layout.children(self, parent: Size) -> [Branch] {
   @branches[@branches[parent].first_child..@branches[parent].end_child]
 }
 
+// Finds the first of the candidates whose path begins with the most names in common with a
+// device's.
+internal fn Layout.nearest(self, device: Size, candidates: [Size]) -> Size? {
+  proved require device < @devices.size, every other in candidates { other < @devices.size }
+  claim if result is some(at) { at < candidates.size } else { candidates.is_empty() }
+
+  candidates.find_max_by(other => @devices[device].shared_depth(@devices[other]))
+}
+
 fn from_sorted(levels: [Text], take devices: List<Device>) -> Layout fails TreeError {
   proved require is_in_order(devices)
 
@@ -229,7 +238,7 @@ fn pace_of(devices: [Device]) -> u64 {
 }
 
 // Counts the names that two devices' paths begin with in common.
-internal fn Device.shared_depth(self, other: Device) -> Size {
+fn Device.shared_depth(self, other: Device) -> Size {
   proved require other.path.size == @path.size
 
   for depth, name in @path {

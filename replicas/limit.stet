@@ -35,11 +35,16 @@ fn Tree.cut_short(self, take whole: Repair, rule: Rule, limit: Limit) -> Repair 
   (sources, added) = (whole.sources, additions[..limit])
   before = @devices(sources)
   var held = sources + added, removed = List<Text>()
-  var leaving = sources.filter(name => whole.steps.has(:remove(name)))
+  var leaving = @working(sources.filter(name => whole.steps.has(:remove(name))))
   proof more_names_are_as_close(self, sources, held, rule)
   while removed.size < added.size and held.size > rule.copies {
     invariant @are_working(held) and layouts.is_distinct(leaving) and layouts.is_distinct(removed)
-    invariant every name in leaving { whole.steps.has(:remove(name)) and not removed.has(name) }
+    invariant every device in leaving {
+      device < @layout.devices.size
+        and whole.steps.has(:remove(@layout.devices[device].name))
+        and not removed.has(@layout.devices[device].name)
+    }
+
     invariant every name in removed { whole.steps.has(:remove(name)) }
     invariant every name: Text {
       held.has(name) == (added.has(name) or (sources.has(name) and not removed.has(name)))
@@ -49,11 +54,10 @@ fn Tree.cut_short(self, take whole: Repair, rule: Rule, limit: Limit) -> Repair 
     invariant rule.is_as_close(@copies_on(held), before, @layout.levels)
     decreases leaving.size
 
-    device = @device(added[removed.size])
-    nearest = leaving.find_max_by(name => device.shared_depth(@device(name))) else break
+    nearest = @layout.nearest(@layout.positions[added[removed.size]], leaving) else break
 
     // A copy that's needed now will still be needed once others have gone, so each is tried once.
-    name = leaving.remove(nearest)
+    name = @layout.devices[leaving.remove(nearest)].name
     rest = without(held, name)
     if rule.loses_no_domains(@devices(rest), before, @layout.levels) {
       held = rest

@@ -5,19 +5,13 @@ fn Tree.position(self, name: Str) -> Size fails UnknownDevice {
   @layout.positions.get(name) else fail UnknownDevice { name }
 }
 
-fn Tree.device(self, name: Str) -> read Device {
-  proved require @is_up(name)
-
-  @layout.devices[@layout.positions[name]]
-}
-
 fn Tree.devices(self, names: [Text]) -> List<Device> {
   proved require @are_working(names)
   claim result == @copies_on(names) and result.size == names.size
   claim every device in result { device.path.size == @layout.levels.size }
 
   proof working_names_are_all_copies(self, names)
-  names.map(name => @device(name))
+  names.map(name => @layout.devices[@layout.positions[name]])
 }
 
 // Returns the named devices that are up, once each.

@@ -23,26 +23,19 @@ pub fn Tree.source_for(self, repair: Repair, name: Str) -> Text fails NoSource |
   }
 
   at = repair.steps.find(:add(name)) else fail NoSource { name }
-  candidates = repair.sources + repair.steps[..at].filter_map(step => step.added())
-  nearest = @nearest(name, candidates) else fail NoSource { name }
-  candidates[nearest]
-}
+  device = @position(name)
+  var candidates = repair.sources.map(source => @position(source))
+  for done, step in repair.steps[..at] {
+    invariant candidates.size >= repair.sources.size
+    invariant every candidate in candidates {
+      candidate < @layout.devices.size
+        and (repair.sources.has(@layout.devices[candidate].name)
+          or repair.steps[..done].has(:add(@layout.devices[candidate].name)))
+    }
 
-// Returns the position of the first candidate that shares the most of a device's path.
-fn Tree.nearest(self, name: Str, candidates: [Text]) -> Size? fails UnknownDevice {
-  claim if @is_up(name) and every candidate in candidates { @is_up(candidate) } { succeeds }
-  claim if succeeds {
-    if result is some(at) { at < candidates.size } else { candidates.is_empty() }
+    if step is :add(added) { candidates.push(@position(added)) }
   }
 
-  device = @layout.devices[@position(name)]
-  var nearest: Size? = none, most = -1
-  for at, candidate in candidates {
-    invariant if nearest is some(best) { best < at } else { at == 0 and most == -1 }
-
-    shared = device.shared_depth(@layout.devices[@position(candidate)])
-    if shared > most { (nearest, most) = (at, shared) }
-  }
-
-  nearest
+  nearest = @layout.nearest(device, candidates) else fail NoSource { name }
+  @layout.devices[candidates[nearest]].name
 }
