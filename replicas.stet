@@ -153,6 +153,7 @@ pub fn Tree.repair(self, key: [u8], holders: [Text], rule: Rule) -> Repair
   // This is why the repair is safe.
   prove chosen.size >= rule.copies or every device in working { chosen.has(device) }
   repair = @repair_between(working, chosen, rule)
+  proof steps_follow_devices(self, repair, working, chosen, rule)
   spec after = @up_among(repair.after.devices())
   proof passes.order_keeps_answer(search, rule, chosen, after)
   proof answer_is_best(self, job.key, job.plan, job.holders, [], rule, after)

@@ -13,6 +13,36 @@ proof fn regrouping_keeps_all(working: [Size], chosen: [Size], regrouped: [Size]
   prove every device: Size { regrouped.count_of(device) == chosen.count_of(device) }
 }
 
+// What follows from the claims of `repair_between`, given how the two lists of devices compare.
+proof fn steps_follow_devices(
+  tree: Tree,
+  repair: Repair,
+  working: [Size],
+  chosen: [Size],
+  rule: Rule,
+) {
+  spec after = repair.after.devices()
+
+  require leads_safely(repair.steps, repair.sources, after), after.size == chosen.size
+  require every name: Text { repair.sources.has(name) == tree.is_among(name, working) }
+  require every name: Text { after.has(name) == tree.is_among(name, chosen) }
+
+  claim if chosen.size >= rule.copies or every device in working { chosen.has(device) } {
+    repair.is_safe(rule)
+  }
+
+  claim if every device: Size { working.has(device) == chosen.has(device) } {
+    repair.steps.is_empty()
+  }
+
+  if repair.steps.first() is some(step) {
+    match step {
+      :add(name) => prove repair.steps.has(:add(name))
+      :remove(name) => prove repair.steps.has(:remove(name))
+    }
+  }
+}
+
 proof fn additions_are_the_added(steps: [Step]) {
   claim steps.filter_map(step => step.added()) == additions_in(steps)
 }

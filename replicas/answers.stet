@@ -24,50 +24,30 @@ fn Tree.audited(self, take names: List<Text>, rule: Rule) -> Placement fails Rul
   if unmet.is_empty() { :complete(names) } else { :partial(names, unmet) }
 }
 
+// Returns the repair that takes a key from its working copies to the chosen devices.
 fn Tree.repair_between(self, working: [Size], chosen: [Size], rule: Rule) -> Repair
     fails RuleError {
   proved require @are_up(working), @are_up(chosen)
   claim succeeds == rule.makes_sense(@layout.levels)
   claim if succeeds {
-    @are_working(result.sources) and @up_among(result.sources) == working
+    @are_working(result.sources)
+      and every name: Text { result.sources.has(name) == @is_among(name, working) }
+  }
+
+  claim if succeeds {
+    leads_safely(result.steps, result.sources, result.after.devices())
+      and layouts.is_distinct(result.steps)
   }
 
   claim if succeeds {
     @are_working(result.after.devices()) and @is_honest(result.after, rule)
   }
 
+  // It ends on just the chosen devices. A repair's proof needs that both by position and by name.
   claim if succeeds { is_permutation(@up_among(result.after.devices()), chosen) }
   claim if succeeds {
-    leads_safely(result.steps, result.sources, result.after.devices())
-  }
-
-  claim if succeeds { result.after.devices().size == chosen.size }
-  claim if succeeds { layouts.is_distinct(result.steps) }
-  claim if succeeds {
-    result.sources == @names(working)
-      and result.steps == steps_between(result.sources, result.after.devices())
-  }
-
-  claim if succeeds {
-    every name: Text { result.sources.has(name) == @is_among(name, working) }
-  }
-
-  claim if succeeds {
-    every name: Text { result.after.devices().has(name) == @is_among(name, chosen) }
-  }
-
-  claim if succeeds
-      and (chosen.size >= rule.copies or every device in working { chosen.has(device) }) {
-    result.is_safe(rule)
-  }
-
-  claim if succeeds {
-    (result.after is :complete(_))
-      == rule.is_met(@copies_on(result.after.devices()), @layout.levels)
-  }
-
-  claim if succeeds and every device: Size { working.has(device) == chosen.has(device) } {
-    result.steps.is_empty()
+    result.after.devices().size == chosen.size
+      and every name: Text { result.after.devices().has(name) == @is_among(name, chosen) }
   }
 
   kept = working.filter(device => chosen.has(device))

@@ -1,4 +1,5 @@
-// Callers know a device by its name, and a search knows it by its position in the layout.
+// Translates between a caller's terms and a search's. A caller knows a device by its name, and a
+// search knows it by its position in the layout.
 part of replicas
 
 fn Tree.position(self, name: Str) -> Size fails UnknownDevice {
@@ -18,6 +19,7 @@ fn Tree.devices(self, names: [Text]) -> List<Device> {
 fn Tree.working(self, names: [Text]) -> List<Size> {
   claim result == @up_among(names)
   claim @are_up(result)
+  claim result.is_empty() == every name in names { not @is_up(name) }
   claim every name: Text {
     @is_among(name, result) == (names.has(name) and @is_up(name))
   }
