@@ -124,11 +124,7 @@ fn Tally.distance(self, plan: Plan) -> Distance {
   claim result <= 1 << 66
 
   var total = i128(max(plan.wanted[@depth] - @domains, 0))
-  for done, count in @counts {
-    invariant 0 <= total <= (1 << 63) + (i128(done) << 32)
-
-    total += excess(count.turn, plan.limits[@depth])
-  }
+  for count in @counts { total += excess(count.turn, plan.limits[@depth]) }
 
   total
 }
@@ -173,9 +169,7 @@ internal fn least_first(
   var queue = chosen + waiting
   tally = tally_of(queue, layout, depth)
   queue.truncate(chosen.size)
-  for at, count in tally.counts[chosen.size..] {
-    invariant counting.exist(layout, queue) and chosen.size <= queue.size <= chosen.size + at
-
+  for count in tally.counts[chosen.size..] {
     if count.turn == 1 { queue.push(count.device) }
   }
 

@@ -392,6 +392,7 @@ pub proof fn loss_keeps_answer(before: Search, after: Search, lost: Size) {
     chosen_are_within(before, rival, last)
   }
 
+  // So the second run decides both, and it never chose the device.
   favorites.loss_keeps_passes(before, after, :holders_first, last, lost)
 }
 

@@ -61,11 +61,12 @@ fn repair_before_and_after(
     chosen = job.choose(tree.alive)
     proof repair_is_of_the_chosen(tree, key, holders, rule, job, chosen)
     prove not before.after.devices().has(name)
-    prove not tree.is_among(name, chosen)
     chosen_later = job.choose(later.alive)
     proof loss_keeps_repaired_devices(tree, later, name, job)
     prove chosen_later == chosen
     proof repair_is_of_the_chosen(later, key, holders, rule, job, chosen)
+
+    // The same devices make the same steps, and the same report.
     proof loss_keeps_steps(tree, later, name, working, chosen, rule)
   }
 

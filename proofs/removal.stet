@@ -106,6 +106,7 @@ pub proof fn more_gain_is_no_worse(
     spread(layout, without(held, at), depth)
       >= min(limit(plan.wanted, depth), spread(layout, without(held, rival), depth))
   } by {
+    // Either removal costs a domain just if that copy is alone there.
     only_a_lone_copy_costs_spread(layout, held, at, depth)
     only_a_lone_copy_costs_spread(layout, held, rival, depth)
   }
