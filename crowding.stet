@@ -72,7 +72,18 @@ fn tally_of(held: [Size], layout: Layout, depth: Size) -> Tally {
     counts[done].turn = turn
   }
 
-  for edit count in counts { count.total = totals[count.domain] }
+  for done in 0..held.size {
+    // This keeps the proof quick.
+    invariant counts.size == held.size and every at, count in counts {
+      count.device == held[at]
+        and count.domain == domains[at]
+        and count.turn <= held.size
+        and (at >= done or count.total == counting.beside(layout, held, depth, held[at]))
+    }
+
+    counts[done].total = totals[counts[done].domain]
+  }
+
   Tally { depth, domains: totals.size, counts }
 }
 

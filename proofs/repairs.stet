@@ -55,9 +55,13 @@ spec fn may_move(search: Search, chosen: [Size], at: Int) -> Bool {
   0 <= at < chosen.size
     and chosen.size == search.plan.limits[0]
     and search.holders.has(chosen[at])
-    and any depth in 1..search.layout.levels.size + 1 {
-      removal.overflow(search.layout, search.plan, chosen, depth, chosen[at]) > 0
-    }
+    and overflows(search.layout, search.plan, chosen, chosen[at])
+}
+
+spec fn overflows(layout: Layout, plan: Plan, chosen: [Size], device: Size) -> Bool {
+  any depth in 1..layout.levels.size + 1 {
+    removal.overflow(layout, plan, chosen, depth, device) > 0
+  }
 }
 
 spec fn pass_to_move(search: Search, chosen: [Size], at: Int) -> Pass {

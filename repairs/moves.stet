@@ -18,13 +18,7 @@ fn Job.moves(self, start: [Size], alive: [Bool]) -> List<Size> {
       and removal.is_safe_swap(@layout, @plan, chosen, start)
     invariant removal.are_tallies(tallies, @layout, chosen)
 
-    if not @holders.has(chosen[at]) { continue }
-
-    is_crowded = tallies.any(tally => tally.gain(at, @plan) is :sheds(excess) and excess > 0)
-    prove may_move(search, chosen, at) == is_crowded
-    if not is_crowded { continue }
-    limits = limits_to_move(tallies, at, @plan)
-    prove limits == own_domain_limits(@layout, @plan, chosen, chosen[at])
+    limits = @limits_to_move(chosen, tallies, at) else continue
     var next = chosen[..at] + chosen[at + 1..]
     descent.fill(edit next, @layout, alive, @key, limits)
     if next.size != chosen.size { continue }
@@ -37,16 +31,34 @@ fn Job.moves(self, start: [Size], alive: [Bool]) -> List<Size> {
   chosen
 }
 
-// Returns the limits that a copy's replacement has to fit. Wherever the key would miss the old
-// copy's domain, the new one needs a domain of its own.
-fn limits_to_move(tallies: [Tally], at: Size, plan: Plan) -> Limits {
-  proved require tallies.size + 2 == plan.limits.size
-  proved require every tally in tallies {
-    at < tally.counts.size and tally.depth < plan.limits.size
+// Returns the limits that a crowded holder's replacement has to fit, or none for any other copy.
+// Wherever the key would miss the old copy's domain, the new one needs a domain of its own.
+fn Job.limits_to_move(self, chosen: [Size], tallies: [Tally], at: Size) -> Limits? {
+  proved require at < chosen.size, removal.are_tallies(tallies, @layout, chosen)
+  claim (result is not none)
+    == (@holders.has(chosen[at]) and overflows(@layout, @plan, chosen, chosen[at]))
+  claim if result is some(limits) {
+    limits == own_domain_limits(@layout, @plan, chosen, chosen[at])
   }
 
-  List.filled_by(plan.limits.size, depth => {
-    is_missed = 0 < depth <= tallies.size and tallies[depth - 1].gain(at, plan) is :loses_domain
-    if is_missed { 1 } else { plan.limits[depth] }
-  })
+  if not @holders.has(chosen[at]) { return none }
+  if not tallies.any(tally => tally.gain(at, @plan) is :sheds(excess) and excess > 0) {
+    return none
+  }
+
+  var limits = copy @plan.limits
+  for done, tally in tallies {
+    invariant limits.size == @plan.limits.size and every depth, most in limits {
+      most
+        == if 0 < depth <= done and removal.is_missed(@layout, @plan, chosen, depth, chosen[at]) {
+          1
+        } else {
+          @plan.limits[depth]
+        }
+    }
+
+    if tally.gain(at, @plan) is :loses_domain { limits[tally.depth] = 1 }
+  }
+
+  limits
 }

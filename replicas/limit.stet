@@ -33,6 +33,10 @@ fn Tree.cut_short(self, take whole: Repair, rule: Rule, limit: Limit) -> Repair 
   if additions.size <= limit { return whole }
 
   (sources, added) = (whole.sources, additions[..limit])
+
+  // These steps keep the proof quick.
+  prove every name in added { whole.steps.has(:add(name)) }
+  prove @are_working(added) and every name in added { not sources.has(name) }
   before = @devices(sources)
   var held = sources + added, removed = List<Text>()
   var leaving = @working(sources.filter(name => whole.steps.has(:remove(name))))
