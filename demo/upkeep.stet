@@ -3,26 +3,6 @@ import replicas { Device, Limit, NoWorkingCopy, Repair, Rule, Tree }
 
 type Held = Map<Text, List<Text>>
 
-// `devices` are those that the tree has now, and `rack` has every one that's being added.
-fn add_rack(edit tree: Tree, devices: [Device], rack: [Device], edit held: Held, rule: Rule) {
-  larger = tree.with_devices(devices + rack)
-
-  // A new device is empty, even if it has the name of one that held copies.
-  names = Set.of(rack.map(device => device.name))
-  for _, edit holders in held { holders.retain(holder => not names.has(holder)) }
-  tree = larger
-  rebalance_all(tree, edit held, rule)
-}
-
-// Returns true if the device is empty, and so can be unplugged.
-fn retire(edit tree: Tree, device: Text, edit held: Held, rule: Rule) -> Bool {
-  tree.mark_draining(device)
-  rebalance_all(tree, edit held, rule)
-  if held.any((_, holders) => holders.has(device)) { return false }
-  tree.mark_down(device)
-  true
-}
-
 fn rebalance_all(tree: Tree, edit held: Held, rule: Rule) {
   for key, edit holders in held {
     moves = tree.rebalance(key, holders, rule) catch NoWorkingCopy(_) {
@@ -56,6 +36,26 @@ fn follow(tree: Tree, key: Text, moves: Repair, edit holders: List<Text>, rule: 
 fn forget_replaced(tree: Tree, edit holders: List<Text>, rule: Rule) {
   working = holders.filter(holder => tree.is_up(holder))
   if working.size >= rule.copies { holders = working }
+}
+
+// `devices` are those that the tree has now, and `rack` has every one that's being added.
+fn add_rack(edit tree: Tree, devices: [Device], rack: [Device], edit held: Held, rule: Rule) {
+  larger = tree.with_devices(devices + rack)
+
+  // A new device is empty, even if it has the name of one that held copies.
+  names = Set.of(rack.map(device => device.name))
+  for _, edit holders in held { holders.retain(holder => not names.has(holder)) }
+  tree = larger
+  rebalance_all(tree, edit held, rule)
+}
+
+// Returns true if the device is empty, and so can be unplugged.
+fn retire(edit tree: Tree, device: Text, edit held: Held, rule: Rule) -> Bool {
+  tree.mark_draining(device)
+  rebalance_all(tree, edit held, rule)
+  if held.any((_, holders) => holders.has(device)) { return false }
+  tree.mark_down(device)
+  true
 }
 
 // `current` has the keys whose copies are still on the device, and have missed no write.

@@ -14,7 +14,10 @@ stet add "$package" local/replicas >"$work/added.txt" 2>&1 || { cat "$work/added
 if grep -E 'unproved guard|may not terminate' "$work/added.txt"; then exit 1; fi
 
 rm -f src/main.tests
-sed -n '/^```stet$/,/^```$/p' "$package/README.md" | grep -v '^```' >src/main.stet
+
+# README.md's last import has all the names that its code uses.
+grep '^import ' "$package/README.md" | tail -n 1 >src/main.stet
+sed -n '/^```stet$/,/^```$/p' "$package/README.md" | grep -v -e '^```' -e '^import ' >>src/main.stet
 stet prove
 stet run src/main.stet
 
