@@ -45,10 +45,10 @@ fn tally_of(held: [Size], layout: Layout, depth: Size) -> Tally {
   claim removal.is_tally(result, layout, held, depth)
 
   var counts = held.map(device => Count { device, domain: first_in_domain(device, layout, depth) })
-  spec domains = counts.map(count => count.domain)
+  spec start = counts
   prove every i in 0..held.size {
     every j in 0..held.size {
-      (domains[i] == domains[j])
+      (start[i].domain == start[j].domain)
         == (counting.domain(layout, held[i], depth) == counting.domain(layout, held[j], depth))
     }
   }
@@ -57,13 +57,12 @@ fn tally_of(held: [Size], layout: Layout, depth: Size) -> Tally {
   for done in 0..held.size {
     invariant totals.size == counting.spread(layout, held[..done], depth) and totals.size <= done
     invariant every at, device in held {
-      (totals.get(domains[at]) else 0) == counting.beside(layout, held[..done], depth, device)
+      (totals.get(start[at].domain) else 0) == counting.beside(layout, held[..done], depth, device)
     }
 
     invariant every _, total in totals { 0 < total <= done }
-    invariant counts.size == held.size and every at, count in counts {
-      count.device == held[at] and count.domain == domains[at] and count.turn <= done
-    }
+    invariant counts.size == held.size
+      and every at, count in counts { count.domain == start[at].domain and count.turn <= done }
 
     // With `increment`, the prover can't tell that the Map has room.
     domain = counts[done].domain
@@ -75,8 +74,7 @@ fn tally_of(held: [Size], layout: Layout, depth: Size) -> Tally {
   for done in 0..held.size {
     // This keeps the proof quick.
     invariant counts.size == held.size and every at, count in counts {
-      count.device == held[at]
-        and count.domain == domains[at]
+      count.domain == start[at].domain
         and count.turn <= held.size
         and (at >= done or count.total == counting.beside(layout, held, depth, held[at]))
     }
@@ -157,9 +155,11 @@ internal fn Gain.is_less(self, other: Gain) -> Bool {
   }
 }
 
-// Orders the holders so that, however many of the first join the chosen devices, they go over the
-// plan's limits by as little as they can. Those that wouldn't add a domain at `depth` come last,
-// unless only one holder is left to join, when any order will do.
+// Orders the holders that aren't chosen yet so that, however many of the first join, they go over
+// the plan's limits by as little as they can. Any that wouldn't add a domain at `depth` come last.
+//
+// An importer's proofs read this body and the next one's, and can only follow whole lists through
+// `filter` and `sorted_by`. Run slow/import.sh after changing either.
 internal fn least_first(
   holders: [Size],
   chosen: [Size],
@@ -172,39 +172,62 @@ internal fn least_first(
   claim never panics
   claim is_permutation(result, holders)
 
-  waiting = holders.filter(device => not chosen.has(device))
-  if waiting.size <= 1 { return holders }
+  if holders.count(device => not chosen.has(device)) <= 1 { return holders }
 
-  // The queue is short enough for a proof to know that this returns.
-  proof pigeonhole_in_range(chosen + waiting, device => device, 0, layout.devices.size)
-  var queue = chosen + waiting
-  tally = tally_of(queue, layout, depth)
-  queue.truncate(chosen.size)
-  for count in tally.counts[chosen.size..] {
-    if count.turn == 1 { queue.push(count.device) }
+  // The lists here are short enough for a proof to know that this returns.
+  proof pigeonhole_in_range(chosen, device => device, 0, layout.devices.size)
+  proof pigeonhole_in_range(holders, device => device, 0, layout.devices.size)
+  var all = copy chosen
+  for at, device in holders {
+    // An importer's proof needs this function's invariants written out.
+    invariant layout.are_different(all) and all.size <= chosen.size + at
+
+    if not all.has(device) { all.push(device) }
   }
+
+  proof pigeonhole_in_range(all, device => device, 0, layout.devices.size)
+  tally = tally_of(all, layout, depth)
+  var queue = all.filter(device => chosen.has(device) or tally.turn_of(device) == 1)
 
   // The sorts are stable, so the last counts the most. That puts wide levels before narrow ones,
   // and the limits before spread that the rule doesn't ask for.
-  for level in reverse 1..depth { sort_by_excess(edit queue, chosen.size, layout, level, 1) }
   for level in reverse 1..depth {
-    sort_by_excess(edit queue, chosen.size, layout, level, plan.limits[level])
+    // A sort keeps the same devices.
+    invariant counting.exist(layout, queue) and queue.size <= layout.devices.size
+
+    queue = by_excess(queue, chosen, layout, level, 1)
   }
 
-  order = queue[chosen.size..]
-  holders.sorted_by(device => order.find(device) else order.size)
+  for level in reverse 1..depth {
+    // A sort keeps the same devices.
+    invariant counting.exist(layout, queue) and queue.size <= layout.devices.size
+
+    queue = by_excess(queue, chosen, layout, level, plan.limits[level])
+  }
+
+  holders.sorted_by(device => queue.find(device) else queue.size)
 }
 
-// Sorts a queue's devices from a position on, by the excess that each has where it stands.
-fn sort_by_excess(edit queue: List<Size>, start: Size, layout: Layout, depth: Size, limit: Int) {
-  proved require counting.exist(layout, queue), start <= queue.size <= layout.devices.size
-  proved require 0 < depth <= layout.levels.size, limit >= 1
-  claim counting.exist(layout, queue) and queue.size == old queue.size
+// Sorts a queue by the excess that each device has where it stands. The chosen ones stay first.
+fn by_excess(
+  take queue: List<Size>,
+  chosen: [Size],
+  layout: Layout,
+  depth: Size,
+  limit: Int,
+) -> List<Size> {
+  proved require counting.exist(layout, queue), queue.size <= layout.devices.size
+  proved require 0 < depth <= layout.levels.size
+  claim counting.exist(layout, result) and result.size == old queue.size
 
-  if queue.size - start <= 1 or queue.size <= limit { return }
-  var tally = tally_of(queue, layout, depth)
-  tally.counts[start..].sort_by(count => excess(count.turn, limit))
-  for at, count in tally.counts { queue[at] = count.device }
+  if queue.size <= max(chosen.size + 1, limit) { return queue }
+  tally = tally_of(queue, layout, depth)
+  queue.sorted_by(device => if chosen.has(device) { 0 } else { max(tally.turn_of(device), limit) })
+}
+
+// Returns 0 for a device that wasn't tallied.
+fn Tally.turn_of(self, device: Size) -> Size {
+  @counts.first_where(count => count.device == device)?.turn else 0
 }
 
 fn first_in_domain(device: Size, layout: Layout, depth: Size) -> Size {

@@ -10,6 +10,8 @@ proof fn names_lead_back(tree: Tree, devices: [Size], names: [Text]) {
 }
 
 proof fn working_names_are_all_copies(tree: Tree, names: [Text]) {
+  // A proof's names can be longer than code is ever given, and `is_up` is code.
+  require every name in names { name.size <= 1 << 48 }
   require tree.are_working(names)
   claim tree.are_named(tree.up_among(names), names)
 

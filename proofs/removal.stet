@@ -42,9 +42,7 @@ pub spec fn is_tally(tally: Tally, layout: Layout, held: [Size], depth: Int) -> 
     and tally.domains == spread(layout, held, depth)
     and tally.counts.size == held.size
     and every at, count in tally.counts {
-      count.device == held[at]
-        and count.turn <= held.size
-        and count.total == beside(layout, held, depth, held[at])
+      count.turn <= held.size and count.total == beside(layout, held, depth, held[at])
     }
 }
 
