@@ -30,6 +30,12 @@ fn Tree.repair_between(self, working: [Size], chosen: [Size], rule: Rule) -> Rep
   proved require @are_up(working), @are_up(chosen)
   claim succeeds == rule.makes_sense(@layout.levels)
   claim if succeeds {
+    result.sources == @names(working)
+      and result.steps == steps_between(result.sources, result.after.devices())
+  }
+
+  // The next two say what that means, since a repair's proof can't afford to work it out.
+  claim if succeeds {
     @are_working(result.sources)
       and every name: Text { result.sources.has(name) == @is_among(name, working) }
   }
