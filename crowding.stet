@@ -61,6 +61,8 @@ fn tally_of(held: [Size], layout: Layout, depth: Size) -> Tally {
     }
 
     invariant every _, total in totals { 0 < total <= done }
+
+    // Only the turns change here.
     invariant counts.size == held.size
       and every at, count in counts { count.domain == start[at].domain and count.turn <= done }
 

@@ -10,12 +10,13 @@ fn Job.moves(self, start: [Size], alive: [Bool]) -> List<Size> {
   claim @layout.allows(alive, @holders, result)
     and removal.is_safe_swap(@layout, @plan, result, start)
 
-  proof pigeonhole_in_range(start, device => device, 0, @layout.devices.size)
   var chosen = copy start, tallies = crowding.tallies_of(start, @layout)
   for at in reverse 0..start.size {
     invariant chosen == moved_from(search, start, at)
     invariant @layout.allows(alive, @holders, chosen)
       and removal.is_safe_swap(@layout, @plan, chosen, start)
+
+    // The tallies are only taken again when a copy has moved.
     invariant removal.are_tallies(tallies, @layout, chosen)
 
     limits = @limits_to_move(chosen, tallies, at) else continue
